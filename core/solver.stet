@@ -1,0 +1,137 @@
+// Places nodes along a line, subject to least distances between pairs of them.
+//
+// A gap's slack is how much longer it is than it has to be. Pushing a node to the right takes up
+// the slack ahead of it, so a shortest-path search over slack says what else has to move, and by
+// how much. Every operation here is built on that one search.
+
+// The node `to` has to be at least `least` to the right of `from`. A negative distance lets it be
+// that far to the left, so two opposite gaps hold a pair of nodes rigidly together.
+pub data Gap { from: Int, to: Int, least: Int }
+
+// The indexes of gaps that form a loop and add up to more than 0, so that they can't all hold.
+pub data Conflict { gaps: List<Int> }
+
+pub fn Gap.slack(self, positions: [Int]) -> Int { positions[@to] - positions[@from] - @least }
+
+// Moves each node to the right by as little as will make every gap hold.
+pub fn push_apart(positions: [Int], gaps: [Gap]) -> List<Int> fails Conflict {
+  var system = System.new(positions), unmet = List<Int>()
+  for index, gap in gaps {
+    if gap.slack(positions) >= 0 { system.add(gap, index) } else { unmet.push(index) }
+  }
+
+  // From left to right, each push stops at the next gap that hasn't been added yet.
+  unmet.sort_by_int(index => positions[gaps[index].to])
+  var search = Search.new(positions.size)
+  for index in unmet {
+    gap = gaps[index]
+    shortfall = -gap.slack(system.positions)
+    if shortfall > 0 {
+      if search.run(system, gap.to, shortfall, node => node == gap.from) is not none {
+        fail Conflict { gaps: search.path_to(gap.from).map(step => step.gap) + [index] }
+      }
+
+      system.push(search, shortfall)
+    }
+
+    system.add(gap, index)
+  }
+
+  take system.positions
+}
+
+// Pushing the node `from` moves the node `to`, once the slack between them is used up.
+data Arc { from: Int, to: Int, least: Int, gap: Int }
+
+// Every arc holds at all times, so no slack is negative.
+type System { positions: List<Int>, arcs: List<List<Arc>> }
+
+fn System.new(positions: [Int]) -> System {
+  System { positions: copy positions, arcs: List.filled(positions.size, List<Arc>()) }
+}
+
+fn System.add(edit self, gap: Gap, index: Int) {
+  @arcs[gap.from].push(Arc { from: gap.from, to: gap.to, least: gap.least, gap: index })
+}
+
+// Moves the node that the search started from, and whatever is in its way. The search has to have
+// reached every node that's less than `distance` of slack away.
+fn System.push(edit self, search: Search, distance: Int) {
+  for node in search.reached { @positions[node] += distance - search.slack_to[node] }
+}
+
+// Dijkstra's search. It's reused, so that a run only costs as much as the part that it visits.
+type Search {
+  // The nodes whose least slack from the start is known, nearest first.
+  reached: List<Int>,
+  is_reached: List<Bool>,
+  // These two only mean something for the nodes that were reached.
+  slack_to: List<Int>,
+  arc_to: List<Arc?>,
+  frontier: Heap<(Int, Arc)>,
+}
+
+fn Search.new(node_count: Size) -> Search {
+  Search {
+    reached: [],
+    is_reached: List.filled(node_count, false),
+    slack_to: List.filled(node_count, 0),
+    arc_to: List.filled(node_count, none),
+    frontier: Heap(),
+  }
+}
+
+// Returns the nearest goal that's less than `limit` of slack away from the start.
+fn Search.run(edit self, system: System, start: Int, limit: Int, is_goal: fn(Int) -> Bool) -> Int? {
+  for node in @reached { @is_reached[node] = false }
+  @reached.clear()
+  @frontier.clear()
+  @reach(start, 0, none)
+  if is_goal(start) { return start }
+
+  var scanned = 0
+  loop {
+    // Most arcs have no slack. Following those breadth first is quick, and finds short paths.
+    while scanned < @reached.size {
+      node = @reached[scanned]
+      scanned += 1
+      for arc in system.arcs[node] {
+        if @is_reached[arc.to] { continue }
+        slack = system.positions[arc.to] - system.positions[node] - arc.least
+        if slack == 0 {
+          @reach(arc.to, @slack_to[node], arc)
+          if is_goal(arc.to) { return arc.to }
+        } else if @slack_to[node] + slack < limit {
+          @frontier.push((@slack_to[node] + slack, arc), is_nearer)
+        }
+      }
+    }
+
+    (slack, arc) = try @frontier.pop(is_nearer)
+    if not @is_reached[arc.to] {
+      @reach(arc.to, slack, arc)
+      if is_goal(arc.to) { return arc.to }
+    }
+  }
+}
+
+fn is_nearer(a: (Int, Arc), b: (Int, Arc)) -> Bool { a.0 < b.0 }
+
+fn Search.reach(edit self, node: Int, slack: Int, arc: Arc?) {
+  @reached.push(node)
+  @is_reached[node] = true
+  @slack_to[node] = slack
+  @arc_to[node] = arc
+}
+
+// Returns the arcs from the start to a node that was reached.
+fn Search.path_to(self, end: Int) -> List<Arc> {
+  var path = List<Arc>(), node = end
+  while @arc_to[node] is some(arc) {
+    path.push(arc)
+    node = arc.from
+  }
+
+  path.reverse()
+  path
+}
