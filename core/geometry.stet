@@ -19,6 +19,10 @@ pub fn Point.on(self, axis: Axis) -> Coordinate {
   if axis == :x { @x } else { @y }
 }
 
+pub fn Point.moved_to(self, axis: Axis, position: Coordinate) -> Point {
+  if axis == :x { Point { x: position, y: @y } } else { Point { x: @x, y: position } }
+}
+
 // A rectangle includes its outline. It may be as thin as a line or as small as a point.
 pub data Rect { left: Coordinate, top: Coordinate, right: Coordinate, bottom: Coordinate }
   where left <= right and top <= bottom
