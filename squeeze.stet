@@ -2,3 +2,56 @@
 // changing what is beside, inside or connected to what.
 
 pub module
+
+import ./core/checked { Checked }
+import ./core/diagram as diagrams
+import ./core/geometry
+import ./core/layout as layouts { Layout }
+import ./core/rules
+
+pub type Coordinate = geometry.Coordinate
+pub type Axis = geometry.Axis
+pub type Point = geometry.Point
+pub type Rect = geometry.Rect
+
+pub type Distance = diagrams.Distance
+pub type Diagram = diagrams.Diagram
+pub type Box = diagrams.Box
+pub type Container = diagrams.Container
+pub type Padding = diagrams.Padding
+pub type Wire = diagrams.Wire
+pub type Alignment = diagrams.Alignment
+pub type Line = diagrams.Line
+pub type Clearances = diagrams.Clearances
+
+pub type Malformed = checked.Malformed
+pub type Part = layouts.Part
+pub type Side = layouts.Side
+pub type End = layouts.End
+pub type Link = rules.Link
+pub type Reason = rules.Reason
+
+// Two parts that are only `distance` apart, where the link asks for more.
+pub data TightSpot { axis: Axis, link: Link, distance: Int }
+
+// Lists where the diagram falls short of its clearances, its padding or its containers' least
+// sizes. A valid diagram has no such spots.
+pub fn tight_spots(diagram: Diagram) -> List<TightSpot> fails Malformed {
+  layout = Layout(Checked(diagram))
+  var spots = List<TightSpot>()
+  for axis in Axis.all {
+    track = layout.track(axis)
+    for rule in rules.of(layout, axis) {
+      slack = rule.gap.slack(track.positions)
+      if slack < 0 {
+        spots.push(TightSpot {
+          axis,
+          link: rule.link(track.bars),
+          distance: rule.gap.least + slack,
+        })
+      }
+    }
+  }
+
+  spots
+}

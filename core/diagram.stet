@@ -18,11 +18,23 @@ pub data Box { rect: Rect, container: Container? = none }
 // A container is resized to fit what it holds, and wires may cross its walls.
 pub data Container { padding: Padding, min_width: Distance = 1, min_height: Distance = 1 }
 
+pub fn Container.min_size(self, axis: Axis) -> Distance {
+  if axis == :x { @min_width } else { @min_height }
+}
+
 // The room between a container's walls and the boxes inside it.
 pub data Padding { left: Distance, top: Distance, right: Distance, bottom: Distance }
 
 pub fn Padding.all(size: Distance) -> Padding {
   Padding { left: size, top: size, right: size, bottom: size }
+}
+
+pub fn Padding.low(self, axis: Axis) -> Distance {
+  if axis == :x { @left } else { @top }
+}
+
+pub fn Padding.high(self, axis: Axis) -> Distance {
+  if axis == :x { @right } else { @bottom }
 }
 
 // The points run from the outline of the box `from` to the outline of the box `to`. An end stays at

@@ -1,0 +1,185 @@
+// Turns the relations between the bars of one axis into least distances.
+
+import ./diagram { Alignment, Box }
+import ./facing { Pair }
+import ./geometry { Axis }
+import ./layout { Bar, Layout, Part, high_side, low_side }
+import ./solver { Gap }
+
+// Why one part has to be some distance from another.
+pub table Reason | phrase: Str {
+  clearance      | "clearance"
+  padding        | "a container's padding"
+  size           | "a box's size"
+  attachment     | "a wire's attachment"
+  alignment      | "an alignment"
+  junction       | "wires that touch"
+}
+
+// `to` has to be at least `least` to the right of `from`, or below it. Parts that move as one can
+// be linked in either direction, so `least` may be negative.
+pub data Link { from: Part, to: Part, least: Int, reason: Reason }
+
+Link is Shown {
+  fn text(self) -> Text { "{@least} from {@from} to {@to}, for {@reason.phrase}" }
+}
+
+// A gap between two bars. `is_facing` marks a clearance between bars that are side by side.
+pub data Rule { gap: Gap, reason: Reason, is_facing: Bool = false }
+
+pub fn Rule.link(self, bars: [Bar]) -> Link {
+  Link { from: bars[@gap.from].part, to: bars[@gap.to].part, least: @gap.least, reason: @reason }
+}
+
+// Returns what has to hold on this axis. The rules that don't hold yet are the tight spots.
+pub fn of(layout: Layout, axis: Axis) -> List<Rule> {
+  track = layout.track(axis)
+  pairs = facing.pairs(track.bars, layout.shapes(axis), layout.original.clearances)
+  for_pairs(layout, axis, pairs)
+}
+
+fn for_pairs(layout: Layout, axis: Axis, pairs: [Pair]) -> List<Rule> {
+  var book = Book { layout, axis, rules: [] }
+  for index, box in layout.original.boxes {
+    book.add_size(index, box)
+    if layout.parents[index] is some(parent) { book.add_padding(parent, index) }
+  }
+
+  for index, bar in layout.track(axis).bars {
+    for box in bar.attached_to { book.add_attachment(index, box) }
+  }
+
+  for alignment in layout.original.alignments {
+    if alignment.line.axis == axis { book.add_alignment(alignment) }
+  }
+
+  for pair in pairs { book.add_pair(pair) }
+  take book.rules
+}
+
+// Collects the rules for one axis.
+type Book { layout: read Layout, axis: Axis, rules: List<Rule> }
+
+fn Book.distance(self, from: Int, to: Int) -> Int {
+  positions = @layout.track(@axis).positions
+  positions[to] - positions[from]
+}
+
+fn Book.add(edit self, from: Int, to: Int, least: Int, reason: Reason) {
+  @rules.push(Rule { gap: Gap { from, to, least }, reason })
+}
+
+// Makes two bars move as one.
+fn Book.tie(edit self, a: Int, b: Int, reason: Reason) {
+  @add(a, b, @distance(a, b), reason)
+  @add(b, a, @distance(b, a), reason)
+}
+
+fn Book.add_size(edit self, index: Int, box: Box) {
+  low = low_side(index)
+  high = high_side(index)
+  container = box.container else return @tie(low, high, :size)
+  @add(low, high, container.min_size(@axis), :size)
+
+  // This keeps an empty container from collapsing to a speck.
+  padding = container.padding.low(@axis) + container.padding.high(@axis)
+  @add(low, high, min(padding, @distance(low, high)), :padding)
+}
+
+fn Book.add_padding(edit self, parent: Int, child: Int) {
+  container = @layout.original.boxes[parent].container else panic("a parent is a container")
+  @add(low_side(parent), low_side(child), container.padding.low(@axis), :padding)
+  @add(high_side(child), high_side(parent), container.padding.high(@axis), :padding)
+}
+
+// An end that slides needs no rule here. It's kept on its side by its clearance from the two walls.
+fn Book.add_attachment(edit self, bar: Int, box: Int) {
+  if @layout.track(@axis).bars[bar].part is :end(_, _) {
+    side = if @distance(low_side(box), bar) == 0 { low_side(box) } else { high_side(box) }
+    @tie(side, bar, :attachment)
+  } else if @is_pinned(bar, box) {
+    @tie(low_side(box), bar, :attachment)
+  }
+}
+
+// Whether a bar is part of a wire that ends on this box, and can't move unless the box does.
+fn Book.is_pinned(self, index: Int, box: Int) -> Bool {
+  bar = @layout.track(@axis).bars[index]
+  diagram = @layout.original
+  slides = bar.part is :segment(wire, _) and diagram.wires[wire].ends_slide
+  bar.attached_to.has(box) and not slides and not diagram.boxes[box].is_container()
+}
+
+fn Book.add_alignment(edit self, alignment: Alignment) {
+  first = alignment.boxes.first() else return
+  for box in alignment.boxes[1..] {
+    if alignment.line is :left | :top | :center | :middle {
+      @tie(low_side(first), low_side(box), :alignment)
+    }
+
+    // A center isn't a bar. Holding both sides keeps it, though a container then can't be resized.
+    if alignment.line is :right | :bottom | :center | :middle {
+      @tie(high_side(first), high_side(box), :alignment)
+    }
+  }
+
+  if alignment.line is :center | :middle and alignment.boxes.size > 1 {
+    @tie(low_side(first), high_side(first), :alignment)
+  }
+}
+
+fn Book.add_pair(edit self, pair: Pair) {
+  low = @layout.track(@axis).bars[pair.low]
+  high = @layout.track(@axis).bars[pair.high]
+  if pair.distance == 0 {
+    // Parting two wires that touch would add or remove a crossing.
+    if pair.overlap >= 0 and low.is_wire() and high.is_wire() {
+      @tie(pair.low, pair.high, :junction)
+    }
+
+    return
+  }
+
+  low_face = low.high_face else return
+  high_face = high.low_face else return
+  spacing = facing.spacing(@layout.original.clearances, low_face, high_face) else return
+  if -pair.overlap > spacing.reach { return }
+
+  is_facing = pair.overlap >= 0 and not @is_let_off(pair)
+  least = least_distance(spacing.clearance, pair.distance, is_facing)
+  @rules.push(Rule {
+    gap: Gap { from: pair.low, to: pair.high, least },
+    reason: :clearance,
+    is_facing,
+  })
+}
+
+// Bars that don't face each other are never pushed apart, so they can't make a drawing grow. They
+// just may not come any closer within the clearance.
+fn least_distance(clearance: Int, distance: Int, is_facing: Bool) -> Int {
+  if is_facing { clearance } else { min(clearance, distance) }
+}
+
+// Whether two bars that are side by side may be closer than their clearance in a valid drawing.
+fn Book.is_let_off(self, pair: Pair) -> Bool {
+  low = @layout.track(@axis).bars[pair.low]
+  high = @layout.track(@axis).bars[pair.high]
+
+  // The caller chose where these two leave their box, and nothing can move them apart.
+  if low.attached_to.any(box => @is_pinned(pair.low, box) and @is_pinned(pair.high, box)) {
+    return true
+  }
+
+  pair.overlap == 0 and (is_jog(low, high) or ends_on(low, high) or ends_on(high, low))
+}
+
+fn is_jog(a: Bar, b: Bar) -> Bool {
+  a.part is :segment(wire, first)
+    and b.part is :segment(other, second)
+    and wire == other
+    and (first - second).abs() == 2
+}
+
+fn ends_on(wire: Bar, side: Bar) -> Bool {
+  side.part is :side(box, _) and wire.attached_to.has(box)
+}
