@@ -8,6 +8,7 @@ import ./core/diagram as diagrams
 import ./core/geometry
 import ./core/layout as layouts { Layout }
 import ./core/rules
+import ./core/slider as sliders { Slider }
 
 pub type Coordinate = geometry.Coordinate
 pub type Axis = geometry.Axis
@@ -25,11 +26,20 @@ pub type Line = diagrams.Line
 pub type Clearances = diagrams.Clearances
 
 pub type Malformed = checked.Malformed
+pub type NoRoom = sliders.NoRoom
 pub type Part = layouts.Part
 pub type Side = layouts.Side
 pub type End = layouts.End
 pub type Link = rules.Link
 pub type Reason = rules.Reason
+
+// Widens each tight spot to what it should be, by moving parts to the right and down as little as
+// possible. A valid diagram stays as it is.
+pub fn spread(diagram: Diagram) -> Diagram fails Malformed | NoRoom {
+  var slider = Slider(Checked(diagram))
+  slider.spread()
+  slider.diagram()
+}
 
 // Two parts that are only `distance` apart, where the link asks for more.
 pub data TightSpot { axis: Axis, link: Link, distance: Int }

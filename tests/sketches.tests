@@ -20,16 +20,16 @@ pub fn sketch(seed: u64, spacing: Spacing) -> Diagram {
   }
 
   var diagram = Diagram { boxes: [], clearances }
-  cells = 8 + rng.below(16)
+  cells = 8 + rng.below(24)
   for _ in 0..rng.below(5) { add_box(edit diagram, container(edit rng, cells)) }
-  for _ in 0..1 + rng.below(14) { add_box(edit diagram, Box.solid(rect(edit rng, cells, 4))) }
-  for _ in 0..rng.below(60) {
+  for _ in 0..1 + rng.below(40) { add_box(edit diagram, Box.solid(rect(edit rng, cells, 4))) }
+  for _ in 0..rng.below(150) {
     diagram.wires.push(wire(edit rng, diagram.boxes, cells))
     if not is_well_formed(diagram) { _ = diagram.wires.pop() }
   }
 
   stretch(edit diagram, grid_lines(edit rng, cells, spacing), grid_lines(edit rng, cells, spacing))
-  for _ in 0..rng.below(30) {
+  for _ in 0..rng.below(60) {
     line = Line.all[rng.below(Line.all.size)]
     boxes = List.filled_by(2, _ => Int(rng.below(diagram.boxes.size)))
     if boxes[0] == boxes[1] { continue }

@@ -1,0 +1,54 @@
+import squeeze { Alignment, Box, Diagram, NoRoom, Point, Rect, spread, tight_spots }
+import ./drawings { drawing, square, wire }
+import ./promises { expect_clearances, expect_same_structure }
+import ./sketches { sketch }
+
+test "only what's in the way is moved" {
+  before = drawing([square(0, 0), square(45, 0), square(110, 0), square(300, 0), square(45, 100)])
+  after = drawing([square(0, 0), square(60, 0), square(120, 0), square(300, 0), square(45, 100)])
+  expect spread(before) == after
+}
+
+test "a container grows to give its boxes their padding" {
+  after = spread(drawing([Box.padded(Rect(0, 0, 42, 42), 8), square(1, 1)]))
+  expect after.boxes == [Box.padded(Rect(0, 0, 56, 56), 8), square(8, 8)]
+}
+
+test "a straight wire takes the box at its other end along" {
+  boxes = [square(0, 0), square(45, 0), square(45, 100)]
+  after = spread(drawing(boxes, [wire(1, 2, [(65, 40), (65, 100)])]))
+  expect after.boxes[2] == square(60, 100)
+    and after.wires[0].points == [Point(80, 40), Point(80, 100)]
+}
+
+test "a clearance that alignments rule out is explained" {
+  boxes = [square(0, 0), square(50, 0), Box.solid(Rect(0, 100, 90, 40))]
+  alignments = [Alignment { line: :left, boxes: [0, 2] }, Alignment { line: :right, boxes: [1, 2] }]
+  _ = spread(Diagram { ..drawing(boxes), alignments }) catch NoRoom.conflict(links) {
+    expect links.map(link => link.reason)
+      == [:size, :alignment, :size, :alignment, :size, :clearance]
+    expect links.sum(link => link.least) == 10
+    return
+  }
+
+  panic("it should have failed")
+}
+
+test "a diagram isn't pushed past the largest coordinate" {
+  expect spread(drawing([square(999_999_919, 0), square(999_999_960, 0)])) fails :out_of_range
+}
+
+test "spreading keeps the structure, and leaves no tight spot" {
+  before = sketch(u64(each(0..1000)), :cramped)
+  after = spread(before) catch NoRoom.conflict(links) {
+    expect links.sum(link => link.least) > 0
+    for at, link in links { expect link.to == links[(at + 1) % links.size].from }
+    return
+  }
+
+  expect_same_structure(before, after)
+  expect_clearances(before, after)
+  expect_clearances(after, after)
+  expect tight_spots(after).is_empty()
+  expect spread(after) == after
+}
