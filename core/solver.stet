@@ -40,11 +40,85 @@ pub fn push_apart(positions: [Int], gaps: [Gap]) -> List<Int> fails Conflict {
   take system.positions
 }
 
+// A distance that should be as short as possible. Gaps have to keep `high` from passing `low`.
+pub data Span { low: Int, high: Int }
+
+// Makes the total length of the first goal's spans as small as it can be, then the second's without
+// giving up any of that, and so on. What's still free to move then goes as far left as it can.
+// The anchor stays where it is, and gaps have to lead from it to every other node.
+pub fn pull_together(positions: [Int], gaps: [Gap], goals: [List<Span>], anchor: Int) -> List<Int> {
+  require gaps.all(gap => gap.slack(positions) >= 0)
+
+  var system = System.new(positions), search = Search.new(positions.size)
+  for index, gap in gaps { system.add(gap, index) }
+  for spans in goals { system.shorten(edit search, spans) }
+
+  _ = search.run(system, anchor, unlimited, _ => false)
+  drift = system.positions[anchor] - positions[anchor]
+  List.filled_by(positions.size, node => system.positions[node] - search.slack_to[node] - drift)
+}
+
+// Each span pulls its ends together with a force of 1. A node that's pulled to the right slides
+// until it presses on one that's pulled to the left, and the gaps between them then bear that
+// load. When every force is balanced, no move can shorten the total. This is minimum-cost flow by
+// successive shortest paths, where the loads are the flow and the positions are the potentials.
+fn System.shorten(edit self, edit search: Search, spans: [Span]) {
+  var forces = List.filled(@positions.size, 0), loads = List.filled(@gap_count, 0)
+  for span in spans {
+    forces[span.low] += 1
+    forces[span.high] -= 1
+  }
+
+  for start in 0..forces.size {
+    while forces[start] > 0 {
+      decreases forces[start]
+
+      end = search.run(self, start, unlimited, node => forces[node] < 0) else {
+        panic("a span's ends aren't kept in order")
+      }
+
+      @push(search, search.slack_to[end])
+      for arc in search.path_to(end) { @bear(arc, edit loads) }
+      forces[end] += 1
+      forces[start] -= 1
+    }
+  }
+
+  // Any placement that keeps the loaded gaps shut is just as short, and no other is.
+  for edit arcs in @arcs {
+    for edit arc in arcs {
+      if arc.is_backward {
+        arc = Arc { ..arc, gap: @gap_count, is_backward: false }
+        @gap_count += 1
+      }
+    }
+  }
+}
+
+// Passes one unit of load along an arc. A gap can't open while it bears a load, so for that long it
+// has a backward arc too. Load that goes that way cancels the load on the gap.
+fn System.bear(edit self, arc: Arc, edit loads: [Int]) {
+  loads[arc.gap] += if arc.is_backward { -1 } else { 1 }
+  if arc.is_backward and loads[arc.gap] == 0 {
+    @arcs[arc.from].retain(other => other != arc)
+  } else if not arc.is_backward and loads[arc.gap] == 1 {
+    backward = Arc {
+      from: arc.to,
+      to: arc.from,
+      least: -arc.least,
+      gap: arc.gap,
+      is_backward: true,
+    }
+
+    @arcs[arc.to].push(backward)
+  }
+}
+
 // Pushing the node `from` moves the node `to`, once the slack between them is used up.
-data Arc { from: Int, to: Int, least: Int, gap: Int }
+data Arc { from: Int, to: Int, least: Int, gap: Int, is_backward: Bool = false }
 
 // Every arc holds at all times, so no slack is negative.
-type System { positions: List<Int>, arcs: List<List<Arc>> }
+type System { positions: List<Int>, arcs: List<List<Arc>>, gap_count: Size = 0 }
 
 fn System.new(positions: [Int]) -> System {
   System { positions: copy positions, arcs: List.filled(positions.size, List<Arc>()) }
@@ -52,6 +126,7 @@ fn System.new(positions: [Int]) -> System {
 
 fn System.add(edit self, gap: Gap, index: Int) {
   @arcs[gap.from].push(Arc { from: gap.from, to: gap.to, least: gap.least, gap: index })
+  @gap_count += 1
 }
 
 // Moves the node that the search started from, and whatever is in its way. The search has to have
@@ -59,6 +134,8 @@ fn System.add(edit self, gap: Gap, index: Int) {
 fn System.push(edit self, search: Search, distance: Int) {
   for node in search.reached { @positions[node] += distance - search.slack_to[node] }
 }
+
+const unlimited = Int.max_value()
 
 // Dijkstra's search. It's reused, so that a run only costs as much as the part that it visits.
 type Search {
