@@ -33,6 +33,37 @@ pub type End = layouts.End
 pub type Link = rules.Link
 pub type Reason = rules.Reason
 
+// Which ways to compact. The axis that goes first gets the first pick of the empty space.
+pub type Axes = width_first | height_first | width_only | height_only
+
+pub data Options {
+  axes: Axes = :width_first,
+  // Leaves tight spots as tight as they are, where they'd otherwise be spread out first. Then no
+  // diagram grows, and none fails with NoRoom.
+  keep_tight_spots: Bool = false,
+}
+
+pub data Compacted { diagram: Diagram }
+
+// Slides the parts together toward the drawing's top left corner, which stays where it is. On each
+// axis the drawing's size comes first, then the containers' sizes, and then the wires' lengths.
+pub fn compact(diagram: Diagram, options: Options = Options {}) -> Compacted
+    fails Malformed | NoRoom {
+  var slider = Slider(Checked(diagram))
+  if not options.keep_tight_spots { slider.spread() }
+  slider.compact(in_order(options.axes))
+  Compacted { diagram: slider.diagram() }
+}
+
+fn in_order(axes: Axes) -> List<Axis> {
+  match axes {
+    :width_first => [:x, :y]
+    :height_first => [:y, :x]
+    :width_only => [:x]
+    :height_only => [:y]
+  }
+}
+
 // Widens each tight spot to what it should be, by moving parts to the right and down as little as
 // possible. A valid diagram stays as it is.
 pub fn spread(diagram: Diagram) -> Diagram fails Malformed | NoRoom {

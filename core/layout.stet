@@ -7,6 +7,7 @@
 import ./checked { Checked }
 import ./diagram { Box, Diagram, Wire }
 import ./geometry { Axis, Point, Rect }
+import ./solver { Span }
 
 pub type Side = left | top | right | bottom
 pub type End = from | to
@@ -156,6 +157,27 @@ pub fn Layout.shapes(self, axis: Axis) -> List<Rect> {
     position = track.positions[index]
     (first, second) = track.bars[index].ends
     Rect.between(Point(position, across[first]), Point(position, across[second]))
+  })
+}
+
+// Returns the distance across each container, which is between the same bars on either axis.
+pub fn Layout.container_spans(self) -> List<Span> {
+  var spans = List<Span>()
+  for index, box in @original.boxes {
+    if box.is_container() {
+      spans.push(Span { low: low_side(index), high: high_side(index) })
+    }
+  }
+
+  spans
+}
+
+// Returns the length of each segment that runs along this axis. Those are the other axis's bars.
+pub fn Layout.wire_spans(self, axis: Axis) -> List<Span> {
+  positions = @track(axis).positions
+  @track(axis.other()).bars.filter(bar => bar.part is :segment(_, _)).map(bar => {
+    (a, b) = bar.ends
+    if positions[a] < positions[b] { Span { low: a, high: b } } else { Span { low: b, high: a } }
   })
 }
 

@@ -3,9 +3,9 @@
 import ./checked { Checked }
 import ./diagram { Diagram }
 import ./geometry { Axis, max_coordinate }
-import ./layout { Layout }
+import ./layout { Layout, Track }
 import ./rules { Link, Rule }
-import ./solver
+import ./solver { Gap, Span }
 
 // A conflict is a loop of links that asks for more room than its rigid parts can give.
 pub type NoRoom = conflict(List<Link>) | out_of_range
@@ -53,4 +53,63 @@ pub fn Slider.spread(edit self) fails NoRoom {
     if positions.any(position => position > max_coordinate) { fail :out_of_range }
     track.positions = positions
   }
+}
+
+// Compacts along each of these axes in turn, until nothing moves. That has to happen, since a pass
+// only moves bars to a placement that ranks higher, and leaves the other axis as it was.
+pub fn Slider.compact(edit self, axes: [Axis]) {
+  if @layout.original.boxes.is_empty() { return }
+
+  // A pass leaves its own axis settled, but may free bars on the other.
+  var settled = 0, turn = 0
+  while settled < axes.size {
+    settled = if @compact_once(axes[turn]) { 1 } else { settled + 1 }
+    turn = (turn + 1) % axes.size
+  }
+}
+
+// Makes the drawing as small as it can be on one axis, then the containers, and then the wires.
+// Returns whether anything moved.
+fn Slider.compact_once(edit self, axis: Axis) -> Bool {
+  page = Page(@layout.track(axis), @rules(axis))
+  goals: List<List<Span>> = [
+    [Span { low: page.start, high: page.finish }],
+    @layout.container_spans(),
+    @layout.wire_spans(axis),
+  ]
+
+  placed = solver.pull_together(page.positions, page.gaps, goals, page.start)
+  @layout.track(axis).positions = placed[..page.start]
+  placed != page.positions
+}
+
+// The bars of one axis, followed by two more nodes for the drawing's edges. The first gaps are the
+// rules', with any tight spots taken as they are, and the rest keep the bars between those edges.
+data Page { positions: List<Int>, gaps: List<Gap>, start: Int, finish: Int }
+
+fn Page.new(track: Track, wanted: [Rule]) -> Page {
+  positions = track.positions
+  var gaps = wanted.map(rule => rule.gap.eased(positions))
+
+  // Most bars are kept on the page by another bar, and a wire's end is by its box. Leaving those
+  // out keeps the solver's searches short.
+  var has_before = track.bars.map(bar => bar.part is :end(_, _))
+  var has_after = copy has_before
+  for gap in gaps {
+    if gap.least > 0 {
+      has_after[gap.from] = true
+      has_before[gap.to] = true
+    }
+  }
+
+  start = positions.size
+  finish = start + 1
+  for bar in 0..positions.size {
+    if not has_before[bar] { gaps.push(Gap { from: start, to: bar, least: 0 }) }
+    if not has_after[bar] { gaps.push(Gap { from: bar, to: finish, least: 0 }) }
+  }
+
+  lowest = positions.min() else panic("an empty diagram has no page")
+  highest = positions.max() else panic("an empty diagram has no page")
+  Page { positions: positions + [lowest, highest], gaps, start, finish }
 }

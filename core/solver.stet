@@ -13,6 +13,11 @@ pub data Conflict { gaps: List<Int> }
 
 pub fn Gap.slack(self, positions: [Int]) -> Int { positions[@to] - positions[@from] - @least }
 
+// Returns the gap, asking for no more than it has.
+pub fn Gap.eased(self, positions: [Int]) -> Gap {
+  Gap { ..self, least: min(@least, positions[@to] - positions[@from]) }
+}
+
 // Moves each node to the right by as little as will make every gap hold.
 pub fn push_apart(positions: [Int], gaps: [Gap]) -> List<Int> fails Conflict {
   var system = System.new(positions), unmet = List<Int>()

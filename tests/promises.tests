@@ -184,3 +184,16 @@ fn skews(alignment: Alignment, diagram: Diagram) -> List<Int> {
 
   positions.map(position => position - positions[0])
 }
+
+pub fn expect_no_larger(before: Diagram, after: Diagram) {
+  for is_vertical in [true, false] {
+    expect extent(after, is_vertical) <= extent(before, is_vertical)
+  }
+}
+
+// The distance between the outermost lines, which is the width if they're the vertical ones.
+pub fn extent(diagram: Diagram, is_vertical: Bool) -> Int {
+  positions =
+    lines(diagram).filter(line => line.is_vertical == is_vertical).map(line => line.at).sorted()
+  positions[positions.size - 1] - positions[0]
+}
