@@ -43,7 +43,10 @@ pub data Options {
   keep_tight_spots: Bool = false,
 }
 
-pub data Compacted { diagram: Diagram }
+// A chain runs from one edge of the drawing to the opposite one. Its parts are all as close as
+// they're allowed to be, so its links add up to the width or the height. An axis that wasn't
+// compacted has an empty chain.
+pub data Compacted { diagram: Diagram, width_chain: List<Link>, height_chain: List<Link> }
 
 // Slides the parts together toward the drawing's top left corner, which stays where it is. On each
 // axis the drawing's size comes first, then the containers' sizes, and then the wires' lengths.
@@ -51,8 +54,13 @@ pub fn compact(diagram: Diagram, options: Options = Options {}) -> Compacted
     fails Malformed | NoRoom {
   var slider = Slider(Checked(diagram))
   if not options.keep_tight_spots { slider.spread() }
-  slider.compact(in_order(options.axes))
-  Compacted { diagram: slider.diagram() }
+  axes = in_order(options.axes)
+  slider.compact(axes)
+  Compacted {
+    diagram: slider.diagram(),
+    width_chain: if axes.has(:x) { slider.chain(:x) } else { [] },
+    height_chain: if axes.has(:y) { slider.chain(:y) } else { [] },
+  }
 }
 
 fn in_order(axes: Axes) -> List<Axis> {

@@ -14,6 +14,7 @@ pub table Reason | phrase: Str {
   attachment     | "a wire's attachment"
   alignment      | "an alignment"
   junction       | "wires that touch"
+  order          | "the order that they started in"
 }
 
 // `to` has to be at least `least` to the right of `from`, or below it. Parts that move as one can

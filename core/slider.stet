@@ -29,9 +29,11 @@ pub type Slider {
 
 pub fn Slider.new(checked: Checked) -> Slider {
   layout = Layout(checked)
-  kept_x = rules.of(layout, :x).filter(rule => rule.is_facing)
-  kept_y = rules.of(layout, :y).filter(rule => rule.is_facing)
-  Slider { layout, kept_x, kept_y }
+  Slider { layout, kept_x: rules_to_keep(layout, :x), kept_y: rules_to_keep(layout, :y) }
+}
+
+fn rules_to_keep(layout: Layout, axis: Axis) -> List<Rule> {
+  rules.of(layout, axis).filter(rule => rule.is_facing).map(rule => Rule { ..rule, reason: :order })
 }
 
 pub fn Slider.diagram(self) -> Diagram { @layout.diagram() }
@@ -81,6 +83,26 @@ fn Slider.compact_once(edit self, axis: Axis) -> Bool {
   placed = solver.pull_together(page.positions, page.gaps, goals, page.start)
   @layout.track(axis).positions = placed[..page.start]
   placed != page.positions
+}
+
+// Returns links with no slack that reach right across the drawing. It has to have been compacted on
+// this axis. Links that only keep an earlier order are a last resort, since they can't be seen.
+pub fn Slider.chain(self, axis: Axis) -> List<Link> {
+  if @layout.original.boxes.is_empty() { return [] }
+  track = @layout.track(axis)
+  chain_across(track, rules.of(@layout, axis))
+    else chain_across(track, @rules(axis))
+    else panic("a compacted drawing has a chain")
+}
+
+fn chain_across(track: Track, wanted: [Rule]) -> List<Link>? {
+  page = Page(track, wanted)
+  path = try solver.tight_path(page.positions, page.gaps, page.start, page.finish)
+
+  // The first gap and the last are the ones at the page's edges.
+  path[1..path.size - 1].map(
+    index => Rule { ..wanted[index], gap: page.gaps[index] }.link(track.bars)
+  )
 }
 
 // The bars of one axis, followed by two more nodes for the drawing's edges. The first gaps are the

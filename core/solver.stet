@@ -45,6 +45,17 @@ pub fn push_apart(positions: [Int], gaps: [Gap]) -> List<Int> fails Conflict {
   take system.positions
 }
 
+// Returns the indexes of the fewest gaps that lead from one node to another with no slack in them.
+pub fn tight_path(positions: [Int], gaps: [Gap], from: Int, to: Int) -> List<Int>? {
+  var system = System.new(positions), search = Search.new(positions.size)
+  for index, gap in gaps {
+    if gap.slack(positions) == 0 { system.add(gap, index) }
+  }
+
+  end = try search.run(system, from, unlimited, node => node == to)
+  search.path_to(end).map(arc => arc.gap)
+}
+
 // A distance that should be as short as possible. Gaps have to keep `high` from passing `low`.
 pub data Span { low: Int, high: Int }
 
