@@ -80,6 +80,24 @@ pub fn spread(diagram: Diagram) -> Diagram fails Malformed | NoRoom {
   slider.diagram()
 }
 
+// Clears a space of this size, with clearances all round it, by moving parts to the right and down
+// as little as possible. `at` has to be an empty spot, and it becomes the space's top left corner
+// unless that's too close to something. The space is returned as a new solid box, after the others.
+pub fn open_room(diagram: Diagram, at: Point, width: Distance, height: Distance) -> Diagram
+    fails Malformed | NoRoom {
+  var seeded = Checked(diagram)
+  growth = Container { padding: Padding.all(1), min_width: width, min_height: height }
+  if not seeded.add_seed(at, growth) { fail NoRoom.occupied }
+
+  room = diagram.boxes.size
+  var slider = Slider(seeded)
+  slider.spread_around(room)
+
+  var opened = slider.diagram()
+  opened.boxes[room].container = none
+  opened
+}
+
 // Two parts that are only `distance` apart, where the link asks for more.
 pub data TightSpot { axis: Axis, link: Link, distance: Int }
 

@@ -1,6 +1,6 @@
 // Refuses a diagram that's malformed, and works out which container each box is in.
 
-import ./diagram { Alignment, Box, Diagram, Line, Wire }
+import ./diagram { Alignment, Box, Container, Diagram, Line, Wire }
 import ./geometry { Point, Rect }
 import ./nearby
 
@@ -56,6 +56,22 @@ pub fn Checked.new(diagram: Diagram) -> Checked fails Malformed {
   parents = find_parents(boxes)
   check_routes(boxes, wires)
   Checked { diagram: Diagram { ..diagram, wires }, parents }
+}
+
+// Adds a container that's only a point so far, as the last box. It's the one box that may be empty.
+// Returns false if a wire, a wall or a solid box is in the way.
+pub fn Checked.add_seed(edit self, at: Point, container: Container) -> Bool {
+  spot = Rect.between(at, at)
+  for wire in @diagram.wires {
+    for end in 1..wire.points.size {
+      if Rect.between(wire.points[end - 1], wire.points[end]).meets(spot) { return false }
+    }
+  }
+
+  seed = Box { rect: spot, container }
+  @parents = find_parents(@diagram.boxes + [seed]) catch _ { return false }
+  @diagram.boxes.push(seed)
+  true
 }
 
 // Drops repeated points, and those in the middle of a straight run.

@@ -3,18 +3,19 @@
 import ./checked { Checked }
 import ./diagram { Diagram }
 import ./geometry { Axis, max_coordinate }
-import ./layout { Layout, Track }
+import ./layout { Layout, Track, high_side, low_side }
 import ./rules { Link, Rule }
 import ./solver { Gap, Span }
 
 // A conflict is a loop of links that asks for more room than its rigid parts can give.
-pub type NoRoom = conflict(List<Link>) | out_of_range
+pub type NoRoom = conflict(List<Link>) | out_of_range | occupied
 
 NoRoom is Shown {
   fn text(self) -> Text {
     match self {
       :conflict(links) => "these can't all hold: {links.map(link => "{link}").join("; ")}"
       :out_of_range => "the diagram would reach past the largest coordinate, {max_coordinate}"
+      :occupied => "room can't be opened on a wire, a container's wall or a solid box"
     }
   }
 }
@@ -42,12 +43,25 @@ fn Slider.rules(self, axis: Axis) -> List<Rule> {
   rules.of(@layout, axis) + if axis == :x { @kept_x } else { @kept_y }
 }
 
-// Widens every tight spot. One pass on each axis is enough, since a pass never brings two parts
-// face to face with less than their clearance.
-pub fn Slider.spread(edit self) fails NoRoom {
+pub fn Slider.spread(edit self) fails NoRoom { @widen(_ => true) }
+
+// Gives one box its size and its clearances, and leaves other tight spots as they are.
+pub fn Slider.spread_around(edit self, box: Int) fails NoRoom {
+  @widen(bar => bar == low_side(box) or bar == high_side(box))
+}
+
+// Widens the tight spots next to the chosen bars. One pass on each axis is enough, since a pass
+// never brings two parts face to face with less than their clearance.
+fn Slider.widen(edit self, is_chosen: fn(Int) -> Bool) fails NoRoom {
   for axis in Axis.all {
-    wanted = @rules(axis)
+    var wanted = @rules(axis)
     edit track = @layout.track(axis)
+    for edit rule in wanted {
+      if not is_chosen(rule.gap.from) and not is_chosen(rule.gap.to) {
+        rule.gap = rule.gap.eased(track.positions)
+      }
+    }
+
     positions = solver.push_apart(track.positions, wanted.map(rule => rule.gap)) catch conflict {
       fail :conflict(conflict.gaps.map(index => wanted[index].link(track.bars)))
     }

@@ -1,0 +1,71 @@
+import random
+import squeeze { Box, Diagram, NoRoom, Point, Rect, open_room, tight_spots }
+import ./drawings { drawing, square, wire }
+import ./promises { expect_clearances, expect_no_tighter, expect_same_structure }
+import ./sketches { sketch }
+
+expect open_room(drawing([]), Point(3, 4), 40, 40) == drawing([square(3, 4)])
+
+test "room opens between two boxes, and their wire stretches past it" {
+  before = drawing([square(0, 0), square(60, 0), square(0, 200)], [wire(0, 1, [(40, 5), (60, 5)])])
+  after = open_room(before, Point(50, 20), 40, 40)
+  expect after.boxes == [square(0, 0), square(120, 0), square(0, 200), square(60, 20)]
+  expect after.wires == [wire(0, 1, [(40, 5), (120, 5)])]
+}
+
+test "room inside a container makes it grow" {
+  after =
+    open_room(drawing([Box.padded(Rect(0, 0, 56, 56), 8), square(8, 8)]), Point(20, 50), 40, 40)
+  expect after.boxes == [Box.padded(Rect(0, 0, 68, 116), 8), square(8, 8), square(20, 68)]
+}
+
+test "tight spots elsewhere are left alone" {
+  after = open_room(drawing([square(0, 0), square(45, 0)]), Point(0, 100), 40, 40)
+  expect after.boxes == [square(0, 0), square(45, 0), square(0, 100)]
+}
+
+test "room can't be opened on top of something" {
+  boxes = [square(0, 0), square(100, 0), Box.padded(Rect(0, 100, 50, 50), 8)]
+  before = drawing(boxes, [wire(0, 1, [(40, 20), (100, 20)])])
+  spot = each(Point(5, 5), Point(40, 5), Point(70, 20), Point(50, 120))
+  expect open_room(before, spot, 1, 1) fails :occupied
+}
+
+test "the room between two wires that are fixed to a box is limited" {
+  wires = [wire(0, 1, [(40, 5), (100, 5)]), wire(0, 1, [(40, 35), (100, 35)])]
+  before = drawing([square(0, 0), square(100, 0)], wires)
+  expect open_room(before, Point(70, 15), 5, 10).boxes[2].rect == Rect(70, 15, 5, 10)
+  expect open_room(before, Point(70, 15), 5, 11) fails :conflict(_)
+}
+
+test "opening room keeps every promise" {
+  seed = each(0..2000)
+  is_valid = seed % 2 == 0
+  before = sketch(u64(seed), if is_valid { :roomy } else { :cramped })
+  bounds = before.bounds() else panic("a sketch has a box")
+  var rng = random.new(u64(seed))
+  at = Point(bounds.left + rng.below(bounds.width()), bounds.top + rng.below(bounds.height()))
+  (width, height) = (1 + rng.below(60), 1 + rng.below(60))
+
+  opened = open_room(before, at, width, height) catch NoRoom.occupied | NoRoom.conflict(_) {
+    return
+  }
+
+  room = opened.boxes[before.boxes.size]
+  expect room == Box.solid(Rect(room.rect.left, room.rect.top, width, height))
+  for index, box in before.boxes {
+    expect opened.boxes[index].rect.encloses(room.rect) == box.rect.encloses(Rect.between(at, at))
+  }
+
+  after = Diagram { ..opened, boxes: opened.boxes[..before.boxes.size] }
+  expect_same_structure(before, after)
+  expect_no_tighter(before, after)
+  for spot in tight_spots(opened) {
+    expect not is_valid
+    expect [spot.link.from, spot.link.to].all(
+      part => not (part is :side(box, _) and box == before.boxes.size)
+    )
+  }
+
+  if is_valid { expect_clearances(opened, opened) }
+}
