@@ -1,0 +1,103 @@
+// Compacts large diagrams of several shapes, and says how long each took. An argument sets roughly
+// how many boxes each one has.
+
+import random
+import squeeze { Box, Clearances, Diagram, Point, Rect, Wire }
+
+const clearances = Clearances { box_to_box: 20, box_to_wire: 10, wire_to_wire: 6 }
+const cell = 200
+
+// Boxes of uneven sizes, loosely in rows and columns, with most neighbors wired together. Every
+// other block of 4 by 4 is in a container.
+fn mesh(columns: Int, rows: Int) -> Diagram {
+  var rng = random.new(1), boxes = List<Box>(), wires = List<Wire>()
+  for index in 0..columns * rows {
+    x = index % columns * cell + 30 + rng.below(50)
+    y = index / columns * cell + 30 + rng.below(50)
+    boxes.push(Box.solid(Rect(x, y, 30 + rng.below(60), 30 + rng.below(60))))
+  }
+
+  for index, box in boxes {
+    a = box.rect
+    if index % columns + 1 < columns and rng.below(4) > 0 {
+      b = boxes[index + 1].rect
+      x = (index % columns + 1) * cell - 15
+      points = [
+        Point(a.right, a.top + 15),
+        Point(x, a.top + 15),
+        Point(x, b.top + 15),
+        Point(b.left, b.top + 15),
+      ]
+      wires.push(Wire { from: index, to: index + 1, points })
+    }
+
+    if index + columns < boxes.size and rng.below(4) > 0 {
+      b = boxes[index + columns].rect
+      y = (index / columns + 1) * cell - 15
+      points = [
+        Point(a.left + 15, a.bottom),
+        Point(a.left + 15, y),
+        Point(b.left + 15, y),
+        Point(b.left + 15, b.top),
+      ]
+      wires.push(Wire { from: index, to: index + columns, points })
+    }
+  }
+
+  for column in 0..columns - 3 by 8 {
+    for row in 0..rows - 3 by 8 {
+      boxes.push(
+        Box.padded(Rect(column * cell + 10, row * cell + 10, 4 * cell - 10, 4 * cell - 10), 10)
+      )
+    }
+  }
+
+  Diagram { boxes, wires, clearances }
+}
+
+// One column of boxes, with each box in its top half wired around the side to one in the bottom.
+fn bundle(count: Int) -> Diagram {
+  boxes = List.filled_by(count, row => Box.solid(Rect(0, row * cell, 40, 40)))
+  wires = List.filled_by(count / 2, from => {
+    to = from + count / 2
+    (x, top, bottom) = (100 + 20 * from, from * cell + 20, to * cell + 20)
+    Wire { from, to, points: [Point(40, top), Point(x, top), Point(x, bottom), Point(40, bottom)] }
+  })
+
+  Diagram { boxes, wires, clearances }
+}
+
+fn run(name: Str, diagram: Diagram) {
+  started = Clock.monotonic()
+  compacted = squeeze.compact(diagram)
+  took = Clock.monotonic() - started
+
+  before = diagram.bounds() else panic("there are no boxes")
+  after = compacted.diagram.bounds() else panic("the boxes were lost")
+  if not squeeze.tight_spots(compacted.diagram).is_empty() { panic("{name} has tight spots") }
+  if compacted.width_chain.sum(link => link.least) != after.width() {
+    panic("{name} has a bad chain")
+  }
+
+  if squeeze.tight_spots(diagram).is_empty() and before.union(after) != before {
+    panic("{name} grew")
+  }
+
+  counts = "{diagram.boxes.size} boxes and {diagram.wires.size} wires"
+  sizes = "{before.width()} by {before.height()} to {after.width()} by {after.height()}"
+  Console.print("{name}: {counts}, from {sizes}, in {took.ms()} ms")
+}
+
+fn main() {
+  count = Env.args().first()?.to_int() else 2500
+  square = mesh(count.isqrt(), count.isqrt())
+  run("mesh", square)
+  run("unwired", Diagram { ..square, wires: [] })
+  run("cramped", Diagram {
+    ..square,
+    clearances: Clearances { box_to_box: 150, box_to_wire: 60, wire_to_wire: 30 },
+  })
+
+  run("row", mesh(count, 1))
+  run("bundle", bundle(count))
+}
