@@ -57,7 +57,7 @@ pub fn compact(diagram: Diagram, options: Options = Options {}) -> Compacted
   axes = in_order(options.axes)
   slider.compact(axes)
   Compacted {
-    diagram: slider.diagram(),
+    diagram: slider.finish(),
     width_chain: if axes.has(:x) { slider.chain(:x) } else { [] },
     height_chain: if axes.has(:y) { slider.chain(:y) } else { [] },
   }
@@ -77,7 +77,7 @@ fn in_order(axes: Axes) -> List<Axis> {
 pub fn spread(diagram: Diagram) -> Diagram fails Malformed | NoRoom {
   var slider = Slider(Checked(diagram))
   slider.spread()
-  slider.diagram()
+  slider.finish()
 }
 
 // Clears a space of this size, with clearances all round it, by moving parts to the right and down
@@ -93,7 +93,7 @@ pub fn open_room(diagram: Diagram, at: Point, width: Distance, height: Distance)
   var slider = Slider(seeded)
   slider.spread_around(room)
 
-  var opened = slider.diagram()
+  var opened = slider.finish()
   opened.boxes[room].container = none
   opened
 }

@@ -2,7 +2,7 @@
 
 import ./checked { Checked }
 import ./diagram { Diagram }
-import ./geometry { Axis, max_coordinate }
+import ./geometry { Axis, Rect, max_coordinate }
 import ./layout { Layout, Track, high_side, low_side }
 import ./rules { Link, Rule }
 import ./solver { Gap, Span }
@@ -37,7 +37,15 @@ fn rules_to_keep(layout: Layout, axis: Axis) -> List<Rule> {
   rules.of(layout, axis).filter(rule => rule.is_facing).map(rule => Rule { ..rule, reason: :order })
 }
 
-pub fn Slider.diagram(self) -> Diagram { @layout.diagram() }
+fn Slider.bounds(self) -> Rect? { @layout.diagram().bounds() }
+
+// Returns the diagram as it is now, after holding it to the same standard as one that comes in.
+pub fn Slider.finish(self) -> Diagram {
+  moved = @layout.diagram()
+  checked = Checked(moved) catch problem { panic("sliding broke the diagram: {problem}") }
+  if checked.parents != @layout.parents { panic("sliding moved a box to another container") }
+  moved
+}
 
 fn Slider.rules(self, axis: Axis) -> List<Rule> {
   rules.of(@layout, axis) + if axis == :x { @kept_x } else { @kept_y }
@@ -74,7 +82,7 @@ fn Slider.widen(edit self, is_chosen: fn(Int) -> Bool) fails NoRoom {
 // Compacts along each of these axes in turn, until nothing moves. That has to happen, since a pass
 // only moves bars to a placement that ranks higher, and leaves the other axis as it was.
 pub fn Slider.compact(edit self, axes: [Axis]) {
-  if @layout.original.boxes.is_empty() { return }
+  before = @bounds() else return
 
   // A pass leaves its own axis settled, but may free bars on the other.
   var settled = 0, turn = 0
@@ -82,6 +90,8 @@ pub fn Slider.compact(edit self, axes: [Axis]) {
     settled = if @compact_once(axes[turn]) { 1 } else { settled + 1 }
     turn = (turn + 1) % axes.size
   }
+
+  if @bounds().map(after => after.union(before)) != before { panic("compacting made it grow") }
 }
 
 // Makes the drawing as small as it can be on one axis, then the containers, and then the wires.

@@ -13,6 +13,14 @@ pub data Conflict { gaps: List<Int> }
 
 pub fn Gap.slack(self, positions: [Int]) -> Int { positions[@to] - positions[@from] - @least }
 
+fn Gap.holds(self, positions: [Int]) -> Bool {
+  positions.get(@from) is some(from)
+    and positions.get(@to) is some(to)
+    and i128(to) - from >= @least
+}
+
+fn all_hold(gaps: [Gap], positions: [Int]) -> Bool { gaps.all(gap => gap.holds(positions)) }
+
 // Returns the gap, asking for no more than it has.
 pub fn Gap.eased(self, positions: [Int]) -> Gap {
   Gap { ..self, least: min(@least, positions[@to] - positions[@from]) }
@@ -20,6 +28,8 @@ pub fn Gap.eased(self, positions: [Int]) -> Gap {
 
 // Moves each node to the right by as little as will make every gap hold.
 pub fn push_apart(positions: [Int], gaps: [Gap]) -> List<Int> fails Conflict {
+  claim if succeeds { all_hold(gaps, result) }
+
   var system = System.new(positions), unmet = List<Int>()
   for index, gap in gaps {
     if gap.slack(positions) >= 0 { system.add(gap, index) } else { unmet.push(index) }
@@ -42,6 +52,7 @@ pub fn push_apart(positions: [Int], gaps: [Gap]) -> List<Int> fails Conflict {
     system.add(gap, index)
   }
 
+  if not all_hold(gaps, system.positions) { panic("pushing apart left a gap too small") }
   take system.positions
 }
 
@@ -63,7 +74,8 @@ pub data Span { low: Int, high: Int }
 // giving up any of that, and so on. What's still free to move then goes as far left as it can.
 // The anchor stays where it is, and gaps have to lead from it to every other node.
 pub fn pull_together(positions: [Int], gaps: [Gap], goals: [List<Span>], anchor: Int) -> List<Int> {
-  require gaps.all(gap => gap.slack(positions) >= 0)
+  require all_hold(gaps, positions)
+  claim all_hold(gaps, result)
 
   var system = System.new(positions), search = Search.new(positions.size)
   for index, gap in gaps { system.add(gap, index) }
@@ -71,7 +83,10 @@ pub fn pull_together(positions: [Int], gaps: [Gap], goals: [List<Span>], anchor:
 
   _ = search.run(system, anchor, unlimited, _ => false)
   drift = system.positions[anchor] - positions[anchor]
-  List.filled_by(positions.size, node => system.positions[node] - search.slack_to[node] - drift)
+  placed =
+    List.filled_by(positions.size, node => system.positions[node] - search.slack_to[node] - drift)
+  if not all_hold(gaps, placed) { panic("pulling together left a gap too small") }
+  placed
 }
 
 // Each span pulls its ends together with a force of 1. A node that's pulled to the right slides
