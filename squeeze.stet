@@ -9,6 +9,7 @@ import ./core/geometry
 import ./core/layout as layouts { Layout }
 import ./core/rules
 import ./core/slider as sliders { Slider }
+import ./core/terms { keeps_boxes, keeps_wires }
 
 pub type Coordinate = geometry.Coordinate
 pub type Axis = geometry.Axis
@@ -52,6 +53,10 @@ pub data Compacted { diagram: Diagram, width_chain: List<Link>, height_chain: Li
 // axis the drawing's size comes first, then the containers' sizes, and then the wires' lengths.
 pub fn compact(diagram: Diagram, options: Options = Options {}) -> Compacted
     fails Malformed | NoRoom {
+  claim if succeeds { keeps_boxes(diagram.boxes, result.diagram.boxes, 0) }
+  claim if succeeds { keeps_wires(diagram.wires, result.diagram.wires) }
+  claim if options.keep_tight_spots { never fails NoRoom }
+
   var slider = Slider(Checked(diagram))
   if not options.keep_tight_spots { slider.spread() }
   axes = in_order(options.axes)
@@ -75,6 +80,9 @@ fn in_order(axes: Axes) -> List<Axis> {
 // Widens each tight spot to what it should be, by moving parts to the right and down as little as
 // possible. A valid diagram stays as it is.
 pub fn spread(diagram: Diagram) -> Diagram fails Malformed | NoRoom {
+  claim if succeeds { keeps_boxes(diagram.boxes, result.boxes, 0) }
+  claim if succeeds { keeps_wires(diagram.wires, result.wires) }
+
   var slider = Slider(Checked(diagram))
   slider.spread()
   slider.finish()
@@ -85,6 +93,9 @@ pub fn spread(diagram: Diagram) -> Diagram fails Malformed | NoRoom {
 // unless that's too close to something. The space is returned as a new solid box, after the others.
 pub fn open_room(diagram: Diagram, at: Point, width: Distance, height: Distance) -> Diagram
     fails Malformed | NoRoom {
+  claim if succeeds { keeps_boxes(diagram.boxes, result.boxes, 1) }
+  claim if succeeds { keeps_wires(diagram.wires, result.wires) }
+
   var seeded = Checked(diagram)
   growth = Container { padding: Padding.all(1), min_width: width, min_height: height }
   if not seeded.add_seed(at, growth) { fail NoRoom.occupied }

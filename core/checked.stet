@@ -3,6 +3,7 @@
 import ./diagram { Alignment, Box, Container, Diagram, Line, Wire }
 import ./geometry { Point, Rect }
 import ./nearby
+import ./terms { keeps_connections }
 
 // In each of these, it isn't clear what's beside, inside or connected to what, so there would be
 // nothing definite to preserve. The numbers are positions in the diagram's lists.
@@ -37,6 +38,10 @@ pub type Checked {
 }
 
 pub fn Checked.new(diagram: Diagram) -> Checked fails Malformed {
+  claim if succeeds {
+    result.diagram.boxes == diagram.boxes and keeps_connections(diagram.wires, result.diagram.wires)
+  }
+
   boxes = diagram.boxes
   if boxes.find_where(box => box.rect.width() == 0 or box.rect.height() == 0) is some(index) {
     fail :empty_box(index)
@@ -44,6 +49,8 @@ pub fn Checked.new(diagram: Diagram) -> Checked fails Malformed {
 
   var wires = List<Wire>()
   for index, wire in diagram.wires {
+    invariant keeps_connections(diagram.wires[..index], wires)
+
     points = ends_and_bends(wire.points, index)
     if points.size < 2 or not is_attached(wire, boxes) { fail :detached_wire(index) }
     wires.push(Wire { ..wire, points })

@@ -8,6 +8,7 @@ import ./checked { Checked }
 import ./diagram { Box, Diagram, Wire }
 import ./geometry { Axis, Point, Rect }
 import ./solver { Span }
+import ./terms { is_right_angled, keeps_boxes, keeps_wires }
 
 pub type Side = left | top | right | bottom
 pub type End = from | to
@@ -68,6 +69,8 @@ pub type Layout {
 }
 
 pub fn Layout.new(checked: Checked) -> Layout {
+  claim result.original == checked.diagram
+
   diagram = checked.diagram
   var layout = Layout {
     original: diagram,
@@ -183,6 +186,8 @@ pub fn Layout.wire_spans(self, axis: Axis) -> List<Span> {
 
 // Puts the diagram back together, with everything where the bars are now.
 pub fn Layout.diagram(self) -> Diagram {
+  claim keeps_boxes(@original.boxes, result.boxes, 0) and keeps_wires(@original.wires, result.wires)
+
   boxes = @original.boxes
   wires = @original.wires
   Diagram {
@@ -201,9 +206,14 @@ fn Layout.rect_of(self, index: Int) -> Rect {
 }
 
 fn Layout.points_of(self, wire: Int) -> List<Point> {
+  claim is_right_angled(result)
+
   route = @routes[wire]
   var point = Point(0, 0), points = List<Point>()
   for step, bar in route.bars {
+    invariant is_right_angled(points)
+      and (points.is_empty() or (step > 0 and points.last() == point))
+
     axis = route.axis_of(step)
     point = point.moved_to(axis, @track(axis).positions[bar])
 
