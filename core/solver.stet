@@ -58,13 +58,39 @@ pub fn push_apart(positions: [Int], gaps: [Gap]) -> List<Int> fails Conflict {
 
 // Returns the indexes of the fewest gaps that lead from one node to another with no slack in them.
 pub fn tight_path(positions: [Int], gaps: [Gap], from: Int, to: Int) -> List<Int>? {
+  // If there's such a path, then no placement that meets the gaps has those two nodes any closer.
+  claim every other: List<Int> {
+    if result is not none and all_hold(gaps, other) { is_no_closer(other, positions, from, to) }
+  }
+
   var system = System.new(positions), search = Search.new(positions.size)
   for index, gap in gaps {
     if gap.slack(positions) == 0 { system.add(gap, index) }
   }
 
   end = try search.run(system, from, unlimited, node => node == to)
-  search.path_to(end).map(arc => arc.gap)
+  path = search.path_to(end).map(arc => arc.gap)
+
+  var reached = from
+  for index in path {
+    invariant every other: List<Int> {
+      if all_hold(gaps, other) { is_no_closer(other, positions, from, reached) }
+    }
+
+    gap = gaps[index]
+    if gap.from != reached or gap.slack(positions) != 0 { panic("the path isn't tight") }
+    reached = gap.to
+  }
+
+  if reached != to { panic("the path stops short") }
+  path
+}
+
+spec fn is_no_closer(other: [Int], positions: [Int], from: Int, to: Int) -> Bool {
+  from == to
+    or (0 <= from < min(other.size, positions.size)
+      and 0 <= to < min(other.size, positions.size)
+      and other[to] - other[from] >= positions[to] - positions[from])
 }
 
 // A distance that should be as short as possible. Gaps have to keep `high` from passing `low`.
