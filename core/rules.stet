@@ -43,7 +43,7 @@ fn for_pairs(layout: Layout, axis: Axis, pairs: [Pair]) -> List<Rule> {
   var book = Book { layout, axis, rules: [] }
   for index, box in layout.original.boxes {
     book.add_size(index, box)
-    if layout.parents[index] is some(parent) { book.add_padding(parent, index) }
+    book.add_padding(index)
   }
 
   for index, bar in layout.track(axis).bars {
@@ -87,10 +87,24 @@ fn Book.add_size(edit self, index: Int, box: Box) {
   @add(low, high, min(padding, @distance(low, high)), :padding)
 }
 
-fn Book.add_padding(edit self, parent: Int, child: Int) {
-  container = @layout.original.boxes[parent].container else panic("a parent is a container")
-  @add(low_side(parent), low_side(child), container.padding.low(@axis), :padding)
-  @add(high_side(child), high_side(parent), container.padding.high(@axis), :padding)
+// Keeps a box out of the padding of each container around it. An inner container does that for the
+// boxes that it holds, unless it's in the padding itself.
+fn Book.add_padding(edit self, box: Int) {
+  var inner = box
+  while @layout.parents[inner] is some(outer) {
+    container = @layout.original.boxes[outer].container else panic("a parent is a container")
+    low = container.padding.low(@axis)
+    if inner == box or @distance(low_side(outer), low_side(inner)) < low {
+      @add(low_side(outer), low_side(box), low, :padding)
+    }
+
+    high = container.padding.high(@axis)
+    if inner == box or @distance(high_side(inner), high_side(outer)) < high {
+      @add(high_side(box), high_side(outer), high, :padding)
+    }
+
+    inner = outer
+  }
 }
 
 // An end that slides needs no rule here. It's kept on its side by its clearance from the two walls.

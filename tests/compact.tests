@@ -111,6 +111,15 @@ test "tight spots are spread out, unless they're to be kept" {
   expect kept.boxes == [square(0, 0), square(45, 0), square(105, 0)]
 }
 
+test "a box stays out of an outer container's padding, even if its own container is in it" {
+  before = drawing([
+    Box.padded(Rect(0, 0, 300, 300), 30),
+    Box.padded(Rect(2, 2, 200, 200), 1),
+    square(90, 90),
+  ])
+  expect compact(before, Options { keep_tight_spots: true }).diagram.boxes[2] == square(30, 30)
+}
+
 test "a drawing as large as the coordinates allow" {
   before = drawing([square(-1_000_000_000, -1_000_000_000), square(999_999_960, 999_999_960)])
   expect compacted(before).bounds() == Rect(-1_000_000_000, -1_000_000_000, 40, 100)
@@ -148,7 +157,8 @@ test "a cramped drawing gets its clearances" {
 }
 
 test "keeping tight spots always works, and makes nothing larger or tighter" {
-  seed = each(0..1000)
+  // Seed 3578 once slid a box into an outer container's padding.
+  seed = each(List.filled_by(1000, seed => seed) + [3578])
   before = sketch(u64(seed), :cramped)
   after = compact(before, Options { axes: Axes.all[seed % 4], keep_tight_spots: true }).diagram
   expect_same_structure(before, after)

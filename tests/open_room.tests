@@ -39,7 +39,8 @@ test "the room between two wires that are fixed to a box is limited" {
 }
 
 test "opening room keeps every promise" {
-  seed = each(0..2000)
+  // Seed 21979 once pushed a box into an outer container's padding.
+  seed = each(List.filled_by(2000, seed => seed) + [21979])
   is_valid = seed % 2 == 0
   before = sketch(u64(seed), if is_valid { :roomy } else { :cramped })
   bounds = before.bounds() else panic("a sketch has a box")
