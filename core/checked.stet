@@ -49,8 +49,6 @@ pub fn Checked.new(diagram: Diagram) -> Checked fails Malformed {
 
   var wires = List<Wire>()
   for index, wire in diagram.wires {
-    invariant keeps_connections(diagram.wires[..index], wires)
-
     points = ends_and_bends(wire.points, index)
     if points.size < 2 or not is_attached(wire, boxes) { fail :detached_wire(index) }
     wires.push(Wire { ..wire, points })

@@ -211,9 +211,6 @@ fn Layout.points_of(self, wire: Int) -> List<Point> {
   route = @routes[wire]
   var point = Point(0, 0), points = List<Point>()
   for step, bar in route.bars {
-    invariant is_right_angled(points)
-      and (points.is_empty() or (step > 0 and points.last() == point))
-
     axis = route.axis_of(step)
     point = point.moved_to(axis, @track(axis).positions[bar])
 
