@@ -37,7 +37,7 @@ demo/main.stet is a fuller example, with a container and an alignment. Build it 
 `compact` takes the axes in turn until nothing moves. On each, it makes the drawing as small as it can be, then the containers, and then the total length of the wires. That's the best for one axis at a time, and not always the smallest area. Try `Options { axes: :height_first }` for a different shape, or `:width_only` or `:height_only`. A diagram with tight spots is spread first, on both axes, and so it may grow. `Options { keep_tight_spots: true }` leaves them as they are.
 
 ## Describing a diagram
-- **Coordinates** are whole numbers within a billion of 0, and y grows downward. Scale fractions up first. Clearances and padding are at least 1.
+- **Coordinates** are whole numbers within a billion of 0, and y grows downward. Scale fractions up first. Clearances and padding are at least 1. The types hold these ranges, so building a value outside them panics.
 - **Boxes** keep their sizes, and may not touch or overlap.
 - **Containers** are boxes that are resized to fit what lies inside them. `Box.padded(rect, 12)` makes one, and `Container` has padding for each side and a least size, to leave room for a title.
 - **Wires** run from one box's outline to another's, or back to the same one. They may cross each other and containers' walls, and may share a path. They may not enter a solid box, run along an outline or end on a corner. An end keeps its spot on a solid box unless the wire has `ends_slide: true`, and always slides along a container's wall.
@@ -48,7 +48,7 @@ Boxes and wires are known by their positions in the lists, which don't change. A
 Every call fails with `Malformed` if the diagram breaks one of those rules, and names the box, wire or alignment. One that has to push parts apart can also fail with `NoRoom`. Its `conflict` case lists the links that can't all hold, as when a third wire runs between two that are fixed too close together.
 
 ## Speed
-A diagram of 1,000 boxes and 1,400 wires takes about 0.2 s to compact, and one ten times as large about 6 s. Heavily crowded or tangled ones take up to twice that. test/large.stet measures it.
+A diagram of 1,000 boxes and 1,400 wires takes about 0.2 s to compact, and one ten times as large about 6 s. test/large.stet measures that, and also a crowded one and a tangled one, which take up to twice as long. Every pair of parts within the largest clearance of each other is looked at, so a clearance that spans most of the drawing takes quadratic time and memory.
 
 ## What's proved, checked and tested
 **Proved,** for each call of `compact`, `spread` or `open_room` that returns a diagram:

@@ -79,8 +79,8 @@ fn Slider.widen(edit self, is_chosen: fn(Int) -> Bool) fails NoRoom {
   }
 }
 
-// Compacts along each of these axes in turn, until nothing moves. That has to happen, since a pass
-// only moves bars to a placement that ranks higher, and leaves the other axis as it was.
+// Compacts along each of these axes in turn, until nothing moves. It can't go round in circles,
+// since a pass only moves bars to a strictly better placement, and leaves the other axis as it was.
 pub fn Slider.compact(edit self, axes: [Axis]) {
   before = @bounds() else return
 
