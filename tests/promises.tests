@@ -149,7 +149,7 @@ fn contact(a: Stroke, b: Stroke) -> List<Int>? {
 
 fn size(rect: Rect) -> (Int, Int) { (rect.right - rect.left, rect.bottom - rect.top) }
 
-fn is_inside(inner: Rect, outer: Rect) -> Bool {
+pub fn is_inside(inner: Rect, outer: Rect) -> Bool {
   outer.left < inner.left
     and inner.right < outer.right
     and outer.top < inner.top
@@ -169,7 +169,7 @@ fn headings(wire: Wire) -> List<(Int, Int)> {
 }
 
 // How far each box is from the first one's line, in half units.
-fn skews(alignment: Alignment, diagram: Diagram) -> List<Int> {
+pub fn skews(alignment: Alignment, diagram: Diagram) -> List<Int> {
   positions = alignment.boxes.map(index => {
     rect = diagram.boxes[index].rect
     match alignment.line {

@@ -2,12 +2,17 @@
 // cross and share a path. Then the grid's lines are moved to uneven distances.
 
 import random { Rng }
-import ../core/checked { Checked }
 import ../core/diagram { Alignment, Box, Clearances, Container, Diagram, Line, Padding, Wire }
 import ../core/geometry { Axis, Point, Rect }
+import ./faults { collide, corners, is_in_line, wire_faults }
 
-// A roomy sketch has no tight spots, and a cramped one usually has some.
-pub type Spacing = roomy | cramped
+// A roomy sketch has no tight spots, and a cramped one usually has some. In a dense one, a
+// clearance often reaches past several parts, and right through a box.
+pub table Spacing | least_step: Int | step_choices: Int {
+  roomy           | max_clearance   | 12
+  cramped         | 1               | 12
+  dense           | 1               | 3
+}
 
 const max_clearance = 8
 
@@ -24,32 +29,93 @@ pub fn sketch(seed: u64, spacing: Spacing) -> Diagram {
   for _ in 0..rng.below(5) { add_box(edit diagram, container(edit rng, cells)) }
   for _ in 0..1 + rng.below(40) { add_box(edit diagram, Box.solid(rect(edit rng, cells, 4))) }
   for _ in 0..rng.below(150) {
-    diagram.wires.push(wire(edit rng, diagram.boxes, cells))
-    if not is_well_formed(diagram) { _ = diagram.wires.pop() }
+    drawn = wire(edit rng, diagram.boxes, cells)
+    if wire_faults(0, drawn, diagram.boxes).is_empty() {
+      diagram.wires.push(Wire { ..drawn, points: corners(drawn.points) })
+    }
   }
 
   stretch(edit diagram, grid_lines(edit rng, cells, spacing), grid_lines(edit rng, cells, spacing))
   for _ in 0..rng.below(60) {
     line = Line.all[rng.below(Line.all.size)]
-    boxes = List.filled_by(2, _ => Int(rng.below(diagram.boxes.size)))
-    if boxes[0] == boxes[1] { continue }
-    diagram.alignments.push(Alignment { line, boxes })
-    if not is_well_formed(diagram) { _ = diagram.alignments.pop() }
+    count = if spacing == :dense { rng.below(4) } else { 2 }
+    boxes = List.filled_by(count, _ => Int(rng.below(diagram.boxes.size)))
+    if count == 2 and boxes[0] == boxes[1] { continue }
+    alignment = Alignment { line, boxes }
+    if is_in_line(alignment, diagram) { diagram.alignments.push(alignment) }
   }
 
-  Checked(diagram).diagram catch problem { panic("the sketch is malformed: {problem}") }
+  diagram
 }
 
-fn is_well_formed(diagram: Diagram) -> Bool {
-  _ = Checked(diagram) catch _ { return false }
-  true
+// Returns the diagram with one careless edit, which may or may not leave it well formed.
+pub fn damaged(diagram: Diagram, seed: u64) -> Diagram {
+  var rng = random.new(seed), edited = copy diagram
+  count = diagram.boxes.size
+  box = rng.below(count)
+  rect = diagram.boxes[box].rect
+  nudged = Rect.between(
+    nudge(edit rng, Point(rect.left, rect.top)),
+    nudge(edit rng, Point(rect.right, rect.bottom)),
+  )
+
+  match rng.below(6) {
+    0 => edited.boxes[box].rect = nudged
+    1 => edited.boxes.push(Box.padded(nudged, 1))
+    2 => edited.boxes[box].container = none
+    3 => edited.alignments.push(Alignment {
+      line: Line.all[rng.below(Line.all.size)],
+      boxes: List.filled_by(rng.below(4), _ => rng.below(count + 2) - 1),
+    })
+    else => if diagram.wires.size > 0 {
+      damage_wire(edit rng, edit edited.wires[rng.below(diagram.wires.size)], count)
+    }
+  }
+
+  edited
+}
+
+fn damage_wire(edit rng: Rng, edit wire: Wire, box_count: Int) {
+  at = rng.below(wire.points.size - 1)
+  (start, end) = (wire.points[at], wire.points[at + 1])
+  match rng.below(8) {
+    0 => wire.to = rng.below(box_count + 2) - 1
+    1 => wire.points.truncate(at)
+    2 => wire.points.insert(at + 1, nudge(edit rng, end))
+    3 => wire.points[at] = nudge(edit rng, start)
+    else => {
+      // This slides a whole segment sideways.
+      axis = if start.x == end.x { Axis.x } else { Axis.y }
+      position = start.on(axis) + rng.below(13) - 6
+      wire.points[at] = start.moved_to(axis, position)
+      wire.points[at + 1] = end.moved_to(axis, position)
+    }
+  }
+}
+
+fn nudge(edit rng: Rng, point: Point) -> Point {
+  Point(point.x + rng.below(5) - 2, point.y + rng.below(5) - 2)
+}
+
+// Returns the same drawing, with repeated points and points in the middle of straight runs.
+pub fn with_idle_points(diagram: Diagram, seed: u64) -> Diagram {
+  var rng = random.new(seed), padded = copy diagram
+  for edit wire in padded.wires {
+    for _ in 0..rng.below(5) {
+      at = rng.below(wire.points.size - 1)
+      run = Rect.between(wire.points[at], wire.points[at + 1])
+      idle = Point(run.left + rng.below(run.width() + 1), run.top + rng.below(run.height() + 1))
+      wire.points.insert(at + 1, idle)
+    }
+  }
+
+  padded
 }
 
 fn distance(edit rng: Rng) -> Int { 1 + rng.below(max_clearance) }
 
 fn add_box(edit diagram: Diagram, box: Box) {
-  diagram.boxes.push(box)
-  if not is_well_formed(diagram) { _ = diagram.boxes.pop() }
+  if not diagram.boxes.any(other => collide(box, other)) { diagram.boxes.push(box) }
 }
 
 fn rect(edit rng: Rng, cells: Int, max_size: Int) -> Rect {
@@ -103,11 +169,10 @@ fn wire(edit rng: Rng, boxes: [Box], cells: Int) -> Wire {
 }
 
 fn grid_lines(edit rng: Rng, cells: Int, spacing: Spacing) -> List<Int> {
-  least = if spacing == :roomy { max_clearance } else { 1 }
   var position = rng.below(200) - 100, lines = List<Int>()
   for _ in 0..=cells {
     lines.push(position)
-    position += least + rng.below(12)
+    position += spacing.least_step + rng.below(spacing.step_choices)
   }
 
   lines
