@@ -16,6 +16,7 @@
 
 ## Other rules that a user would notice
 - Two parallel sides or segments face each other if they overlap when seen along an axis, even if only their ends are level, and whatever lies between them.
+- A wire's end faces parts too, but only those behind it, on the side away from its wire. It keeps a wire's clearances from them, even through a wall or a box. So with `wire_to_wire` at 10, a wire that ends on the inside of a container's wall and another that passes 4 outside that wall are a tight spot.
 - Parts that are corner to corner may be closer than their clearance in a valid drawing. They're never brought closer than that, or slid past each other with less than the clearance to spare.
 - Three things may also be closer than their clearance, and are never made tighter: the two halves of a jog in a wire, two wires where they're fixed to the same box, and a wire's end and the corner of its own box.
 - Wires that touch or share a path go on doing so. They aren't pulled apart, since that would add or remove a crossing.

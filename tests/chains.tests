@@ -33,7 +33,7 @@ test "a chain crosses the whole drawing, and each of its links is real" {
   before = sketch(u64(seed), if seed % 3 == 0 { :cramped } else { :roomy })
   after = compact(before, Options { axes: Axes.all[seed % 2], keep_tight_spots: true })
   for (chain, is_x) in [(after.width_chain, true), (after.height_chain, false)] {
-    expect chain.sum(link => link.least) == extent(after.diagram, is_x)
+    expect chain.sum(link => link.least) == extent(after.diagram, if is_x { :x } else { :y })
     for at, link in chain {
       if at > 0 { expect link.from == chain[at - 1].to }
       expect locate(after.diagram, link.to, is_x).at - locate(after.diagram, link.from, is_x).at

@@ -4,7 +4,7 @@ import squeeze {
 }
 import ./drawings { drawing, square, wire }
 import ./promises { expect_clearances, expect_no_larger, expect_no_tighter, expect_same_structure }
-import ./sketches { sketch }
+import ./sketches { Spacing, sketch }
 
 fn compacted(diagram: Diagram, axes: Axes = :width_first) -> Diagram {
   compact(diagram, Options { axes }).diagram
@@ -134,7 +134,10 @@ test "compacting a valid drawing keeps every promise" {
 
 test "so does compacting one that's only just valid" {
   seed = each(0..1000)
-  before = spread(sketch(u64(seed), :cramped)) catch NoRoom.conflict(_) { return }
+  before = spread(sketch(u64(seed), each(Spacing.cramped, :dense))) catch NoRoom.conflict(_) {
+    return
+  }
+
   expect_promises(before, Axes.all[seed % 4])
 }
 
@@ -149,7 +152,7 @@ fn expect_promises(before: Diagram, axes: Axes) {
 
 test "a cramped drawing gets its clearances" {
   seed = each(0..1000)
-  before = sketch(u64(seed), :cramped)
+  before = sketch(u64(seed), each(Spacing.cramped, :dense))
   after = compacted(before, Axes.all[seed % 4]) catch NoRoom.conflict(_) { return }
   expect_same_structure(before, after)
   expect_clearances(before, after)
@@ -159,7 +162,7 @@ test "a cramped drawing gets its clearances" {
 test "keeping tight spots always works, and makes nothing larger or tighter" {
   // Seed 3578 once slid a box into an outer container's padding.
   seed = each(List.filled_by(1000, seed => seed) + [3578])
-  before = sketch(u64(seed), :cramped)
+  before = sketch(u64(seed), each(Spacing.cramped, :dense))
   after = compact(before, Options { axes: Axes.all[seed % 4], keep_tight_spots: true }).diagram
   expect_same_structure(before, after)
   expect_no_tighter(before, after)

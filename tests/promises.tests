@@ -1,7 +1,8 @@
 // The spec's promises, checked the slow way, over every pair of parts. This is written from the
 // spec's words and calls none of the package's logic, so that it doesn't share its mistakes.
 
-import squeeze { Alignment, Diagram, Point, Rect, Wire }
+import squeeze { Alignment, Axis, Diagram, Point, Rect, Wire }
+import ./parts { Stroke, clearance, is_inside, least_size, may_be_close, miss, padding, strokes }
 
 // Whatever was beside, inside or connected to something still is.
 pub fn expect_same_structure(before: Diagram, after: Diagram) {
@@ -21,6 +22,7 @@ pub fn expect_same_structure(before: Diagram, after: Diagram) {
   for index, wire in before.wires {
     moved = after.wires[index]
     expect moved.from == wire.from and moved.to == wire.to and headings(moved) == headings(wire)
+    expect moved.ends_slide == wire.ends_slide
     last = wire.points.size - 1
     for (box, point) in [(wire.from, 0), (wire.to, last)] {
       was = offsets(wire.points[point], before.boxes[box].rect)
@@ -53,108 +55,45 @@ pub fn expect_no_tighter(before: Diagram, after: Diagram) {
 }
 
 fn expect_gaps(before: Diagram, after: Diagram, least: fn(Int, Int) -> Int) {
-  old_lines = lines(before)
-  new_lines = lines(after)
-  for i, a in old_lines {
-    for j, b in old_lines {
-      if a.is_vertical == b.is_vertical and a.at < b.at and max(a.from, b.from) < min(a.to, b.to) {
-        expect new_lines[j].at - new_lines[i].at >= least(clearance(before, a, b), b.at - a.at)
+  for axis in Axis.all {
+    was = strokes(before, axis)
+    now = strokes(after, axis)
+    for i, a in was {
+      for j, b in was {
+        if a.at < b.at and miss(a, b) <= 0 {
+          expect now[j].at - now[i].at >= least(room_between(before, a, b), b.at - a.at)
+        }
+
+        // Parts that end up within their clearance, even corner to corner, weren't brought there.
+        if clearance(after, now[i], now[j]) is some(wanted) {
+          expect now[j].at - now[i].at >= min(wanted, b.at - a.at)
+        }
       }
     }
   }
 }
 
-// A box's side, or a wire's segment with the boxes that it's fixed to.
-type Owner = low_side(Int) | high_side(Int) | wire(List<Int>)
-
-data Stroke { owner: Owner, is_vertical: Bool, at: Int, from: Int, to: Int }
-
-fn clearance(diagram: Diagram, a: Stroke, b: Stroke) -> Int {
-  clearances = diagram.clearances
-  match (a.owner, b.owner) {
-    (:wire(boxes), :wire(others)) => if boxes.any(box => others.has(box)) {
-      1
-    } else {
-      clearances.wire_to_wire
-    }
-    (:wire(_), _) | (_, :wire(_)) => clearances.box_to_wire
-    (:high_side(_), :low_side(_)) => clearances.box_to_box
-    (:low_side(outer), :low_side(inner)) => match paddings(diagram, outer, inner) {
-      some([left, top, _, _]) => if a.is_vertical { left } else { top }
-      else => 1
-    }
-    (:high_side(inner), :high_side(outer)) => match paddings(diagram, outer, inner) {
-      some([_, _, right, bottom]) => if a.is_vertical { right } else { bottom }
-      else => 1
-    }
-    (:low_side(box), :high_side(other)) => match diagram.boxes[box].container {
-      some(container) if box == other => if a.is_vertical {
-        container.min_width
-      } else {
-        container.min_height
-      }
-      else => 1
-    }
-  }
+// Parts that no clearance, padding or least size applies to still keep their order.
+fn room_between(diagram: Diagram, a: Stroke, b: Stroke) -> Int {
+  wanted = clearance(diagram, a, b)
+    else return padding(diagram, a, b) else least_size(diagram, a, b) else 1
+  if may_be_close(a, b) { min(wanted, b.at - a.at) } else { wanted }
 }
 
-fn paddings(diagram: Diagram, outer: Int, inner: Int) -> List<Int>? {
-  if not is_inside(diagram.boxes[inner].rect, diagram.boxes[outer].rect) { return none }
-  padding = try diagram.boxes[outer].container?.padding
-  [padding.left, padding.top, padding.right, padding.bottom]
-}
-
-fn lines(diagram: Diagram) -> List<Stroke> {
-  var all = List<Stroke>()
-  for index, box in diagram.boxes {
-    Rect { left, top, right, bottom } = box.rect
-    all.push(stroke(:low_side(index), Point(left, top), Point(left, bottom)))
-    all.push(stroke(:high_side(index), Point(right, top), Point(right, bottom)))
-    all.push(stroke(:low_side(index), Point(left, top), Point(right, top)))
-    all.push(stroke(:high_side(index), Point(left, bottom), Point(right, bottom)))
-  }
-
-  for wire in diagram.wires {
-    for at in 1..wire.points.size {
-      var fixed_to = List<Int>()
-      if at == 1 { fixed_to.push(wire.from) }
-      if at == wire.points.size - 1 { fixed_to.push(wire.to) }
-      fixed_to.retain(box => not wire.ends_slide and diagram.boxes[box].container is none)
-      all.push(stroke(:wire(fixed_to), wire.points[at - 1], wire.points[at]))
-    }
-  }
-
-  all
-}
-
-fn stroke(take owner: Owner, a: Point, b: Point) -> Stroke {
-  expect (a.x == b.x) != (a.y == b.y)
-  if a.x == b.x {
-    Stroke { owner, is_vertical: true, at: a.x, from: min(a.y, b.y), to: max(a.y, b.y) }
-  } else {
-    Stroke { owner, is_vertical: false, at: a.y, from: min(a.x, b.x), to: max(a.x, b.x) }
-  }
-}
+fn lines(diagram: Diagram) -> List<Stroke> { strokes(diagram, :x) + strokes(diagram, :y) }
 
 // Says how two lines meet, by where each one's ends are from the other. It's none if they don't.
 fn contact(a: Stroke, b: Stroke) -> List<Int>? {
-  if a.is_vertical == b.is_vertical {
-    if a.at != b.at or a.to < b.from or b.to < a.from { return none }
-    return [(b.to - a.from).sign(), (a.to - b.from).sign()]
+  if a.axis == b.axis {
+    if a.at != b.at or a.end < b.start or b.end < a.start { return none }
+    return [(b.end - a.start).sign(), (a.end - b.start).sign()]
   }
 
-  margins: List<Int> = [b.at - a.from, a.to - b.at, a.at - b.from, b.to - a.at]
+  margins: List<Int> = [b.at - a.start, a.end - b.at, a.at - b.start, b.end - a.at]
   if margins.any(margin => margin < 0) { none } else { margins.map(margin => margin.sign()) }
 }
 
 fn size(rect: Rect) -> (Int, Int) { (rect.right - rect.left, rect.bottom - rect.top) }
-
-pub fn is_inside(inner: Rect, outer: Rect) -> Bool {
-  outer.left < inner.left
-    and inner.right < outer.right
-    and outer.top < inner.top
-    and inner.bottom < outer.bottom
-}
 
 fn offsets(point: Point, rect: Rect) -> List<Int> {
   [point.x - rect.left, rect.right - point.x, point.y - rect.top, rect.bottom - point.y]
@@ -186,14 +125,11 @@ pub fn skews(alignment: Alignment, diagram: Diagram) -> List<Int> {
 }
 
 pub fn expect_no_larger(before: Diagram, after: Diagram) {
-  for is_vertical in [true, false] {
-    expect extent(after, is_vertical) <= extent(before, is_vertical)
-  }
+  for axis in Axis.all { expect extent(after, axis) <= extent(before, axis) }
 }
 
-// The distance between the outermost lines, which is the width if they're the vertical ones.
-pub fn extent(diagram: Diagram, is_vertical: Bool) -> Int {
-  positions =
-    lines(diagram).filter(line => line.is_vertical == is_vertical).map(line => line.at).sorted()
+// The distance between the outermost parts, which on the x axis is the width.
+pub fn extent(diagram: Diagram, axis: Axis) -> Int {
+  positions = strokes(diagram, axis).map(stroke => stroke.at).sorted()
   positions[positions.size - 1] - positions[0]
 }

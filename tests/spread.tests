@@ -1,7 +1,7 @@
 import squeeze { Alignment, Box, Diagram, NoRoom, Point, Rect, spread, tight_spots }
 import ./drawings { drawing, square, wire }
 import ./promises { expect_clearances, expect_same_structure }
-import ./sketches { sketch }
+import ./sketches { Spacing, sketch }
 
 test "only what's in the way is moved" {
   before = drawing([square(0, 0), square(45, 0), square(110, 0), square(300, 0), square(45, 100)])
@@ -39,7 +39,7 @@ test "a diagram isn't pushed past the largest coordinate" {
 }
 
 test "spreading keeps the structure, and leaves no tight spot" {
-  before = sketch(u64(each(0..1000)), :cramped)
+  before = sketch(u64(each(0..1000)), each(Spacing.cramped, :dense))
   after = spread(before) catch NoRoom.conflict(links) {
     expect links.sum(link => link.least) > 0
     for at, link in links { expect link.to == links[(at + 1) % links.size].from }
