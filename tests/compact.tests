@@ -3,6 +3,7 @@ import squeeze {
   spread, tight_spots,
 }
 import ./drawings { drawing, square, wire }
+import ./plain { expect_real_conflict, widen }
 import ./promises { expect_clearances, expect_no_larger, expect_no_tighter, expect_same_structure }
 import ./sketches { Spacing, sketch }
 
@@ -153,7 +154,10 @@ fn expect_promises(before: Diagram, axes: Axes) {
 test "a cramped drawing gets its clearances" {
   seed = each(0..1000)
   before = sketch(u64(seed), each(Spacing.cramped, :dense))
-  after = compacted(before, Axes.all[seed % 4]) catch NoRoom.conflict(_) { return }
+  after = compacted(before, Axes.all[seed % 4]) catch NoRoom.conflict(links) {
+    return expect_real_conflict(links, widen(before, _ => true))
+  }
+
   expect_same_structure(before, after)
   expect_clearances(before, after)
   expect tight_spots(after).is_empty()

@@ -1,8 +1,13 @@
 import random
-import squeeze { Box, Diagram, NoRoom, Point, Rect, open_room, tight_spots }
+import squeeze {
+  Box, Container, Diagram, Link, NoRoom, Padding, Point, Rect, open_room, tight_spots,
+}
 import ./drawings { drawing, square, wire }
+import ./faults { collide }
+import ./parts { strokes }
+import ./plain { expect_real_conflict, widen }
 import ./promises { expect_clearances, expect_no_tighter, expect_same_structure }
-import ./sketches { sketch }
+import ./sketches { Spacing, sketch }
 
 expect open_room(drawing([]), Point(3, 4), 40, 40) == drawing([square(3, 4)])
 
@@ -42,15 +47,32 @@ test "opening room keeps every promise" {
   // Seed 21979 once pushed a box into an outer container's padding.
   seed = each(List.filled_by(2000, seed => seed) + [21979])
   is_valid = seed % 2 == 0
-  before = sketch(u64(seed), if is_valid { :roomy } else { :cramped })
+  before = sketch(u64(seed), if is_valid { :roomy } else { each(Spacing.cramped, :dense) })
   bounds = before.bounds() else panic("a sketch has a box")
   var rng = random.new(u64(seed))
   at = Point(bounds.left + rng.below(bounds.width()), bounds.top + rng.below(bounds.height()))
   (width, height) = (1 + rng.below(60), 1 + rng.below(60))
 
-  opened = open_room(before, at, width, height) catch NoRoom.occupied | NoRoom.conflict(_) {
+  if is_occupied(before, at) {
+    expect open_room(before, at, width, height) fails :occupied
     return
   }
+
+  // In the plain version, the room starts as a container that's only a point.
+  container = Container { padding: Padding.all(1), min_width: width, min_height: height }
+  seeded = Diagram {
+    ..before,
+    boxes: before.boxes + [Box { rect: Rect.between(at, at), container }],
+  }
+
+  expected = widen(seeded, link => names_box(link, before.boxes.size))
+  opened = open_room(before, at, width, height) catch NoRoom.conflict(links) {
+    return expect_real_conflict(links, expected)
+  }
+
+  :widened(plain) = expected else panic("there was no room")
+  expect opened.boxes.map(box => box.rect) == plain.boxes.map(box => box.rect)
+  expect opened.wires == plain.wires
 
   room = opened.boxes[before.boxes.size]
   expect room == Box.solid(Rect(room.rect.left, room.rect.top, width, height))
@@ -62,11 +84,18 @@ test "opening room keeps every promise" {
   expect_same_structure(before, after)
   expect_no_tighter(before, after)
   for spot in tight_spots(opened) {
-    expect not is_valid
-    expect [spot.link.from, spot.link.to].all(
-      part => not (part is :side(box, _) and box == before.boxes.size)
-    )
+    expect not is_valid and not names_box(spot.link, before.boxes.size)
   }
 
   if is_valid { expect_clearances(opened, opened) }
+}
+
+fn names_box(link: Link, index: Int) -> Bool {
+  [link.from, link.to].any(part => part is :side(box, _) and box == index)
+}
+
+fn is_occupied(diagram: Diagram, at: Point) -> Bool {
+  diagram.boxes.any(box => collide(box, Box.solid(Rect.between(at, at))))
+    or strokes(diagram, :x).any(line => line.at == at.x and line.start <= at.y <= line.end)
+    or strokes(diagram, :y).any(line => line.at == at.y and line.start <= at.x <= line.end)
 }

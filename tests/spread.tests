@@ -1,5 +1,6 @@
 import squeeze { Alignment, Box, Diagram, NoRoom, Point, Rect, spread, tight_spots }
 import ./drawings { drawing, square, wire }
+import ./plain { expect_real_conflict, widen }
 import ./promises { expect_clearances, expect_same_structure }
 import ./sketches { Spacing, sketch }
 
@@ -38,14 +39,14 @@ test "a diagram isn't pushed past the largest coordinate" {
   expect spread(drawing([square(999_999_919, 0), square(999_999_960, 0)])) fails :out_of_range
 }
 
-test "spreading keeps the structure, and leaves no tight spot" {
+test "spreading moves parts as little as it can, keeps the structure, and leaves no tight spot" {
   before = sketch(u64(each(0..1000)), each(Spacing.cramped, :dense))
+  expected = widen(before, _ => true)
   after = spread(before) catch NoRoom.conflict(links) {
-    expect links.sum(link => link.least) > 0
-    for at, link in links { expect link.to == links[(at + 1) % links.size].from }
-    return
+    return expect_real_conflict(links, expected)
   }
 
+  expect expected == :widened(after)
   expect_same_structure(before, after)
   expect_clearances(before, after)
   expect_clearances(after, after)
