@@ -1,7 +1,8 @@
-import squeeze { Axes, Box, Diagram, Link, Options, Part, Rect, compact }
+import squeeze { Axes, Axis, Box, Compacted, Diagram, Link, NoRoom, Options, Rect, compact }
 import ./drawings { drawing, square, wire }
+import ./plain { eased, expect_real_conflict, links, orders, positions, pushed, widen }
 import ./promises { extent }
-import ./sketches { sketch }
+import ./sketches { Spacing, sketch }
 
 test "the chain names what fills the width, and skips what doesn't" {
   boxes = [Box.padded(Rect(0, 0, 100, 100), 8), square(30, 30), square(300, 30), square(0, 300)]
@@ -30,77 +31,50 @@ test "there's no chain in an empty diagram, or on an axis that wasn't compacted"
 
 test "a chain crosses the whole drawing, and each of its links is real" {
   seed = each(0..1000)
-  before = sketch(u64(seed), if seed % 3 == 0 { :cramped } else { :roomy })
-  after = compact(before, Options { axes: Axes.all[seed % 2], keep_tight_spots: true })
-  for (chain, is_x) in [(after.width_chain, true), (after.height_chain, false)] {
-    expect chain.sum(link => link.least) == extent(after.diagram, if is_x { :x } else { :y })
-    for at, link in chain {
-      if at > 0 { expect link.from == chain[at - 1].to }
-      expect locate(after.diagram, link.to, is_x).at - locate(after.diagram, link.from, is_x).at
-        == link.least
-      expect_justified(link, after.diagram, is_x)
+  before = sketch(u64(seed), Spacing.all[seed % 3])
+  options = Options { axes: each(Axes.all), keep_tight_spots: each(true, false) }
+  after = compact(before, options) catch NoRoom.conflict(conflict) {
+    expect not options.keep_tight_spots
+    return expect_real_conflict(conflict, widen(before, _ => true))
+  }
+
+  for (axis, skipped_by) in [(Axis.x, Axes.height_only), (Axis.y, Axes.width_only)] {
+    chain = if axis == :x { after.width_chain } else { after.height_chain }
+    if options.axes == skipped_by {
+      expect chain.is_empty()
+      continue
+    }
+
+    // A solver that made up a rule could explain any width, so each link is held to the diagram.
+    at = positions(after.diagram, axis)
+    var real = links(after.diagram, axis) + orders(before, axis)
+    if options.keep_tight_spots { real = real.map(link => eased(link, at)) }
+
+    expect chain.sum(link => link.least) == extent(after.diagram, axis)
+    for index, link in chain {
+      if index > 0 { expect link.from == chain[index - 1].to }
+      expect at[link.to] - at[link.from] == link.least and real.has(link)
     }
   }
 }
 
-// A solver that made up a rule could explain any width, so each link is held to the diagram.
-fn expect_justified(link: Link, diagram: Diagram, is_x: Bool) {
-  from = locate(diagram, link.from, is_x)
-  to = locate(diagram, link.to, is_x)
-  miss = max(from.start, to.start) - min(from.end, to.end)
-  clearance = match (link.from, link.to) {
-    (:side(_, _), :side(_, _)) => diagram.clearances.box_to_box
-    (:side(_, _), _) | (_, :side(_, _)) => diagram.clearances.box_to_wire
-    else => diagram.clearances.wire_to_wire
-  }
+// A chain's links are judged by the drawing that comes out, where a gap that may be close is always
+// as small as it's allowed to be. This judges by the drawing that went in.
+test "compacting one axis keeps every link, goes as far as they allow, and leaves the other alone" {
+  seed = each(0..1000)
+  before = sketch(u64(seed), Spacing.all[seed % 3])
+  (axis, axes) = each((Axis.x, Axes.width_only), (Axis.y, Axes.height_only))
+  keep_tight_spots = each(true, false)
+  :widened(start) = widen(before, _ => not keep_tight_spots) else return
+  after = compact(before, Options { axes, keep_tight_spots }).diagram
 
-  match (link.reason, link.from, link.to) {
-    (:clearance, _, _) => expect 0 < link.least <= clearance and miss < clearance
-    (:order, _, _) => expect 0 < link.least <= clearance
-    (:junction, _, _) => expect link.least == 0 and miss <= 0
-    (:size, :side(a, _), :side(b, _)) => {
-      expect a == b
-      if diagram.boxes[a].container is some(container) {
-        expect link.least <= if is_x { container.min_width } else { container.min_height }
-      }
-    }
-    (:padding, :side(a, side), :side(b, _)) => {
-      outer = diagram.boxes[if side is :left | :top { a } else { b }]
-      padding = outer.container?.padding else panic("only a container has padding")
-      (low, high) = if is_x { (padding.left, padding.right) } else { (padding.top, padding.bottom) }
-      expect miss < 0
-      expect link.least
-        <= if a == b { low + high } else if side is :left | :top { low } else { high }
-    }
-    (:alignment, :side(a, _), :side(b, _)) =>
-      expect diagram.alignments.any(alignment => alignment.boxes.has(a) and alignment.boxes.has(b))
-    (:attachment, :side(box, _), part) | (:attachment, part, :side(box, _)) => {
-      (:segment(index, _) | :end(index, _)) = part else panic("a box is attached to a wire")
-      expect miss == 0 and [diagram.wires[index].from, diagram.wires[index].to].has(box)
-    }
-    else => panic("{link} makes no sense")
-  }
-}
+  was = positions(start, axis)
+  now = positions(after, axis)
+  wanted = (links(start, axis) + orders(before, axis)).map(link => eased(link, was))
+  for link in wanted { expect now[link.to] - now[link.from] >= link.least }
 
-// Where a part is on the chain's axis, and how far it reaches on the other.
-data Place { at: Int, start: Int, end: Int }
-
-fn locate(diagram: Diagram, part: Part, is_x: Bool) -> Place {
-  rect = match part {
-    :side(box, _) => diagram.boxes[box].rect
-    :segment(index, at) =>
-      Rect.between(diagram.wires[index].points[at], diagram.wires[index].points[at + 1])
-    :end(index, end) => {
-      points = diagram.wires[index].points
-      point = points[if end == :from { 0 } else { points.size - 1 }]
-      Rect.between(point, point)
-    }
-  }
-
-  is_high = part is :side(_, :right | :bottom)
-  if is_x {
-    Place { at: if is_high { rect.right } else { rect.left }, start: rect.top, end: rect.bottom }
-  } else {
-    Place { at: if is_high { rect.bottom } else { rect.top }, start: rect.left, end: rect.right }
-  }
+  packed = pushed(Map.of(was.keys(), part => (part, 0)), wanted) else panic("they held at first")
+  expect packed.values().max() == extent(after, axis)
+  expect now.values().min() == was.values().min()
+  expect positions(after, axis.other()) == positions(start, axis.other())
 }
