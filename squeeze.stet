@@ -9,7 +9,7 @@ import ./core/geometry
 import ./core/layout as layouts { Layout }
 import ./core/rules
 import ./core/slider as sliders { Slider }
-import ./core/terms { keeps_boxes, keeps_wires }
+import ./core/terms { keeps_boxes, keeps_settings, keeps_wires }
 
 pub type Coordinate = geometry.Coordinate
 pub type Axis = geometry.Axis
@@ -55,6 +55,7 @@ pub fn compact(diagram: Diagram, options: Options = Options {}) -> Compacted
     fails Malformed | NoRoom {
   claim if succeeds { keeps_boxes(diagram.boxes, result.diagram.boxes, 0) }
   claim if succeeds { keeps_wires(diagram.wires, result.diagram.wires) }
+  claim if succeeds { keeps_settings(diagram, result.diagram) }
   claim if options.keep_tight_spots { never fails NoRoom }
 
   var slider = Slider(Checked(diagram))
@@ -82,6 +83,7 @@ fn in_order(axes: Axes) -> List<Axis> {
 pub fn spread(diagram: Diagram) -> Diagram fails Malformed | NoRoom {
   claim if succeeds { keeps_boxes(diagram.boxes, result.boxes, 0) }
   claim if succeeds { keeps_wires(diagram.wires, result.wires) }
+  claim if succeeds { keeps_settings(diagram, result) }
 
   var slider = Slider(Checked(diagram))
   slider.spread()
@@ -95,6 +97,7 @@ pub fn open_room(diagram: Diagram, at: Point, width: Distance, height: Distance)
     fails Malformed | NoRoom {
   claim if succeeds { keeps_boxes(diagram.boxes, result.boxes, 1) }
   claim if succeeds { keeps_wires(diagram.wires, result.wires) }
+  claim if succeeds { keeps_settings(diagram, result) }
 
   var seeded = Checked(diagram)
   growth = Container { padding: Padding.all(1), min_width: width, min_height: height }

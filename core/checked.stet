@@ -3,7 +3,10 @@
 import ./diagram { Alignment, Box, Container, Diagram, Line, Wire }
 import ./geometry { Point, Rect }
 import ./nearby
-import ./terms { keeps_connections }
+import ./terms {
+  are_corners_of, is_all_corners, is_right_angled, keeps_connections, keeps_settings,
+  passes_through,
+}
 
 // In each of these, it isn't clear what's beside, inside or connected to what, so there would be
 // nothing definite to preserve. The numbers are positions in the diagram's lists.
@@ -40,6 +43,13 @@ pub type Checked {
 pub fn Checked.new(diagram: Diagram) -> Checked fails Malformed {
   claim if succeeds {
     result.diagram.boxes == diagram.boxes and keeps_connections(diagram.wires, result.diagram.wires)
+  }
+
+  claim if succeeds { keeps_settings(diagram, result.diagram) }
+  claim if succeeds {
+    every index, wire in result.diagram.wires {
+      wire.points.size >= 2 and are_corners_of(wire.points, diagram.wires[index].points)
+    }
   }
 
   boxes = diagram.boxes
@@ -81,8 +91,18 @@ pub fn Checked.add_seed(edit self, at: Point, container: Container) -> Bool {
 
 // Drops repeated points, and those in the middle of a straight run.
 fn ends_and_bends(points: [Point], wire: Int) -> List<Point> fails Malformed {
+  claim if succeeds { are_corners_of(result, points) }
+
   var kept = List<Point>()
-  for point in points {
+  for at, point in points {
+    invariant kept.first() == points[..at].first() and kept.last() == points[..at].last()
+    invariant is_right_angled(kept) and is_all_corners(kept)
+    invariant if is_all_corners(points) { kept == points[..at] }
+    invariant every spot: Point {
+      (passes_through(kept, spot) or kept.last() == spot)
+        == (passes_through(points[..at], spot) or kept.last() == spot)
+    }
+
     if kept.last() is some(last) {
       if point == last { continue }
       if point.x != last.x and point.y != last.y { fail :slanted_wire(wire) }

@@ -8,7 +8,7 @@ import ./checked { Checked }
 import ./diagram { Box, Diagram, Wire }
 import ./geometry { Axis, Point, Rect }
 import ./solver { Span }
-import ./terms { is_right_angled, keeps_boxes, keeps_wires }
+import ./terms { is_right_angled, keeps_boxes, keeps_settings, keeps_wires }
 
 pub type Side = left | top | right | bottom
 pub type End = from | to
@@ -187,6 +187,7 @@ pub fn Layout.wire_spans(self, axis: Axis) -> List<Span> {
 // Puts the diagram back together, with everything where the bars are now.
 pub fn Layout.diagram(self) -> Diagram {
   claim keeps_boxes(@original.boxes, result.boxes, 0) and keeps_wires(@original.wires, result.wires)
+  claim keeps_settings(@original, result)
 
   boxes = @original.boxes
   wires = @original.wires

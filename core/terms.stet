@@ -1,6 +1,6 @@
 // The terms that the package's claims are written in.
 
-import ./diagram { Box, Wire }
+import ./diagram { Box, Diagram, Wire }
 import ./geometry { Point }
 
 // Whether it's the same kind of box, and the same size unless it's a container.
@@ -25,13 +25,48 @@ pub spec fn is_right_angled(points: [Point]) -> Bool {
   }
 }
 
-// Whether every wire is still there, under the same number, and names the same two boxes.
+// Whether every wire is still there, under the same number, and nothing but its points has changed.
 pub spec fn keeps_connections(before: [Wire], after: [Wire]) -> Bool {
   after.size == before.size and every index, wire in before {
-    after[index].from == wire.from and after[index].to == wire.to
+    after[index].from == wire.from
+      and after[index].to == wire.to
+      and after[index].ends_slide == wire.ends_slide
   }
 }
 
 pub spec fn keeps_wires(before: [Wire], after: [Wire]) -> Bool {
   keeps_connections(before, after) and every wire in after { is_right_angled(wire.points) }
+}
+
+pub spec fn keeps_settings(before: Diagram, after: Diagram) -> Bool {
+  after.alignments == before.alignments and after.clearances == before.clearances
+}
+
+// Whether a point is on the straight run from `a` to `b`.
+pub spec fn is_between(point: Point, a: Point, b: Point) -> Bool {
+  min(a.x, b.x) <= point.x <= max(a.x, b.x) and min(a.y, b.y) <= point.y <= max(a.y, b.y)
+}
+
+pub spec fn passes_through(points: [Point], point: Point) -> Bool {
+  any at in 1..points.size { is_between(point, points[at - 1], points[at]) }
+}
+
+// Whether no point is repeated, and the wire turns at each point but its ends.
+pub spec fn is_all_corners(points: [Point]) -> Bool {
+  (every at in 1..points.size { points[at] != points[at - 1] }) and every at in 2..points.size {
+    points[at].x != points[at - 2].x and points[at].y != points[at - 2].y
+  }
+}
+
+// Whether `corners` draws the same line as `points` does, with just its ends and bends.
+pub spec fn are_corners_of(corners: [Point], points: [Point]) -> Bool {
+  corners.first() == points.first()
+    and corners.last() == points.last()
+    and is_all_corners(corners)
+    and (if is_all_corners(points) { corners == points })
+    and if corners.size >= 2 {
+      every point: Point {
+        passes_through(corners, point) == passes_through(points, point)
+      }
+    }
 }
