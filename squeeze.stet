@@ -9,7 +9,7 @@ import ./core/geometry
 import ./core/layout as layouts { Layout }
 import ./core/rules
 import ./core/slider as sliders { Slider }
-import ./core/terms { keeps_boxes, keeps_settings, keeps_wires }
+import ./core/terms { is_occupied, is_solid, keeps_boxes, keeps_settings, keeps_wires }
 
 pub type Coordinate = geometry.Coordinate
 pub type Axis = geometry.Axis
@@ -98,6 +98,9 @@ pub fn open_room(diagram: Diagram, at: Point, width: Distance, height: Distance)
   claim if succeeds { keeps_boxes(diagram.boxes, result.boxes, 1) }
   claim if succeeds { keeps_wires(diagram.wires, result.wires) }
   claim if succeeds { keeps_settings(diagram, result) }
+  claim if succeeds { is_solid(result.boxes[diagram.boxes.size], width, height) }
+  claim if succeeds { not is_occupied(diagram, at) }
+  claim if fails NoRoom.occupied { is_occupied(diagram, at) }
 
   var seeded = Checked(diagram)
   growth = Container { padding: Padding.all(1), min_width: width, min_height: height }
@@ -108,7 +111,8 @@ pub fn open_room(diagram: Diagram, at: Point, width: Distance, height: Distance)
   slider.spread_around(room)
 
   var opened = slider.finish()
-  opened.boxes[room].container = none
+  grown = opened.boxes[room].rect
+  opened.boxes[room] = Box.solid(Rect(grown.left, grown.top, width, height))
   opened
 }
 

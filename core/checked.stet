@@ -4,7 +4,7 @@ import ./diagram { Alignment, Box, Container, Diagram, Line, Wire }
 import ./geometry { Point, Rect }
 import ./nearby
 import ./terms {
-  are_corners_of, is_all_corners, is_right_angled, keeps_connections, keeps_settings,
+  are_corners_of, is_all_corners, is_occupied, is_right_angled, keeps_connections, keeps_settings,
   passes_through,
 }
 
@@ -76,6 +76,8 @@ pub fn Checked.new(diagram: Diagram) -> Checked fails Malformed {
 // Adds a container that's only a point so far, as the last box. It's the one box that may be empty.
 // Returns false if a wire, a wall or a solid box is in the way.
 pub fn Checked.add_seed(edit self, at: Point, container: Container) -> Bool {
+  claim result == not is_occupied(old @diagram, at)
+
   spot = Rect.between(at, at)
   for wire in @diagram.wires {
     for end in 1..wire.points.size {
@@ -83,9 +85,17 @@ pub fn Checked.add_seed(edit self, at: Point, container: Container) -> Bool {
     }
   }
 
-  seed = Box { rect: spot, container }
-  @parents = find_parents(@diagram.boxes + [seed]) catch _ { return false }
-  @diagram.boxes.push(seed)
+  for box in @diagram.boxes {
+    if box.rect.meets(spot) and not (box.is_container() and box.rect.encloses(spot)) {
+      return false
+    }
+  }
+
+  @diagram.boxes.push(Box { rect: spot, container })
+  @parents = find_parents(@diagram.boxes) catch problem {
+    panic("the seed is in the way: {problem}")
+  }
+
   true
 }
 

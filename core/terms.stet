@@ -1,7 +1,7 @@
 // The terms that the package's claims are written in.
 
 import ./diagram { Box, Diagram, Wire }
-import ./geometry { Point }
+import ./geometry { Point, Rect }
 
 // Whether it's the same kind of box, and the same size unless it's a container.
 pub spec fn is_same_box(before: Box, after: Box) -> Bool {
@@ -69,4 +69,20 @@ pub spec fn are_corners_of(corners: [Point], points: [Point]) -> Bool {
         passes_through(corners, point) == passes_through(points, point)
       }
     }
+}
+
+// Whether a point is on a wire, on a box's outline or inside a solid box.
+pub spec fn is_occupied(diagram: Diagram, at: Point) -> Bool {
+  (any wire in diagram.wires { passes_through(wire.points, at) }) or any box in diagram.boxes {
+    Rect { left, top, right, bottom } = box.rect
+    left <= at.x <= right
+      and top <= at.y <= bottom
+      and (box.container is none or at.x == left or at.x == right or at.y == top or at.y == bottom)
+  }
+}
+
+pub spec fn is_solid(box: Box, width: Int, height: Int) -> Bool {
+  box.container is none
+    and box.rect.right - box.rect.left == width
+    and box.rect.bottom - box.rect.top == height
 }
