@@ -1,0 +1,104 @@
+// Tries a test on every two things that have moved in a way that could matter, without looking at
+// each pair. Unlike the sweeps in nearby.stet and facing.stet, it's proved to miss none.
+//
+// It splits the things in half again and again, and rules out a whole half by the rectangles around
+// it. The order of the things only affects how soon that happens.
+
+import ./geometry { Axis, Rect, max_coordinate }
+
+// Where something was, and where it is now.
+pub data Move { was: Rect, now: Rect }
+
+pub data Moved<T> { what: T, move: Move }
+
+// What to look out for. `closing` is for things that are less than some distance apart on an axis.
+pub type Watch = touching | closing(Axis, Size)
+
+// Whether a pair has to be tested. This stays true if `b` is replaced by something around it.
+pub fn Watch.suspects(self, a: Move, b: Move) -> Bool {
+  match self {
+    :touching => a.was.meets(b.was) or a.now.meets(b.now)
+    :closing(axis, distance) => b.now.low(axis) < a.now.low(axis) + distance
+      and (is_ahead(a.was, b.was, axis, 0) or is_ahead(a.now, b.now, axis, distance))
+  }
+}
+
+// Whether some of `b` is further along the axis than `a`, and at most `reach` to one side of it.
+fn is_ahead(a: Rect, b: Rect, axis: Axis, reach: Size) -> Bool {
+  across = axis.other()
+  a.low(axis) < b.high(axis)
+    and b.low(across) - a.high(across) <= reach
+    and a.low(across) - b.high(across) <= reach
+}
+
+pub fn all_pass<T: Plain>(
+  watch: Watch,
+  firsts: [Moved<T>],
+  seconds: [Moved<T>],
+  passes: pure fn(Moved<T>, Moved<T>) -> Bool,
+) -> Bool {
+  decreases seconds.size
+  claim result == every a in firsts {
+    every b in seconds {
+      if watch.suspects(a.move, b.move) { passes(a, b) }
+    }
+  }
+
+  if firsts.is_empty() or seconds.is_empty() { return true }
+  around = enclosing(seconds)
+  near = firsts.filter(a => watch.suspects(a.move, around))
+  if seconds.size <= few {
+    return near.all(a => seconds.all(b => not watch.suspects(a.move, b.move) or passes(a, b)))
+  }
+
+  half = seconds.size / 2
+  all_pass(watch, near, seconds[..half], passes) and all_pass(watch, near, seconds[half..], passes)
+}
+
+// Trying this many one by one is quicker than splitting them.
+const few = 8
+
+fn enclosing<T: Plain>(things: [Moved<T>]) -> Move {
+  require things.size > 0
+  claim every thing in things {
+    covers(result.was, thing.move.was) and covers(result.now, thing.move.now)
+  }
+
+  var around = things[0].move
+  for thing in things {
+    around = Move { was: around.was.union(thing.move.was), now: around.now.union(thing.move.now) }
+  }
+
+  around
+}
+
+spec fn covers(outer: Rect, inner: Rect) -> Bool {
+  outer.left <= inner.left
+    and inner.right <= outer.right
+    and outer.top <= inner.top
+    and inner.bottom <= outer.bottom
+}
+
+// Puts things that were close together near each other in the list, which makes `all_pass` quick.
+pub fn cluster<T: Plain>(edit things: [Moved<T>]) {
+  claim is_permutation(things, old things)
+
+  things.sort_by_int(thing => z_order(thing.move.was))
+}
+
+// Interleaves the bits of the center's two coordinates.
+fn z_order(rect: Rect) -> Int {
+  x = (rect.left + rect.right) / 2 + max_coordinate
+  y = (rect.top + rect.bottom) / 2 + max_coordinate
+  Int(space_bits(u64(x)) | (space_bits(u64(y)) << 1))
+}
+
+// Moves bit n of a 32-bit number to bit 2n.
+fn space_bits(number: u64) -> u64 {
+  var bits = number
+  bits = (bits | (bits << 16)) & 0x0000_FFFF_0000_FFFF
+  bits = (bits | (bits << 8)) & 0x00FF_00FF_00FF_00FF
+  bits = (bits | (bits << 4)) & 0x0F0F_0F0F_0F0F_0F0F
+  bits = (bits | (bits << 2)) & 0x3333_3333_3333_3333
+  (bits | (bits << 1)) & 0x5555_5555_5555_5555
+}

@@ -1,0 +1,39 @@
+import random
+
+fn still(what: Int, rect: Rect) -> Moved<Int> {
+  Moved { what, move: Move { was: rect, now: rect } }
+}
+
+test "it finds the one pair that fails, wherever that is" {
+  var things = List.filled_by(100, n => still(n, Rect(n % 10 * 5, n / 10 * 5, 5, 5)))
+  cluster(edit things)
+  (first, second) = (each(0..100), each(0..100))
+  are_neighbors = (first % 10 - second % 10).abs() <= 1 and (first / 10 - second / 10).abs() <= 1
+  expect all_pass(:touching, things, things, (a, b) => (a.what, b.what) != (first, second))
+    != are_neighbors
+}
+
+test "a large grid in no order doesn't take quadratic time" {
+  var things = List.filled_by(90_000, n => still(n, Rect(n % 300 * 10, n / 300 * 10, 0, 5)))
+  var rng = random.new(1)
+  rng.shuffle(edit things)
+  cluster(edit things)
+  expect all_pass(:touching, things, things, (a, b) => a.what == b.what)
+  expect all_pass(
+    :closing(:x, 11),
+    things,
+    things,
+    (a, b) => b.move.now.left == a.move.now.left + 10,
+  )
+}
+
+test "the corners of the coordinates are in order" {
+  (low, high) = (-max_coordinate, max_coordinate)
+  corners = [
+    Rect(low, low, 0, 0),
+    Rect(high, low, 0, 0),
+    Rect(low, high, 0, 0),
+    Rect(high, high, 0, 0),
+  ]
+  expect corners[..].map(z_order).is_sorted()
+}
