@@ -3,10 +3,12 @@
 
 pub module
 
+import ./core/audit
 import ./core/checked { Checked }
 import ./core/diagram as diagrams
 import ./core/geometry
 import ./core/layout as layouts { Layout }
+import ./core/promises { keeps_promises }
 import ./core/rules
 import ./core/slider as sliders { Slider }
 import ./core/terms { is_occupied, is_solid, keeps_boxes, keeps_settings, keeps_wires }
@@ -56,14 +58,18 @@ pub fn compact(diagram: Diagram, options: Options = Options {}) -> Compacted
   claim if succeeds { keeps_boxes(diagram.boxes, result.diagram.boxes, 0) }
   claim if succeeds { keeps_wires(diagram.wires, result.diagram.wires) }
   claim if succeeds { keeps_settings(diagram, result.diagram) }
+  claim if succeeds { keeps_promises(Checked(diagram).diagram, result.diagram) }
   claim if options.keep_tight_spots { never fails NoRoom }
 
-  var slider = Slider(Checked(diagram))
+  before = Checked(diagram)
+  var slider = Slider(before)
   if not options.keep_tight_spots { slider.spread() }
   axes = in_order(options.axes)
   slider.compact(axes)
+  after = slider.finish()
+  audit.confirm(before.diagram, after)
   Compacted {
-    diagram: slider.finish(),
+    diagram: after,
     width_chain: if axes.has(:x) { slider.chain(:x) } else { [] },
     height_chain: if axes.has(:y) { slider.chain(:y) } else { [] },
   }
@@ -84,10 +90,14 @@ pub fn spread(diagram: Diagram) -> Diagram fails Malformed | NoRoom {
   claim if succeeds { keeps_boxes(diagram.boxes, result.boxes, 0) }
   claim if succeeds { keeps_wires(diagram.wires, result.wires) }
   claim if succeeds { keeps_settings(diagram, result) }
+  claim if succeeds { keeps_promises(Checked(diagram).diagram, result) }
 
-  var slider = Slider(Checked(diagram))
+  before = Checked(diagram)
+  var slider = Slider(before)
   slider.spread()
-  slider.finish()
+  after = slider.finish()
+  audit.confirm(before.diagram, after)
+  after
 }
 
 // Clears a space of this size, with clearances all round it, by moving parts to the right and down
@@ -98,11 +108,13 @@ pub fn open_room(diagram: Diagram, at: Point, width: Distance, height: Distance)
   claim if succeeds { keeps_boxes(diagram.boxes, result.boxes, 1) }
   claim if succeeds { keeps_wires(diagram.wires, result.wires) }
   claim if succeeds { keeps_settings(diagram, result) }
+  claim if succeeds { keeps_promises(Checked(diagram).diagram, result) }
   claim if succeeds { is_solid(result.boxes[diagram.boxes.size], width, height) }
   claim if succeeds { not is_occupied(diagram, at) }
   claim if fails NoRoom.occupied { is_occupied(diagram, at) }
 
-  var seeded = Checked(diagram)
+  before = Checked(diagram)
+  var seeded = copy before
   growth = Container { padding: Padding.all(1), min_width: width, min_height: height }
   if not seeded.add_seed(at, growth) { fail NoRoom.occupied }
 
@@ -113,6 +125,7 @@ pub fn open_room(diagram: Diagram, at: Point, width: Distance, height: Distance)
   var opened = slider.finish()
   grown = opened.boxes[room].rect
   opened.boxes[room] = Box.solid(Rect(grown.left, grown.top, width, height))
+  audit.confirm(before.diagram, opened)
   opened
 }
 
