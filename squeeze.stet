@@ -8,7 +8,7 @@ import ./core/checked { Checked }
 import ./core/diagram as diagrams
 import ./core/geometry
 import ./core/layout as layouts { Layout }
-import ./core/promises { keeps_promises }
+import ./core/promises { TightSpots, keeps_promises }
 import ./core/rules
 import ./core/slider as sliders { Slider }
 import ./core/terms { is_occupied, is_solid, keeps_boxes, keeps_settings, keeps_wires }
@@ -46,6 +46,10 @@ pub data Options {
   keep_tight_spots: Bool = false,
 }
 
+fn Options.tight_spots(self) -> TightSpots {
+  if @keep_tight_spots { :kept } else { :widened }
+}
+
 // A chain runs from one edge of the drawing to the opposite one. Its parts are all as close as
 // they're allowed to be, so its links add up to the width or the height. An axis that wasn't
 // compacted has an empty chain.
@@ -58,7 +62,10 @@ pub fn compact(diagram: Diagram, options: Options = Options {}) -> Compacted
   claim if succeeds { keeps_boxes(diagram.boxes, result.diagram.boxes, 0) }
   claim if succeeds { keeps_wires(diagram.wires, result.diagram.wires) }
   claim if succeeds { keeps_settings(diagram, result.diagram) }
-  claim if succeeds { keeps_promises(Checked(diagram).diagram, result.diagram) }
+  claim if succeeds {
+    keeps_promises(Checked(diagram).diagram, result.diagram, options.tight_spots())
+  }
+
   claim if options.keep_tight_spots { never fails NoRoom }
 
   before = Checked(diagram)
@@ -67,7 +74,7 @@ pub fn compact(diagram: Diagram, options: Options = Options {}) -> Compacted
   axes = in_order(options.axes)
   slider.compact(axes)
   after = slider.finish()
-  audit.confirm(before.diagram, after)
+  audit.confirm(before.diagram, after, options.tight_spots())
   Compacted {
     diagram: after,
     width_chain: if axes.has(:x) { slider.chain(:x) } else { [] },
@@ -90,13 +97,13 @@ pub fn spread(diagram: Diagram) -> Diagram fails Malformed | NoRoom {
   claim if succeeds { keeps_boxes(diagram.boxes, result.boxes, 0) }
   claim if succeeds { keeps_wires(diagram.wires, result.wires) }
   claim if succeeds { keeps_settings(diagram, result) }
-  claim if succeeds { keeps_promises(Checked(diagram).diagram, result) }
+  claim if succeeds { keeps_promises(Checked(diagram).diagram, result, :widened) }
 
   before = Checked(diagram)
   var slider = Slider(before)
   slider.spread()
   after = slider.finish()
-  audit.confirm(before.diagram, after)
+  audit.confirm(before.diagram, after, :widened)
   after
 }
 
@@ -108,7 +115,7 @@ pub fn open_room(diagram: Diagram, at: Point, width: Distance, height: Distance)
   claim if succeeds { keeps_boxes(diagram.boxes, result.boxes, 1) }
   claim if succeeds { keeps_wires(diagram.wires, result.wires) }
   claim if succeeds { keeps_settings(diagram, result) }
-  claim if succeeds { keeps_promises(Checked(diagram).diagram, result) }
+  claim if succeeds { keeps_promises(Checked(diagram).diagram, result, :kept) }
   claim if succeeds { is_solid(result.boxes[diagram.boxes.size], width, height) }
   claim if succeeds { not is_occupied(diagram, at) }
   claim if fails NoRoom.occupied { is_occupied(diagram, at) }
@@ -125,7 +132,7 @@ pub fn open_room(diagram: Diagram, at: Point, width: Distance, height: Distance)
   var opened = slider.finish()
   grown = opened.boxes[room].rect
   opened.boxes[room] = Box.solid(Rect(grown.left, grown.top, width, height))
-  audit.confirm(before.diagram, opened)
+  audit.confirm(before.diagram, opened, :kept)
   opened
 }
 

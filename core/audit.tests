@@ -4,6 +4,8 @@ import ../tests/drawings { drawing, square, wire }
 import ./diagram { Box, Wire }
 import ./geometry { Rect }
 
+fn fault(before: Diagram, after: Diagram) -> Promise? { breach(before, after, :kept) }
+
 fn wired(points: [(Int, Int)], ends_slide: Bool = false) -> Diagram {
   drawing([square(0, 0), square(200, 100)], [Wire { ..wire(0, 1, points), ends_slide }])
 }
@@ -14,7 +16,7 @@ fn zigzag(start: Int, x: Int, end: Int) -> List<(Int, Int)> {
 
 test "a wire has to keep its turns, and stay on its boxes" {
   before = wired(zigzag(20, 100, 120), ends_slide: true)
-  expect breach(before, wired(zigzag(30, 150, 110), ends_slide: true)) is none
+  expect fault(before, wired(zigzag(30, 150, 110), ends_slide: true)) is none
 
   wrong: List<List<(Int, Int)>> = [
     [],
@@ -27,13 +29,13 @@ test "a wire has to keep its turns, and stay on its boxes" {
     zigzag(20, 100, 141),
   ]
 
-  expect breach(before, wired(each(wrong), ends_slide: true)) == :routes
-  expect breach(before, Diagram { ..before, wires: [] }) == :routes
+  expect fault(before, wired(each(wrong), ends_slide: true)) == :routes
+  expect fault(before, Diagram { ..before, wires: [] }) == :routes
 }
 
 test "an end that's fixed has to keep its spot" {
   after = wired(each(zigzag(21, 100, 120), zigzag(20, 100, 121)))
-  expect breach(wired(zigzag(20, 100, 120)), after) == :routes
+  expect fault(wired(zigzag(20, 100, 120)), after) == :routes
 }
 
 // Two wires run from one column of boxes to another, and turn at these positions.
@@ -46,13 +48,41 @@ fn two_wires(first: Int, second: Int) -> Diagram {
 
 test "wires that cross, share a path or stay apart have to go on doing so" {
   (was, now) = (each(80, 100, 120), each(80, 100, 120))
-  expect breach(two_wires(100, was), two_wires(100, now))
+  expect fault(two_wires(100, was), two_wires(100, now))
     == if was == now { none } else { :crossings }
 }
 
 test "a wire may not start to cross a container" {
   plain = wired(zigzag(20, 100, 120))
   before = Diagram { ..plain, boxes: plain.boxes + [Box.padded(Rect(120, 40, 30, 30), 5)] }
-  expect breach(before, Diagram { ..before, wires: [wire(0, 1, zigzag(20, 135, 120))] })
+  expect fault(before, Diagram { ..before, wires: [wire(0, 1, zigzag(20, 135, 120))] })
     == :crossings
+}
+
+fn beside(x: Int, y: Int) -> Diagram { drawing([square(0, 0), square(x, y)]) }
+
+test "boxes that faced each other keep their order and clearance, even once they're out of view" {
+  before = beside(100, each(0, 40))
+  y = each(0, 500)
+  expect fault(before, beside(60, y)) is none
+  expect fault(before, beside(each(59, -100), y)) == :distances
+}
+
+test "boxes that didn't face each other may pass, but not come within their clearance" {
+  expect fault(beside(100, 100), each(beside(-100, 100), beside(60, 0), beside(41, 60))) is none
+  expect fault(beside(100, 100), each(beside(59, 0), beside(59, 59))) == :distances
+  expect fault(beside(43, 43), beside(43, 43)) is none
+  expect fault(beside(43, 43), each(beside(42, 43), beside(43, 42))) == :distances
+}
+
+test "a tight spot has to be widened, or else get no tighter" {
+  expect breach(beside(45, 0), beside(45, 0), :kept) is none
+  expect breach(beside(45, 0), beside(44, 0), :kept) == :distances
+  expect breach(beside(45, 0), beside(59, 0), :widened) == :distances
+  expect breach(beside(45, 0), beside(60, 0), :widened) is none
+}
+
+test "wires keep their own clearances" {
+  expect fault(two_wires(150, 100), two_wires(55, 50)) is none
+  expect fault(two_wires(150, 100), each(two_wires(54, 50), two_wires(55, 49))) == :distances
 }

@@ -3,14 +3,23 @@
 //
 // `before` is the diagram that came in, with just its wires' ends and bends.
 
-import ./diagram { Box, Diagram, Wire }
+import ./diagram { Diagram }
 import ./geometry { Axis, Point, Rect }
 import ./layout { Part }
-import ./places { moved }
-import ./suspects { Move }
+import ./places { last_stretch, moved }
+import ./suspects { Move, Moved }
 
-pub spec fn keeps_promises(before: Diagram, after: Diagram) -> Bool {
-  keeps_routes(before, after) and keeps_crossings(before, after)
+// What becomes of the gaps that were too small.
+pub type TightSpots = widened | kept
+
+fn TightSpots.least(self, wanted: Int, was: Int) -> Int {
+  if self == :widened { wanted } else { min(wanted, was) }
+}
+
+pub spec fn keeps_promises(before: Diagram, after: Diagram, spots: TightSpots) -> Bool {
+  keeps_routes(before, after)
+    and keeps_crossings(before, after)
+    and keeps_distances(before, after, spots)
 }
 
 // Whether each wire takes the same turns, between the same sides of the same boxes.
@@ -72,4 +81,101 @@ pub spec fn keeps_crossings(before: Diagram, after: Diagram) -> Bool {
 pub fn keeps_contact(a: Move, b: Move) -> Bool {
   (not a.was.meets(b.was) and not a.now.meets(b.now))
     or signs(overlaps(a.now, b.now)) == signs(overlaps(a.was, b.was))
+}
+
+// Whether every two parts that faced each other keep their order and their clearance, and no two
+// have been brought within their clearance.
+pub spec fn keeps_distances(before: Diagram, after: Diagram, spots: TightSpots) -> Bool {
+  every axis: Axis {
+    every a: Part {
+      every b: Part {
+        if moved(before, after, axis, a) is some(low)
+            and moved(before, after, axis, b) is some(high) {
+          keeps_distance(before, spots, axis, low, high)
+        }
+      }
+    }
+  }
+}
+
+pub fn keeps_distance(
+  before: Diagram,
+  spots: TightSpots,
+  axis: Axis,
+  low: Moved<Part>,
+  high: Moved<Part>,
+) -> Bool {
+  was = high.move.was.low(axis) - low.move.was.low(axis)
+  now = high.move.now.low(axis) - low.move.now.low(axis)
+  old_miss = miss(low.move.was, high.move.was, axis)
+  faced = was > 0 and old_miss <= 0
+  wanted = clearance(before, low.what, high.what) else return not faced or now > 0
+
+  if faced {
+    is_let_off = may_be_close(before, low.what, high.what, old_miss == 0)
+    return now >= if is_let_off { min(wanted, was) } else { spots.least(wanted, was) }
+  }
+
+  // The inside of a wall has no corners to keep clear of.
+  reach = if is_from_inside(low.what, high.what) { 0 } else { wanted - 1 }
+  now <= 0 or miss(low.move.now, high.move.now, axis) > reach or now >= min(wanted, was)
+}
+
+// How far two parts would miss each other by if they slid. It's 0 if just their ends are level.
+fn miss(a: Rect, b: Rect, axis: Axis) -> Int {
+  across = axis.other()
+  max(a.low(across), b.low(across)) - min(a.high(across), b.high(across))
+}
+
+// Returns none for two parts that only have to keep their order.
+fn clearance(diagram: Diagram, low: Part, high: Part) -> Int? {
+  // A wire's end only faces what's behind it.
+  if leaves(diagram, low) > 0 or leaves(diagram, high) < 0 { return none }
+
+  match (low, high) {
+    (:side(_, _), :side(_, _)) if is_from_inside(low, high) => none
+    (:side(_, _), :side(_, _)) => diagram.clearances.box_to_box
+    (:side(_, _), _) | (_, :side(_, _)) => diagram.clearances.box_to_wire
+    else => diagram.clearances.wire_to_wire
+  }
+}
+
+fn is_from_inside(low: Part, high: Part) -> Bool {
+  low is :side(_, :left | :top) or high is :side(_, :right | :bottom)
+}
+
+// For a wire's end, this is positive if the wire leaves it toward higher positions. Otherwise
+// it's 0.
+fn leaves(diagram: Diagram, part: Part) -> Int {
+  :end(wire, end) = part else return 0
+  (tip, next) = last_stretch(diagram, wire, end) else return 0
+  next.x - tip.x + next.y - tip.y
+}
+
+// Whether these are two wires that are fixed to one box, the halves of a jog, or a wire's end and
+// the corner of its box.
+fn may_be_close(diagram: Diagram, a: Part, b: Part, are_ends_level: Bool) -> Bool {
+  match (a, b) {
+    (:side(box, _), wire) | (wire, :side(box, _)) => are_ends_level and ends_on(diagram, wire, box)
+    (:segment(wire, n), :segment(other, m))
+      if are_ends_level and wire == other and (n == m + 2 or m == n + 2) => true
+    (:segment(index, _) | :end(index, _), _) => diagram.wires.get(index) is some(wire)
+      and [wire.from, wire.to].any(
+        box => is_fixed_to(diagram, a, box) and is_fixed_to(diagram, b, box)
+      )
+  }
+}
+
+fn ends_on(diagram: Diagram, part: Part, box: Int) -> Bool {
+  (:segment(index, _) | :end(index, _)) = part else return false
+  wire = diagram.wires.get(index) else return false
+  is_first = part is :end(_, :from) | :segment(_, 0)
+  is_last = part is :end(_, :to) or part == :segment(index, wire.points.size - 2)
+  (is_first and wire.from == box) or (is_last and wire.to == box)
+}
+
+fn is_fixed_to(diagram: Diagram, part: Part, box: Int) -> Bool {
+  slides = part is :segment(index, _) and diagram.wires.get(index)?.ends_slide == true
+  is_solid = diagram.boxes.get(box) is some(target) and target.container is none
+  ends_on(diagram, part, box) and is_solid and not slides
 }
