@@ -2,11 +2,10 @@
 // it's given ends in a panic and not in a wrong drawing.
 
 import ./diagram { Diagram }
-import ./geometry { Axis }
-import ./places { all_moved }
+import ./places { all_moved, all_moved_boxes }
 import ./promises {
-  TightSpots, keeps_contact, keeps_crossings, keeps_distance, keeps_distances, keeps_promises,
-  keeps_routes,
+  TightSpots, keeps_alignments, keeps_contact, keeps_containers, keeps_nesting, keeps_crossings,
+  keeps_distance, keeps_distances, keeps_promises, keeps_routes,
 }
 import ./suspects { all_pass }
 
@@ -18,7 +17,7 @@ pub fn confirm(before: Diagram, after: Diagram, spots: TightSpots) {
   }
 }
 
-pub type Promise = routes | crossings | distances
+pub type Promise = routes | crossings | distances | containers | alignments
 
 // Returns the first promise that's broken.
 pub fn breach(before: Diagram, after: Diagram, spots: TightSpots) -> Promise? {
@@ -27,6 +26,8 @@ pub fn breach(before: Diagram, after: Diagram, spots: TightSpots) -> Promise? {
   if not keeps_routes(before, after) { return :routes }
   if not has_same_crossings(before, after) { return :crossings }
   if not has_distances(before, after, spots) { return :distances }
+  if not has_same_containers(before, after, spots) { return :containers }
+  if not keeps_alignments(before, after) { return :alignments }
   none
 }
 
@@ -40,17 +41,17 @@ fn has_same_crossings(before: Diagram, after: Diagram) -> Bool {
 fn has_distances(before: Diagram, after: Diagram, spots: TightSpots) -> Bool {
   claim result == keeps_distances(before, after, spots)
 
-  has_distances_on(:x, before, after, spots) and has_distances_on(:y, before, after, spots)
-}
-
-fn has_distances_on(axis: Axis, before: Diagram, after: Diagram, spots: TightSpots) -> Bool {
   clearances = before.clearances
   far = max(clearances.box_to_box, max(clearances.box_to_wire, clearances.wire_to_wire))
-  all = all_moved(before, after, axis)
-  all_pass(
-    :closing(axis, far),
-    all,
-    all,
-    (low, high) => keeps_distance(before, spots, axis, low, high),
-  )
+  on_x = all_moved(before, after, :x)
+  on_y = all_moved(before, after, :y)
+  all_pass(:closing(:x, far), on_x, on_x, (a, b) => keeps_distance(before, spots, :x, a, b))
+    and all_pass(:closing(:y, far), on_y, on_y, (a, b) => keeps_distance(before, spots, :y, a, b))
+}
+
+fn has_same_containers(before: Diagram, after: Diagram, spots: TightSpots) -> Bool {
+  claim result == keeps_containers(before, after, spots)
+
+  all = all_moved_boxes(before, after)
+  all_pass(:touching, all, all, (outer, inner) => keeps_nesting(before, spots, outer, inner))
 }

@@ -1,7 +1,7 @@
 // The solver gives no wrong answers to try the audit on, so these are written by hand.
 
 import ../tests/drawings { drawing, square, wire }
-import ./diagram { Box, Wire }
+import ./diagram { Alignment, Box, Container, Line, Padding, Wire }
 import ./geometry { Rect }
 
 fn fault(before: Diagram, after: Diagram) -> Promise? { breach(before, after, :kept) }
@@ -85,4 +85,38 @@ test "a tight spot has to be widened, or else get no tighter" {
 test "wires keep their own clearances" {
   expect fault(two_wires(150, 100), two_wires(55, 50)) is none
   expect fault(two_wires(150, 100), each(two_wires(54, 50), two_wires(55, 49))) == :distances
+}
+
+fn framed(x: Int, y: Int, width: Int = 200, height: Int = 200) -> Diagram {
+  padding = Padding { left: 5, top: 25, right: 6, bottom: 7 }
+  container = Container { padding, min_width: 150, min_height: 160 }
+  drawing([Box { rect: Rect(0, 0, width, height), container }, square(x, y)])
+}
+
+test "a container keeps its padding and its least size" {
+  expect fault(framed(80, 80), each(framed(5, 25), framed(154, 153), framed(80, 80, 150, 160)))
+    is none
+  wrong = each(
+    framed(4, 25),
+    framed(5, 24),
+    framed(155, 153),
+    framed(154, 154),
+    framed(80, 80, 149, 160),
+    framed(80, 80, 150, 159),
+  )
+  expect fault(framed(80, 80), wrong) == :containers
+  expect fault(wrong, wrong) is none and breach(wrong, wrong, :widened) == :containers
+}
+
+test "a box doesn't get into a container, or out of one" {
+  expect fault(framed(300, 300), framed(80, 80)) == :containers
+  expect fault(framed(80, 80), framed(300, 300)) is not none
+}
+
+test "an alignment holds exactly as it did" {
+  line = each(Line.all)
+  (x, y) = if line.axis == :x { (0, 100) } else { (100, 0) }
+  before = Diagram { ..beside(x, y), alignments: [Alignment { line, boxes: [0, 1] }] }
+  expect fault(before, beside(2 * x, 2 * y)) is none
+  expect fault(before, beside(x + 1, y + 1)) == :alignments
 }

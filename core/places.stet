@@ -110,3 +110,24 @@ pub fn all_moved(before: Diagram, after: Diagram, axis: Axis) -> List<Moved<Part
   suspects.cluster(edit all)
   all
 }
+
+// Returns how a box has moved, if it's in both diagrams.
+pub fn moved_box(before: Diagram, after: Diagram, index: Int) -> Moved<Int>? {
+  was = try before.boxes.get(index)?.rect
+  now = try after.boxes.get(index)?.rect
+  Moved { what: index, move: Move { was, now } }
+}
+
+pub fn all_moved_boxes(before: Diagram, after: Diagram) -> List<Moved<Int>> {
+  claim every index: Int {
+    if moved_box(before, after, index) is some(found) { result.has(found) }
+  }
+
+  claim every found in result { moved_box(before, after, found.what) == found }
+
+  indexes = List.filled_by(before.boxes.size, index => index)
+  prove every index in 0..before.boxes.size { indexes[index] == index }
+  var all = indexes.filter_map(index => moved_box(before, after, index))
+  suspects.cluster(edit all)
+  all
+}

@@ -3,10 +3,10 @@
 //
 // `before` is the diagram that came in, with just its wires' ends and bends.
 
-import ./diagram { Diagram }
+import ./diagram { Diagram, Line, Padding }
 import ./geometry { Axis, Point, Rect }
 import ./layout { Part }
-import ./places { last_stretch, moved }
+import ./places { last_stretch, moved, moved_box }
 import ./suspects { Move, Moved }
 
 // What becomes of the gaps that were too small.
@@ -20,6 +20,8 @@ pub spec fn keeps_promises(before: Diagram, after: Diagram, spots: TightSpots) -
   keeps_routes(before, after)
     and keeps_crossings(before, after)
     and keeps_distances(before, after, spots)
+    and keeps_containers(before, after, spots)
+    and keeps_alignments(before, after)
 }
 
 // Whether each wire takes the same turns, between the same sides of the same boxes.
@@ -178,4 +180,68 @@ fn is_fixed_to(diagram: Diagram, part: Part, box: Int) -> Bool {
   slides = part is :segment(index, _) and diagram.wires.get(index)?.ends_slide == true
   is_solid = diagram.boxes.get(box) is some(target) and target.container is none
   ends_on(diagram, part, box) and is_solid and not slides
+}
+
+// Whether each box is inside the same containers as before, and clear of the other boxes, and each
+// container has its padding and its least size.
+pub spec fn keeps_containers(before: Diagram, after: Diagram, spots: TightSpots) -> Bool {
+  every a: Int {
+    every b: Int {
+      if moved_box(before, after, a) is some(outer) and moved_box(before, after, b) is some(inner) {
+        keeps_nesting(before, spots, outer, inner)
+      }
+    }
+  }
+}
+
+pub fn keeps_nesting(
+  before: Diagram,
+  spots: TightSpots,
+  outer: Moved<Int>,
+  inner: Moved<Int>,
+) -> Bool {
+  Move { was, now } = outer.move
+  if now.meets(inner.move.now) != was.meets(inner.move.was) { return false }
+  is_inside = was.encloses(inner.move.was)
+  if now.encloses(inner.move.now) != is_inside { return false }
+
+  container = before.boxes.get(outer.what)?.container else return true
+  if inner.what == outer.what {
+    return now.width() >= spots.least(container.min_width, was.width())
+      and now.height() >= spots.least(container.min_height, was.height())
+  }
+
+  not is_inside or keeps_padding(container.padding, spots, outer.move, inner.move)
+}
+
+fn keeps_padding(padding: Padding, spots: TightSpots, outer: Move, inner: Move) -> Bool {
+  inner.now.left - outer.now.left >= spots.least(padding.left, inner.was.left - outer.was.left)
+    and inner.now.top - outer.now.top >= spots.least(padding.top, inner.was.top - outer.was.top)
+    and outer.now.right - inner.now.right
+      >= spots.least(padding.right, outer.was.right - inner.was.right)
+    and outer.now.bottom - inner.now.bottom
+      >= spots.least(padding.bottom, outer.was.bottom - inner.was.bottom)
+}
+
+// Whether each alignment's line has moved as far in one of its boxes as in another.
+pub fn keeps_alignments(before: Diagram, after: Diagram) -> Bool {
+  before.alignments.all(alignment => {
+    shifts = alignment.boxes.map(index => {
+      doubled(alignment.line, after.boxes[index].rect)
+        - doubled(alignment.line, before.boxes[index].rect)
+    })
+
+    shifts.all(shift => shift == shifts[0])
+  })
+}
+
+fn doubled(line: Line, rect: Rect) -> Int {
+  match line {
+    :left => 2 * rect.left
+    :center => rect.left + rect.right
+    :right => 2 * rect.right
+    :top => 2 * rect.top
+    :middle => rect.top + rect.bottom
+    :bottom => 2 * rect.bottom
+  }
 }
