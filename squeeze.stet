@@ -8,7 +8,7 @@ import ./core/checked { Checked }
 import ./core/diagram as diagrams
 import ./core/geometry
 import ./core/layout as layouts { Layout }
-import ./core/promises { TightSpots, keeps_promises }
+import ./core/promises { TightSpots, is_valid, keeps_promises, stays_within }
 import ./core/rules
 import ./core/slider as sliders { Slider }
 import ./core/terms { is_occupied, is_solid, keeps_boxes, keeps_settings, keeps_wires }
@@ -67,14 +67,21 @@ pub fn compact(diagram: Diagram, options: Options = Options {}) -> Compacted
   }
 
   claim if options.keep_tight_spots { never fails NoRoom }
+  claim if Checked(diagram) returns tidy {
+    if options.keep_tight_spots or is_valid(tidy.diagram) {
+      succeeds and stays_within(diagram, result.diagram)
+    }
+  }
 
   before = Checked(diagram)
   var slider = Slider(before)
-  if not options.keep_tight_spots { slider.spread() }
+  may_grow = not options.keep_tight_spots and audit.has_tight_spots(before.diagram)
+  if may_grow { slider.spread() }
   axes = in_order(options.axes)
   slider.compact(axes)
   after = slider.finish()
   audit.confirm(before.diagram, after, options.tight_spots())
+  if not may_grow and not stays_within(diagram, after) { panic("compacting made it grow") }
   Compacted {
     diagram: after,
     width_chain: if axes.has(:x) { slider.chain(:x) } else { [] },
@@ -98,11 +105,19 @@ pub fn spread(diagram: Diagram) -> Diagram fails Malformed | NoRoom {
   claim if succeeds { keeps_wires(diagram.wires, result.wires) }
   claim if succeeds { keeps_settings(diagram, result) }
   claim if succeeds { keeps_promises(Checked(diagram).diagram, result, :widened) }
+  claim if Checked(diagram) returns tidy {
+    if is_valid(tidy.diagram) { succeeds and result == tidy.diagram }
+  }
 
   before = Checked(diagram)
-  var slider = Slider(before)
-  slider.spread()
-  after = slider.finish()
+  after = if audit.has_tight_spots(before.diagram) {
+    var slider = Slider(before)
+    slider.spread()
+    slider.finish()
+  } else {
+    before.diagram
+  }
+
   audit.confirm(before.diagram, after, :widened)
   after
 }
@@ -142,7 +157,10 @@ pub data TightSpot { axis: Axis, link: Link, distance: Int }
 // Lists where the diagram falls short of its clearances, its padding or its containers' least
 // sizes. A valid diagram has no such spots.
 pub fn tight_spots(diagram: Diagram) -> List<TightSpot> fails Malformed {
-  layout = Layout(Checked(diagram))
+  claim if succeeds { result.is_empty() == is_valid(Checked(diagram).diagram) }
+
+  tidy = Checked(diagram)
+  layout = Layout(tidy)
   var spots = List<TightSpot>()
   for axis in Axis.all {
     track = layout.track(axis)
@@ -156,6 +174,10 @@ pub fn tight_spots(diagram: Diagram) -> List<TightSpot> fails Malformed {
         })
       }
     }
+  }
+
+  if spots.is_empty() == audit.has_tight_spots(tidy.diagram) {
+    panic("the audit disagrees about tight spots")
   }
 
   spots

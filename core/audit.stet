@@ -4,8 +4,8 @@
 import ./diagram { Diagram }
 import ./places { all_moved, all_moved_boxes }
 import ./promises {
-  TightSpots, keeps_alignments, keeps_contact, keeps_containers, keeps_nesting, keeps_crossings,
-  keeps_distance, keeps_distances, keeps_promises, keeps_routes,
+  TightSpots, is_valid, keeps_alignments, keeps_contact, keeps_containers, keeps_nesting,
+  keeps_crossings, keeps_distance, keeps_distances, keeps_promises, keeps_routes,
 }
 import ./suspects { all_pass }
 
@@ -17,7 +17,7 @@ pub fn confirm(before: Diagram, after: Diagram, spots: TightSpots) {
   }
 }
 
-pub type Promise = routes | crossings | distances | containers | alignments
+pub type Promise = routes | crossings | distances | containers | alignments | tight_spots
 
 // Returns the first promise that's broken.
 pub fn breach(before: Diagram, after: Diagram, spots: TightSpots) -> Promise? {
@@ -28,7 +28,15 @@ pub fn breach(before: Diagram, after: Diagram, spots: TightSpots) -> Promise? {
   if not has_distances(before, after, spots) { return :distances }
   if not has_same_containers(before, after, spots) { return :containers }
   if not keeps_alignments(before, after) { return :alignments }
+  if spots == :widened and has_tight_spots(after) { return :tight_spots }
   none
+}
+
+pub fn has_tight_spots(diagram: Diagram) -> Bool {
+  claim result == not is_valid(diagram)
+
+  not has_distances(diagram, diagram, :widened)
+    or not has_same_containers(diagram, diagram, :widened)
 }
 
 fn has_same_crossings(before: Diagram, after: Diagram) -> Bool {

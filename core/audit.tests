@@ -3,6 +3,7 @@
 import ../tests/drawings { drawing, square, wire }
 import ./diagram { Alignment, Box, Container, Line, Padding, Wire }
 import ./geometry { Rect }
+import ./promises { stays_within }
 
 fn fault(before: Diagram, after: Diagram) -> Promise? { breach(before, after, :kept) }
 
@@ -119,4 +120,20 @@ test "an alignment holds exactly as it did" {
   before = Diagram { ..beside(x, y), alignments: [Alignment { line, boxes: [0, 1] }] }
   expect fault(before, beside(2 * x, 2 * y)) is none
   expect fault(before, beside(x + 1, y + 1)) == :alignments
+}
+
+test "widening may not leave a new tight spot" {
+  expect breach(beside(41, 41), beside(41, 41), :widened) is none
+  expect breach(beside(43, 43), beside(43, 30), :widened) is not none
+  expect has_tight_spots(beside(59, 40)) and not has_tight_spots(beside(60, 40))
+}
+
+test "a drawing stays within its bounds only if none of its edges moves out" {
+  before = wired(zigzag(20, 100, 120))
+  expect stays_within(before, before) and stays_within(before, beside(60, 0))
+  expect not stays_within(
+    before,
+    each(beside(201, 0), beside(0, 101), beside(-1, 60), beside(60, -1)),
+  )
+  expect not stays_within(before, wired(zigzag(20, 241, 120)))
 }

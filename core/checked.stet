@@ -48,7 +48,9 @@ pub fn Checked.new(diagram: Diagram) -> Checked fails Malformed {
   claim if succeeds { keeps_settings(diagram, result.diagram) }
   claim if succeeds {
     every index, wire in result.diagram.wires {
-      wire.points.size >= 2 and are_corners_of(wire.points, diagram.wires[index].points)
+      wire.points.size >= 2
+        and is_right_angled(wire.points)
+        and are_corners_of(wire.points, diagram.wires[index].points)
     }
   }
 
@@ -101,7 +103,7 @@ pub fn Checked.add_seed(edit self, at: Point, container: Container) -> Bool {
 
 // Drops repeated points, and those in the middle of a straight run.
 fn ends_and_bends(points: [Point], wire: Int) -> List<Point> fails Malformed {
-  claim if succeeds { are_corners_of(result, points) }
+  claim if succeeds { is_right_angled(result) and are_corners_of(result, points) }
 
   var kept = List<Point>()
   for at, point in points {

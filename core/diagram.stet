@@ -1,6 +1,7 @@
 // What a caller supplies. Boxes and wires are known by their positions in the diagram's lists.
 
 import ./geometry { Axis, Point, Rect, max_coordinate }
+import ./terms { reaches, is_around }
 
 // This is at least 1, since parts that touched would no longer have an order.
 pub type Distance = Int where 1 <= it <= max_coordinate
@@ -67,10 +68,24 @@ pub fn Box.is_container(self) -> Bool { @container is not none }
 
 // Returns the smallest rectangle around every box and wire, or none if there aren't any.
 pub fn Diagram.bounds(self) -> Rect? {
+  claim (result is none) == @boxes.is_empty()
+  claim if result is some(rect) { is_around(rect, self) and reaches(self, rect) }
+
   var bounds = try @boxes.first()?.rect
-  for box in @boxes { bounds = bounds.union(box.rect) }
+  for box in @boxes {
+    invariant reaches(self, bounds)
+
+    bounds = bounds.union(box.rect)
+  }
+
   for wire in @wires {
-    for point in wire.points { bounds = bounds.union(Rect.between(point, point)) }
+    invariant reaches(self, bounds)
+
+    for point in wire.points {
+      invariant reaches(self, bounds)
+
+      bounds = bounds.union(Rect.between(point, point))
+    }
   }
 
   bounds

@@ -22,6 +22,12 @@ pub spec fn keeps_promises(before: Diagram, after: Diagram, spots: TightSpots) -
     and keeps_distances(before, after, spots)
     and keeps_containers(before, after, spots)
     and keeps_alignments(before, after)
+    and if spots == :widened { is_valid(after) }
+}
+
+// Whether it has no tight spots, so that widening them could leave it as it is.
+pub spec fn is_valid(diagram: Diagram) -> Bool {
+  keeps_distances(diagram, diagram, :widened) and keeps_containers(diagram, diagram, :widened)
 }
 
 // Whether each wire takes the same turns, between the same sides of the same boxes.
@@ -107,6 +113,8 @@ pub fn keeps_distance(
   low: Moved<Part>,
   high: Moved<Part>,
 ) -> Bool {
+  claim never panics
+
   was = high.move.was.low(axis) - low.move.was.low(axis)
   now = high.move.now.low(axis) - low.move.now.low(axis)
   old_miss = miss(low.move.was, high.move.was, axis)
@@ -160,7 +168,7 @@ fn may_be_close(diagram: Diagram, a: Part, b: Part, are_ends_level: Bool) -> Boo
   match (a, b) {
     (:side(box, _), wire) | (wire, :side(box, _)) => are_ends_level and ends_on(diagram, wire, box)
     (:segment(wire, n), :segment(other, m))
-      if are_ends_level and wire == other and (n == m + 2 or m == n + 2) => true
+      if are_ends_level and wire == other and (i128(n) - m).abs() == 2 => true
     (:segment(index, _) | :end(index, _), _) => diagram.wires.get(index) is some(wire)
       and [wire.from, wire.to].any(
         box => is_fixed_to(diagram, a, box) and is_fixed_to(diagram, b, box)
@@ -244,4 +252,14 @@ fn doubled(line: Line, rect: Rect) -> Int {
     :middle => rect.top + rect.bottom
     :bottom => 2 * rect.bottom
   }
+}
+
+// Whether `after` fits in the rectangle around `before`.
+pub fn stays_within(before: Diagram, after: Diagram) -> Bool {
+  now = after.bounds() else return true
+  before.bounds() is some(was)
+    and was.left <= now.left
+    and was.top <= now.top
+    and now.right <= was.right
+    and now.bottom <= was.bottom
 }

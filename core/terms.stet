@@ -1,7 +1,7 @@
 // The terms that the package's claims are written in.
 
 import ./diagram { Box, Diagram, Wire }
-import ./geometry { Point, Rect }
+import ./geometry { Axis, Point, Rect }
 
 // Whether it's the same kind of box, and the same size unless it's a container.
 pub spec fn is_same_box(before: Box, after: Box) -> Bool {
@@ -85,4 +85,35 @@ pub spec fn is_solid(box: Box, width: Int, height: Int) -> Bool {
   box.container is none
     and box.rect.right - box.rect.left == width
     and box.rect.bottom - box.rect.top == height
+}
+
+pub spec fn is_around(rect: Rect, diagram: Diagram) -> Bool {
+  (every box in diagram.boxes {
+    rect.left <= box.rect.left
+      and rect.top <= box.rect.top
+      and box.rect.right <= rect.right
+      and box.rect.bottom <= rect.bottom
+  })
+    and every wire in diagram.wires {
+      every point in wire.points {
+        rect.left <= point.x <= rect.right and rect.top <= point.y <= rect.bottom
+      }
+    }
+}
+
+// Whether something is level with each of the rectangle's sides.
+pub spec fn reaches(diagram: Diagram, rect: Rect) -> Bool {
+  has_part_at(diagram, :x, rect.left)
+    and has_part_at(diagram, :x, rect.right)
+    and has_part_at(diagram, :y, rect.top)
+    and has_part_at(diagram, :y, rect.bottom)
+}
+
+spec fn has_part_at(diagram: Diagram, axis: Axis, position: Int) -> Bool {
+  (any box in diagram.boxes {
+    box.rect.low(axis) == position or box.rect.high(axis) == position
+  })
+    or any wire in diagram.wires {
+      any point in wire.points { point.on(axis) == position }
+    }
 }
