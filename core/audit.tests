@@ -1,9 +1,14 @@
-// The solver gives no wrong answers to try the audit on, so these are written by hand.
+// The solver gives no wrong answers to try the audit on, so these tests make their own.
 
+import random
 import ../tests/drawings { drawing, square, wire }
+import ../tests/plain
+import ../tests/promises as model
+import ../tests/sketches { Spacing, sketch }
 import ./diagram { Alignment, Box, Container, Line, Padding, Wire }
-import ./geometry { Rect }
+import ./geometry { Axis, Rect }
 import ./promises { stays_within }
+import ./rules { Link }
 
 fn fault(before: Diagram, after: Diagram) -> Promise? { breach(before, after, :kept) }
 
@@ -122,9 +127,10 @@ test "an alignment holds exactly as it did" {
   expect fault(before, beside(x + 1, y + 1)) == :alignments
 }
 
-test "widening may not leave a new tight spot" {
-  expect breach(beside(41, 41), beside(41, 41), :widened) is none
-  expect breach(beside(43, 43), beside(43, 30), :widened) is not none
+test "boxes that are corner to corner may not be slid into a tight spot" {
+  spots = each(TightSpots.all)
+  expect breach(beside(43, 43), beside(43, 43), spots) is none
+  expect breach(beside(43, 43), beside(43, 30), spots) == :distances
   expect has_tight_spots(beside(59, 40)) and not has_tight_spots(beside(60, 40))
 }
 
@@ -136,4 +142,45 @@ test "a drawing stays within its bounds only if none of its edges moves out" {
     each(beside(201, 0), beside(0, 101), beside(-1, 60), beside(60, -1)),
   )
   expect not stays_within(before, wired(zigzag(20, 241, 120)))
+}
+
+// This stands in for a solver that's given too few rules, by packing one axis with some links
+// slackened.
+test "an answer that the audit lets through is right by the slow model too" {
+  var passed = 0, caught = 0
+  for seed in 0..3000 {
+    var rng = random.new(u64(seed))
+    before = sketch(u64(seed), Spacing.all[seed % 3])
+    axis = Axis.all[rng.below(2)]
+    start = plain.positions(before, axis)
+    wanted = plain.links(before, axis).map(link => plain.eased(link, start))
+    ignored = wanted[rng.below(wanted.size)]
+    kept = wanted.map(link => {
+      is_missed = link.reason == ignored.reason and link.from == ignored.from
+      if is_missed {
+        Link { ..link, least: if link.least > 0 { 1 } else { link.least - 1 } }
+      } else {
+        link
+      }
+    })
+
+    packed = plain.pushed(Map.of(start.keys(), part => (part, 0)), kept) else panic("they held")
+    after = plain.placed(before, axis, packed)
+    if fault(before, after) is not none {
+      caught += 1
+    } else if sizes(after) == sizes(before) {
+      passed += 1
+      model.expect_same_structure(before, after)
+      model.expect_no_tighter(before, after)
+    }
+  }
+
+  expect passed > 300 and caught > 300
+}
+
+// The audit leaves these out, since it's proved that they don't change.
+fn sizes(diagram: Diagram) -> List<(Int, Int)> {
+  diagram.boxes
+    .filter(box => not box.is_container())
+    .map(box => (box.rect.width(), box.rect.height()))
 }

@@ -128,7 +128,11 @@ pub fn keeps_distance(
 
   // The inside of a wall has no corners to keep clear of.
   reach = if is_from_inside(low.what, high.what) { 0 } else { wanted - 1 }
-  now <= 0 or miss(low.move.now, high.move.now, axis) > reach or now >= min(wanted, was)
+  new_miss = miss(low.move.now, high.move.now, axis)
+  if now <= 0 or new_miss > reach { return true }
+
+  is_let_off = new_miss > 0 or may_be_close(before, low.what, high.what, new_miss == 0)
+  now >= if is_let_off { min(wanted, was) } else { wanted }
 }
 
 // How far two parts would miss each other by if they slid. It's 0 if just their ends are level.

@@ -126,7 +126,7 @@ pub fn widen(before: Diagram, is_chosen: fn(Link) -> Bool) -> Outcome {
   :widened(diagram)
 }
 
-fn placed(diagram: Diagram, axis: Axis, at: Map<Part, Int>) -> Diagram {
+pub fn placed(diagram: Diagram, axis: Axis, at: Map<Part, Int>) -> Diagram {
   var moved = copy diagram
   for index, box in diagram.boxes {
     moved.boxes[index].rect = if axis == :x {

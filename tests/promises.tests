@@ -65,8 +65,10 @@ fn expect_gaps(before: Diagram, after: Diagram, least: fn(Int, Int) -> Int) {
         }
 
         // Parts that end up within their clearance, even corner to corner, weren't brought there.
+        // Those that have come face to face have all of it.
         if clearance(after, now[i], now[j]) is some(wanted) {
-          expect now[j].at - now[i].at >= min(wanted, b.at - a.at)
+          is_new = not (a.at < b.at and miss(a, b) <= 0) and not may_be_close(now[i], now[j])
+          expect now[j].at - now[i].at >= if is_new { wanted } else { min(wanted, b.at - a.at) }
         }
       }
     }
