@@ -8,7 +8,9 @@ import ./core/checked { Checked }
 import ./core/diagram as diagrams
 import ./core/geometry
 import ./core/layout as layouts { Layout }
-import ./core/promises { TightSpots, is_valid, keeps_promises, stays_within }
+import ./core/promises {
+  TightSpots, has_clear_room, is_tight_chain, is_valid, keeps_promises, stays_within,
+}
 import ./core/rules
 import ./core/slider as sliders { Slider }
 import ./core/terms { is_occupied, is_solid, keeps_boxes, keeps_settings, keeps_wires }
@@ -66,6 +68,14 @@ pub fn compact(diagram: Diagram, options: Options = Options {}) -> Compacted
     keeps_promises(Checked(diagram).diagram, result.diagram, options.tight_spots())
   }
 
+  claim if succeeds and options.axes != :height_only {
+    is_tight_chain(result.diagram, :x, result.width_chain)
+  }
+
+  claim if succeeds and options.axes != :width_only {
+    is_tight_chain(result.diagram, :y, result.height_chain)
+  }
+
   claim if options.keep_tight_spots { never fails NoRoom }
   claim if Checked(diagram) returns tidy {
     if options.keep_tight_spots or is_valid(tidy.diagram) {
@@ -84,9 +94,15 @@ pub fn compact(diagram: Diagram, options: Options = Options {}) -> Compacted
   if not may_grow and not stays_within(diagram, after) { panic("compacting made it grow") }
   Compacted {
     diagram: after,
-    width_chain: if axes.has(:x) { slider.chain(:x) } else { [] },
-    height_chain: if axes.has(:y) { slider.chain(:y) } else { [] },
+    width_chain: if axes.has(:x) { checked_chain(slider, after, :x) } else { [] },
+    height_chain: if axes.has(:y) { checked_chain(slider, after, :y) } else { [] },
   }
+}
+
+fn checked_chain(slider: Slider, compacted: Diagram, axis: Axis) -> List<Link> {
+  chain = slider.chain(axis)
+  if not is_tight_chain(compacted, axis, chain) { panic("the chain doesn't fit the drawing") }
+  chain
 }
 
 fn in_order(axes: Axes) -> List<Axis> {
@@ -132,6 +148,7 @@ pub fn open_room(diagram: Diagram, at: Point, width: Distance, height: Distance)
   claim if succeeds { keeps_settings(diagram, result) }
   claim if succeeds { keeps_promises(Checked(diagram).diagram, result, :kept) }
   claim if succeeds { is_solid(result.boxes[diagram.boxes.size], width, height) }
+  claim if succeeds { has_clear_room(diagram, result, at) }
   claim if succeeds { not is_occupied(diagram, at) }
   claim if fails NoRoom.occupied { is_occupied(diagram, at) }
 
@@ -148,6 +165,7 @@ pub fn open_room(diagram: Diagram, at: Point, width: Distance, height: Distance)
   grown = opened.boxes[room].rect
   opened.boxes[room] = Box.solid(Rect(grown.left, grown.top, width, height))
   audit.confirm(before.diagram, opened, :kept)
+  if not has_clear_room(diagram, opened, at) { panic("the room isn't clear") }
   opened
 }
 

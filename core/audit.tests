@@ -7,7 +7,6 @@ import ../tests/promises as model
 import ../tests/sketches { Spacing, sketch }
 import ./diagram { Alignment, Box, Container, Line, Padding, Wire }
 import ./geometry { Axis, Rect }
-import ./promises { stays_within }
 import ./rules { Link }
 
 fn fault(before: Diagram, after: Diagram) -> Promise? { breach(before, after, :kept) }
@@ -132,16 +131,6 @@ test "boxes that are corner to corner may not be slid into a tight spot" {
   expect breach(beside(43, 43), beside(43, 43), spots) is none
   expect breach(beside(43, 43), beside(43, 30), spots) == :distances
   expect has_tight_spots(beside(59, 40)) and not has_tight_spots(beside(60, 40))
-}
-
-test "a drawing stays within its bounds only if none of its edges moves out" {
-  before = wired(zigzag(20, 100, 120))
-  expect stays_within(before, before) and stays_within(before, beside(60, 0))
-  expect not stays_within(
-    before,
-    each(beside(201, 0), beside(0, 101), beside(-1, 60), beside(60, -1)),
-  )
-  expect not stays_within(before, wired(zigzag(20, 241, 120)))
 }
 
 // This stands in for a solver that's given too few rules, by packing one axis with some links

@@ -78,7 +78,7 @@ fn joined(lists: [List<Part>]) -> List<Part> {
   all
 }
 
-fn sides(box: Int) -> List<Part> {
+pub fn sides(box: Int) -> List<Part> {
   [:side(box, :left), :side(box, :top), :side(box, :right), :side(box, :bottom)]
 }
 

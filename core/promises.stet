@@ -6,7 +6,8 @@
 import ./diagram { Diagram, Line, Padding }
 import ./geometry { Axis, Point, Rect }
 import ./layout { Part }
-import ./places { last_stretch, moved, moved_box }
+import ./places { last_stretch, moved, moved_box, parts, place, sides }
+import ./rules { Link }
 import ./suspects { Move, Moved }
 
 // What becomes of the gaps that were too small.
@@ -266,4 +267,56 @@ pub fn stays_within(before: Diagram, after: Diagram) -> Bool {
     and was.top <= now.top
     and now.right <= was.right
     and now.bottom <= was.bottom
+}
+
+// Whether the box that was added is in just the containers that `at` was in, has nothing in it, and
+// has its clearances and their padding.
+pub fn has_clear_room(before: Diagram, opened: Diagram, at: Point) -> Bool {
+  room = moved_box(opened, opened, before.boxes.size) else return false
+  space = room.move.now
+  for index, box in before.boxes {
+    other = moved_box(opened, opened, index) else return false
+    is_around = box.rect.encloses(Rect.between(at, at))
+    is_placed = if is_around {
+      other.move.now.encloses(space)
+    } else {
+      not other.move.now.meets(space)
+    }
+
+    if not is_placed or not keeps_nesting(opened, :widened, other, room) { return false }
+  }
+
+  all = parts(opened)
+  for axis in Axis.all {
+    walls = sides(room.what).filter_map(side => moved(opened, opened, axis, side))
+    for part in all {
+      other = moved(opened, opened, axis, part) else continue
+      if part is not :side(_, _) and other.move.now.meets(space) { return false }
+      for wall in walls {
+        if not keeps_distance(opened, :widened, axis, wall, other) { return false }
+        if not keeps_distance(opened, :widened, axis, other, wall) { return false }
+      }
+    }
+  }
+
+  true
+}
+
+// Whether the links lead from one edge of the drawing to the other, each from where the last one
+// ended, with no slack. This doesn't ask whether the drawing really calls for them.
+pub fn is_tight_chain(diagram: Diagram, axis: Axis, chain: [Link]) -> Bool {
+  bounds = diagram.bounds() else return chain.is_empty()
+  var position: Int = bounds.low(axis)
+  for index, link in chain {
+    if index > 0 and link.from != chain[index - 1].to { return false }
+    if not is_at(diagram, link.from, axis, position) { return false }
+    position += link.least
+    if not is_at(diagram, link.to, axis, position) { return false }
+  }
+
+  position == bounds.high(axis)
+}
+
+fn is_at(diagram: Diagram, part: Part, axis: Axis, position: Int) -> Bool {
+  place(diagram, part) is some(found) and found.axis == axis and found.rect.low(axis) == position
 }

@@ -1,0 +1,68 @@
+// The promises that don't go through audit.stet, tried on wrong answers.
+
+import ../tests/drawings { drawing, square, wire }
+import ./diagram { Box }
+import ./layout { Side }
+
+fn beside(x: Int, y: Int) -> Diagram { drawing([square(0, 0), square(x, y)]) }
+
+fn wired(x: Int) -> Diagram {
+  Diagram { ..beside(200, 100), wires: [wire(0, 1, [(40, 20), (x, 20), (x, 120), (200, 120)])] }
+}
+
+test "a drawing stays within its bounds only if none of its edges moves out" {
+  before = wired(100)
+  expect stays_within(before, before) and stays_within(before, beside(60, 0))
+  expect not stays_within(
+    before,
+    each(beside(201, 0), beside(0, 101), beside(-1, 60), beside(60, -1)),
+  )
+  expect not stays_within(before, wired(241))
+}
+
+fn is_clear(before: Diagram, at: Point, room: Rect) -> Bool {
+  has_clear_room(before, Diagram { ..before, boxes: before.boxes + [Box.solid(room)] }, at)
+}
+
+test "a room has to be clear of boxes and wires" {
+  at = Point(60, 60)
+  expect is_clear(wired(100), at, each(Rect(60, 30, 30, 30), Rect(110, 0, 70, 110)))
+  too_close = [
+    Rect(59, 30, 30, 30),
+    Rect(60, 29, 30, 30),
+    Rect(60, 30, 31, 30),
+    Rect(110, 0, 71, 110),
+  ]
+  on_top = [Rect(60, 50, 100, 10), Rect(-50, -50, 400, 400)]
+  expect not is_clear(wired(100), at, each(too_close[..] + on_top[..]))
+}
+
+test "a room has to be in the container where it was asked for, and out of its padding" {
+  before = drawing([Box.padded(Rect(0, 0, 100, 100), 8)])
+  expect is_clear(before, Point(1, 1), Rect(8, 8, 84, 84))
+  expect not is_clear(before, Point(1, 1), each(Rect(7, 8, 9, 9), Rect(200, 0, 9, 9)))
+  expect not is_clear(before, Point(-1, -1), Rect(8, 8, 84, 84))
+}
+
+fn link(from: (Int, Side), to: (Int, Side), least: Int) -> Link {
+  Link { from: :side(from.0, from.1), to: :side(to.0, to.1), least, reason: :size }
+}
+
+test "a chain has to join up, reach both edges and have no slack" {
+  row = drawing([square(0, 0), square(60, 0), square(60, 100)])
+  first = link((0, :left), (0, :right), 40)
+  gap = link((0, :right), (1, :left), 20)
+  last = link((1, :left), (1, :right), 40)
+  expect is_tight_chain(row, :x, [first, gap, last])
+  expect not is_tight_chain(row, :y, [first, gap, last])
+
+  wrong: List<List<Link>> = [
+    [],
+    [first, gap],
+    [gap, last],
+    [first, gap, link((2, :left), (2, :right), 40)],
+    [first, Link { ..gap, least: 19 }, Link { ..last, least: 41 }],
+  ]
+
+  expect not is_tight_chain(row, :x, each(wrong))
+}
