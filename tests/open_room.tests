@@ -1,11 +1,7 @@
 import random
-import squeeze {
-  Box, Container, Diagram, Link, NoRoom, Padding, Point, Rect, open_room, tight_spots,
-}
+import squeeze { Box, Diagram, Point, Rect, open_room, tight_spots }
 import ./drawings { drawing, square, wire }
-import ./faults { collide }
-import ./parts { strokes }
-import ./plain { expect_real_conflict, widen }
+import ./plain { expect_room, names_box }
 import ./promises { expect_clearances, expect_no_tighter, expect_same_structure }
 import ./sketches { Spacing, sketch }
 
@@ -53,27 +49,7 @@ test "opening room keeps every promise" {
   at = Point(bounds.left + rng.below(bounds.width()), bounds.top + rng.below(bounds.height()))
   (width, height) = (1 + rng.below(60), 1 + rng.below(60))
 
-  if is_occupied(before, at) {
-    expect open_room(before, at, width, height) fails :occupied
-    return
-  }
-
-  // In the plain version, the room starts as a container that's only a point.
-  container = Container { padding: Padding.all(1), min_width: width, min_height: height }
-  seeded = Diagram {
-    ..before,
-    boxes: before.boxes + [Box { rect: Rect.between(at, at), container }],
-  }
-
-  expected = widen(seeded, link => names_box(link, before.boxes.size))
-  opened = open_room(before, at, width, height) catch NoRoom.conflict(links) {
-    return expect_real_conflict(links, expected)
-  }
-
-  :widened(plain) = expected else panic("there was no room")
-  expect opened.boxes.map(box => box.rect) == plain.boxes.map(box => box.rect)
-  expect opened.wires == plain.wires
-
+  opened = expect_room(before, at, width, height) else return
   room = opened.boxes[before.boxes.size]
   expect room == Box.solid(Rect(room.rect.left, room.rect.top, width, height))
   for index, box in before.boxes {
@@ -88,14 +64,4 @@ test "opening room keeps every promise" {
   }
 
   if is_valid { expect_clearances(opened, opened) }
-}
-
-fn names_box(link: Link, index: Int) -> Bool {
-  [link.from, link.to].any(part => part is :side(box, _) and box == index)
-}
-
-fn is_occupied(diagram: Diagram, at: Point) -> Bool {
-  diagram.boxes.any(box => collide(box, Box.solid(Rect.between(at, at))))
-    or strokes(diagram, :x).any(line => line.at == at.x and line.start <= at.y <= line.end)
-    or strokes(diagram, :y).any(line => line.at == at.y and line.start <= at.x <= line.end)
 }

@@ -1,7 +1,11 @@
 // A plain version of the package, which lists a link for every pair of parts and then pushes parts
 // along until they all hold. It says what's a real link, and when there really is no room.
 
-import squeeze { Axis, Diagram, Line, Link, Part, Point, Reason, Rect, Side }
+import squeeze {
+  Axis, Box, Container, Diagram, Line, Link, NoRoom, Padding, Part, Point, Reason, Rect, Side,
+  open_room,
+}
+import ./faults { collide }
 import ./parts { Stroke, clearance, least_size, may_be_close, miss, padding, strokes }
 
 // Returns every link that the diagram calls for on this axis.
@@ -161,4 +165,41 @@ pub fn expect_real_conflict(conflict: [Link], outcome: Outcome) {
   for at, link in conflict {
     expect wanted.has(link) and link.to == conflict[(at + 1) % conflict.size].from
   }
+}
+
+// Calls `open_room`, and holds its answer or its refusal to the plain version's.
+pub fn expect_room(before: Diagram, at: Point, width: Int, height: Int) -> Diagram? {
+  if is_occupied(before, at) {
+    expect open_room(before, at, width, height) fails :occupied
+    return none
+  }
+
+  // In the plain version, the room starts as a container that's only a point.
+  container = Container { padding: Padding.all(1), min_width: width, min_height: height }
+  seeded = Diagram {
+    ..before,
+    boxes: before.boxes + [Box { rect: Rect.between(at, at), container }],
+  }
+
+  expected = widen(seeded, link => names_box(link, before.boxes.size))
+  opened = open_room(before, at, width, height) catch NoRoom.conflict(links) {
+    expect_real_conflict(links, expected)
+    return none
+  }
+
+  :widened(same) = expected else panic("there was no room")
+  expect opened.boxes.map(box => box.rect) == same.boxes.map(box => box.rect)
+  expect opened.wires == same.wires
+
+  opened
+}
+
+pub fn names_box(link: Link, index: Int) -> Bool {
+  [link.from, link.to].any(part => part is :side(box, _) and box == index)
+}
+
+fn is_occupied(diagram: Diagram, at: Point) -> Bool {
+  diagram.boxes.any(box => collide(box, Box.solid(Rect.between(at, at))))
+    or strokes(diagram, :x).any(line => line.at == at.x and line.start <= at.y <= line.end)
+    or strokes(diagram, :y).any(line => line.at == at.y and line.start <= at.x <= line.end)
 }
