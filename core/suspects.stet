@@ -4,7 +4,7 @@
 // It splits the things in half again and again, and rules out a whole half by the rectangles around
 // it. The order of the things only affects how soon that happens.
 
-import ./geometry { Axis, Rect, max_coordinate }
+import ./geometry { Axis, Rect }
 
 // Where something was, and where it is now.
 pub data Move { was: Rect, now: Rect }
@@ -56,7 +56,7 @@ pub fn all_pass<T: Plain>(
 }
 
 // Trying this many one by one is quicker than splitting them.
-const few = 8
+const few = 16
 
 fn enclosing<T: Plain>(things: [Moved<T>]) -> Move {
   require things.size > 0
@@ -79,26 +79,16 @@ spec fn covers(outer: Rect, inner: Rect) -> Bool {
     and inner.bottom <= outer.bottom
 }
 
-// Puts things that were close together near each other in the list, which makes `all_pass` quick.
-pub fn cluster<T: Plain>(edit things: [Moved<T>]) {
+// Orders the things so that `all_pass` splits them on each axis in turn, which makes it quick.
+// Splitting by distance alone would leave long rows mixed together. If those had closed up by
+// different amounts, no part of them could be ruled out.
+pub fn cluster<T: Plain>(edit things: [Moved<T>], axis: Axis = :x) {
+  decreases things.size
   claim is_permutation(things, old things)
 
-  things.sort_by_int(thing => z_order(thing.move.was))
-}
-
-// Interleaves the bits of the center's two coordinates.
-fn z_order(rect: Rect) -> Int {
-  x = (rect.left + rect.right) / 2 + max_coordinate
-  y = (rect.top + rect.bottom) / 2 + max_coordinate
-  Int(space_bits(u64(x)) | (space_bits(u64(y)) << 1))
-}
-
-// Moves bit n of a 32-bit number to bit 2n.
-fn space_bits(number: u64) -> u64 {
-  var bits = number
-  bits = (bits | (bits << 16)) & 0x0000_FFFF_0000_FFFF
-  bits = (bits | (bits << 8)) & 0x00FF_00FF_00FF_00FF
-  bits = (bits | (bits << 4)) & 0x0F0F_0F0F_0F0F_0F0F
-  bits = (bits | (bits << 2)) & 0x3333_3333_3333_3333
-  (bits | (bits << 1)) & 0x5555_5555_5555_5555
+  if things.size <= few { return }
+  things.sort_by_int(thing => thing.move.was.low(axis) + thing.move.was.high(axis))
+  half = things.size / 2
+  cluster(edit things[..half], axis.other())
+  cluster(edit things[half..], axis.other())
 }

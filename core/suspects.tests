@@ -27,13 +27,16 @@ test "a large grid in no order doesn't take quadratic time" {
   )
 }
 
-test "the corners of the coordinates are in order" {
-  (low, high) = (-max_coordinate, max_coordinate)
-  corners = [
-    Rect(low, low, 0, 0),
-    Rect(high, low, 0, 0),
-    Rect(low, high, 0, 0),
-    Rect(high, high, 0, 0),
-  ]
-  expect corners[..].map(z_order).is_sorted()
+test "nor do long rows that have closed up by different amounts" {
+  var things = List.filled_by(90_000, n => {
+    (column, row) = (n / 3, n % 3)
+    was = Rect(100 * column, 10 * row, 0, 5)
+    Moved {
+      what: row,
+      move: Move { was, now: if row == 1 { was } else { Rect(2 * column, 10 * row, 0, 5) } },
+    }
+  })
+
+  cluster(edit things)
+  expect all_pass(:closing(:x, 3), things, things, (a, b) => a.what == b.what)
 }

@@ -67,6 +67,16 @@ fn bundle(count: Int) -> Diagram {
   Diagram { boxes, wires, clearances }
 }
 
+// Two rows of boxes, of which one closes up a long way and the other can't.
+fn sheared(count: Int) -> Diagram {
+  boxes = List.filled_by(count, index => {
+    width = if index % 2 == 0 { 10 } else { cell - clearances.box_to_box }
+    Box.solid(Rect(index / 2 * cell, index % 2 * 60, width, 40))
+  })
+
+  Diagram { boxes, clearances }
+}
+
 fn run(name: Str, diagram: Diagram) {
   started = Clock.monotonic()
   compacted = squeeze.compact(diagram)
@@ -100,4 +110,5 @@ fn main() {
 
   run("row", mesh(count, 1))
   run("bundle", bundle(count))
+  run("sheared", sheared(count))
 }
