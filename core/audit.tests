@@ -115,7 +115,7 @@ test "a container keeps its padding and its least size" {
 
 test "a box doesn't get into a container, or out of one" {
   expect fault(framed(300, 300), framed(80, 80)) == :containers
-  expect fault(framed(80, 80), framed(300, 300)) is not none
+  expect fault(framed(80, 80), framed(300, 300)) == :distances
 }
 
 test "an alignment holds exactly as it did" {

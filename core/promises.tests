@@ -1,4 +1,4 @@
-// The promises that don't go through audit.stet, tried on wrong answers.
+// Promises tried one at a time on wrong answers. audit.tests tries whole diagrams.
 
 import ../tests/drawings { drawing, square, wire }
 import ./diagram { Box }
@@ -65,4 +65,21 @@ test "a chain has to join up, reach both edges and have no slack" {
   ]
 
   expect not is_tight_chain(row, :x, each(wrong))
+}
+
+test "a line that only touched another may not come to cross it" {
+  bar = Move { was: Rect(10, 0, 0, 20), now: Rect(10, 0, 0, 20) }
+  touching = Rect(0, 5, 10, 0)
+  expect keeps_contact(bar, Move { was: touching, now: Rect(3, 9, 7, 0) })
+  expect not keeps_contact(bar, Move {
+    was: touching,
+    now: each(Rect(0, 5, 11, 0), Rect(0, 0, 10, 0)),
+  })
+}
+
+test "boxes that were apart may not come to touch" {
+  (before, after) = (beside(100, 0), beside(40, 0))
+  first = moved_box(before, after, 0) else panic("there are two boxes")
+  second = moved_box(before, after, 1) else panic("there are two boxes")
+  expect not keeps_nesting(before, :kept, first, second)
 }

@@ -42,6 +42,23 @@ test "a small jog, an end near a corner and two ends that are close together are
   expect tight_spots(drawing([square(0, 0), square(100, 0)], wires)).is_empty()
 }
 
+test "two segments of a wire are only a jog if just one joins them" {
+  looping = wire(0, 1, [
+    (40, 20),
+    (100, 20),
+    (100, 60),
+    (70, 60),
+    (70, 90),
+    (150, 90),
+    (150, 60),
+    (103, 60),
+    (103, 120),
+    (200, 120),
+  ])
+  spots = tight_spots(drawing([square(0, 0), square(200, 100)], [looping]))
+  expect spots.map(spot => (spot.link.from, spot.link.to)) == [(:segment(0, 1), :segment(0, 7))]
+}
+
 test "a malformed diagram is refused" {
   expect tight_spots(drawing([square(0, 0), square(10, 10)])) fails :boxes_overlap(0, 1)
 }
