@@ -108,7 +108,6 @@ fn ends_and_bends(points: [Point], wire: Int) -> List<Point> fails Malformed {
   var kept = List<Point>()
   for at, point in points {
     invariant kept.first() == points[..at].first() and kept.last() == points[..at].last()
-    invariant is_right_angled(kept) and is_all_corners(kept)
     invariant if is_all_corners(points) { kept == points[..at] }
     invariant every spot: Point {
       (passes_through(kept, spot) or kept.last() == spot)

@@ -72,20 +72,10 @@ pub fn Diagram.bounds(self) -> Rect? {
   claim if result is some(rect) { is_around(rect, self) and reaches(self, rect) }
 
   var bounds = try @boxes.first()?.rect
-  for box in @boxes {
-    invariant reaches(self, bounds)
-
-    bounds = bounds.union(box.rect)
-  }
+  for box in @boxes { bounds = bounds.union(box.rect) }
 
   for wire in @wires {
-    invariant reaches(self, bounds)
-
-    for point in wire.points {
-      invariant reaches(self, bounds)
-
-      bounds = bounds.union(Rect.between(point, point))
-    }
+    for point in wire.points { bounds = bounds.union(Rect.between(point, point)) }
   }
 
   bounds

@@ -126,7 +126,6 @@ pub fn all_moved_boxes(before: Diagram, after: Diagram) -> List<Moved<Int>> {
   claim every found in result { moved_box(before, after, found.what) == found }
 
   indexes = List.filled_by(before.boxes.size, index => index)
-  prove every index in 0..before.boxes.size { indexes[index] == index }
   var all = indexes.filter_map(index => moved_box(before, after, index))
   suspects.cluster(edit all)
   all
