@@ -49,6 +49,12 @@ pub fn Rect.high(self, axis: Axis) -> Coordinate {
 
 // Whether the two share a point, even if it's only on their outlines.
 pub fn Rect.meets(self, other: Rect) -> Bool {
+  claim result == any point: Point { has(self, point) and has(other, point) }
+
+  // If they share any point, then they share this one.
+  spec corner = Point { x: max(@left, other.left), y: max(@top, other.top) }
+  prove has(self, corner) == (corner.x <= @right and corner.y <= @bottom)
+  prove has(other, corner) == (corner.x <= other.right and corner.y <= other.bottom)
   @left <= other.right and other.left <= @right and @top <= other.bottom and other.top <= @bottom
 }
 
@@ -59,6 +65,9 @@ pub fn Rect.is_entered_by(self, other: Rect) -> Bool {
 
 // Whether other lies inside, clear of the outline.
 pub fn Rect.encloses(self, other: Rect) -> Bool {
+  claim result
+    == (has_inside(self, other.left, other.top) and has_inside(self, other.right, other.bottom))
+
   @left < other.left and other.right < @right and @top < other.top and other.bottom < @bottom
 }
 
@@ -74,4 +83,12 @@ pub fn Rect.union(self, other: Rect) -> Rect {
     right: max(@right, other.right),
     bottom: max(@bottom, other.bottom),
   }
+}
+
+spec fn has(rect: Rect, point: Point) -> Bool {
+  rect.left <= point.x <= rect.right and rect.top <= point.y <= rect.bottom
+}
+
+spec fn has_inside(rect: Rect, x: Int, y: Int) -> Bool {
+  rect.left < x < rect.right and rect.top < y < rect.bottom
 }

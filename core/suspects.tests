@@ -7,10 +7,12 @@ fn still(what: Int, rect: Rect) -> Moved<Int> {
 test "it finds the one pair that fails, wherever that is" {
   var things = List.filled_by(100, n => still(n, Rect(n % 10 * 5, n / 10 * 5, 5, 5)))
   cluster(edit things)
-  (first, second) = (each(0..100), each(0..100))
-  are_neighbors = (first % 10 - second % 10).abs() <= 1 and (first / 10 - second / 10).abs() <= 1
-  expect all_pass(:touching, things, things, (a, b) => (a.what, b.what) != (first, second))
-    != are_neighbors
+  first = each(0..100)
+  for second in 0..100 {
+    are_neighbors = (first % 10 - second % 10).abs() <= 1 and (first / 10 - second / 10).abs() <= 1
+    passes = all_pass(:touching, things, things, (a, b) => (a.what, b.what) != (first, second))
+    expect passes != are_neighbors
+  }
 }
 
 test "a large grid in no order doesn't take quadratic time" {
