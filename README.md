@@ -48,22 +48,39 @@ Boxes and wires are known by their positions in the lists, which don't change. A
 Every call fails with `Malformed` if the diagram breaks one of those rules, and names the box, wire or alignment. One that has to push parts apart can also fail with `NoRoom`. Its `conflict` case lists the links that can't all hold, as when a third wire runs between two that are fixed too close together.
 
 ## Speed
-A diagram of 1,000 boxes and 1,400 wires takes about 0.2 s to compact, and one ten times as large about 6 s. test/large.stet measures that, and also a crowded one and a tangled one, which take about twice as long. Every pair of parts within the largest clearance of each other is looked at, so a clearance that spans most of the drawing takes quadratic time and memory.
+A diagram of 1,000 boxes and 1,400 wires takes about 0.2 s to compact, and one ten times as large about 5 s. test/large.stet measures that, and also a crowded one and a tangled one, which take about twice as long. Checking the answer is a few percent of those times, and up to a quarter for a diagram that's quick to compact, such as a long row. Every pair of parts within the largest clearance of each other is looked at, so a clearance that spans most of the drawing takes quadratic time and memory.
 
 ## What's proved, checked and tested
 **Proved,** for each call of `compact`, `spread` or `open_room` that returns a diagram:
 - No box or wire is lost or renumbered, and solid boxes keep their sizes.
 - Every wire segment is horizontal or vertical, and each wire names the same two boxes.
+- The lists of alignments, the clearances, the containers' settings and `ends_slide` come back as they were.
+- `open_room`'s new box is solid, and is the size that was asked for.
 
-It's also proved that `compact` never fails with `NoRoom` when it keeps tight spots.
+**Also proved,** of a diagram that's accepted as well formed:
+- If it's valid, `compact` and `spread` never fail with `NoRoom`, and `spread` changes nothing but to drop points that aren't bends. Dropping those leaves the same line.
+- `compact` never fails with `NoRoom` when it keeps tight spots.
+- `open_room` fails with `occupied` only if the point is on a wire, a wall or a solid box, and it never opens room at such a point.
 
-**Checked on every call,** with a panic if it's false:
-- Wires end on their boxes and enter no solid box, no boxes overlap, each box is in the same container, and alignments hold.
-- Compacting stays within the bounds that the drawing had once its tight spots were spread.
-- Each pass meets every least distance that it was given.
-- A chain has no slack in it. It's proved from this that no placement that meets the same least distances is smaller on that axis.
+None of those proofs rules out a panic.
+
+**Checked on every call,** with a panic if it's false. The solver isn't proved, so each answer is compared with the diagram that came in. It's proved that no answer is returned without these checks, and that those on pairs of parts miss no pair.
+- Each wire takes the same turns, and ends on the same sides of its boxes, at the same spots unless it slides.
+- Wires and walls that crossed or touched still do, in the same way, and no others do.
+- Parts that faced each other keep their order and their clearance, and parts that come face to face have theirs. A gap that may be closer than its clearance, or a tight spot that's kept, gets no tighter.
+- Each box is in the same containers, which have their padding and least sizes, and alignments hold.
+- `spread` leaves no tight spot, and nor does `compact` unless it keeps them. `tight_spots` is empty just when the diagram is valid.
+- Compacting stays within the drawing's bounds, if it was valid or its tight spots are kept.
+- A chain's links join up and reach from edge to edge, with no slack.
+- `open_room`'s new box is empty, has its clearances, and is in the containers that the point was in.
+
+The proofs stop at core/promises.stet and core/places.stet, which define those words and "valid". They use none of the solver's logic, and are themselves only tested, on wrong answers and against a slow model.
+
+The solver also checks its own work: that each pass meets every least distance that it was given, that a drawing which was spread first grows no further, and that the answer is well formed. It's proved that no placement that meets the same least distances is smaller than a chain that has no slack.
 
 **Only tested,** on thousands of random diagrams, against slow models that try every pair of parts or every placement:
-- The right least distances are found. So it's only tested that crossings stay as they were, that facing parts keep their order and clearance, that ends stay on their sides, and that a chain's links are real.
-- Spreading leaves a valid diagram as it is, which is the other half of "never wider or taller".
-- Containers and wires end up as small as they can be, `open_room` clears the size that was asked for, and no call panics.
+- A diagram is refused as `Malformed` just when it is, and the complaint is true.
+- A `conflict` is reported just when there's no room, and its links are real. So are a chain's links, which is what makes a chain the reason that the drawing can't shrink.
+- `tight_spots` lists the right spots, and `spread` and `open_room` move parts as little as they can.
+- On the way to the answer, no part slides past another's corner with less than the clearance to spare.
+- Containers and wires end up as small as they can be, and no call panics.
