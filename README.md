@@ -48,7 +48,7 @@ Boxes and wires are known by their positions in the lists, which don't change. A
 Every call fails with `Malformed` if the diagram breaks one of those rules, and names the box, wire or alignment. One that has to push parts apart can also fail with `NoRoom`. Its `conflict` case lists the links that can't all hold, as when a third wire runs between two that are fixed too close together.
 
 ## Speed
-A diagram of 1,000 boxes and 1,400 wires takes about 0.2 s to compact, and one ten times as large about 5 s. test/large.stet measures that, and also a crowded one and a tangled one, which take about twice as long. Checking the answer is a few percent of those times, and up to a quarter for a diagram that's quick to compact, such as a long row. Every pair of parts within the largest clearance of each other is looked at, so a clearance that spans most of the drawing takes quadratic time and memory.
+A diagram of 1,000 boxes and 1,400 wires takes about 0.2 s to compact, and one ten times as large about 5 s. test/large.stet measures that, and also a crowded one and a tangled one, which take about twice as long. Checking the answer is less than a tenth of those times. It's a larger share of a diagram that's quick to compact: up to 0.25 s for 10,000 boxes with no wires. Every pair of parts within the largest clearance of each other is looked at, so a clearance that spans most of the drawing takes quadratic time and memory.
 
 ## What's proved, checked and tested
 **Proved,** for each call of `compact`, `spread` or `open_room` that returns a diagram:

@@ -79,16 +79,19 @@ spec fn covers(outer: Rect, inner: Rect) -> Bool {
     and inner.bottom <= outer.bottom
 }
 
-// Orders the things so that `all_pass` splits them on each axis in turn, which makes it quick.
-// Splitting by distance alone would leave long rows mixed together. If those had closed up by
-// different amounts, no part of them could be ruled out.
-pub fn cluster<T: Plain>(edit things: [Moved<T>], axis: Axis = :x) {
+// Orders the things so that each split that `all_pass` makes is across their longer side, which
+// makes it quick. But no axis is split three times running, since that would leave long rows mixed
+// together. If those had closed up by different amounts, no part of them could be ruled out.
+pub fn cluster<T: Plain>(edit things: [Moved<T>], last: Axis = :x, before_last: Axis = :y) {
   decreases things.size
   claim is_permutation(things, old things)
 
   if things.size <= few { return }
+  around = enclosing(things).was
+  longer: Axis = if around.width() >= around.height() { :x } else { :y }
+  axis = if last == before_last { last.other() } else { longer }
   things.sort_by_int(thing => thing.move.was.low(axis) + thing.move.was.high(axis))
   half = things.size / 2
-  cluster(edit things[..half], axis.other())
-  cluster(edit things[half..], axis.other())
+  cluster(edit things[..half], axis, last)
+  cluster(edit things[half..], axis, last)
 }
