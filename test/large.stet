@@ -67,6 +67,20 @@ fn bundle(count: Int) -> Diagram {
   Diagram { boxes, wires, clearances }
 }
 
+// One box above a row of others, with all of its wires along a single trunk.
+fn tree(count: Int) -> Diagram {
+  middle = count / 2 * cell + 70
+  var boxes = List.filled_by(count, leaf => Box.solid(Rect(leaf * cell, 300, 40, 40)))
+  boxes.push(Box.solid(Rect(middle - 20, 0, 40, 40)))
+  wires = List.filled_by(count, to => {
+    x = to * cell + 20
+    points = [Point(middle, 40), Point(middle, 150), Point(x, 150), Point(x, 300)]
+    Wire { from: count, to, points }
+  })
+
+  Diagram { boxes, wires, clearances }
+}
+
 // Two rows of boxes, of which one closes up a long way and the other can't.
 fn sheared(count: Int) -> Diagram {
   boxes = List.filled_by(count, index => {
@@ -110,5 +124,6 @@ fn main() {
 
   run("row", mesh(count, 1))
   run("bundle", bundle(count))
+  run("tree", tree(count))
   run("sheared", sheared(count))
 }
