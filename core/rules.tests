@@ -1,5 +1,6 @@
 import ../tests/sketches { Spacing, sketch }
 import ./checked { Checked }
+import ./diagram { Diagram }
 
 // For each pair of bars, the least distance that a chain of rules implies. Tight spots are taken as
 // they are, so that no loop of rules adds up to more than 0.
@@ -48,5 +49,21 @@ test "the pairs that the sweep skips are kept apart by those that it finds" (
         }
       }
     }
+  }
+}
+
+// The solver goes through the rules about once for each wire, so they mustn't grow with the square.
+test "drawing each wire many times adds only a few rules for each new bar" (
+  seed: u64,
+  spacing: Spacing,
+) {
+  diagram = sketch(seed, spacing)
+  once = Layout(Checked(diagram))
+  often = Layout(Checked(Diagram { ..diagram, wires: List.filled(12, diagram.wires).join([]) }))
+  for axis in Axis.all {
+    new_bars = often.track(axis).bars.size - once.track(axis).bars.size
+
+    // A bar may be tied to its trunk and to two boxes, and a tie is two rules.
+    expect of(often, axis).size <= of(once, axis).size + 6 * new_bars
   }
 }
