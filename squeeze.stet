@@ -182,15 +182,9 @@ pub fn tight_spots(diagram: Diagram) -> List<TightSpot> fails Malformed {
   var spots = List<TightSpot>()
   for axis in Axis.all {
     track = layout.track(axis)
-    for rule in rules.of(layout, axis) {
-      slack = rule.gap.slack(track.positions)
-      if slack < 0 {
-        spots.push(TightSpot {
-          axis,
-          link: rule.link(track.bars),
-          distance: rule.gap.least + slack,
-        })
-      }
+    for rule in rules.unmet(layout, axis) {
+      distance = rule.gap.least + rule.gap.slack(track.positions)
+      spots.push(TightSpot { axis, link: rule.link(track.bars), distance })
     }
   }
 

@@ -1,7 +1,7 @@
 // Finds the pairs of bars that could run into each other as they slide.
 //
 // There can be quadratically many, but most of them are kept apart by the bars in between. So this
-// lists every pair that's close, and of the rest only those that have a clear view of each other.
+// visits every pair that's close, and of the rest only those that have a clear view of each other.
 
 import sorted { SortedMap }
 import ./diagram { Clearances }
@@ -42,12 +42,11 @@ pub fn spacing(clearances: Clearances, low: Face, high: Face) -> Spacing? {
 // be too close on the other axis, and mending that could make the drawing grow.
 fn all_around(clearance: Int) -> Spacing { Spacing { clearance, reach: clearance - 1 } }
 
-pub fn pairs(bars: [Bar], shapes: [Rect], clearances: Clearances) -> List<Pair> {
+pub fn each_pair(bars: [Bar], shapes: [Rect], clearances: Clearances, visit: fn(Pair)) {
   far = max(clearances.box_to_box, max(clearances.box_to_wire, clearances.wire_to_wire))
 
   // A close pair may be let off its clearance, so it can't be trusted to shield the bars behind it.
-  var found = List<Pair>()
-  nearby.each_pair(shapes, far - 1, (low, high) => found.push(Pair(shapes, low, high)))
+  nearby.each_pair(shapes, far - 1, (low, high) => visit(Pair(shapes, low, high)))
 
   order = nearby.order_by(shapes, shape => shape.left)
   for low_face in Face.all {
@@ -55,22 +54,20 @@ pub fn pairs(bars: [Bar], shapes: [Rect], clearances: Clearances) -> List<Pair> 
       needed = spacing(clearances, low_face, high_face) else continue
       seen = order.filter(index => bars[index].high_face == low_face)
       viewers = order.filter(index => bars[index].low_face == high_face)
-      add_visible(edit found, shapes, seen, viewers, far, needed.reach)
+      each_visible(shapes, seen, viewers, far, needed.reach, visit)
     }
   }
-
-  found
 }
 
 // Pairs each viewer with the nearest bars of `seen` that are at least `far` before it. Both lists
 // are in order of position. This relies on bars with the same face keeping their order.
-fn add_visible(
-  edit found: List<Pair>,
+fn each_visible(
   shapes: [Rect],
   seen: [Int],
   viewers: [Int],
   far: Int,
   reach: Int,
+  visit: fn(Pair),
 ) {
   var skyline = Skyline.new(), painted = 0
   for viewer in viewers {
@@ -83,7 +80,7 @@ fn add_visible(
     }
 
     for bar in skyline.bars_in(shape.top - reach, shape.bottom + reach) {
-      found.push(Pair(shapes, bar, viewer))
+      visit(Pair(shapes, bar, viewer))
     }
 
     // Any later viewer that could see this stretch is behind this one. Without this, each wire of

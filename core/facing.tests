@@ -1,10 +1,14 @@
 const clearances = Clearances { box_to_box: 4, box_to_wire: 4, wire_to_wire: 4 }
 
+fn pairs(bars: [Bar], shapes: [Rect]) -> List<(Int, Int)> {
+  var found = List<(Int, Int)>()
+  each_pair(bars, shapes, clearances, pair => found.push((pair.low, pair.high)))
+  found.sorted()
+}
+
 fn wire_pairs(shapes: [Rect]) -> List<(Int, Int)> {
   bar = Bar { part: :segment(0, 0), ends: (0, 0), low_face: :wire, high_face: :wire }
-  pairs(List.filled(shapes.size, bar), shapes, clearances)
-    .map(pair => (pair.low, pair.high))
-    .sorted()
+  pairs(List.filled(shapes.size, bar), shapes)
 }
 
 test "a bar hides the ones behind it, unless it's close" {
@@ -23,7 +27,7 @@ test "a bundle of wires beside a column of boxes makes few pairs" {
   shapes = List.filled_by(100, row => Rect(0, 20 * row + 10, 0, 10))
     + List.filled_by(100, lane => Rect(10 * lane + 10, 0, 0, 3000))
 
-  expect pairs(List.filled(100, side) + List.filled(100, wire), shapes, clearances).size == 199
+  expect pairs(List.filled(100, side) + List.filled(100, wire), shapes).size == 199
 }
 
 type Height = Int where 0 <= it < 12

@@ -5,6 +5,7 @@ import ./facing { Pair }
 import ./geometry { Axis }
 import ./layout { Bar, Layout, Part, high_side, low_side }
 import ./solver { Gap }
+import ./trunks { Trunks }
 
 // Why one part has to be some distance from another.
 pub table Reason | phrase: Str {
@@ -32,14 +33,49 @@ pub fn Rule.link(self, bars: [Bar]) -> Link {
   Link { from: bars[@gap.from].part, to: bars[@gap.to].part, least: @gap.least, reason: @reason }
 }
 
-// Returns what has to hold on this axis. The rules that don't hold yet are the tight spots.
+// Returns what has to hold on this axis. A trunk moves as one, so it only gets one clearance from
+// each neighbor, however many wires share it.
 pub fn of(layout: Layout, axis: Axis) -> List<Rule> {
-  track = layout.track(axis)
-  pairs = facing.pairs(track.bars, layout.shapes(axis), layout.original.clearances)
-  for_pairs(layout, axis, pairs)
+  bars = layout.track(axis).bars
+  shapes = layout.shapes(axis)
+  trunks = Trunks(bars, shapes)
+  var book = Book(layout, axis), between_trunks = Map<(Int, Int), Rule>()
+  for (a, b) in trunks.joints { book.tie(a, b, :junction) }
+
+  facing.each_pair(bars, shapes, layout.original.clearances, pair => {
+    rule = book.clearance(pair) else return
+    match (trunks.heads[pair.low], trunks.heads[pair.high]) {
+      (none, none) => book.rules.push(rule)
+      (low, high) => {
+        // A rule for bars that face each other asks for at least as much as any of the others.
+        edit strongest =
+          between_trunks.get_or_insert((low else pair.low, high else pair.high), rule)
+        if rule.is_facing and not strongest.is_facing { strongest = rule }
+      }
+    }
+  })
+
+  book.rules + between_trunks.values()
 }
 
-fn for_pairs(layout: Layout, axis: Axis, pairs: [Pair]) -> List<Rule> {
+// Returns the rules that don't hold yet, which are the tight spots. Each wire on a trunk has its
+// own.
+pub fn unmet(layout: Layout, axis: Axis) -> List<Rule> {
+  track = layout.track(axis)
+  book = Book(layout, axis)
+  var found = book.rules.filter(rule => rule.gap.slack(track.positions) < 0)
+  facing.each_pair(track.bars, layout.shapes(axis), layout.original.clearances, pair => {
+    if book.clearance(pair) is some(rule) and pair.distance < rule.gap.least { found.push(rule) }
+  })
+
+  found
+}
+
+// Collects the rules for one axis.
+type Book { layout: read Layout, axis: Axis, rules: List<Rule> }
+
+// Starts with the rules that don't depend on which bars are neighbors.
+fn Book.new(layout: Layout, axis: Axis) -> Book {
   var book = Book { layout, axis, rules: [] }
   for index, box in layout.original.boxes {
     book.add_size(index, box)
@@ -54,12 +90,8 @@ fn for_pairs(layout: Layout, axis: Axis, pairs: [Pair]) -> List<Rule> {
     if alignment.line.axis == axis { book.add_alignment(alignment) }
   }
 
-  for pair in pairs { book.add_pair(pair) }
-  take book.rules
+  book
 }
-
-// Collects the rules for one axis.
-type Book { layout: read Layout, axis: Axis, rules: List<Rule> }
 
 fn Book.distance(self, from: Int, to: Int) -> Int {
   positions = @layout.track(@axis).positions
@@ -143,30 +175,17 @@ fn Book.add_alignment(edit self, alignment: Alignment) {
   }
 }
 
-fn Book.add_pair(edit self, pair: Pair) {
-  low = @layout.track(@axis).bars[pair.low]
-  high = @layout.track(@axis).bars[pair.high]
-  if pair.distance == 0 {
-    // Parting two wires that touch would add or remove a crossing.
-    if pair.overlap >= 0 and low.is_wire() and high.is_wire() {
-      @tie(pair.low, pair.high, :junction)
-    }
-
-    return
-  }
-
-  low_face = low.high_face else return
-  high_face = high.low_face else return
-  spacing = facing.spacing(@layout.original.clearances, low_face, high_face) else return
-  if -pair.overlap > spacing.reach { return }
+// Returns none if the two don't have to be kept apart.
+fn Book.clearance(self, pair: Pair) -> Rule? {
+  if pair.distance == 0 { return none }
+  low_face = try @layout.track(@axis).bars[pair.low].high_face
+  high_face = try @layout.track(@axis).bars[pair.high].low_face
+  spacing = try facing.spacing(@layout.original.clearances, low_face, high_face)
+  if -pair.overlap > spacing.reach { return none }
 
   is_facing = pair.overlap >= 0 and not @is_let_off(pair)
   least = least_distance(spacing.clearance, pair.distance, is_facing)
-  @rules.push(Rule {
-    gap: Gap { from: pair.low, to: pair.high, least },
-    reason: :clearance,
-    is_facing,
-  })
+  Rule { gap: Gap { from: pair.low, to: pair.high, least }, reason: :clearance, is_facing }
 }
 
 // Bars that don't face each other are never pushed apart, so they can't make a drawing grow. They

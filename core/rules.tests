@@ -20,30 +20,46 @@ fn implied(rules: [Rule], positions: [Int], from: Int) -> List<Int?> {
   }
 }
 
+fn for_every_pair(layout: Layout, axis: Axis) -> List<Rule> {
+  bars = layout.track(axis).bars
+  shapes = layout.shapes(axis)
+  var book = Book(layout, axis)
+  for low, a in shapes {
+    for high, b in shapes {
+      if a.left < b.left and book.clearance(Pair(shapes, low, high)) is some(rule) {
+        book.rules.push(rule)
+      } else if low < high and a.meets(b) and bars[low].is_wire() and bars[high].is_wire() {
+        book.tie(low, high, :junction)
+      }
+    }
+  }
+
+  take book.rules
+}
+
+// Whether the two differ only in which bar of a trunk they name.
+fn is_same_rule(a: Rule, b: Rule, heads: [Int?]) -> Bool {
+  (heads[a.gap.from] else a.gap.from) == (heads[b.gap.from] else b.gap.from)
+    and (heads[a.gap.to] else a.gap.to) == (heads[b.gap.to] else b.gap.to)
+    and (a.gap.least, a.reason, a.is_facing) == (b.gap.least, b.reason, b.is_facing)
+}
+
 test "the pairs that the sweep skips are kept apart by those that it finds" (
   seed: u64,
   spacing: Spacing,
 ) {
   layout = Layout(Checked(sketch(seed, spacing)))
   for axis in Axis.all {
-    shapes = layout.shapes(axis)
+    heads = Trunks(layout.track(axis).bars, layout.shapes(axis)).heads
     positions = layout.track(axis).positions
     swept = of(layout, axis)
+    tight = unmet(layout, axis)
 
-    var every_pair = List<Pair>()
-    for low, a in shapes {
-      for high, b in shapes {
-        if a.left < b.left or (a.left == b.left and low < high) {
-          every_pair.push(Pair(shapes, low, high))
-        }
-      }
-    }
-
-    for _, group in for_pairs(layout, axis, every_pair).group_by(rule => rule.gap.from) {
+    for _, group in for_every_pair(layout, axis).group_by(rule => rule.gap.from) {
       least = implied(swept, positions, group[0].gap.from)
       for rule in group {
         if rule.gap.slack(positions) < 0 {
-          expect swept.has(rule)
+          expect tight.has(rule) and swept.any(other => is_same_rule(other, rule, heads))
         } else {
           expect least[rule.gap.to] is some(distance) and distance >= rule.gap.least
         }
