@@ -83,3 +83,27 @@ test "drawing each wire many times adds only a few rules for each new bar" (
     expect of(often, axis).size <= of(once, axis).size + 6 * new_bars
   }
 }
+
+// Returns the clearances on one axis that have this many wires at their two ends.
+fn between_wires(diagram: Diagram, axis: Axis, wires: Int) -> List<Rule> {
+  layout = Layout(Checked(diagram))
+  bars = layout.track(axis).bars
+  of(layout, axis).filter(rule => {
+    rule.reason == :clearance
+      and [rule.gap.from, rule.gap.to].count(bar => bars[bar].is_wire()) == wires
+  })
+}
+
+test "a wide clearance between one kind of parts adds no rules between the others" (
+  seed: u64,
+  spacing: Spacing,
+  axis: Axis,
+) {
+  diagram = sketch(seed, spacing)
+  wires = each(0, 1, 2)
+  var wide = copy diagram
+  if wires != 0 { wide.clearances.box_to_box = 1000 }
+  if wires != 1 { wide.clearances.box_to_wire = 1000 }
+  if wires != 2 { wide.clearances.wire_to_wire = 1000 }
+  expect between_wires(wide, axis, wires).size == between_wires(diagram, axis, wires).size
+}
