@@ -1,7 +1,8 @@
 // Finds the pairs of bars that could run into each other as they slide.
 //
 // There can be quadratically many, but most of them are kept apart by the bars in between. So this
-// visits every pair that's close, and of the rest only those that have a clear view of each other.
+// visits every pair that's within its own clearance, and of the rest only those that have a clear
+// view of each other.
 
 import sorted { SortedMap }
 import ./diagram { Clearances }
@@ -27,8 +28,13 @@ pub fn Pair.new(shapes: [Rect], low: Int, high: Int) -> Pair {
 // Bars have to be `clearance` apart if they would miss each other by `reach` or less.
 pub data Spacing { clearance: Int, reach: Int }
 
+// Returns none if no clearance applies from one bar up to the other.
+pub fn spacing_between(clearances: Clearances, low: Bar, high: Bar) -> Spacing? {
+  spacing(clearances, try low.high_face, try high.low_face)
+}
+
 // Returns none for two boxes when one is seen from inside, since padding and sizes cover those.
-pub fn spacing(clearances: Clearances, low: Face, high: Face) -> Spacing? {
+fn spacing(clearances: Clearances, low: Face, high: Face) -> Spacing? {
   match (low, high) {
     (:outside, :outside) => all_around(clearances.box_to_box)
     (:outside, :wire) | (:wire, :outside) => all_around(clearances.box_to_wire)
@@ -46,7 +52,11 @@ pub fn each_pair(bars: [Bar], shapes: [Rect], clearances: Clearances, visit: fn(
   far = max(clearances.box_to_box, max(clearances.box_to_wire, clearances.wire_to_wire))
 
   // A close pair may be let off its clearance, so it can't be trusted to shield the bars behind it.
-  nearby.each_pair(shapes, far - 1, (low, high) => visit(Pair(shapes, low, high)))
+  nearby.each_pair(shapes, far - 1, (low, high) => {
+    needed = spacing_between(clearances, bars[low], bars[high]) else return
+    pair = Pair(shapes, low, high)
+    if pair.distance < needed.clearance { visit(pair) }
+  })
 
   order = nearby.order_by(shapes, shape => shape.left)
   for low_face in Face.all {
@@ -54,25 +64,19 @@ pub fn each_pair(bars: [Bar], shapes: [Rect], clearances: Clearances, visit: fn(
       needed = spacing(clearances, low_face, high_face) else continue
       seen = order.filter(index => bars[index].high_face == low_face)
       viewers = order.filter(index => bars[index].low_face == high_face)
-      each_visible(shapes, seen, viewers, far, needed.reach, visit)
+      each_visible(shapes, seen, viewers, needed, visit)
     }
   }
 }
 
-// Pairs each viewer with the nearest bars of `seen` that are at least `far` before it. Both lists
-// are in order of position. This relies on bars with the same face keeping their order.
-fn each_visible(
-  shapes: [Rect],
-  seen: [Int],
-  viewers: [Int],
-  far: Int,
-  reach: Int,
-  visit: fn(Pair),
-) {
+// Pairs each viewer with the nearest bars of `seen` that are at least a clearance before it. Both
+// lists are in order of position. This relies on bars with the same face keeping their order.
+fn each_visible(shapes: [Rect], seen: [Int], viewers: [Int], needed: Spacing, visit: fn(Pair)) {
+  Spacing { clearance, reach } = needed
   var skyline = Skyline.new(), painted = 0
   for viewer in viewers {
     shape = shapes[viewer]
-    while seen.get(painted) is some(bar) and shapes[bar].left <= shape.left - far {
+    while seen.get(painted) is some(bar) and shapes[bar].left <= shape.left - clearance {
       decreases seen.size - painted
 
       skyline.paint(shapes[bar].top, shapes[bar].bottom, bar)

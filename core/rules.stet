@@ -178,9 +178,8 @@ fn Book.add_alignment(edit self, alignment: Alignment) {
 // Returns none if the two don't have to be kept apart.
 fn Book.clearance(self, pair: Pair) -> Rule? {
   if pair.distance == 0 { return none }
-  low_face = try @layout.track(@axis).bars[pair.low].high_face
-  high_face = try @layout.track(@axis).bars[pair.high].low_face
-  spacing = try facing.spacing(@layout.original.clearances, low_face, high_face)
+  bars = @layout.track(@axis).bars
+  spacing = try facing.spacing_between(@layout.original.clearances, bars[pair.low], bars[pair.high])
   if -pair.overlap > spacing.reach { return none }
 
   is_facing = pair.overlap >= 0 and not @is_let_off(pair)
