@@ -41,14 +41,20 @@ demo/main.stet is a fuller example, with a container and an alignment. Build it 
 - **Boxes** keep their sizes, and may not touch or overlap.
 - **Containers** are boxes that are resized to fit what lies inside them. `Box.padded(rect, 12)` makes one, and `Container` has padding for each side and a least size, to leave room for a title.
 - **Wires** run from one box's outline to another's, or back to the same one. They may cross each other and containers' walls, and may share a path. They may not enter a solid box, run along an outline or end on a corner. An end keeps its spot on a solid box unless the wire has `ends_slide: true`, and always slides along a container's wall.
-- **Alignments** name boxes whose left, center, right, top, middle or bottom line up already.
+- **Alignments** name boxes whose left, center, right, top, middle or bottom line up already. A container that's aligned by its center keeps its width, and by its middle its height, so align its sides if you want it resized.
 
 Boxes and wires are known by their positions in the lists, which don't change. A wire comes back with just its ends and bends, and has as many bends as before.
 
 Every call fails with `Malformed` if the diagram breaks one of those rules, and names the box, wire or alignment. One that has to push parts apart can also fail with `NoRoom`. Its `conflict` case lists the links that can't all hold, as when a third wire runs between two that are fixed too close together.
 
 ## Speed
-A diagram of 1,000 boxes and 1,400 wires takes about 0.2 s to compact, and one ten times as large about 5 s. test/large.stet measures that, and also a crowded one and a tangled one, which take about twice as long. Checking the answer is less than a tenth of those times. It's a larger share of a diagram that's quick to compact: up to 0.25 s for 10,000 boxes with no wires. Every pair of parts within the largest clearance of each other is looked at, so a clearance that spans most of the drawing takes quadratic time and memory.
+A diagram of 1,000 boxes and 1,400 wires takes about 0.2 s to compact, and one ten times as large about 5 s. test/large.stet measures that, and also a crowded one and a tangled one, which take about twice as long. Checking the answer is less than a tenth of those times. It's a larger share of a diagram that's quick to compact: up to 0.25 s for 10,000 boxes with no wires.
+
+Some shapes take longer, since their time grows with the square of their size:
+- Wires that all share one trunk take about 0.5 s for 1,000, and 40 s for 10,000.
+- Wires that all run side by side in one channel take about 0.6 s for 1,000, and 10 s for 4,000.
+
+Every pair of parts within the largest clearance of each other is looked at. So a clearance that spans most of the drawing takes quadratic memory, and at least quadratic time.
 
 ## What's proved, checked and tested
 **Proved,** for each call of `compact`, `spread` or `open_room` that returns a diagram:
@@ -80,7 +86,10 @@ The solver also checks its own work: that each pass meets every least distance t
 
 **Only tested,** on thousands of random diagrams, against slow models that try every pair of parts or every placement:
 - A diagram is refused as `Malformed` just when it is, and the complaint is true.
-- A `conflict` is reported just when there's no room, and its links are real. So are a chain's links, which is what makes a chain the reason that the drawing can't shrink.
-- `tight_spots` lists the right spots, and `spread` and `open_room` move parts as little as they can.
+- A `conflict` is reported just when sliding along one axis can't make room, and its links are real. So are a chain's links, which is what makes a chain the reason that the drawing can't shrink.
+- `tight_spots` lists the right spots, `open_room` puts the room as near its point as it can, and it and `spread` move parts as little as they can.
 - On the way to the answer, no part slides past another's corner with less than the clearance to spare.
-- Containers and wires end up as small as they can be, and no call panics.
+- On one axis, no part can be nudged to make the containers or the wires any smaller.
+- No call panics.
+
+Those all go by the package's own rules, which are in NOTES.md. So another arrangement may be smaller than a chain says, or have room despite a `conflict`, if it moves parts on both axes at once, slides one past another's corner or resizes a centered container.
