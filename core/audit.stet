@@ -5,7 +5,8 @@ import ./diagram { Diagram }
 import ./places { all_moved, all_moved_boxes }
 import ./promises {
   TightSpots, is_valid, keeps_alignments, keeps_contact, keeps_containers, keeps_nesting,
-  keeps_crossings, keeps_distance, keeps_distances, keeps_promises, keeps_routes,
+  keeps_crossings, keeps_distance, keeps_distances, keeps_off_padding, keeps_promises, keeps_routes,
+  keeps_wires_off_padding,
 }
 import ./suspects { all_pass }
 
@@ -17,7 +18,7 @@ pub fn confirm(before: Diagram, after: Diagram, spots: TightSpots) {
   }
 }
 
-pub type Promise = routes | crossings | distances | containers | alignments | tight_spots
+pub type Promise = routes | crossings | distances | containers | padding | alignments | tight_spots
 
 // Returns the first promise that's broken.
 pub fn breach(before: Diagram, after: Diagram, spots: TightSpots) -> Promise? {
@@ -27,6 +28,7 @@ pub fn breach(before: Diagram, after: Diagram, spots: TightSpots) -> Promise? {
   if not has_same_crossings(before, after) { return :crossings }
   if not has_distances(before, after, spots) { return :distances }
   if not has_same_containers(before, after, spots) { return :containers }
+  if not has_wires_off_padding(before, after) { return :padding }
   if not keeps_alignments(before, after) { return :alignments }
   if spots == :widened and has_tight_spots(after) { return :tight_spots }
   none
@@ -62,4 +64,14 @@ fn has_same_containers(before: Diagram, after: Diagram, spots: TightSpots) -> Bo
 
   all = all_moved_boxes(before, after)
   all_pass(:touching, all, all, (outer, inner) => keeps_nesting(before, spots, outer, inner))
+}
+
+fn has_wires_off_padding(before: Diagram, after: Diagram) -> Bool {
+  claim result == keeps_wires_off_padding(before, after)
+
+  boxes = all_moved_boxes(before, after)
+  on_x = all_moved(before, after, :x)
+  on_y = all_moved(before, after, :y)
+  all_pass(:touching, boxes, on_x, (box, part) => keeps_off_padding(before, :x, box, part))
+    and all_pass(:touching, boxes, on_y, (box, part) => keeps_off_padding(before, :y, box, part))
 }

@@ -5,7 +5,7 @@ import ../tests/drawings { drawing, square, wire }
 import ../tests/plain
 import ../tests/promises as model
 import ../tests/sketches { Spacing, sketch }
-import ./diagram { Alignment, Box, Container, Line, Padding, Wire }
+import ./diagram { Alignment, Box, Clearances, Container, Line, Padding, Wire }
 import ./geometry { Axis, Rect }
 import ./rules { Link }
 
@@ -113,6 +113,24 @@ test "a container keeps its padding and its least size" {
   expect fault(wrong, wrong) is none and breach(wrong, wrong, :widened) == :containers
 }
 
+// A wire runs right through a container, at this height.
+fn crossed(y: Int, height: Int = 200) -> Diagram {
+  drawing(
+    [framed(0, 0, 200, height).boxes[0], square(-100, y - 20), square(300, y - 20)],
+    [wire(1, 2, [(-60, y), (300, y)])],
+  )
+}
+
+test "a wire may not get into the padding that it runs along, or deeper into it" {
+  expect fault(crossed(100), crossed(25)) is none and fault(crossed(100), crossed(24)) == :padding
+  expect breach(crossed(20), crossed(20), :widened) is none
+  expect fault(crossed(20), crossed(19)) == :padding
+
+  thin = Clearances { box_to_box: 1, box_to_wire: 1, wire_to_wire: 1 }
+  before = Diagram { ..crossed(170), clearances: thin }
+  expect fault(before, crossed(170, 177)) is none and fault(before, crossed(170, 176)) == :padding
+}
+
 test "a box doesn't get into a container, or out of one" {
   expect fault(framed(300, 300), framed(80, 80)) == :containers
   expect fault(framed(80, 80), framed(300, 300)) == :distances
@@ -142,7 +160,9 @@ test "an answer that the audit lets through is right by the slow model too" {
     before = sketch(u64(seed), Spacing.all[seed % 3])
     axis = Axis.all[rng.below(2)]
     start = plain.positions(before, axis)
-    wanted = plain.links(before, axis).map(link => plain.eased(link, start))
+    wanted = (plain.links(before, axis) + plain.wire_paddings(before, axis)).map(
+      link => plain.eased(link, start)
+    )
     ignored = wanted[rng.below(wanted.size)]
     kept = wanted.map(link => {
       is_missed = link.reason == ignored.reason and link.from == ignored.from

@@ -22,6 +22,7 @@ pub spec fn keeps_promises(before: Diagram, after: Diagram, spots: TightSpots) -
     and keeps_crossings(before, after)
     and keeps_distances(before, after, spots)
     and keeps_containers(before, after, spots)
+    and keeps_wires_off_padding(before, after)
     and keeps_alignments(before, after)
     and if spots == :widened { is_valid(after) }
 }
@@ -234,6 +235,37 @@ fn keeps_padding(padding: Padding, spots: TightSpots, outer: Move, inner: Move) 
       >= spots.least(padding.right, outer.was.right - inner.was.right)
     and outer.now.bottom - inner.now.bottom
       >= spots.least(padding.bottom, outer.was.bottom - inner.was.bottom)
+}
+
+// Whether no segment that runs inside a container has got into the padding of a wall that's
+// parallel to it, or any deeper in.
+pub spec fn keeps_wires_off_padding(before: Diagram, after: Diagram) -> Bool {
+  every axis: Axis {
+    every box: Int {
+      every part: Part {
+        if moved_box(before, after, box) is some(outer)
+            and moved(before, after, axis, part) is some(inner) {
+          keeps_off_padding(before, axis, outer, inner)
+        }
+      }
+    }
+  }
+}
+
+pub fn keeps_off_padding(
+  before: Diagram,
+  axis: Axis,
+  outer: Moved<Int>,
+  inner: Moved<Part>,
+) -> Bool {
+  container = before.boxes.get(outer.what)?.container else return true
+  (box, line) = (outer.move, inner.move)
+  if inner.what is not :segment(_, _) or not box.was.is_entered_by(line.was) { return true }
+
+  line.now.low(axis) - box.now.low(axis)
+      >= min(container.padding.low(axis), line.was.low(axis) - box.was.low(axis))
+    and box.now.high(axis) - line.now.high(axis)
+      >= min(container.padding.high(axis), box.was.high(axis) - line.was.high(axis))
 }
 
 // Whether each alignment's line has moved as far in one of its boxes as in another.

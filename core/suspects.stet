@@ -31,11 +31,11 @@ fn is_ahead(a: Rect, b: Rect, axis: Axis, reach: Size) -> Bool {
     and a.low(across) - b.high(across) <= reach
 }
 
-pub fn all_pass<T: Plain>(
+pub fn all_pass<A: Plain, B: Plain>(
   watch: Watch,
-  firsts: [Moved<T>],
-  seconds: [Moved<T>],
-  passes: pure fn(Moved<T>, Moved<T>) -> Bool,
+  firsts: [Moved<A>],
+  seconds: [Moved<B>],
+  passes: pure fn(Moved<A>, Moved<B>) -> Bool,
 ) -> Bool {
   decreases seconds.size
   claim result == every a in firsts {

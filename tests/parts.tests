@@ -1,7 +1,7 @@
 // The parts of a diagram, and how far apart NOTES.md says that each two of them have to be. This
 // calls none of the package's logic, so that it doesn't share its mistakes.
 
-import squeeze { Axis, Diagram, Part, Point, Rect }
+import squeeze { Axis, Diagram, Part, Point, Rect, Side }
 
 // A part that's at one position on an axis, and reaches from `start` to `end` on the other.
 pub data Stroke {
@@ -113,13 +113,30 @@ pub fn padding(diagram: Diagram, a: Stroke, b: Stroke) -> Int? {
     return none
   }
 
-  all = try diagram.boxes[outer].container?.padding
+  padding_at(diagram, outer, side)
+}
+
+fn padding_at(diagram: Diagram, box: Int, side: Side) -> Int? {
+  all = try diagram.boxes[box].container?.padding
   match side {
     :left => all.left
     :top => all.top
     :right => all.right
     :bottom => all.bottom
   }
+}
+
+// Returns the padding between a container's wall and a segment that runs inside that container.
+pub fn wire_padding(diagram: Diagram, a: Stroke, b: Stroke) -> Int? {
+  (box, side, line) = match (a.part, b.part) {
+    (:side(box, side), :segment(_, _)) if side is :left | :top => (box, side, b)
+    (:segment(_, _), :side(box, side)) if side is :right | :bottom => (box, side, a)
+    else => return none
+  }
+
+  rect = diagram.boxes[box].rect
+  is_between_walls = rect.low(line.axis) < line.at < rect.high(line.axis)
+  if is_between_walls and miss(a, b) < 0 { padding_at(diagram, box, side) } else { none }
 }
 
 // Returns the least size of a container, if these are its two sides in order.

@@ -6,7 +6,7 @@ import squeeze {
   open_room,
 }
 import ./faults { collide }
-import ./parts { Stroke, clearance, least_size, may_be_close, miss, padding, strokes }
+import ./parts { Stroke, clearance, least_size, may_be_close, miss, padding, strokes, wire_padding }
 
 // Returns every link that the diagram calls for on this axis.
 pub fn links(diagram: Diagram, axis: Axis) -> List<Link> {
@@ -72,7 +72,7 @@ fn are_aligned(diagram: Diagram, box: Int, side: Side, other: Int, other_side: S
 }
 
 // Returns the links that keep parts in the order that they face each other in now.
-pub fn orders(diagram: Diagram, axis: Axis) -> List<Link> {
+fn orders(diagram: Diagram, axis: Axis) -> List<Link> {
   all = strokes(diagram, axis)
   var found = List<Link>()
   for a in all {
@@ -84,6 +84,25 @@ pub fn orders(diagram: Diagram, axis: Axis) -> List<Link> {
   }
 
   found
+}
+
+// Returns the links that keep wires out of the padding, or no deeper in it than they are now.
+pub fn wire_paddings(diagram: Diagram, axis: Axis) -> List<Link> {
+  all = strokes(diagram, axis)
+  var found = List<Link>()
+  for a in all {
+    for b in all {
+      room = wire_padding(diagram, a, b) else continue
+      found.push(Link { from: a.part, to: b.part, least: min(room, b.at - a.at), reason: :padding })
+    }
+  }
+
+  found
+}
+
+// Returns every link that holds for a diagram which started the call as `before`.
+pub fn links_since(before: Diagram, diagram: Diagram, axis: Axis) -> List<Link> {
+  links(diagram, axis) + orders(before, axis) + wire_paddings(before, axis)
 }
 
 pub fn positions(diagram: Diagram, axis: Axis) -> Map<Part, Int> {
@@ -118,11 +137,8 @@ pub fn widen(before: Diagram, is_chosen: fn(Link) -> Bool) -> Outcome {
   var diagram = copy before
   for axis in Axis.all {
     start = positions(diagram, axis)
-    wanted = (links(diagram, axis) + orders(before, axis)).map(link => if is_chosen(link) {
-      link
-    } else {
-      eased(link, start)
-    })
+    wanted = links_since(before, diagram, axis)
+      .map(link => if is_chosen(link) { link } else { eased(link, start) })
 
     diagram = placed(diagram, axis, pushed(start, wanted) else return :stuck(wanted))
   }

@@ -2,7 +2,9 @@
 // spec's words and calls none of the package's logic, so that it doesn't share its mistakes.
 
 import squeeze { Alignment, Axis, Diagram, Point, Rect, Wire }
-import ./parts { Stroke, clearance, is_inside, least_size, may_be_close, miss, padding, strokes }
+import ./parts {
+  Stroke, clearance, is_inside, least_size, may_be_close, miss, padding, strokes, wire_padding,
+}
 
 // Whatever was beside, inside or connected to something still is.
 pub fn expect_same_structure(before: Diagram, after: Diagram) {
@@ -62,6 +64,11 @@ fn expect_gaps(before: Diagram, after: Diagram, least: fn(Int, Int) -> Int) {
       for j, b in was {
         if a.at < b.at and miss(a, b) <= 0 {
           expect now[j].at - now[i].at >= least(room_between(before, a, b), b.at - a.at)
+        }
+
+        // A wire that's in the padding isn't a tight spot, so it only has to go no deeper.
+        if wire_padding(before, a, b) is some(room) {
+          expect now[j].at - now[i].at >= min(room, b.at - a.at)
         }
 
         // Parts that end up within their clearance, even corner to corner, weren't brought there.
