@@ -39,7 +39,7 @@ demo/main.stet is a fuller example, with a container and an alignment. Build it 
 ## Describing a diagram
 - **Coordinates** are whole numbers within a billion of 0, and y grows downward. Scale fractions up first. Clearances and padding are at least 1. The types hold these ranges, so building a value outside them panics.
 - **Boxes** keep their sizes, and may not touch or overlap.
-- **Containers** are boxes that are resized to fit what lies inside them. `Box.padded(rect, 12)` makes one, and `Container` has padding for each side and a least size, to leave room for a title.
+- **Containers** are boxes that are resized to fit what lies inside them. `Box.padded(rect, 12)` makes one, and `Container` has padding for each side and a least size, to leave room for a title. A wire may cross the padding at a right angle, but one that runs along a wall is never moved into it. One that's there already isn't a tight spot, and goes no deeper.
 - **Wires** run from one box's outline to another's, or back to the same one. They may cross each other and containers' walls, and may share a path. They may not enter a solid box, run along an outline or end on a corner. An end keeps its spot on a solid box unless the wire has `ends_slide: true`, and always slides along a container's wall.
 - **Alignments** name boxes whose left, center, right, top, middle or bottom line up already. A container that's aligned by its center keeps its width, and by its middle its height, so align its sides if you want it resized.
 
@@ -75,6 +75,7 @@ None of those proofs rules out a panic.
 - Wires and walls that crossed or touched still do, in the same way, and no others do.
 - Parts that faced each other keep their order and their clearance, and parts that come face to face have theirs. A gap that may be closer than its clearance, or a tight spot that's kept, gets no tighter.
 - Each box is in the same containers, which have their padding and least sizes, and alignments hold.
+- No wire that runs along the inside of a container's wall has got into its padding, or deeper into it.
 - `spread` leaves no tight spot, and nor does `compact` unless it keeps them. `tight_spots` is empty just when the diagram is valid.
 - Compacting stays within the drawing's bounds, if it was valid or its tight spots are kept.
 - A chain's links join up and reach from edge to edge, with no slack.

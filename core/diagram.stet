@@ -23,7 +23,8 @@ pub fn Container.min_size(self, axis: Axis) -> Distance {
   if axis == :x { @min_width } else { @min_height }
 }
 
-// The room between a container's walls and the boxes inside it.
+// The room between a container's walls and the boxes inside it. Wires may cross it, but aren't
+// moved into it where they run along a wall.
 pub data Padding { left: Distance, top: Distance, right: Distance, bottom: Distance }
 
 pub fn Padding.all(size: Distance) -> Padding {

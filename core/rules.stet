@@ -1,9 +1,10 @@
 // Turns the relations between the bars of one axis into least distances.
 
-import ./diagram { Alignment, Box }
+import ./diagram { Alignment, Box, Padding }
 import ./facing { Pair }
 import ./geometry { Axis }
 import ./layout { Bar, Layout, Part, high_side, low_side }
+import ./nearby
 import ./solver { Gap }
 import ./trunks { Trunks }
 
@@ -69,6 +70,37 @@ pub fn unmet(layout: Layout, axis: Axis) -> List<Rule> {
   })
 
   found
+}
+
+// Keeps each segment that runs inside a container out of the padding of the two walls that are
+// parallel to it, or no deeper in than it is now. A wire's own clearance from a wall covers padding
+// that's no wider than that, so only wider padding gets rules.
+pub fn for_wires_in_containers(layout: Layout, axis: Axis) -> List<Rule> {
+  clearance = layout.original.clearances.box_to_wire
+  var padded = List<(Int, Padding)>()
+  for index, box in layout.original.boxes {
+    padding = box.container?.padding else continue
+    if max(padding.low(axis), padding.high(axis)) > clearance { padded.push((index, padding)) }
+  }
+
+  if padded.is_empty() { return [] }
+  bars = layout.track(axis).bars
+  shapes = layout.shapes(axis)
+  segments = List.filled_by(bars.size, bar => bar).filter(bar => bars[bar].part is :segment(_, _))
+  rects = padded.map(((box, _)) => shapes[low_side(box)].union(shapes[high_side(box)]))
+    + segments.map(bar => shapes[bar])
+
+  var book = Book { layout, axis, rules: [] }
+  nearby.each_pair(rects, 0, (outer, inner) => {
+    if not (outer < padded.size <= inner and rects[outer].is_entered_by(rects[inner])) { return }
+    (box, padding) = padded[outer]
+    segment = segments[inner - padded.size]
+    (low, high) = (low_side(box), high_side(box))
+    book.add(low, segment, min(padding.low(axis), book.distance(low, segment)), :padding)
+    book.add(segment, high, min(padding.high(axis), book.distance(segment, high)), :padding)
+  })
+
+  book.rules.filter(rule => rule.gap.least > clearance)
 }
 
 // Collects the rules for one axis.

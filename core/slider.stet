@@ -22,8 +22,7 @@ NoRoom is Shown {
 
 pub type Slider {
   layout: Layout,
-  // The clearances between the parts that faced each other at the start. These go on holding even
-  // if the parts slide out of each other's view, so that what was on the left stays on the left.
+  // The rules that go by where things were at the start.
   kept_x: List<Rule>,
   kept_y: List<Rule>,
 }
@@ -33,8 +32,11 @@ pub fn Slider.new(checked: Checked) -> Slider {
   Slider { layout, kept_x: rules_to_keep(layout, :x), kept_y: rules_to_keep(layout, :y) }
 }
 
+// The clearances between parts that face each other go on holding even if the parts slide out of
+// each other's view, so that what was on the left stays on the left.
 fn rules_to_keep(layout: Layout, axis: Axis) -> List<Rule> {
-  rules.of(layout, axis).filter(rule => rule.is_facing).map(rule => Rule { ..rule, reason: :order })
+  facing = rules.of(layout, axis).filter(rule => rule.is_facing)
+  facing.map(rule => Rule { ..rule, reason: :order }) + rules.for_wires_in_containers(layout, axis)
 }
 
 fn Slider.bounds(self) -> Rect? { @layout.diagram().bounds() }
@@ -114,8 +116,9 @@ fn Slider.compact_once(edit self, axis: Axis) -> Bool {
 pub fn Slider.chain(self, axis: Axis) -> List<Link> {
   if @layout.original.boxes.is_empty() { return [] }
   track = @layout.track(axis)
-  chain_across(track, rules.of(@layout, axis))
-    else chain_across(track, @rules(axis))
+  wanted = @rules(axis)
+  chain_across(track, wanted.filter(rule => rule.reason != :order))
+    else chain_across(track, wanted)
     else panic("a compacted drawing has a chain")
 }
 
