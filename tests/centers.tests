@@ -1,0 +1,138 @@
+// Containers that are aligned by their centers. Each case is tried on its side too.
+
+import squeeze {
+  Alignment, Axis, Box, Container, Diagram, Line, Padding, Point, Reason, Rect, compact, open_room,
+  spread,
+}
+import ./drawings { drawing, square }
+
+fn group(x: Int, y: Int, width: Int, height: Int) -> Box {
+  Box.padded(Rect(x, y, width, height), 10)
+}
+
+fn solid(x: Int, y: Int, width: Int, height: Int) -> Box { Box.solid(Rect(x, y, width, height)) }
+
+fn centers(boxes: [Int]) -> Alignment { Alignment { line: :center, boxes } }
+
+fn lefts(boxes: [Int]) -> Alignment { Alignment { line: :left, boxes } }
+
+fn aligned(boxes: [Box], alignments: [Alignment]) -> Diagram {
+  Diagram { ..drawing(boxes), alignments }
+}
+
+// On the y axis, this swaps x and y.
+fn turned(diagram: Diagram, axis: Axis) -> Diagram {
+  if axis == :x { return diagram }
+  var swapped = copy diagram
+  for edit box in swapped.boxes {
+    box.rect = Rect(box.rect.top, box.rect.left, box.rect.height(), box.rect.width())
+    if edit box.container is some(container) {
+      Padding { left, top, right, bottom } = container.padding
+      container.padding = Padding { left: top, top: left, right: bottom, bottom: right }
+    }
+  }
+
+  for edit alignment in swapped.alignments {
+    alignment.line = Line.all[(Int(alignment.line) + 3) % 6]
+  }
+
+  swapped
+}
+
+// Returns the chain.
+fn expect_compacted(before: Diagram, boxes: [Box]) -> List<(Int, Reason)> {
+  axis = each(Axis.all)
+  after = compact(turned(before, axis))
+  expect after.diagram == turned(Diagram { ..before, boxes }, axis)
+  (if axis == :x { after.width_chain } else { after.height_chain }).map(
+    link => (link.least, link.reason)
+  )
+}
+
+fn expect_spread(before: Diagram, boxes: [Box]) {
+  axis = each(Axis.all)
+  expect spread(turned(before, axis)) == turned(Diagram { ..before, boxes }, axis)
+}
+
+test "a centered container shrinks to what it holds, and the chain runs through that" {
+  before = aligned([group(0, 0, 1000, 100), square(480, 30), square(480, 200)], [centers([0, 2])])
+  chain = expect_compacted(before, [group(0, 0, 60, 60), square(10, 10), square(10, 80)])
+  expect chain == [(10, :padding), (40, :size), (10, :padding)]
+}
+
+test "its width changes by an even number, and then the chain blames the alignment" {
+  before =
+    aligned([group(0, 0, 1000, 100), solid(480, 30, 41, 40), square(480, 200)], [centers([0, 2])])
+  chain = expect_compacted(before, [group(0, 0, 62, 60), solid(10, 10, 41, 40), square(11, 80)])
+  expect chain == [(62, :alignment)]
+}
+
+fn stacked(alignments: [Alignment]) -> Diagram {
+  boxes = [
+    group(0, 0, 1000, 100),
+    group(0, 200, 1000, 100),
+    square(480, 30),
+    solid(100, 230, 100, 40),
+  ]
+  aligned(boxes, alignments)
+}
+
+test "containers that are centered on each other each get their own width" {
+  _ = expect_compacted(stacked([centers([0, 1])]), [
+    group(30, 0, 60, 60),
+    group(0, 80, 120, 60),
+    square(40, 10),
+    solid(10, 90, 100, 40),
+  ])
+}
+
+test "if a side is aligned as well, they shrink as one" {
+  _ = expect_compacted(stacked([centers([0, 1]), lefts([0, 1])]), [
+    group(0, 0, 120, 60),
+    group(0, 80, 120, 60),
+    square(10, 10),
+    solid(10, 90, 100, 40),
+  ])
+}
+
+test "nested containers shrink about a box that they hold" {
+  boxes = [group(0, 0, 1000, 200), group(100, 50, 800, 100), square(480, 80), square(700, 80)]
+  chain = expect_compacted(aligned(boxes, [centers([0, 1, 2])]), [
+    group(0, 0, 200, 80),
+    group(10, 10, 180, 60),
+    square(80, 20),
+    square(140, 20),
+  ])
+
+  expect chain == [
+    (10, :padding),
+    (70, :alignment),
+    (40, :size),
+    (20, :clearance),
+    (40, :size),
+    (10, :padding),
+    (10, :padding),
+  ]
+}
+
+fn wide_padded(width: Int) -> Box {
+  padding = Padding { left: 20, top: 10, right: 20, bottom: 10 }
+  Box { rect: Rect(0, 0, width, 60), container: Container { padding } }
+}
+
+test "a centered container grows to give a box its padding" {
+  before = aligned([wide_padded(60), square(10, 10), square(10, 200)], [centers([0, 2])])
+  expect_spread(before, [wide_padded(80), square(20, 10), square(20, 200)])
+}
+
+test "it can't grow if its side is aligned with the same box" {
+  boxes = [wide_padded(60), square(10, 10), solid(0, 200, 60, 40)]
+  before = turned(aligned(boxes, [centers([0, 2]), lefts([0, 2])]), each(Axis.all))
+  expect spread(before) fails :conflict(_)
+}
+
+test "a centered container grows around a room" {
+  before = aligned([group(0, 0, 60, 60), square(10, 10), square(10, 200)], [centers([0, 2])])
+  expect open_room(before, Point(55, 30), 40, 20).boxes
+    == [group(0, 0, 120, 60), square(10, 10), square(40, 200), solid(70, 30, 40, 20)]
+}
