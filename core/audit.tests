@@ -144,6 +144,16 @@ test "an alignment holds exactly as it did" {
   expect fault(before, beside(x + 1, y + 1)) == :alignments
 }
 
+fn two_centered(width: Int) -> Diagram {
+  boxes = [0, 100].map(y => Box.padded(Rect(0, y, width, 40), 5))
+  Diagram { ..drawing(boxes), alignments: [Alignment { line: :center, boxes: [0, 1] }] }
+}
+
+test "a centered container's width may only change by an even number" {
+  expect fault(two_centered(40), two_centered(each(38, 42))) is none
+  expect fault(two_centered(40), two_centered(each(39, 41))) == :alignments
+}
+
 test "boxes that are corner to corner may not be slid into a tight spot" {
   spots = each(TightSpots.all)
   expect breach(beside(43, 43), beside(43, 43), spots) is none
@@ -160,9 +170,10 @@ test "an answer that the audit lets through is right by the slow model too" {
     before = sketch(u64(seed), Spacing.all[seed % 3])
     axis = Axis.all[rng.below(2)]
     start = plain.positions(before, axis)
-    wanted = (plain.links(before, axis) + plain.wire_paddings(before, axis)).map(
-      link => plain.eased(link, start)
-    )
+    wanted = (plain.links_since(before, before, axis) + plain.center_links(before, axis))
+      .filter(link => link.reason != :order)
+      .map(link => plain.eased(link, start))
+
     ignored = wanted[rng.below(wanted.size)]
     kept = wanted.map(link => {
       is_missed = link.reason == ignored.reason and link.from == ignored.from

@@ -268,7 +268,8 @@ pub fn keeps_off_padding(
       >= min(container.padding.high(axis), box.was.high(axis) - line.was.high(axis))
 }
 
-// Whether each alignment's line has moved as far in one of its boxes as in another.
+// Whether each alignment's line has moved as far in one of its boxes as in another, and by whole
+// units. So a container is resized evenly about its center.
 pub fn keeps_alignments(before: Diagram, after: Diagram) -> Bool {
   before.alignments.all(alignment => {
     shifts = alignment.boxes.map(index => {
@@ -276,7 +277,7 @@ pub fn keeps_alignments(before: Diagram, after: Diagram) -> Bool {
         - doubled(alignment.line, before.boxes[index].rect)
     })
 
-    shifts.all(shift => shift == shifts[0])
+    shifts.size == 1 or shifts.all(shift => shift == shifts[0] and shift % 2 == 0)
   })
 }
 

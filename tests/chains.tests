@@ -1,6 +1,6 @@
-import squeeze { Axes, Axis, Box, Compacted, Diagram, Link, NoRoom, Options, Rect, compact }
+import squeeze { Axes, Axis, Box, Compacted, Diagram, Link, NoRoom, Options, Rect, compact, spread }
 import ./drawings { drawing, square, wire }
-import ./plain { eased, expect_real_conflict, links_since, positions, pushed, widen }
+import ./plain { center_links, eased, expect_real_conflict, links_since, positions, pushed, widen }
 import ./promises { extent }
 import ./sketches { Spacing, sketch }
 
@@ -47,7 +47,7 @@ test "a chain crosses the whole drawing, and each of its links is real" {
 
     // A solver that made up a rule could explain any width, so each link is held to the diagram.
     at = positions(after.diagram, axis)
-    var real = links_since(before, after.diagram, axis)
+    var real = links_since(before, after.diagram, axis) + center_links(after.diagram, axis)
     if options.keep_tight_spots { real = real.map(link => eased(link, at)) }
 
     expect chain.sum(link => link.least) == extent(after.diagram, axis)
@@ -65,12 +65,12 @@ test "compacting one axis keeps every link, goes as far as they allow, and leave
   before = sketch(u64(seed), Spacing.all[seed % 3])
   (axis, axes) = each((Axis.x, Axes.width_only), (Axis.y, Axes.height_only))
   keep_tight_spots = each(true, false)
-  :widened(start) = widen(before, _ => not keep_tight_spots) else return
+  start = if keep_tight_spots { before } else { spread(before) catch NoRoom.conflict(_) { return } }
   after = compact(before, Options { axes, keep_tight_spots }).diagram
 
   was = positions(start, axis)
   now = positions(after, axis)
-  wanted = links_since(before, start, axis).map(link => eased(link, was))
+  wanted = links_since(before, start, axis).map(link => eased(link, was)) + center_links(after, axis)
   for link in wanted { expect now[link.to] - now[link.from] >= link.least }
 
   packed = pushed(Map.of(was.keys(), part => (part, 0)), wanted) else panic("they held at first")

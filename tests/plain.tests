@@ -8,8 +8,8 @@ import squeeze {
 import ./faults { collide }
 import ./parts { Stroke, clearance, least_size, may_be_close, miss, padding, strokes, wire_padding }
 
-// Returns every link that the diagram calls for on this axis.
-pub fn links(diagram: Diagram, axis: Axis) -> List<Link> {
+// Returns every link that the diagram calls for on this axis, apart from those for centers.
+fn links(diagram: Diagram, axis: Axis) -> List<Link> {
   all = strokes(diagram, axis)
   var found = List<Link>()
   for a in all {
@@ -62,13 +62,43 @@ fn is_held(wire: Stroke, box: Int, distance: Int) -> Bool {
 }
 
 fn are_aligned(diagram: Diagram, box: Int, side: Side, other: Int, other_side: Side) -> Bool {
-  center: Line = if side is :left | :right { :center } else { :middle }
-  diagram.alignments.any(alignment => {
-    names_both =
-      alignment.boxes.size > 1 and alignment.boxes.has(box) and alignment.boxes.has(other)
-    names_both
-      and (alignment.line == center or (side == other_side and side.name == alignment.line.name))
+  side == other_side and diagram.alignments.any(alignment => {
+    side.name == alignment.line.name and alignment.boxes.has(box) and alignment.boxes.has(other)
   })
+}
+
+fn center_alignments(diagram: Diagram, axis: Axis) -> List<List<Int>> {
+  center: Line = if axis == :x { :center } else { :middle }
+  diagram.alignments.filter(all => all.line == center and all.boxes.size > 1).map(all => all.boxes)
+}
+
+// Returns the containers that are aligned by their centers.
+pub fn centered(diagram: Diagram, axis: Axis) -> List<Int> {
+  named = Set.of(center_alignments(diagram, axis).join([]))
+  named.keys().filter(box => diagram.boxes[box].container is not none)
+}
+
+// Returns the links that keep centers in line. A box that's listed n times in `resized` has each of
+// its two sides n steps further from its center than it is now.
+pub fn center_links(diagram: Diagram, axis: Axis, resized: [Int] = [], step: Int = 1) -> List<Link> {
+  (low, high) = if axis == :x { (Side.left, Side.right) } else { (Side.top, Side.bottom) }
+  var found = List<Link>()
+  for boxes in center_alignments(diagram, axis) {
+    var sides = List<(Part, Int)>()
+    for box in boxes {
+      (rect, growth) = (diagram.boxes[box].rect, step * resized.count(other => other == box))
+      sides.push((:side(box, low), rect.low(axis) - growth))
+      sides.push((:side(box, high), rect.high(axis) + growth))
+    }
+
+    for (from, start) in sides {
+      for (to, end) in sides {
+        if from != to { found.push(Link { from, to, least: end - start, reason: :alignment }) }
+      }
+    }
+  }
+
+  found
 }
 
 // Returns the links that keep parts in the order that they face each other in now.
@@ -87,7 +117,7 @@ fn orders(diagram: Diagram, axis: Axis) -> List<Link> {
 }
 
 // Returns the links that keep wires out of the padding, or no deeper in it than they are now.
-pub fn wire_paddings(diagram: Diagram, axis: Axis) -> List<Link> {
+fn wire_paddings(diagram: Diagram, axis: Axis) -> List<Link> {
   all = strokes(diagram, axis)
   var found = List<Link>()
   for a in all {
@@ -100,7 +130,7 @@ pub fn wire_paddings(diagram: Diagram, axis: Axis) -> List<Link> {
   found
 }
 
-// Returns every link that holds for a diagram which started the call as `before`.
+// Returns the links for a diagram that started the call as `before`, apart from those for centers.
 pub fn links_since(before: Diagram, diagram: Diagram, axis: Axis) -> List<Link> {
   links(diagram, axis) + orders(before, axis) + wire_paddings(before, axis)
 }
@@ -114,36 +144,98 @@ pub fn eased(link: Link, at: Map<Part, Int>) -> Link {
   Link { ..link, least: min(link.least, at[link.to] - at[link.from]) }
 }
 
-// Bellman and Ford's method. Returns none if it never settles.
-pub fn pushed(start: Map<Part, Int>, wanted: [Link]) -> Map<Part, Int>? {
+// `looped` has the indexes of links that go round a loop which gains.
+type Push = settled(Map<Part, Int>) | looped(List<Int>)
+
+// Bellman and Ford's method.
+fn push(start: Map<Part, Int>, wanted: [Link]) -> Push {
   parts = start.keys()
   index = Map.of_pairs(List.filled_by(parts.size, at => (parts[at], at)))
   gaps = wanted.map(link => (index[link.from], index[link.to], link.least))
-  var at = start.values()
+  var at = start.values(), pushed_by = List.filled(parts.size, 0), last = 0
   for _ in 0..=parts.size {
     before = copy at
-    for (from, to, least) in gaps { at[to] = max(at[to], at[from] + least) }
-    if at == before { return Map.of(parts, part => (part, at[index[part]])) }
+    for gap, (from, to, least) in gaps {
+      if at[to] >= at[from] + least { continue }
+      at[to] = at[from] + least
+      pushed_by[to] = gap
+      last = gap
+    }
+
+    if at == before { return :settled(Map.of(parts, part => (part, at[index[part]]))) }
   }
 
-  none
+  var trail = List<Int>()
+  loop {
+    if trail.find(last) is some(first) { return :looped(trail[first..]) }
+    trail.push(last)
+    last = pushed_by[gaps[last].0]
+  }
+}
+
+// Returns none if it never settles.
+pub fn pushed(start: Map<Part, Int>, wanted: [Link]) -> Map<Part, Int>? {
+  if push(start, wanted) is :settled(at) { at } else { none }
+}
+
+// No sketch needs this many steps of growth, unless its containers chase each other for ever.
+const most_steps = 400
+
+// Returns a placement for each least way of growing the centered containers that makes room. It
+// grows them a step at a time, and tries every one that would ease the loop that's in the way.
+fn grown(diagram: Diagram, axis: Axis, wanted: [Link]) -> List<Map<Part, Int>> {
+  start = positions(diagram, axis)
+  var found = List<(List<Int>, Map<Part, Int>)>(), tries: List<List<Int>> = [[]]
+  for _ in 0..most_steps {
+    var next = Set<List<Int>>()
+    for steps in tries {
+      if found.any(((fewer, _)) => is_within(fewer, steps)) { continue }
+      centers = center_links(diagram, axis, steps)
+      match push(start, centers + wanted) {
+        :settled(at) => found.push((steps, at))
+        :looped(indexes) => for box in centered(diagram, axis) {
+          more = (steps + [box]).sorted()
+          wider = center_links(diagram, axis, more)
+          change = indexes.filter(at => at < centers.size).sum(at => wider[at].least - centers[at].least)
+          if change < 0 { next.add(more) }
+        }
+      }
+    }
+
+    tries = next.keys()
+  }
+
+  found.map(((_, at)) => at)
+}
+
+fn is_within(fewer: [Int], steps: [Int]) -> Bool {
+  fewer.all(box => fewer.count(other => other == box) <= steps.count(other => other == box))
 }
 
 // When there's no room, this has all the links of the axis that's stuck.
 pub type Outcome = widened(Diagram) | stuck(List<Link>)
 
 // Widens the links that are chosen, on x and then on y, and lets none of the others get tighter.
-pub fn widen(before: Diagram, is_chosen: fn(Link) -> Bool) -> Outcome {
-  var diagram = copy before
+// There's more than one outcome if there's a choice of which centered container to grow.
+pub fn widen(before: Diagram, is_chosen: fn(Link) -> Bool) -> List<Outcome> {
+  var outcomes = List<Outcome>(), diagrams: List<Diagram> = [before]
   for axis in Axis.all {
-    start = positions(diagram, axis)
-    wanted = links_since(before, diagram, axis)
-      .map(link => if is_chosen(link) { link } else { eased(link, start) })
+    var next = List<Diagram>()
+    for diagram in diagrams {
+      start = positions(diagram, axis)
+      wanted = links_since(before, diagram, axis).map(link => {
+        if is_chosen(link) { link } else { eased(link, start) }
+      })
 
-    diagram = placed(diagram, axis, pushed(start, wanted) else return :stuck(wanted))
+      ways = grown(diagram, axis, wanted)
+      if ways.is_empty() { outcomes.push(:stuck(wanted + center_links(diagram, axis))) }
+      for at in ways { next.push(placed(diagram, axis, at)) }
+    }
+
+    diagrams = next
   }
 
-  :widened(diagram)
+  outcomes + diagrams.map(diagram => Outcome.widened(diagram))
 }
 
 pub fn placed(diagram: Diagram, axis: Axis, at: Map<Part, Int>) -> Diagram {
@@ -175,12 +267,11 @@ pub fn placed(diagram: Diagram, axis: Axis, at: Map<Part, Int>) -> Diagram {
 }
 
 // A conflict is only real if the diagram calls for its links, and they go round a loop that gains.
-pub fn expect_real_conflict(conflict: [Link], outcome: Outcome) {
-  :stuck(wanted) = outcome else panic("there was room, but it said: {conflict}")
+pub fn expect_real_conflict(conflict: [Link], outcomes: [Outcome]) {
+  if outcomes.all(outcome => outcome is :widened(_)) { panic("there was room, but it said: {conflict}") }
+  expect outcomes.any(outcome => outcome is :stuck(wanted) and conflict.all(link => wanted.has(link)))
   expect conflict.sum(link => link.least) > 0
-  for at, link in conflict {
-    expect wanted.has(link) and link.to == conflict[(at + 1) % conflict.size].from
-  }
+  for at, link in conflict { expect link.to == conflict[(at + 1) % conflict.size].from }
 }
 
 // Calls `open_room`, and holds its answer or its refusal to the plain version's.
@@ -203,9 +294,11 @@ pub fn expect_room(before: Diagram, at: Point, width: Int, height: Int) -> Diagr
     return none
   }
 
-  :widened(same) = expected else panic("there was no room")
-  expect opened.boxes.map(box => box.rect) == same.boxes.map(box => box.rect)
-  expect opened.wires == same.wires
+  expect expected.any(outcome => {
+    outcome is :widened(same)
+      and opened.boxes.map(box => box.rect) == same.boxes.map(box => box.rect)
+      and opened.wires == same.wires
+  })
 
   opened
 }

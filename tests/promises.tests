@@ -34,7 +34,15 @@ pub fn expect_same_structure(before: Diagram, after: Diagram) {
     }
   }
 
-  for alignment in before.alignments { expect skews(alignment, after) == skews(alignment, before) }
+  for alignment in before.alignments {
+    expect skews(alignment, after) == skews(alignment, before)
+    if alignment.line is not :center | :middle or alignment.boxes.size < 2 { continue }
+    axis = alignment.line.axis
+    for box in alignment.boxes {
+      (was, now) = (before.boxes[box].rect, after.boxes[box].rect)
+      expect (now.high(axis) - now.low(axis) - was.high(axis) + was.low(axis)) % 2 == 0
+    }
+  }
 
   // Lines that cross or touch still do, in the same way, and no others do.
   old_lines = lines(before)

@@ -17,23 +17,11 @@ pub table Spacing | least_step: Int | step_choices: Int {
 const max_clearance = 8
 
 pub fn sketch(seed: u64, spacing: Spacing) -> Diagram {
-  var rng = random.new(seed)
-  clearances = Clearances {
-    box_to_box: distance(edit rng),
-    box_to_wire: distance(edit rng),
-    wire_to_wire: distance(edit rng),
-  }
-
-  var diagram = Diagram { boxes: [], clearances }
+  var rng = random.new(seed), diagram = blank(edit rng)
   cells = 8 + rng.below(24)
   for _ in 0..rng.below(5) { add_box(edit diagram, container(edit rng, cells)) }
   for _ in 0..1 + rng.below(40) { add_box(edit diagram, Box.solid(rect(edit rng, cells, 4))) }
-  for _ in 0..rng.below(150) {
-    drawn = wire(edit rng, diagram.boxes, cells)
-    if wire_faults(0, drawn, diagram.boxes).is_empty() {
-      diagram.wires.push(Wire { ..drawn, points: corners(drawn.points) })
-    }
-  }
+  for _ in 0..rng.below(150) { add_wire(edit diagram, wire(edit rng, diagram.boxes, cells)) }
 
   stretch(edit diagram, grid_lines(edit rng, cells, spacing), grid_lines(edit rng, cells, spacing))
   for _ in 0..rng.below(60) {
@@ -46,6 +34,59 @@ pub fn sketch(seed: u64, spacing: Spacing) -> Diagram {
   }
 
   diagram
+}
+
+// Returns a sketch in which many boxes are drawn on another's center, and most of those are aligned
+// with it. The grid's lines are evenly spaced, give or take 1, so some centers are half a unit apart.
+pub fn centered_sketch(seed: u64, spacing: Spacing) -> Diagram {
+  var rng = random.new(seed), diagram = blank(edit rng)
+  cells = 12 + rng.below(20)
+  containers = 1 + rng.below(12)
+  for index in 0..containers + rng.below(20) {
+    var box = if index < containers { container(edit rng, cells) } else { Box.solid(rect(edit rng, cells, 4)) }
+    if index > 0 and rng.below(3) > 0 {
+      other = diagram.boxes[rng.below(diagram.boxes.size)].rect
+      box.rect = centered_on(other, box.rect, Axis.all[rng.below(2)])
+    }
+
+    if Rect(-1, -1, cells + 2, cells + 2).encloses(box.rect) { add_box(edit diagram, box) }
+  }
+
+  for _ in 0..rng.below(60) { add_wire(edit diagram, wire(edit rng, diagram.boxes, cells)) }
+
+  step = 1 + spacing.least_step + rng.below(spacing.step_choices)
+  lines = List.filled_by(cells + 1, line => line * step + if rng.below(5) == 0 { 1 } else { 0 })
+  stretch(edit diagram, lines, lines)
+  for _ in 0..rng.below(30 * diagram.boxes.size) {
+    line = if rng.below(2) == 0 { Line.all[rng.below(6)] } else { [Line.center, :middle][rng.below(2)] }
+    boxes = List.filled_by(2 + rng.below(2), _ => Int(rng.below(diagram.boxes.size)))
+    alignment = Alignment { line, boxes }
+    if Set.of(boxes).size == boxes.size and is_in_line(alignment, diagram) {
+      diagram.alignments.push_unique(alignment)
+    }
+  }
+
+  diagram
+}
+
+// Moves a rectangle along this axis, and widens it by 1 if that's needed to line the centers up.
+fn centered_on(other: Rect, rect: Rect, axis: Axis) -> Rect {
+  doubled = other.low(axis) + other.high(axis)
+  low = (doubled - rect.high(axis) + rect.low(axis)).floor_div(2)
+  Rect.between(
+    Point(rect.left, rect.top).moved_to(axis, low),
+    Point(rect.right, rect.bottom).moved_to(axis, doubled - low),
+  )
+}
+
+fn blank(edit rng: Rng) -> Diagram {
+  clearances = Clearances {
+    box_to_box: distance(edit rng),
+    box_to_wire: distance(edit rng),
+    wire_to_wire: distance(edit rng),
+  }
+
+  Diagram { boxes: [], clearances }
 }
 
 // Returns the diagram with one careless edit, which may or may not leave it well formed.
@@ -116,6 +157,12 @@ fn distance(edit rng: Rng) -> Int { 1 + rng.below(max_clearance) }
 
 fn add_box(edit diagram: Diagram, box: Box) {
   if not diagram.boxes.any(other => collide(box, other)) { diagram.boxes.push(box) }
+}
+
+fn add_wire(edit diagram: Diagram, wire: Wire) {
+  if wire_faults(0, wire, diagram.boxes).is_empty() {
+    diagram.wires.push(Wire { ..wire, points: corners(wire.points) })
+  }
 }
 
 fn rect(edit rng: Rng, cells: Int, max_size: Int) -> Rect {

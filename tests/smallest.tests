@@ -1,7 +1,7 @@
 // The solver's own tests give it its goals. These check that `compact` gives it the right ones.
 
 import squeeze { Axes, Axis, Diagram, Link, Options, Part, compact }
-import ./plain { eased, links_since, placed, positions }
+import ./plain { center_links, eased, links_since, placed, positions }
 import ./promises { extent }
 import ./sketches { Spacing, sketch }
 
@@ -43,8 +43,7 @@ test "no part can be nudged to make the drawing, the containers or the wires sma
 
   was = positions(before, axis)
   now = positions(after, axis)
-  tight = links_since(before, before, axis)
-    .map(link => eased(link, was))
+  tight = (links_since(before, before, axis).map(link => eased(link, was)) + center_links(after, axis))
     .filter(link => now[link.to] - now[link.from] == link.least)
 
   best = sizes(after, axis)

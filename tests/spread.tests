@@ -46,7 +46,7 @@ test "spreading moves parts as little as it can, keeps the structure, and leaves
     return expect_real_conflict(links, expected)
   }
 
-  expect expected == :widened(after)
+  expect expected.has(:widened(after))
   expect_same_structure(before, after)
   expect_clearances(before, after)
   expect_clearances(after, after)

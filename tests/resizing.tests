@@ -1,0 +1,152 @@
+// Holds each call to the plain version, on sketches with many centered containers.
+
+import random
+import squeeze { Axes, Axis, Diagram, Line, Link, NoRoom, Options, Part, Point, compact, spread }
+import ./plain {
+  center_links, centered, eased, expect_real_conflict, expect_room, links_since, positions, pushed,
+  widen,
+}
+import ./promises {
+  expect_clearances, expect_no_larger, expect_no_tighter, expect_same_structure, extent,
+}
+import ./sketches { Spacing, centered_sketch }
+
+test "spreading grows centered containers no more than it must, and only fails if that can't help" {
+  before = centered_sketch(u64(each(0..1500)), each(Spacing.cramped, :dense))
+  expected = widen(before, _ => true)
+  after = spread(before) catch NoRoom.conflict(links) {
+    return expect_real_conflict(links, expected)
+  }
+
+  expect expected.has(:widened(after))
+  expect_same_structure(before, after)
+  expect_clearances(before, after)
+}
+
+test "so does opening room" {
+  seed = each(0..2000)
+  before = centered_sketch(u64(seed), Spacing.all[seed % 3])
+  var rng = random.new(u64(seed) + 1)
+  around = before.boxes[rng.below(before.boxes.size)].rect
+  at = Point(around.left + rng.below(around.width()), around.top + rng.below(around.height()))
+  opened = expect_room(before, at, 1 + rng.below(60), 1 + rng.below(60)) else return
+
+  after = Diagram { ..opened, boxes: opened.boxes[..before.boxes.size] }
+  expect_same_structure(before, after)
+  expect_no_tighter(before, after)
+}
+
+fn are_aligned(diagram: Diagram, a: Int, b: Int, line: Line) -> Bool {
+  diagram.alignments.any(all => all.line == line and all.boxes.has(a) and all.boxes.has(b))
+}
+
+// Returns a centered container, and those that count as one with it.
+fn as_one(diagram: Diagram, axis: Axis, first: Int) -> List<Int> {
+  [low, central, high] =
+    Line.all[..].filter(line => line.axis == axis) else panic("there are three")
+  all = centered(diagram, axis)
+  var found: List<Int> = [first]
+  for _ in all {
+    found = all.filter(a => found.any(b => {
+      are_aligned(diagram, a, b, central)
+        and (a == b or are_aligned(diagram, a, b, low) or are_aligned(diagram, a, b, high))
+    }))
+  }
+
+  found
+}
+
+// Returns links that let neither the drawing nor a container get any wider.
+fn no_wider(diagram: Diagram, axis: Axis) -> List<Link> {
+  at = positions(diagram, axis)
+  width = extent(diagram, axis)
+  var found = List<Link>()
+  for from, start in at {
+    for to, end in at {
+      is_one_box = (from, to) is (:side(a, :right | :bottom), :side(b, _)) and a == b
+      found.push(Link {
+        from,
+        to,
+        least: if is_one_box { end - start } else { -width },
+        reason: :size,
+      })
+    }
+  }
+
+  found
+}
+
+// The links that a compacted drawing has to meet, apart from those for centers.
+fn wanted(before: Diagram, after: Diagram, axis: Axis) -> List<Link> {
+  at = positions(after, axis)
+  links_since(before, after, axis).map(link => eased(link, at))
+}
+
+test "no centered container could be 2 narrower without making something else wider" {
+  seed = each(0..1500)
+  before = centered_sketch(u64(seed), Spacing.all[seed % 3])
+  options = Options { axes: each(Axes.width_first, :height_first), keep_tight_spots: true }
+  after = compact(before, options).diagram
+  expect_same_structure(before, after)
+  expect_no_tighter(before, after)
+  expect_no_larger(before, after)
+
+  for axis in Axis.all {
+    limits = wanted(before, after, axis) + no_wider(after, axis)
+    for box in centered(after, axis) {
+      narrower = center_links(after, axis, as_one(after, axis, box), -1)
+      expect pushed(positions(after, axis), limits + narrower) is none
+    }
+  }
+}
+
+test "with just one container, no size up to the one that it had makes the drawing smaller" {
+  seed = each(0..1500)
+  before = centered_sketch(u64(seed), Spacing.all[seed % 3])
+  if before.boxes.count(box => box.is_container()) > 1 { return }
+  (axis, axes) = each((Axis.x, Axes.width_only), (Axis.y, Axes.height_only))
+  [box] = centered(before, axis) else return
+  after = compact(before, Options { axes, keep_tight_spots: true }).diagram
+
+  limits = wanted(before, before, axis)
+  origin = Map.of(positions(before, axis).keys(), part => (part, 0))
+  var step = 0
+  while pushed(origin, limits + center_links(before, axis, [box], step)) is some(packed) {
+    expect packed.values().any(at => at >= extent(after, axis))
+    step -= 1
+  }
+}
+
+// Whether a run of these links leads from one part to another.
+fn leads(links: [Link], from: Part, to: Part) -> Bool {
+  var reached = Set.of([from])
+  loop {
+    next = links.filter(link => reached.has(link.from) and not reached.has(link.to))
+    if next.is_empty() { return reached.has(to) }
+    reached.extend(next.map(link => link.to))
+  }
+}
+
+test "a chain is real, and only takes a container at its size where what it holds isn't tight" {
+  seed = each(0..1500)
+  before = centered_sketch(u64(seed), Spacing.all[seed % 3])
+  options = Options { axes: Axes.width_first, keep_tight_spots: each(true, false) }
+  after = compact(before, options) catch NoRoom.conflict(_) { return }
+
+  for (axis, chain) in [(Axis.x, after.width_chain), (Axis.y, after.height_chain)] {
+    at = positions(after.diagram, axis)
+    tight =
+      wanted(before, after.diagram, axis).filter(link => at[link.to] - at[link.from] == link.least)
+    centers = center_links(after.diagram, axis)
+    expect chain.sum(link => link.least) == extent(after.diagram, axis)
+    for link in chain {
+      if tight.has(link) { continue }
+      expect centers.has(link)
+      if [link.from, link.to].any(
+        part => part is :side(box, _) and before.boxes[box].is_container()
+      ) {
+        expect not leads(tight, link.from, link.to)
+      }
+    }
+  }
+}
