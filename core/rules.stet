@@ -1,5 +1,6 @@
 // Turns the relations between the bars of one axis into least distances.
 
+import ./centers
 import ./diagram { Alignment, Box, Padding }
 import ./facing { Pair }
 import ./geometry { Axis }
@@ -34,8 +35,8 @@ pub fn Rule.link(self, bars: [Bar]) -> Link {
   Link { from: bars[@gap.from].part, to: bars[@gap.to].part, least: @gap.least, reason: @reason }
 }
 
-// Returns what has to hold on this axis. A trunk moves as one, so it only gets one clearance from
-// each neighbor, however many wires share it.
+// Returns what has to hold on this axis, whatever size the centered containers are. A trunk moves
+// as one, so it only gets one clearance from each neighbor, however many wires share it.
 pub fn of(layout: Layout, axis: Axis) -> List<Rule> {
   bars = layout.track(axis).bars
   shapes = layout.shapes(axis)
@@ -70,6 +71,28 @@ pub fn unmet(layout: Layout, axis: Axis) -> List<Rule> {
   })
 
   found
+}
+
+// Keeps the containers that are aligned by their centers in line, at the sizes that they have now.
+// A center isn't a bar, so this ties both of their walls.
+pub fn for_centers(layout: Layout, axis: Axis) -> List<Rule> {
+  diagram = layout.original
+  var book = Book { layout, axis, rules: [] }
+  for alignment in diagram.alignments.filter(alignment => alignment.line.axis == axis) {
+    containers = centers.held_by(alignment, diagram)
+    solid = alignment.boxes.first_where(box => not diagram.boxes[box].is_container())
+    for box in containers {
+      anchor = solid else containers[0]
+      if box != anchor {
+        book.tie(low_side(anchor), low_side(box), :alignment)
+        book.tie(high_side(anchor), high_side(box), :alignment)
+      }
+
+      book.tie(low_side(box), high_side(box), :alignment)
+    }
+  }
+
+  book.rules
 }
 
 // Keeps each segment that runs inside a container out of the padding of the two walls that are
@@ -189,21 +212,20 @@ fn Book.is_pinned(self, index: Int, box: Int) -> Bool {
   bar.attached_to.has(box) and not slides and not diagram.boxes[box].is_container()
 }
 
+// `for_centers` has the rules for a container that's aligned by its center.
 fn Book.add_alignment(edit self, alignment: Alignment) {
-  first = alignment.boxes.first() else return
-  for box in alignment.boxes[1..] {
-    if alignment.line is :left | :top | :center | :middle {
+  is_central = alignment.line is :center | :middle
+  boxes =
+    alignment.boxes.filter(box => not (is_central and @layout.original.boxes[box].is_container()))
+  first = boxes.first() else return
+  for box in boxes[1..] {
+    if is_central or alignment.line is :left | :top {
       @tie(low_side(first), low_side(box), :alignment)
     }
 
-    // A center isn't a bar. Holding both sides keeps it, though a container then can't be resized.
-    if alignment.line is :right | :bottom | :center | :middle {
+    if is_central or alignment.line is :right | :bottom {
       @tie(high_side(first), high_side(box), :alignment)
     }
-  }
-
-  if alignment.line is :center | :middle and alignment.boxes.size > 1 {
-    @tie(low_side(first), high_side(first), :alignment)
   }
 }
 

@@ -1,9 +1,11 @@
 // Moves a diagram's bars, one axis at a time.
 
+import ./centers
 import ./checked { Checked }
 import ./diagram { Diagram }
 import ./geometry { Axis, Rect, max_coordinate }
 import ./layout { Layout, Track, high_side, low_side }
+import ./resizer { Centered }
 import ./rules { Link, Rule }
 import ./solver { Gap, Span }
 
@@ -53,6 +55,11 @@ fn Slider.rules(self, axis: Axis) -> List<Rule> {
   rules.of(@layout, axis) + if axis == :x { @kept_x } else { @kept_y }
 }
 
+fn Slider.centered(self, axis: Axis) -> Centered {
+  ties = rules.for_centers(@layout, axis).map(rule => rule.gap)
+  Centered { groups: centers.groups(@layout, axis), ties }
+}
+
 pub fn Slider.spread(edit self) fails NoRoom { @widen(_ => true) }
 
 // Gives one box its size and its clearances, and leaves other tight spots as they are.
@@ -65,19 +72,21 @@ pub fn Slider.spread_around(edit self, box: Int) fails NoRoom {
 fn Slider.widen(edit self, is_chosen: fn(Int) -> Bool) fails NoRoom {
   for axis in Axis.all {
     var wanted = @rules(axis)
-    edit track = @layout.track(axis)
+    track = @layout.track(axis)
     for edit rule in wanted {
       if not is_chosen(rule.gap.from) and not is_chosen(rule.gap.to) {
         rule.gap = rule.gap.eased(track.positions)
       }
     }
 
-    positions = solver.push_apart(track.positions, wanted.map(rule => rule.gap)) catch conflict {
+    gaps = wanted.map(rule => rule.gap)
+    positions = resizer.push_apart(track.positions, gaps, @centered(axis)) catch conflict {
+      wanted.append(rules.for_centers(@layout, axis))
       fail :conflict(conflict.gaps.map(index => wanted[index].link(track.bars)))
     }
 
     if positions.any(position => position > max_coordinate) { fail :out_of_range }
-    track.positions = positions
+    @layout.track(axis).positions = positions
   }
 }
 
@@ -99,7 +108,7 @@ pub fn Slider.compact(edit self, axes: [Axis]) {
 // Makes the drawing as small as it can be on one axis, then the containers, and then the wires.
 // Returns whether anything moved.
 fn Slider.compact_once(edit self, axis: Axis) -> Bool {
-  page = Page(@layout.track(axis), @rules(axis))
+  page = Page(@layout.track(axis), @rules(axis) + rules.for_centers(@layout, axis))
   goals: List<List<Span>> = [
     [Span { low: page.start, high: page.finish }],
     @layout.container_spans(),
@@ -116,7 +125,7 @@ fn Slider.compact_once(edit self, axis: Axis) -> Bool {
 pub fn Slider.chain(self, axis: Axis) -> List<Link> {
   if @layout.original.boxes.is_empty() { return [] }
   track = @layout.track(axis)
-  wanted = @rules(axis)
+  wanted = @rules(axis) + rules.for_centers(@layout, axis)
   chain_across(track, wanted.filter(rule => rule.reason != :order))
     else chain_across(track, wanted)
     else panic("a compacted drawing has a chain")

@@ -38,19 +38,7 @@ pub fn push_apart(positions: [Int], gaps: [Gap]) -> List<Int> fails Conflict {
   // From left to right, each push stops at the next gap that hasn't been added yet.
   unmet.sort_by_int(index => positions[gaps[index].to])
   var search = Search.new(positions.size)
-  for index in unmet {
-    gap = gaps[index]
-    shortfall = -gap.slack(system.positions)
-    if shortfall > 0 {
-      if search.run(system, gap.to, shortfall, node => node == gap.from) is not none {
-        fail Conflict { gaps: search.path_to(gap.from).map(step => step.gap) + [index] }
-      }
-
-      system.push(search, shortfall)
-    }
-
-    system.add(gap, index)
-  }
+  for index in unmet { system.make_room(edit search, gaps[index], index) }
 
   if not all_hold(gaps, system.positions) { panic("pushing apart left a gap too small") }
   take system.positions
@@ -103,8 +91,7 @@ pub fn pull_together(positions: [Int], gaps: [Gap], goals: [List<Span>], anchor:
   require all_hold(gaps, positions)
   claim all_hold(gaps, result)
 
-  var system = System.new(positions), search = Search.new(positions.size)
-  for index, gap in gaps { system.add(gap, index) }
+  var system = System.of(positions, gaps), search = Search.new(positions.size)
   for spans in goals { system.shorten(edit search, spans) }
 
   _ = search.run(system, anchor, unlimited, _ => false)
@@ -175,15 +162,40 @@ fn System.bear(edit self, arc: Arc, edit loads: [Int]) {
 data Arc { from: Int, to: Int, least: Int, gap: Int, is_backward: Bool = false }
 
 // Every arc holds at all times, so no slack is negative.
-type System { positions: List<Int>, arcs: List<List<Arc>>, gap_count: Size = 0 }
+pub type System { pub readonly positions: List<Int>, arcs: List<List<Arc>>, gap_count: Size = 0 }
 
 fn System.new(positions: [Int]) -> System {
   System { positions: copy positions, arcs: List.filled(positions.size, List<Arc>()) }
 }
 
+// The gaps have to hold.
+pub fn System.of(positions: [Int], gaps: [Gap]) -> System {
+  var system = System.new(positions)
+  for index, gap in gaps { system.add(gap, index) }
+  system
+}
+
 fn System.add(edit self, gap: Gap, index: Int) {
   @arcs[gap.from].push(Arc { from: gap.from, to: gap.to, least: gap.least, gap: index })
   @gap_count += 1
+}
+
+pub fn System.remove(edit self, gap: Gap, index: Int) {
+  @arcs[gap.from].retain(arc => arc.gap != index)
+}
+
+// Pushes nodes to the right until a gap holds, and then adds it. If it can't hold, nothing changes.
+pub fn System.make_room(edit self, edit search: Search, gap: Gap, index: Int) fails Conflict {
+  shortfall = -gap.slack(@positions)
+  if shortfall > 0 {
+    if search.run(self, gap.to, shortfall, node => node == gap.from) is not none {
+      fail Conflict { gaps: search.path_to(gap.from).map(step => step.gap) + [index] }
+    }
+
+    @push(search, shortfall)
+  }
+
+  @add(gap, index)
 }
 
 // Moves the node that the search started from, and whatever is in its way. The search has to have
@@ -195,7 +207,7 @@ fn System.push(edit self, search: Search, distance: Int) {
 const unlimited = Int.max_value()
 
 // Dijkstra's search. It's reused, so that a run only costs as much as the part that it visits.
-type Search {
+pub type Search {
   // The nodes whose least slack from the start is known, nearest first.
   reached: List<Int>,
   is_reached: List<Bool>,
@@ -205,7 +217,7 @@ type Search {
   frontier: Heap<(Int, Arc)>,
 }
 
-fn Search.new(node_count: Size) -> Search {
+pub fn Search.new(node_count: Size) -> Search {
   Search {
     reached: [],
     is_reached: List.filled(node_count, false),

@@ -1,8 +1,8 @@
 // Containers that are aligned by their centers. Each case is tried on its side too.
 
 import squeeze {
-  Alignment, Axis, Box, Container, Diagram, Line, Padding, Point, Reason, Rect, compact, open_room,
-  spread,
+  Alignment, Axis, Box, Container, Diagram, Line, NoRoom, Padding, Point, Reason, Rect, compact,
+  open_room, spread,
 }
 import ./drawings { drawing, square }
 
@@ -135,4 +135,37 @@ test "a centered container grows around a room" {
   before = aligned([group(0, 0, 60, 60), square(10, 10), square(10, 200)], [centers([0, 2])])
   expect open_room(before, Point(55, 30), 40, 20).boxes
     == [group(0, 0, 120, 60), square(10, 10), square(40, 200), solid(70, 30, 40, 20)]
+}
+
+test "the centered containers around it grow too" {
+  boxes = [group(-10, -10, 80, 80), wide_padded(60), square(10, 10), square(10, 200)]
+  expect_spread(aligned(boxes, [centers([0, 1, 3])]), [
+    group(-10, -10, 100, 80),
+    wide_padded(80),
+    square(20, 10),
+    square(20, 200),
+  ])
+}
+
+test "a conflict that no size could mend isn't blamed on a container that only has to grow" {
+  boxes = [
+    wide_padded(60),
+    square(10, 10),
+    square(10, 200),
+    square(0, 300),
+    square(50, 300),
+    solid(0, 400, 90, 40),
+  ]
+  alignments = [centers([0, 2]), lefts([3, 5]), Alignment { line: :right, boxes: [4, 5] }]
+  _ = spread(aligned(boxes, alignments)) catch NoRoom.conflict(links) {
+    expect links.all(link => link.from is :side(3 | 4 | 5, _))
+    return
+  }
+
+  panic("it should have failed")
+}
+
+test "a centered container doesn't grow past the largest coordinate" {
+  boxes = [Box.padded(Rect(0, 0, 60, 60), 1_000_000_000), square(10, 10), square(10, 200)]
+  expect spread(aligned(boxes, [centers([0, 2])])) fails :out_of_range
 }

@@ -65,12 +65,18 @@ test "compacting one axis keeps every link, goes as far as they allow, and leave
   before = sketch(u64(seed), Spacing.all[seed % 3])
   (axis, axes) = each((Axis.x, Axes.width_only), (Axis.y, Axes.height_only))
   keep_tight_spots = each(true, false)
-  start = if keep_tight_spots { before } else { spread(before) catch NoRoom.conflict(_) { return } }
+  start = if keep_tight_spots {
+    before
+  } else {
+    spread(before) catch NoRoom.conflict(_) { return }
+  }
+
   after = compact(before, Options { axes, keep_tight_spots }).diagram
 
   was = positions(start, axis)
   now = positions(after, axis)
-  wanted = links_since(before, start, axis).map(link => eased(link, was)) + center_links(after, axis)
+  wanted =
+    links_since(before, start, axis).map(link => eased(link, was)) + center_links(after, axis)
   for link in wanted { expect now[link.to] - now[link.from] >= link.least }
 
   packed = pushed(Map.of(was.keys(), part => (part, 0)), wanted) else panic("they held at first")

@@ -80,7 +80,12 @@ pub fn centered(diagram: Diagram, axis: Axis) -> List<Int> {
 
 // Returns the links that keep centers in line. A box that's listed n times in `resized` has each of
 // its two sides n steps further from its center than it is now.
-pub fn center_links(diagram: Diagram, axis: Axis, resized: [Int] = [], step: Int = 1) -> List<Link> {
+pub fn center_links(
+  diagram: Diagram,
+  axis: Axis,
+  resized: [Int] = [],
+  step: Int = 1,
+) -> List<Link> {
   (low, high) = if axis == :x { (Side.left, Side.right) } else { (Side.top, Side.bottom) }
   var found = List<Link>()
   for boxes in center_alignments(diagram, axis) {
@@ -93,7 +98,9 @@ pub fn center_links(diagram: Diagram, axis: Axis, resized: [Int] = [], step: Int
 
     for (from, start) in sides {
       for (to, end) in sides {
-        if from != to { found.push(Link { from, to, least: end - start, reason: :alignment }) }
+        if from != to {
+          found.push(Link { from, to, least: end - start, reason: :alignment })
+        }
       }
     }
   }
@@ -162,7 +169,9 @@ fn push(start: Map<Part, Int>, wanted: [Link]) -> Push {
       last = gap
     }
 
-    if at == before { return :settled(Map.of(parts, part => (part, at[index[part]]))) }
+    if at == before {
+      return :settled(Map.of(parts, part => (part, at[index[part]])))
+    }
   }
 
   var trail = List<Int>()
@@ -196,7 +205,8 @@ fn grown(diagram: Diagram, axis: Axis, wanted: [Link]) -> List<Map<Part, Int>> {
         :looped(indexes) => for box in centered(diagram, axis) {
           more = (steps + [box]).sorted()
           wider = center_links(diagram, axis, more)
-          change = indexes.filter(at => at < centers.size).sum(at => wider[at].least - centers[at].least)
+          change =
+            indexes.filter(at => at < centers.size).sum(at => wider[at].least - centers[at].least)
           if change < 0 { next.add(more) }
         }
       }
@@ -268,8 +278,13 @@ pub fn placed(diagram: Diagram, axis: Axis, at: Map<Part, Int>) -> Diagram {
 
 // A conflict is only real if the diagram calls for its links, and they go round a loop that gains.
 pub fn expect_real_conflict(conflict: [Link], outcomes: [Outcome]) {
-  if outcomes.all(outcome => outcome is :widened(_)) { panic("there was room, but it said: {conflict}") }
-  expect outcomes.any(outcome => outcome is :stuck(wanted) and conflict.all(link => wanted.has(link)))
+  if outcomes.all(outcome => outcome is :widened(_)) {
+    panic("there was room, but it said: {conflict}")
+  }
+
+  expect outcomes.any(
+    outcome => outcome is :stuck(wanted) and conflict.all(link => wanted.has(link))
+  )
   expect conflict.sum(link => link.least) > 0
   for at, link in conflict { expect link.to == conflict[(at + 1) % conflict.size].from }
 }

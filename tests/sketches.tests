@@ -37,13 +37,19 @@ pub fn sketch(seed: u64, spacing: Spacing) -> Diagram {
 }
 
 // Returns a sketch in which many boxes are drawn on another's center, and most of those are aligned
-// with it. The grid's lines are evenly spaced, give or take 1, so some centers are half a unit apart.
+// with it. The grid's lines are evenly spaced, give or take 1, so some centers are half a unit
+// apart.
 pub fn centered_sketch(seed: u64, spacing: Spacing) -> Diagram {
   var rng = random.new(seed), diagram = blank(edit rng)
   cells = 12 + rng.below(20)
   containers = 1 + rng.below(12)
   for index in 0..containers + rng.below(20) {
-    var box = if index < containers { container(edit rng, cells) } else { Box.solid(rect(edit rng, cells, 4)) }
+    var box = if index < containers {
+      container(edit rng, cells)
+    } else {
+      Box.solid(rect(edit rng, cells, 4))
+    }
+
     if index > 0 and rng.below(3) > 0 {
       other = diagram.boxes[rng.below(diagram.boxes.size)].rect
       box.rect = centered_on(other, box.rect, Axis.all[rng.below(2)])
@@ -58,7 +64,12 @@ pub fn centered_sketch(seed: u64, spacing: Spacing) -> Diagram {
   lines = List.filled_by(cells + 1, line => line * step + if rng.below(5) == 0 { 1 } else { 0 })
   stretch(edit diagram, lines, lines)
   for _ in 0..rng.below(30 * diagram.boxes.size) {
-    line = if rng.below(2) == 0 { Line.all[rng.below(6)] } else { [Line.center, :middle][rng.below(2)] }
+    line = if rng.below(2) == 0 {
+      Line.all[rng.below(6)]
+    } else {
+      [Line.center, :middle][rng.below(2)]
+    }
+
     boxes = List.filled_by(2 + rng.below(2), _ => Int(rng.below(diagram.boxes.size)))
     alignment = Alignment { line, boxes }
     if Set.of(boxes).size == boxes.size and is_in_line(alignment, diagram) {

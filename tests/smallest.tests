@@ -43,8 +43,9 @@ test "no part can be nudged to make the drawing, the containers or the wires sma
 
   was = positions(before, axis)
   now = positions(after, axis)
-  tight = (links_since(before, before, axis).map(link => eased(link, was)) + center_links(after, axis))
-    .filter(link => now[link.to] - now[link.from] == link.least)
+  tight = (
+    links_since(before, before, axis).map(link => eased(link, was)) + center_links(after, axis)
+  ).filter(link => now[link.to] - now[link.from] == link.least)
 
   best = sizes(after, axis)
   for part in now.keys() {

@@ -1,0 +1,215 @@
+// Chooses the sizes of spans that may only be resized evenly about their centers.
+//
+// A center isn't a node, so no gap can hold it. But for any one choice of sizes, ordinary gaps can
+// tie a span's two ends to each other and to what it's centered on. So this tries some sizes, and
+// when the solver runs into a loop that can't hold, the ties in that loop say which size to change.
+
+import ./solver { Conflict, Gap, Search, Span, System }
+
+// The spans in a group are resized together. The ties hold every span at the size that it has now,
+// and say where its ends are from the nodes that it's centered on.
+pub data Centered { groups: List<List<Span>>, ties: List<Gap> }
+
+// Does what `solver.push_apart` does, but lets the centered spans grow where they have to. In a
+// conflict, the ties are numbered after the gaps, and the loop gains at the sizes that came in.
+pub fn push_apart(positions: [Int], gaps: [Gap], centered: Centered) -> List<Int> fails Conflict {
+  loose = solver.push_apart(positions, gaps)
+  if centered.groups.is_empty() { return loose }
+
+  var resizer = Resizer(loose, gaps, centered)
+  for group in 0..centered.groups.size { resizer.allow(group, 0, most_growth) }
+  resizer.settle()
+
+  // Where there was a choice of which group to grow, a later one may have made that needless.
+  resizer.narrow(List.filled(centered.groups.size, 0))
+
+  // The tries have pushed things further than these sizes call for.
+  solver.push_apart(positions, gaps + resizer.ties())
+}
+
+// This is far past the largest coordinate, and only keeps sizes that chase each other from
+// overflowing.
+const most_growth = 1 << 40
+
+// Sizes that depend on each other can chase each other for ever, so a group only gets one change
+// for each tie, and this many more. That's enough to halve any difference until it's gone.
+const spare_changes = 64
+
+// An end of a span, which moves in this direction as its group grows.
+data End { group: Int, direction: Int }
+
+// How far each end of a group's spans has moved out from its center, and the range that it has to
+// stay in.
+data Growth {
+  now: Int = 0,
+  least: Int = 0,
+  most: Int = 0,
+  // Where the group is held if it keeps changing.
+  fallback: Int = 0,
+  // Whether it has grown where another group could have.
+  is_guess: Bool = false,
+}
+
+type Resizer {
+  system: System,
+  search: Search,
+  // The ties are the last of these, at the sizes that came in.
+  gaps: List<Gap>,
+  first_tie: Int,
+  // For each node.
+  ends: List<End?>,
+  // For each group.
+  growths: List<Growth>,
+  ties_of: List<List<Int>>,
+  // The ties that are out of the system, because they may not hold yet. The last is the next to
+  // try.
+  waiting: List<Int>,
+  is_waiting: List<Bool>,
+}
+
+// The gaps have to hold already, though the ties needn't.
+fn Resizer.new(positions: [Int], gaps: [Gap], centered: Centered) -> Resizer {
+  var resizer = Resizer {
+    system: System.of(positions, gaps),
+    search: Search.new(positions.size),
+    gaps: gaps + centered.ties,
+    first_tie: gaps.size,
+    ends: List.filled(positions.size, none),
+    growths: List.filled(centered.groups.size, Growth {}),
+    ties_of: List.filled(centered.groups.size, List<Int>()),
+    waiting: [],
+    is_waiting: List.filled(gaps.size + centered.ties.size, false),
+  }
+
+  for group, spans in centered.groups {
+    for span in spans {
+      resizer.ends[span.low] = End { group, direction: -1 }
+      resizer.ends[span.high] = End { group, direction: 1 }
+    }
+  }
+
+  for at, tie in centered.ties {
+    for node in [tie.from, tie.to] {
+      if resizer.ends[node] is some(end) { resizer.ties_of[end.group].push(gaps.size + at) }
+    }
+  }
+
+  for group in reverse 0..centered.groups.size { resizer.resize(group, 0) }
+  resizer
+}
+
+// Returns a gap, for the sizes as they are now.
+fn Resizer.gap(self, index: Int) -> Gap {
+  gap = @gaps[index]
+  if index < @first_tie { return gap }
+  Gap { ..gap, least: gap.least + @shift(gap.to) - @shift(gap.from) }
+}
+
+fn Resizer.shift(self, node: Int) -> Int {
+  end = @ends[node] else return 0
+  end.direction * @growths[end.group].now
+}
+
+fn Resizer.ties(self) -> List<Gap> {
+  List.filled_by(@gaps.size - @first_tie, at => @gap(@first_tie + at))
+}
+
+// Lets `settle` resize a group within this range.
+fn Resizer.allow(edit self, group: Int, least: Int, most: Int) {
+  now = @growths[group].now
+  @growths[group] = Growth { now, least, most, fallback: now }
+}
+
+fn Resizer.hold(edit self, group: Int) { @allow(group, @growths[group].now, @growths[group].now) }
+
+fn Resizer.resize(edit self, group: Int, growth: Int) {
+  @growths[group].now = growth
+  for index in @ties_of[group] {
+    if @is_waiting[index] { continue }
+    @system.remove(@gaps[index], index)
+    @waiting.push(index)
+    @is_waiting[index] = true
+  }
+}
+
+// Puts the waiting ties into the system, and resizes groups until they all hold.
+fn Resizer.settle(edit self) fails Conflict {
+  var changes = Map<Int, Int>()
+  while @waiting.last() is some(index) {
+    @system.make_room(edit @search, @gap(index), index) catch conflict {
+      var (group, growth) = @remedy(conflict) else fail conflict
+      changes.increment(group)
+      if changes[group] > @gaps.size - @first_tie + spare_changes {
+        growth = @growths[group].fallback
+        @allow(group, growth, growth)
+      }
+
+      @resize(group, growth)
+      continue
+    }
+
+    _ = @waiting.pop()
+    @is_waiting[index] = false
+  }
+}
+
+// Returns a group, and a growth for it that eases the loop. Taking growth back is the last resort,
+// which gives another group the turn to grow, or else leads to the loop that called for it.
+fn Resizer.remedy(edit self, conflict: Conflict) -> (Int, Int)? {
+  gain = conflict.gaps.sum(index => @gap(index).least)
+
+  // How much more the loop gains for each unit that a group grows.
+  var rates = Map<Int, Int>()
+  for index in conflict.gaps.filter(index => index >= @first_tie) {
+    if @ends[@gaps[index].to] is some(end) { rates.get_or_insert(end.group, 0) += end.direction }
+    if @ends[@gaps[index].from] is some(end) { rates.get_or_insert(end.group, 0) -= end.direction }
+  }
+
+  growable =
+    rates.keys().filter(group => rates[group] < 0 and @growths[group].now < @growths[group].most)
+  if growable.min_by(group => rates[group]) is some(group) {
+    edit growth = @growths[group]
+    if growable.size > 1 { growth.is_guess = true }
+    return (group, min(growth.most, growth.now + gain.ceil_div(-rates[group])))
+  }
+
+  grown =
+    rates.keys().filter(group => rates[group] > 0 and @growths[group].now > @growths[group].least)
+  group = try (grown.first_where(group => @growths[group].is_guess) else grown.first())
+  edit growth = @growths[group]
+  growth.most = max(growth.least, growth.now - gain.ceil_div(rates[group]))
+  (group, growth.most)
+}
+
+// Narrows the groups until none can go further by itself, or it has reached its floor.
+fn Resizer.narrow(edit self, floors: [Int]) {
+  for group in 0..floors.size { @hold(group) }
+  var targets = List.filled_by(floors.size, group => (group, floors[group]))
+  while not targets.is_empty() {
+    before = @growths.map(growth => growth.now)
+    @aim_for(targets)
+    for group, floor in floors { @aim_for([(group, floor)]) }
+
+    // Groups that hold each other back may only gain a little each time, so the next round starts
+    // by trying to take them all twice as far.
+    targets.clear()
+    for group, growth in @growths {
+      step = before[group] - growth.now
+      if step > 0 {
+        targets.push((group, max(floors[group], growth.now - 2 * step)))
+      }
+    }
+  }
+}
+
+// Narrows some groups to these growths all at once, and then gives each back what it needs.
+fn Resizer.aim_for(edit self, targets: [(Int, Int)]) {
+  for (group, target) in targets.reversed() {
+    if target == @growths[group].now { continue }
+    @allow(group, target, @growths[group].now)
+    @resize(group, target)
+  }
+
+  @settle() catch _ { panic("the sizes that they had before still fit") }
+  for (group, _) in targets { @hold(group) }
+}
