@@ -27,6 +27,34 @@ pub fn push_apart(positions: [Int], gaps: [Gap], centered: Centered) -> List<Int
   solver.push_apart(positions, gaps + resizer.ties())
 }
 
+// Narrows the centered spans as far as they go without making the page or another of `spans` any
+// longer. The gaps and ties have to hold already. Returns a placement with the page's low end where
+// it was, and the ties for the new sizes, or none if no group could be narrower.
+pub fn narrow(
+  positions: [Int],
+  gaps: [Gap],
+  centered: Centered,
+  page: Span,
+  spans: [Span],
+) -> (List<Int>, List<Gap>)? {
+  if centered.groups.is_empty() { return none }
+  lows = Set.of(centered.groups.flat_map(group => group.map(span => span.low)))
+  limits = (spans.filter(span => not lows.has(span.low)) + [page]).map(span => {
+    Gap { from: span.high, to: span.low, least: -length(span, positions) }
+  })
+
+  var resizer = Resizer(positions, gaps + limits, centered)
+  resizer.settle() catch _ { panic("the ties held already") }
+  resizer.narrow(centered.groups.map(group => -length(group[0], positions) / 2))
+  if resizer.growths.all(growth => growth.now == 0) { return none }
+  resizer.tighten(gaps.size + limits.size - 1)
+
+  placed = resizer.system.positions
+  (placed.map(position => position - placed[page.low] + positions[page.low]), resizer.ties())
+}
+
+fn length(span: Span, positions: [Int]) -> Int { positions[span.high] - positions[span.low] }
+
 // This is far past the largest coordinate, and only keeps sizes that chase each other from
 // overflowing.
 const most_growth = 1 << 40
@@ -61,7 +89,7 @@ type Resizer {
   // For each group.
   growths: List<Growth>,
   ties_of: List<List<Int>>,
-  // The ties that are out of the system, because they may not hold yet. The last is the next to
+  // The gaps that are out of the system, because they may not hold yet. The last is the next to
   // try.
   waiting: List<Int>,
   is_waiting: List<Bool>,
@@ -124,15 +152,17 @@ fn Resizer.hold(edit self, group: Int) { @allow(group, @growths[group].now, @gro
 
 fn Resizer.resize(edit self, group: Int, growth: Int) {
   @growths[group].now = growth
-  for index in @ties_of[group] {
-    if @is_waiting[index] { continue }
-    @system.remove(@gaps[index], index)
-    @waiting.push(index)
-    @is_waiting[index] = true
-  }
+  for index in copy @ties_of[group] { @take_out(index) }
 }
 
-// Puts the waiting ties into the system, and resizes groups until they all hold.
+fn Resizer.take_out(edit self, index: Int) {
+  if @is_waiting[index] { return }
+  @system.remove(@gaps[index], index)
+  @waiting.push(index)
+  @is_waiting[index] = true
+}
+
+// Puts the waiting gaps into the system, and resizes groups until they all hold.
 fn Resizer.settle(edit self) fails Conflict {
   var changes = Map<Int, Int>()
   while @waiting.last() is some(index) {
@@ -212,4 +242,22 @@ fn Resizer.aim_for(edit self, targets: [(Int, Int)]) {
 
   @settle() catch _ { panic("the sizes that they had before still fit") }
   for (group, _) in targets { @hold(group) }
+}
+
+// Makes the limit on a span's length as tight as it can be. Narrowing a group can shorten that span
+// at first and then lengthen it again, so the groups may take back some of what they gave up.
+fn Resizer.tighten(edit self, limit: Int) {
+  for group in 0..@growths.size { @allow(group, @growths[group].now, 0) }
+  var step = -@gaps[limit].least
+  while step > 0 {
+    var trial = copy self
+    trial.gaps[limit].least += step
+    trial.take_out(limit)
+    trial.settle() catch _ {
+      step /= 2
+      continue
+    }
+
+    self = trial
+  }
 }

@@ -108,14 +108,20 @@ pub fn Slider.compact(edit self, axes: [Axis]) {
 // Makes the drawing as small as it can be on one axis, then the containers, and then the wires.
 // Returns whether anything moved.
 fn Slider.compact_once(edit self, axis: Axis) -> Bool {
-  page = Page(@layout.track(axis), @rules(axis) + rules.for_centers(@layout, axis))
-  goals: List<List<Span>> = [
-    [Span { low: page.start, high: page.finish }],
-    @layout.container_spans(),
-    @layout.wire_spans(axis),
-  ]
+  page = Page(@layout.track(axis), @rules(axis))
+  whole = Span { low: page.start, high: page.finish }
+  containers = @layout.container_spans()
+  goals: List<List<Span>> = [[whole], containers, @layout.wire_spans(axis)]
 
-  placed = solver.pull_together(page.positions, page.gaps, goals, page.start)
+  // The solver takes the centered containers at fixed sizes, which only get smaller.
+  var centered = @centered(axis), placed = copy page.positions
+  loop {
+    placed = solver.pull_together(placed, page.gaps + centered.ties, goals, page.start)
+    (narrowed, ties) = resizer.narrow(placed, page.gaps, centered, whole, containers) else break
+    placed = narrowed
+    centered.ties = ties
+  }
+
   @layout.track(axis).positions = placed[..page.start]
   placed != page.positions
 }

@@ -115,6 +115,20 @@ test "nested containers shrink about a box that they hold" {
   ]
 }
 
+test "a container isn't narrowed past where the drawing is narrowest" {
+  // Box 1 sticks out to the right from the container's left, and box 3 to the left from its center.
+  boxes = [
+    group(0, 0, 1000, 60),
+    solid(0, 100, 300, 40),
+    square(480, 200),
+    solid(200, 300, 320, 40),
+  ]
+  before =
+    aligned(boxes, [lefts([0, 1]), centers([0, 2]), Alignment { line: :right, boxes: [2, 3] }])
+  after = compact(before).diagram
+  expect after.bounds()?.width() == 450 and after.boxes[0].rect.width() == 300
+}
+
 fn wide_padded(width: Int) -> Box {
   padding = Padding { left: 20, top: 10, right: 20, bottom: 10 }
   Box { rect: Rect(0, 0, width, 60), container: Container { padding } }

@@ -81,14 +81,14 @@ test "aligned boxes move together" {
     == square(60, 100)
 }
 
-test "a container that's aligned by its center keeps its width" {
+test "a container that's aligned by its center shrinks about it" {
   boxes = [Box.padded(Rect(0, 0, 200, 200), 5), square(80, 80)]
   after = compacted(Diagram {
     ..drawing(boxes),
     alignments: [Alignment { line: :center, boxes: [0, 1] }],
   })
 
-  expect after.boxes.map(box => box.rect) == [Rect(0, 0, 200, 50), Rect(80, 5, 40, 40)]
+  expect after.boxes.map(box => box.rect) == [Rect(0, 0, 50, 50), Rect(5, 5, 40, 40)]
 }
 
 test "wires that share a trunk go on sharing it" {
