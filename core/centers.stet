@@ -3,8 +3,8 @@
 import graph { UnionFind }
 import ./diagram { Alignment, Diagram, Line }
 import ./geometry { Axis }
-import ./layout { Layout, high_side, low_side }
-import ./solver { Span }
+import ./layout { Layout, box_of, high_side, low_side }
+import ./solver { Gap, Span }
 
 // Returns the containers that an alignment holds by their centers.
 pub fn held_by(alignment: Alignment, diagram: Diagram) -> List<Int> {
@@ -36,14 +36,31 @@ pub fn groups(layout: Layout, axis: Axis) -> List<List<Span>> {
     }
   }
 
-  positions = layout.track(axis).positions
   var found = Map<Int, List<Span>>()
-  for box in containers.sorted_by(box => positions[high_side(box)] - positions[low_side(box)]) {
+  for box in containers.sorted_by(box => size(layout, axis, box)) {
     found.get_or_insert(together.find(box), [])
       .push(Span { low: low_side(box), high: high_side(box) })
   }
 
   found.values()
+}
+
+// Orders the ties from the one that explains least. A wide container's come before those of any
+// that it holds. Of its own, a tie to a box outside it comes first, and one to a box inside it
+// comes last.
+pub fn rank(layout: Layout, axis: Axis, tie: Gap) -> (Int, Int) {
+  boxes = layout.original.boxes
+  (a, b) = (box_of(tie.from), box_of(tie.to))
+  widest = [a, b].filter(box => boxes[box].is_container()).max_by(box => size(layout, axis, box))
+    else panic("a tie holds a container")
+  other = if widest == a { b } else { a }
+  depth = if a == b { 1 } else if boxes[widest].rect.encloses(boxes[other].rect) { 2 } else { 0 }
+  (-size(layout, axis, widest), depth)
+}
+
+fn size(layout: Layout, axis: Axis, box: Int) -> Int {
+  positions = layout.track(axis).positions
+  positions[high_side(box)] - positions[low_side(box)]
 }
 
 // A solid box's lines move as one, so they share a number.

@@ -52,6 +52,8 @@ pub fn low_side(box: Int) -> Int { 2 * box }
 
 pub fn high_side(box: Int) -> Int { 2 * box + 1 }
 
+pub fn box_of(side: Int) -> Int { side / 2 }
+
 // A wire's bars are its start, each segment and its end. They take turns between the axes.
 data Route { first_axis: Axis, bars: List<Int> }
 

@@ -47,7 +47,13 @@ pub fn narrow(
   resizer.settle() catch _ { panic("the ties held already") }
   resizer.narrow(centered.groups.map(group => -length(group[0], positions) / 2))
   if resizer.growths.all(growth => growth.now == 0) { return none }
-  resizer.tighten(gaps.size + limits.size - 1)
+
+  // Narrowing a group can shorten the page at first and then lengthen it again, so the groups may
+  // take some of it back. That's slow, so the page first closes up as far as it can without.
+  page_limit = gaps.size + limits.size - 1
+  resizer.tighten(page_limit)
+  for group in 0..centered.groups.size { resizer.allow(group, resizer.growths[group].now, 0) }
+  resizer.tighten(page_limit)
 
   placed = resizer.system.positions
   (placed.map(position => position - placed[page.low] + positions[page.low]), resizer.ties())
@@ -218,7 +224,7 @@ fn Resizer.narrow(edit self, floors: [Int]) {
   while not targets.is_empty() {
     before = @growths.map(growth => growth.now)
     @aim_for(targets)
-    for group, floor in floors { @aim_for([(group, floor)]) }
+    for group, floor in floors { @aim_for([(group, max(floor, @growths[group].now - 1))]) }
 
     // Groups that hold each other back may only gain a little each time, so the next round starts
     // by trying to take them all twice as far.
@@ -244,20 +250,19 @@ fn Resizer.aim_for(edit self, targets: [(Int, Int)]) {
   for (group, _) in targets { @hold(group) }
 }
 
-// Makes the limit on a span's length as tight as it can be. Narrowing a group can shorten that span
-// at first and then lengthen it again, so the groups may take back some of what they gave up.
-fn Resizer.tighten(edit self, limit: Int) {
-  for group in 0..@growths.size { @allow(group, @growths[group].now, 0) }
-  var step = -@gaps[limit].least
+// Makes a gap ask for as much as it can, by resizing the groups that are allowed to change.
+fn Resizer.tighten(edit self, index: Int) {
+  var step = 1
   while step > 0 {
     var trial = copy self
-    trial.gaps[limit].least += step
-    trial.take_out(limit)
+    trial.gaps[index].least += step
+    trial.take_out(index)
     trial.settle() catch _ {
       step /= 2
       continue
     }
 
     self = trial
+    step *= 2
   }
 }

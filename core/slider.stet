@@ -116,7 +116,7 @@ fn Slider.compact_once(edit self, axis: Axis) -> Bool {
   // The solver takes the centered containers at fixed sizes, which only get smaller.
   var centered = @centered(axis), placed = copy page.positions
   loop {
-    placed = solver.pull_together(placed, page.gaps + centered.ties, goals, page.start)
+    placed = solver.pull_together(placed, copy page.gaps + copy centered.ties, goals, page.start)
     (narrowed, ties) = resizer.narrow(placed, page.gaps, centered, whole, containers) else break
     placed = narrowed
     centered.ties = ties
@@ -131,10 +131,23 @@ fn Slider.compact_once(edit self, axis: Axis) -> Bool {
 pub fn Slider.chain(self, axis: Axis) -> List<Link> {
   if @layout.original.boxes.is_empty() { return [] }
   track = @layout.track(axis)
-  wanted = @rules(axis) + rules.for_centers(@layout, axis)
+  var wanted = @rules(axis)
+  wanted.append(@ties_for_chain(axis, wanted))
   chain_across(track, wanted.filter(rule => rule.reason != :order))
     else chain_across(track, wanted)
     else panic("a compacted drawing has a chain")
+}
+
+// Returns the rules for centers that a chain can't do without. Those take a container at its size,
+// and so say less than a path through what it holds.
+fn Slider.ties_for_chain(self, axis: Axis, wanted: [Rule]) -> List<Rule> {
+  track = @layout.track(axis)
+  ties = rules.for_centers(@layout, axis).sorted_by(rule => centers.rank(@layout, axis, rule.gap))
+  if ties.is_empty() { return [] }
+  page = Page(track, wanted)
+  gaps = ties.map(rule => rule.gap)
+  solver.needed_for_path(page.positions, page.gaps, gaps, page.start, page.finish)
+    .map(at => ties[at])
 }
 
 fn chain_across(track: Track, wanted: [Rule]) -> List<Link>? {

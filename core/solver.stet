@@ -74,6 +74,31 @@ pub fn tight_path(positions: [Int], gaps: [Gap], from: Int, to: Int) -> List<Int
   path
 }
 
+// Returns the indexes of the extra gaps that a path with no slack can't do without. It tries to
+// drop each in turn, so the ones that are least wanted go first. None of them may have slack.
+pub fn needed_for_path(
+  positions: [Int],
+  gaps: [Gap],
+  extras: [Gap],
+  from: Int,
+  to: Int,
+) -> List<Int> {
+  var system = System.of(positions, extras + gaps.filter(gap => gap.slack(positions) == 0))
+  var search = Search.new(positions.size), path: Set<Int>? = none, needed = List<Int>()
+  for index, extra in extras {
+    system.remove(extra, index)
+    if path is some(known) and not known.has(index) { continue }
+    if search.run(system, from, unlimited, node => node == to) is none {
+      system.add(extra, index)
+      needed.push(index)
+    } else {
+      path = Set.of(search.path_to(to).map(arc => arc.gap))
+    }
+  }
+
+  needed
+}
+
 spec fn is_no_closer(other: [Int], positions: [Int], from: Int, to: Int) -> Bool {
   from == to
     or (0 <= from < min(other.size, positions.size)

@@ -2,7 +2,7 @@
 // how many boxes each one has.
 
 import random
-import squeeze { Box, Clearances, Diagram, Point, Rect, Wire }
+import squeeze { Alignment, Box, Clearances, Diagram, Point, Rect, Wire }
 
 const clearances = Clearances { box_to_box: 20, box_to_wire: 10, wire_to_wire: 6 }
 const cell = 200
@@ -91,6 +91,56 @@ fn sheared(count: Int) -> Diagram {
   Diagram { boxes, clearances }
 }
 
+// Small groups in rows and columns. Each is a container that's centered over a box, and holds
+// another of some other width.
+fn captioned(columns: Int, rows: Int) -> Diagram {
+  var rng = random.new(1), diagram = Diagram { boxes: [], clearances }
+  for index in 0..columns * rows {
+    (x, y, first) = (index % columns * cell, index / columns * cell, diagram.boxes.size)
+    diagram.boxes.push(Box.padded(Rect(x, y, 160, 80), 10))
+    diagram.boxes.push(Box.solid(Rect(x + 20 + rng.below(50), y + 20, 30 + rng.below(40), 40)))
+    diagram.boxes.push(Box.solid(Rect(x + 60, y + 120, 40, 40)))
+    diagram.alignments.push(Alignment { line: :center, boxes: [first, first + 2] })
+  }
+
+  diagram
+}
+
+// Centers a mesh's containers on the others in their row and their column.
+fn centered(mesh: Diagram) -> Diagram {
+  var diagram = copy mesh
+  containers =
+    List.filled_by(mesh.boxes.size, box => box).filter(box => mesh.boxes[box].is_container())
+  for _, boxes in containers.group_by(box => mesh.boxes[box].rect.left) {
+    diagram.alignments.push(Alignment { line: :center, boxes })
+  }
+
+  for _, boxes in containers.group_by(box => mesh.boxes[box].rect.top) {
+    diagram.alignments.push(Alignment { line: :middle, boxes })
+  }
+
+  diagram
+}
+
+// Containers one inside another, all centered on one box.
+fn nested(depth: Int) -> Diagram {
+  boxes = [Box.solid(Rect(-20, -20, 40, 40))] + List.filled_by(
+    depth,
+    level => Box.padded(
+      Rect(-50 * level - 50, -50 * level - 50, 100 * level + 100, 100 * level + 100),
+      10,
+    ),
+  )
+  alignments = [Alignment { line: :center, boxes: List.filled_by(boxes.size, box => box) }]
+  Diagram { boxes, alignments, clearances }
+}
+
+fn with_padding(diagram: Diagram, padding: Int) -> Diagram {
+  boxes =
+    diagram.boxes.map(box => if box.is_container() { Box.padded(box.rect, padding) } else { box })
+  Diagram { ..diagram, boxes }
+}
+
 fn run(name: Str, diagram: Diagram) {
   started = Clock.monotonic()
   compacted = squeeze.compact(diagram)
@@ -126,4 +176,13 @@ fn main() {
   run("bundle", bundle(count))
   run("tree", tree(count))
   run("sheared", sheared(count))
+
+  groups = captioned((count / 3).isqrt(), (count / 3).isqrt())
+  run("centered mesh", centered(square))
+  run("centered mesh, growing", with_padding(centered(square), 100))
+  run("captioned", groups)
+  run("captioned, growing", with_padding(groups, 80))
+  run("captioned row", captioned(count / 3, 1))
+  run("nested", nested(count / 25))
+  run("nested, growing", with_padding(nested(count / 25), 80))
 }
