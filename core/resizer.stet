@@ -203,7 +203,9 @@ fn Resizer.remedy(edit self, conflict: Conflict) -> (Int, Int)? {
 
   growable =
     rates.keys().filter(group => rates[group] < 0 and @growths[group].now < @growths[group].most)
-  if growable.min_by(group => rates[group]) is some(group) {
+
+  // Taking turns keeps one bad guess from being made over and over.
+  if growable.min_by(group => (rates[group], @growths[group].now)) is some(group) {
     edit growth = @growths[group]
     if growable.size > 1 { growth.is_guess = true }
     return (group, min(growth.most, growth.now + gain.ceil_div(-rates[group])))

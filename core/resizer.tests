@@ -85,15 +85,16 @@ test "spans that would chase each other for ever are a conflict" {
 }
 
 test "spans that hold each other back give up needless growth quickly" {
-  // Spans 0 and 1 stay within 1 of each other. Either span 0 or span 2 has to grow, and then span 2
-  // has to be wider than span 1 in any case.
-  gaps = [
-    Gap { from: 0, to: 2, least: -1 },
-    Gap { from: 2, to: 0, least: -1 },
-    Gap { from: 0, to: 5, least: 1_000_000_000 },
-    Gap { from: 4, to: 2, least: 0 },
-  ]
+  // Spans 0 and 1 stay within 1 of each other, and one of them or span 2 has to grow a long way.
+  far = Gap { from: each(0, 2, 4), to: each(1, 3, 5), least: 1_000_000_000 }
+  other = Gap { from: each(0..7), to: each(0..7), least: each(0, 300_000_000) }
+  gaps = [Gap { from: 0, to: 2, least: -1 }, Gap { from: 2, to: 0, least: -1 }, far, other]
+  after = push_apart(concentric, gaps, three_spans(concentric, [6, 6, 6])) catch _ { return }
 
-  after = push_apart(concentric, gaps, three_spans(concentric, [6, 6, 6]))
-  expect (after[1] - after[0]) + (after[5] - after[4]) == 2_000_000_000
+  growths = List.filled_by(3, at => after[6] - after[2 * at] - 10)
+  for at, growth in growths {
+    var less = copy growths
+    less[at] -= 1
+    expect growth == 0 or not fits(concentric, gaps, [6, 6, 6], less)
+  }
 }

@@ -9,7 +9,7 @@ import ./plain {
 import ./promises {
   expect_clearances, expect_no_larger, expect_no_tighter, expect_same_structure, extent,
 }
-import ./sketches { Spacing, centered_sketch }
+import ./sketches { Spacing, centered_sketch, magnified }
 
 test "spreading grows centered containers no more than it must, and only fails if that can't help" {
   before = centered_sketch(u64(each(0..1500)), each(Spacing.cramped, :dense))
@@ -34,6 +34,13 @@ test "so does opening room" {
   after = Diagram { ..opened, boxes: opened.boxes[..before.boxes.size] }
   expect_same_structure(before, after)
   expect_no_tighter(before, after)
+}
+
+test "a choice of containers to grow doesn't go to the wrong one over and over" {
+  before = centered_sketch(each(39560, 54365), :dense)
+  after = spread(before)
+  expect_same_structure(before, after)
+  expect_clearances(before, after)
 }
 
 fn are_aligned(diagram: Diagram, a: Int, b: Int, line: Line) -> Bool {
@@ -84,7 +91,10 @@ fn wanted(before: Diagram, after: Diagram, axis: Axis) -> List<Link> {
 
 test "no centered container could be 2 narrower without making something else wider" {
   seed = each(0..1500)
-  before = centered_sketch(u64(seed), Spacing.all[seed % 3])
+  drawn = centered_sketch(u64(seed), Spacing.all[seed % 3])
+
+  // Narrowing by small steps would never finish with a large one.
+  before = if seed % 4 == 0 { magnified(drawn, 1_000_000) } else { drawn }
   options = Options { axes: each(Axes.width_first, :height_first), keep_tight_spots: true }
   after = compact(before, options).diagram
   expect_same_structure(before, after)

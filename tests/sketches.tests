@@ -80,6 +80,15 @@ pub fn centered_sketch(seed: u64, spacing: Spacing) -> Diagram {
   diagram
 }
 
+// Multiplies a centered sketch's coordinates, and drops the alignments that were half a unit out.
+pub fn magnified(diagram: Diagram, factor: Int) -> Diagram {
+  var large = copy diagram
+  bounds = diagram.bounds() else return large
+  lines = List.filled_by(max(bounds.right, bounds.bottom) + 1, at => at * factor)
+  stretch(edit large, lines, lines)
+  Diagram { ..large, alignments: large.alignments.filter(all => is_in_line(all, large)) }
+}
+
 // Moves a rectangle along this axis, and widens it by 1 if that's needed to line the centers up.
 fn centered_on(other: Rect, rect: Rect, axis: Axis) -> Rect {
   doubled = other.low(axis) + other.high(axis)
