@@ -41,14 +41,25 @@ demo/main.stet is a fuller example, with a container and an alignment. Build it 
 - **Boxes** keep their sizes, and may not touch or overlap.
 - **Containers** are boxes that are resized to fit what lies inside them. `Box.padded(rect, 12)` makes one, and `Container` has padding for each side and a least size, to leave room for a title. A wire may cross the padding at a right angle, but one that runs along a wall is never moved into it. One that's there already isn't a tight spot, and goes no deeper.
 - **Wires** run from one box's outline to another's, or back to the same one. They may cross each other and containers' walls, and may share a path. They may not enter a solid box, run along an outline or end on a corner. An end keeps its spot on a solid box unless the wire has `ends_slide: true`, and always slides along a container's wall.
-- **Alignments** name boxes whose left, center, right, top, middle or bottom line up already. A container that's aligned by its center keeps its width, and by its middle its height, so align its sides if you want it resized.
+- **Alignments** name boxes whose left, center, right, top, middle or bottom line up already. A container that's aligned by its center or its middle is resized evenly about it, as the next section says.
 
 Boxes and wires are known by their positions in the lists, which don't change. A wire comes back with just its ends and bends, and has as many bends as before.
 
 Every call fails with `Malformed` if the diagram breaks one of those rules, and names the box, wire or alignment. One that has to push parts apart can also fail with `NoRoom`. Its `conflict` case lists the links that can't all hold, as when a third wire runs between two that are fixed too close together.
 
+## Centered containers
+All of this goes for middles and heights too. A centered container's width changes by an even number, so it may end up 1 wider than it needs.
+- `compact` narrows it until it couldn't be 2 narrower without making the drawing or another container wider.
+- `spread`, `open_room` and the spreading before `compact` grow it when it needs room, and any centered ones around it. Parts only move right and down, so what's aligned with it moves right too. If growing can't help, as when its left is aligned with the same box as its center, that's a `conflict`.
+- Containers that are aligned with each other both by their centers and by a side are resized as one.
+
+Some limits remain where the widths of centered containers depend on each other, as when wires or alignments tie together what two of them hold:
+- `compact` doesn't look for the best widths for several at once. No one of them could be narrower with the others at their sizes, but the drawing might be smaller if two changed together, or if one grew.
+- Where either of two could grow to make room, one is chosen. No one of them grows more than it has to with the others at their sizes, but another choice might move parts less.
+- If that choice runs into trouble, it's taken back and another is tried, but not every mix of widths is. So on rare occasions there's a `conflict` although some mix would fit. Containers that keep making each other grow are a `conflict` too.
+
 ## Speed
-A diagram of 1,000 boxes and 1,400 wires takes about 0.2 s to compact, and one ten times as large about 5 s. test/large.stet measures that, and also a crowded one and a tangled one, which take about twice as long. Checking the answer is less than a tenth of those times. It's a larger share of a diagram that's quick to compact: up to 0.25 s for 10,000 boxes with no wires.
+A diagram of 1,000 boxes and 1,400 wires takes about 0.2 s to compact, and one ten times as large about 5 s. test/large.stet measures that, and also a crowded one and a tangled one, which take about twice as long. With 170 containers that are centered on each other, the larger one takes about 25 s. Checking the answer is about a tenth of those times, or less. It's a larger share of a diagram that's quick to compact: up to 0.25 s for 10,000 boxes with no wires.
 
 Some shapes take longer, since their time grows with the square of their size:
 - Wires that all share one trunk take about 0.5 s for 1,000, and 40 s for 10,000.
@@ -74,7 +85,7 @@ None of those proofs rules out a panic.
 - Each wire takes the same turns, and ends on the same sides of its boxes, at the same spots unless it slides.
 - Wires and walls that crossed or touched still do, in the same way, and no others do.
 - Parts that faced each other keep their order and their clearance, and parts that come face to face have theirs. A gap that may be closer than its clearance, or a tight spot that's kept, gets no tighter.
-- Each box is in the same containers, which have their padding and least sizes, and alignments hold.
+- Each box is in the same containers, which have their padding and least sizes, and alignments hold. A centered container's width has changed by an even number.
 - No wire that runs along the inside of a container's wall has got into its padding, or deeper into it.
 - `spread` leaves no tight spot, and nor does `compact` unless it keeps them. `tight_spots` is empty just when the diagram is valid.
 - Compacting stays within the drawing's bounds, if it was valid or its tight spots are kept.
@@ -87,10 +98,11 @@ The solver also checks its own work: that each pass meets every least distance t
 
 **Only tested,** on thousands of random diagrams, against slow models that try every pair of parts or every placement:
 - A diagram is refused as `Malformed` just when it is, and the complaint is true.
-- A `conflict` is reported just when sliding along one axis can't make room, and its links are real. So are a chain's links, which is what makes a chain the reason that the drawing can't shrink.
+- A `conflict` is reported just when sliding along one axis and growing centered containers can't make room, and its links are real. So are a chain's links, which is what makes a chain the reason that the drawing can't shrink.
 - `tight_spots` lists the right spots, `open_room` puts the room as near its point as it can, and it and `spread` move parts as little as they can.
 - On the way to the answer, no part slides past another's corner with less than the clearance to spare.
 - On one axis, no part can be nudged to make the containers or the wires any smaller.
+- No centered container could be 2 narrower, and a chain only takes one at its size where what it holds isn't tight.
 - No call panics.
 
-Those all go by the package's own rules, which are in NOTES.md. So another arrangement may be smaller than a chain says, or have room despite a `conflict`, if it moves parts on both axes at once, slides one past another's corner or resizes a centered container.
+Those all go by the package's own rules, which are in NOTES.md, and by the limits on centered containers above. So another arrangement may be smaller than a chain says, or have room despite a `conflict`, if it moves parts on both axes at once, slides one past another's corner or gives centered containers other widths.

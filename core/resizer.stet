@@ -65,7 +65,7 @@ fn length(span: Span, positions: [Int]) -> Int { positions[span.high] - position
 // overflowing.
 const most_growth = 1 << 40
 
-// Sizes that depend on each other can chase each other for ever, so a group only gets one change
+// Sizes that depend on each other can chase each other forever, so a group only gets one change
 // for each tie, and this many more. That's enough to halve any difference until it's gone.
 const spare_changes = 64
 

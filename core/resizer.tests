@@ -78,7 +78,7 @@ test "spans that depend on each other in any way get sizes that fit, or a real c
 
 const concentric: List<Int> = [-10, 10, -10, 10, -10, 10, 0, 0]
 
-test "spans that would chase each other for ever are a conflict" {
+test "spans that would chase each other forever are a conflict" {
   // Span 0 has to reach further left than span 1, and no further right.
   gaps = [Gap { from: 0, to: 2, least: 1 }, Gap { from: 1, to: 3, least: 0 }]
   expect push_apart(concentric, gaps, three_spans(concentric, [6, 6])) fails Conflict { .. }

@@ -1,4 +1,4 @@
-// A plain version of the package, which lists a link for every pair of parts and then pushes parts
+// A plain version of the package, which lists a link forevery pair of parts and then pushes parts
 // along until they all hold. It says what's a real link, and when there really is no room.
 
 import squeeze {
@@ -187,7 +187,7 @@ pub fn pushed(start: Map<Part, Int>, wanted: [Link]) -> Map<Part, Int>? {
   if push(start, wanted) is :settled(at) { at } else { none }
 }
 
-// No sketch needs this many steps of growth, unless its containers chase each other for ever.
+// No sketch needs this many steps of growth, unless its containers chase each other forever.
 const most_steps = 400
 
 // Returns a placement for each least way of growing the centered containers that makes room. It
