@@ -25,14 +25,16 @@ pub fn groups(layout: Layout, axis: Axis) -> List<List<Span>> {
     for line in lines { _ = in_line.union(lines[0], line) }
   }
 
-  // Containers that have any two lines in common change size by the same amount.
-  var together = UnionFind.new(), first_with = Map<(Int, Int), Int>()
+  // Containers that have the same two of their three lines in common change size by the same
+  // amount.
+  var together = UnionFind.new(), first_with = Map<(Int, Int, Int), Int>()
   for box in containers {
     lines = Line.all[..]
       .filter(line => line.axis == axis)
       .map(line => in_line.find(line_number(diagram, box, line)))
-    for pair in [(lines[0], lines[1]), (lines[1], lines[2]), (lines[0], lines[2])] {
-      _ = together.union(first_with.get_or_insert(pair, box), box)
+    for pair in 0..3 {
+      key = (pair, lines[pair], lines[(pair + 1) % 3])
+      _ = together.union(first_with.get_or_insert(key, box), box)
     }
   }
 

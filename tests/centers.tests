@@ -183,3 +183,31 @@ test "a centered container doesn't grow past the largest coordinate" {
   boxes = [Box.padded(Rect(0, 0, 60, 60), 1_000_000_000), square(10, 10), square(10, 200)]
   expect spread(aligned(boxes, [centers([0, 2])])) fails :out_of_range
 }
+
+test "a container whose center is tied to another's right grows twice as much as that one" {
+  // Box 3 has container 0's center, and box 4 has its left and container 1's right.
+  boxes = [
+    group(0, 100, 120, 60),
+    wide_padded(60),
+    square(10, 10),
+    square(40, 200),
+    solid(40, 300, 20, 40),
+    square(10, 400),
+  ]
+  alignments = [
+    lefts([0, 1]),
+    centers([0, 3]),
+    lefts([3, 4]),
+    Alignment { line: :right, boxes: [1, 4] },
+    centers([1, 5]),
+  ]
+
+  expect_spread(aligned(boxes, alignments), [
+    group(0, 100, 160, 60),
+    wide_padded(80),
+    square(20, 10),
+    square(60, 200),
+    solid(60, 300, 20, 40),
+    square(20, 400),
+  ])
+}
