@@ -29,7 +29,7 @@ None.
 - Centers count as lined up if they're within half a unit, and they keep that offset.
 - A container is centered if an alignment of centers or middles lists it and at least one more entry. `spread` and `open_room` never make it narrower, and move it whole where that makes room. Compacting never makes it wider than the spreading left it.
 - A chain runs through what a centered container holds, where that's tight. Only otherwise does it take the container at its new size, by a link with the reason `alignment`.
-- A conflict takes each centered container at the size that it came in with. If there's a conflict that doesn't involve their centers, that's the one that's reported.
+- A conflict takes each centered container at the size that it came in with. If that axis has a conflict that doesn't involve their centers, that's the one that's reported.
 - A part that could be in several equally good places goes to the leftmost or topmost.
 - Compacting a result again may shrink it further, since parts that no longer face each other are then free of their first order. A chain's link has the reason `order` where only that holds a part back.
 - `spread` and `open_room` only move parts to the right and down. `open_room` leaves other tight spots as they are.

@@ -59,7 +59,7 @@ Some limits remain where the widths of centered containers depend on each other,
 - If that choice runs into trouble, it's taken back and another is tried, but not every mix of widths is. So on rare occasions there's a `conflict` although some mix would fit. Containers that keep making each other grow are a `conflict` too.
 
 ## Speed
-A diagram of 1,000 boxes and 1,400 wires takes about 0.2 s to compact, and one ten times as large about 5 s. test/large.stet measures that, and also a crowded one and a tangled one, which take about twice as long. With 170 containers that are centered on each other, the larger one takes about 25 s. Checking the answer is about a tenth of those times, or less. It's a larger share of a diagram that's quick to compact: up to 0.25 s for 10,000 boxes with no wires.
+A diagram of 1,000 boxes and 1,400 wires takes about 0.2 s to compact, and one ten times as large about 5 s. test/large.stet measures that, and also a crowded one and a tangled one, which take about twice as long. With 170 containers that are centered on each other, the larger one takes 25 to 30 s. Checking the answer is about a tenth of those times, or less. It's a larger share of a diagram that's quick to compact: up to 0.25 s for 10,000 boxes with no wires.
 
 Some shapes take longer, since their time grows with the square of their size:
 - Wires that all share one trunk take about 0.5 s for 1,000, and 40 s for 10,000.
