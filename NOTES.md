@@ -12,6 +12,9 @@ None.
 6. Compacting a valid drawing never makes it wider or taller.
 7. The chain that I'm given really is what stops the drawing from shrinking further, and every link of a chain or a conflict is real.
 8. No call moves a wire that runs along a container's wall into its padding, or deeper into it.
+9. When I'm told that it fits, the whole drawing is on my page, on each axis that has to fit. It always fits if compacting, in an order that's tried, would make it small enough.
+10. Fitting a valid drawing that's on my page already moves nothing.
+11. Fitting keeps every rule that compacting keeps, judged against the drawing that I gave it. It never makes a valid drawing wider or taller.
 
 ## Other rules that a user would notice
 - A valid drawing is well formed and has no tight spots, which are parts that face each other with less than their clearance between them. Any other well-formed one is spread first and may grow, unless its tight spots are kept. One that's malformed is refused.
@@ -33,3 +36,8 @@ None.
 - A part that could be in several equally good places goes to the leftmost or topmost.
 - Compacting a result again may shrink it further, since parts that no longer face each other are then free of their first order. A chain's link has the reason `order` where only that holds a part back.
 - `spread` and `open_room` only move parts to the right and down. `open_room` leaves other tight spots as they are.
+- `fit` spreads first, and then takes each axis once. On one that's too large, every part goes the least share of the way to where compacting that axis would put it. If that fits in neither order, it takes what `compact` gives in the order that suits the page better, even if that's smaller than the page.
+- A drawing that's small enough is moved whole onto the page, by as little as possible. One that's too large on either axis stays where compacting left it, on both.
+- With options for one axis, `fit` ignores where the page is on the other, and how large.
+- On a page with no width, the narrower drawing suits it better, and on one with no height, the shorter. On a page with neither, the options' order wins.
+- `fit` never makes a centered container wider than the spreading left it. A drawing that stops short of the page's edge because of one keeps its left or top edge, unless it has to move to be on the page.
