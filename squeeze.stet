@@ -12,6 +12,7 @@ import ./core/promises {
   TightSpots, has_clear_room, is_tight_chain, is_valid, keeps_promises, stays_within,
 }
 import ./core/rules
+import ./core/sheet as sheets { Sheet }
 import ./core/slider as sliders { Slider }
 import ./core/terms { is_occupied, is_solid, keeps_boxes, keeps_settings, keeps_wires }
 
@@ -111,6 +112,75 @@ fn in_order(axes: Axes) -> List<Axis> {
     :height_first => [:y, :x]
     :width_only => [:x]
     :height_only => [:y]
+  }
+}
+
+// A drawing that doesn't fit is as compacting left it. An axis that's over has compacting's chain,
+// and one that isn't has 0 and an empty chain.
+pub data Fitted {
+  diagram: Diagram,
+  fits: Bool,
+  width_over: Int = 0,
+  height_over: Int = 0,
+  width_chain: List<Link> = [],
+  height_chain: List<Link> = [],
+}
+
+// Squeezes the drawing no more than it takes to fit the page, and then moves it there. With options
+// for one axis, the other needn't fit. A drawing that's too large isn't a failure.
+pub fn fit(diagram: Diagram, page: Rect, options: Options = Options {}) -> Fitted
+    fails Malformed | NoRoom {
+  before = Checked(diagram)
+  sheet = Sheet { page, axes: in_order(options.axes) }
+  may_grow = not options.keep_tight_spots and audit.has_tight_spots(before.diagram)
+  small = squeezed(before, sheet, may_grow) else {
+    compacted = best_compacted(diagram, sheet, options)
+    if not sheet.has_room_for(compacted.diagram) { return too_large(compacted, sheet) }
+    compacted.diagram
+  }
+
+  after = sheet.place(small)
+  audit.confirm(before.diagram, after, options.tight_spots())
+  Fitted { diagram: after, fits: true }
+}
+
+// Returns none if that doesn't make it small enough.
+fn squeezed(before: Checked, sheet: Sheet, spreads: Bool) -> Diagram? fails NoRoom {
+  if not spreads and sheet.has_room_for(before.diagram) { return before.diagram }
+
+  var slider = Slider(before)
+  if spreads { slider.spread() }
+  after = slider.finish()
+  if sheet.has_room_for(after) { after } else { none }
+}
+
+// Compacts in whichever order suits the page better. A tie goes to the options' order.
+fn best_compacted(diagram: Diagram, sheet: Sheet, options: Options) -> Compacted
+    fails Malformed | NoRoom {
+  first = compact(diagram, options)
+  axes = other_order(options.axes) else return first
+  second = compact(diagram, Options { ..options, axes })
+  if sheet.misfit(second.diagram) < sheet.misfit(first.diagram) { second } else { first }
+}
+
+fn other_order(axes: Axes) -> Axes? {
+  match axes {
+    :width_first => :height_first
+    :height_first => :width_first
+    :width_only | :height_only => none
+  }
+}
+
+fn too_large(compacted: Compacted, sheet: Sheet) -> Fitted {
+  width_over = sheet.overrun(compacted.diagram, :x)
+  height_over = sheet.overrun(compacted.diagram, :y)
+  Fitted {
+    diagram: compacted.diagram,
+    fits: false,
+    width_over,
+    height_over,
+    width_chain: if width_over > 0 { compacted.width_chain } else { [] },
+    height_chain: if height_over > 0 { compacted.height_chain } else { [] },
   }
 }
 

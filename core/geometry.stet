@@ -47,6 +47,8 @@ pub fn Rect.high(self, axis: Axis) -> Coordinate {
   if axis == :x { @right } else { @bottom }
 }
 
+pub fn Rect.size(self, axis: Axis) -> Int { @high(axis) - @low(axis) }
+
 // Whether the two share a point, even if it's only on their outlines.
 pub fn Rect.meets(self, other: Rect) -> Bool {
   claim result == any point: Point { has(self, point) and has(other, point) }
