@@ -144,14 +144,27 @@ pub fn fit(diagram: Diagram, page: Rect, options: Options = Options {}) -> Fitte
   Fitted { diagram: after, fits: true }
 }
 
-// Returns none if that doesn't make it small enough.
+// Takes each axis once, in the sheet's order or else in the other, and squeezes it no more than it
+// takes. Returns none if neither order makes the drawing small enough.
 fn squeezed(before: Checked, sheet: Sheet, spreads: Bool) -> Diagram? fails NoRoom {
   if not spreads and sheet.has_room_for(before.diagram) { return before.diagram }
 
   var slider = Slider(before)
   if spreads { slider.spread() }
-  after = slider.finish()
-  if sheet.has_room_for(after) { after } else { none }
+  if squeezed_in_order(slider, sheet.page, sheet.axes) is some(after) { return after }
+  if sheet.axes.size == 1 {
+    none
+  } else {
+    squeezed_in_order(slider, sheet.page, sheet.axes.reversed())
+  }
+}
+
+fn squeezed_in_order(take slider: Slider, page: Rect, axes: [Axis]) -> Diagram? {
+  for axis in axes {
+    if not slider.shrink_to(axis, page.size(axis)) { return none }
+  }
+
+  slider.finish()
 }
 
 // Compacts in whichever order suits the page better. A tie goes to the options' order.

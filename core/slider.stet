@@ -7,6 +7,7 @@ import ./geometry { Axis, Rect, max_coordinate }
 import ./layout { Layout, Track, high_side, low_side }
 import ./resizer { Centered }
 import ./rules { Link, Rule }
+import ./share { Share, extent }
 import ./solver { Gap, Span }
 
 // A conflict is a loop of links that asks for more room than its rigid parts can give.
@@ -124,6 +125,24 @@ fn Slider.compact_once(edit self, axis: Axis) -> Bool {
 
   @layout.track(axis).positions = placed[..page.start]
   placed != page.positions
+}
+
+// Moves every bar the same share of the way to where compacting this axis would put it, and no
+// further than it takes to reach this size. Returns false if all the way isn't enough.
+pub fn Slider.shrink_to(edit self, axis: Axis, size: Int) -> Bool {
+  from = @layout.track(axis).positions
+  if extent(from) <= size { return true }
+
+  _ = @compact_once(axis)
+  to = @layout.track(axis).positions
+  if extent(to) > size { return false }
+
+  // Rounding could move a center out of line, so with those it goes all the way.
+  if not @centered(axis).groups.is_empty() { return true }
+  share = Share.least(from, to, size)
+  @layout.track(axis).positions =
+    List.filled_by(from.size, bar => share.between(from[bar], to[bar]))
+  true
 }
 
 // Returns links with no slack that reach right across the drawing. It has to have been compacted on

@@ -1,5 +1,6 @@
 import squeeze {
-  Alignment, Axes, Box, Compacted, Diagram, Fitted, Malformed, Options, Rect, compact, fit,
+  Alignment, Axes, Box, Compacted, Container, Diagram, Fitted, Malformed, Options, Padding, Rect,
+  compact, fit,
 }
 import ./drawings { drawing, square, wire }
 
@@ -16,6 +17,43 @@ fn fitted(before: Diagram, page: Rect, options: Options = Options {}) -> Diagram
   answer = fit(before, page, options)
   expect answer == Fitted { diagram: answer.diagram, fits: true }
   answer.diagram
+}
+
+test "every part goes the same share of the way, and no further than it takes" {
+  before = row([0, 160, 520])
+  expect fitted(before, Rect(0, 0, 360, 100)) == row([0, 110, 320])
+  expect fitted(before, Rect(0, 0, 359, 100)) == row([0, 109, 319])
+  expect fitted(before, Rect(0, 0, 160, 40)) == row([0, 60, 120])
+}
+
+// Two boxes in a container that has room for a title, with a wire that arches between them.
+fn arch(rect: Rect, lefts: (Int, Int), top: Int, wire_y: Int) -> Diagram {
+  container = Container { padding: Padding { ..Padding.all(10), top: 40 } }
+  (from, to) = (lefts.0 + 20, lefts.1 + 20)
+  drawing(
+    [Box { rect, container }, square(lefts.0, top), square(lefts.1, top)],
+    [wire(1, 2, [(from, top), (from, wire_y), (to, wire_y), (to, top)])],
+  )
+}
+
+test "so do containers' walls and wires" {
+  before = arch(Rect(0, 0, 300, 200), (20, 200), 100, 70)
+  page = Rect(0, 0, 210, 150)
+  expect fitted(before, page) == arch(page, (15, 135), 75, 55)
+  expect fitted(before, page, Options { axes: :width_only })
+    == arch(Rect(0, 0, 210, 200), (15, 135), 100, 70)
+}
+
+test "the second axis keeps the order of parts that faced each other at first" {
+  before =
+    drawing([square(0, 300), Box.solid(Rect(200, 0, 40, 140)), Box.solid(Rect(200, 200, 40, 140))])
+  expect corners(fitted(before, Rect(0, 0, 100, 320))) == [(0, 230), (0, 0), (60, 180)]
+}
+
+fn stairs() -> Diagram { squares([(0, 0), (200, 100), (300, 200)]) }
+
+test "if one order falls short, the other is tried afresh" {
+  expect fitted(stairs(), Rect(0, 0, 196, 40)) == row([0, 88, 156])
 }
 
 test "a drawing that's small enough is only moved onto the page, by as little as possible" {
@@ -37,6 +75,9 @@ test "wires move with it, even from one end of the coordinates to the other" {
 
 test "tight spots are spread first, unless they're kept" {
   before = row([0, 45, 400])
+  expect fitted(before, Rect(0, 0, 300, 40)) == row([0, 60, 260])
+  expect fitted(before, Rect(0, 0, 300, 40), Options { keep_tight_spots: true })
+    == row([0, 45, 260])
   expect fitted(before, Rect(0, 0, 500, 40)) == row([0, 60, 400])
   expect fitted(before, Rect(0, 0, 500, 40), Options { keep_tight_spots: true }) == before
 }
@@ -46,8 +87,6 @@ test "when nothing less will do, it takes what compacting gives" {
   before = drawing([square(0, 200), tall, square(200, 100), Box.solid(Rect(0, 0, 140, 40))])
   expect corners(fitted(before, Rect(0, 0, 140, 200))) == [(0, 120), (60, 60), (0, 60), (0, 0)]
 }
-
-fn stairs() -> Diagram { squares([(0, 0), (200, 100), (300, 200)]) }
 
 test "one that's too large stays where compacting left it, in the order that suits the page" {
   answer = fit(stairs(), Rect(10, 10, 150, 50))
