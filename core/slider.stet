@@ -5,9 +5,10 @@ import ./checked { Checked }
 import ./diagram { Diagram }
 import ./geometry { Axis, Rect, max_coordinate }
 import ./layout { Layout, Track, high_side, low_side }
+import ./partway
 import ./resizer { Centered }
 import ./rules { Link, Rule }
-import ./share { Share, extent }
+import ./share { extent }
 import ./solver { Gap, Span }
 
 // A conflict is a loop of links that asks for more room than its rigid parts can give.
@@ -133,15 +134,13 @@ pub fn Slider.shrink_to(edit self, axis: Axis, size: Int) -> Bool {
   from = @layout.track(axis).positions
   if extent(from) <= size { return true }
 
+  gaps = @rules(axis).map(rule => rule.gap.eased(from))
+  centered = @centered(axis)
   _ = @compact_once(axis)
   to = @layout.track(axis).positions
   if extent(to) > size { return false }
 
-  // Rounding could move a center out of line, so with those it goes all the way.
-  if not @centered(axis).groups.is_empty() { return true }
-  share = Share.least(from, to, size)
-  @layout.track(axis).positions =
-    List.filled_by(from.size, bar => share.between(from[bar], to[bar]))
+  @layout.track(axis).positions = partway.placement(from, to, gaps, centered, size)
   true
 }
 

@@ -2,7 +2,7 @@
 
 import squeeze {
   Alignment, Axis, Box, Container, Diagram, Line, NoRoom, Padding, Point, Reason, Rect, compact,
-  open_room, spread,
+  fit, open_room, spread,
 }
 import ./drawings { drawing, square }
 
@@ -210,4 +210,53 @@ test "a container whose center is tied to another's right grows twice as much as
     solid(60, 300, 20, 40),
     square(20, 400),
   ])
+}
+
+fn expect_fitted(before: Diagram, width: Int, boxes: [Box]) {
+  axis = each(Axis.all)
+  page = if axis == :x { Rect(0, 0, width, 500) } else { Rect(0, 0, 500, width) }
+  after = fit(turned(before, axis), page)
+  expect after.fits and after.diagram == turned(Diagram { ..before, boxes }, axis)
+}
+
+test "fitting resizes a centered container evenly, and so may stop short of the page's edge" {
+  before = aligned([group(0, 0, 1000, 100), square(480, 30), square(480, 200)], [centers([0, 2])])
+  boxes = [group(0, 0, 530, 100), square(245, 30), square(245, 200)]
+  expect fit(before, Rect(0, 0, each(530, 531), 240)).diagram.boxes == boxes
+  expect_fitted(before, each(530, 531), boxes)
+}
+
+test "it stops further short where one container has to change twice as much as another" {
+  // Container 0's center is tied to container 1's right, so its width goes in steps of 4.
+  boxes = [
+    group(0, 100, 400, 60),
+    group(0, 0, 200, 60),
+    square(80, 10),
+    square(180, 200),
+    solid(180, 300, 20, 40),
+    square(80, 400),
+  ]
+  alignments = [
+    lefts([0, 1]),
+    centers([0, 3]),
+    lefts([3, 4]),
+    Alignment { line: :right, boxes: [1, 4] },
+    centers([1, 5]),
+  ]
+
+  width = each(120..400)
+  after = fit(aligned(boxes, alignments), Rect(0, 0, width, 500))
+  expect after.fits and after.diagram.boxes[0].rect.width() == width - width % 4
+}
+
+test "rounding doesn't add up along a row of centered containers" {
+  var before = drawing([])
+  for at in 0..30 {
+    before.boxes.extend([group(120 * at, 0, 100, 60), square(120 * at + 30, 100)])
+    before.alignments.push(centers([2 * at, 2 * at + 1]))
+  }
+
+  width = each(3400..3580)
+  bounds = fit(before, Rect(0, 0, width, 500)).diagram.bounds() else panic("it has boxes")
+  expect bounds.left == 0 and width - 2 <= bounds.right <= width
 }
