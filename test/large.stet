@@ -1,5 +1,5 @@
-// Compacts large diagrams of several shapes, and says how long each took. An argument sets roughly
-// how many boxes each one has.
+// Compacts large diagrams of several shapes and fits them to pages, and says how long each took. An
+// argument sets roughly how many boxes each one has.
 
 import random
 import squeeze { Alignment, Box, Clearances, Diagram, Point, Rect, Wire }
@@ -160,12 +160,37 @@ fn run(name: Str, diagram: Diagram) {
   counts = "{diagram.boxes.size} boxes and {diagram.wires.size} wires"
   sizes = "{before.width()} by {before.height()} to {after.width()} by {after.height()}"
   Console.print("{name}: {counts}, from {sizes}, in {took.ms()} ms")
+
+  halfway = Rect(
+    0,
+    0,
+    (before.width() + after.width()).ceil_div(2),
+    (before.height() + after.height()).ceil_div(2),
+  )
+  run_fit(diagram, halfway.union(Rect(0, 0, after.width(), after.height())), true)
+}
+
+fn run_fit(diagram: Diagram, page: Rect, should_fit: Bool) {
+  started = Clock.monotonic()
+  fitted = squeeze.fit(diagram, page)
+  took = Clock.monotonic() - started
+
+  after = fitted.diagram.bounds() else panic("the boxes were lost")
+  if fitted.fits != should_fit or (page.union(after) == page) != should_fit {
+    panic("fitting gave the wrong answer")
+  }
+
+  sizes = "{page.width()} by {page.height()} gives {after.width()} by {after.height()}"
+  Console.print("  a page of {sizes}, in {took.ms()} ms")
 }
 
 fn main() {
   count = Env.args().first()?.to_int() else 2500
   square = mesh(count.isqrt(), count.isqrt())
   run("mesh", square)
+
+  // Only the width can be made to fit, so this tries everything.
+  run_fit(square, Rect(0, 0, count.isqrt() * cell * 3 / 4, 10), false)
   run("unwired", Diagram { ..square, wires: [] })
   run("cramped", Diagram {
     ..square,
