@@ -9,12 +9,15 @@ import ./core/diagram as diagrams
 import ./core/geometry
 import ./core/layout as layouts { Layout }
 import ./core/promises {
-  TightSpots, has_clear_room, is_tight_chain, is_valid, keeps_promises, stays_within,
+  TightSpots, has_clear_room, is_no_larger, is_tight_chain, is_valid, keeps_promises, stays_within,
 }
 import ./core/rules
 import ./core/sheet as sheets { Sheet }
 import ./core/slider as sliders { Slider }
-import ./core/terms { is_occupied, is_solid, keeps_boxes, keeps_settings, keeps_wires }
+import ./core/terms {
+  is_occupied, is_solid, keeps_boxes, keeps_settings, has_no_empty_box, keeps_parts, keeps_wires,
+  lies_between,
+}
 
 pub type Coordinate = geometry.Coordinate
 pub type Axis = geometry.Axis
@@ -69,6 +72,7 @@ pub fn compact(diagram: Diagram, options: Options = Options {}) -> Compacted
     keeps_promises(Checked(diagram).diagram, result.diagram, options.tight_spots())
   }
 
+  claim if succeeds { has_no_empty_box(result.diagram) }
   claim if succeeds and options.axes != :height_only {
     is_tight_chain(result.diagram, :x, result.width_chain)
   }
@@ -130,8 +134,52 @@ pub data Fitted {
 // for one axis, the other needn't fit. A drawing that's too large isn't a failure.
 pub fn fit(diagram: Diagram, page: Rect, options: Options = Options {}) -> Fitted
     fails Malformed | NoRoom {
+  claim if succeeds { keeps_parts(diagram, result.diagram) }
+  claim if succeeds {
+    keeps_promises(Checked(diagram).diagram, result.diagram, options.tight_spots())
+  }
+
+  claim if succeeds and result.fits { is_on_page(result.diagram, page, options.axes) }
+  claim if succeeds and result.fits { result.width_over == 0 and result.height_over == 0 }
+
+  // It only gives up if compacting falls short in each order.
+  claim if succeeds and not result.fits {
+    is_too_large(compact(diagram, options).diagram, page, options.axes)
+      and if other_order(options.axes) is some(axes) {
+        is_too_large(compact(diagram, Options { ..options, axes }).diagram, page, axes)
+      }
+  }
+
+  claim if succeeds and not result.fits {
+    is_too_large(result.diagram, page, options.axes)
+      and result.width_over == excess(result.diagram, page, options.axes, :x)
+      and result.height_over == excess(result.diagram, page, options.axes, :y)
+  }
+
+  claim if succeeds {
+    has_chain_if_over(result.diagram, :x, result.width_over, result.width_chain)
+      and has_chain_if_over(result.diagram, :y, result.height_over, result.height_chain)
+  }
+
+  claim if options.keep_tight_spots { never fails NoRoom }
+  claim if Checked(diagram) returns tidy {
+    if options.keep_tight_spots or is_valid(tidy.diagram) {
+      succeeds and is_no_larger(diagram, result.diagram)
+    }
+  }
+
+  claim if Checked(diagram) returns tidy {
+    if is_valid(tidy.diagram) and is_on_page(diagram, page, options.axes) {
+      succeeds and result.fits and result.diagram == tidy.diagram
+    }
+  }
+
   before = Checked(diagram)
   sheet = Sheet { page, axes: in_order(options.axes) }
+  prove keeps_parts(diagram, before.diagram)
+  prove sheet.axes.has(:x) == has_to_fit(:x, options.axes)
+    and sheet.axes.has(:y) == has_to_fit(:y, options.axes)
+  prove if is_on_page(diagram, page, options.axes) { sheet.holds(before.diagram) }
   may_grow = not options.keep_tight_spots and audit.has_tight_spots(before.diagram)
   small = squeezed(before, sheet, may_grow) else {
     compacted = best_compacted(diagram, sheet, options)
@@ -139,14 +187,27 @@ pub fn fit(diagram: Diagram, page: Rect, options: Options = Options {}) -> Fitte
     compacted.diagram
   }
 
+  prove keeps_parts(diagram, small)
+  prove not small.boxes.is_empty() or small.wires.is_empty()
   after = sheet.place(small)
   audit.confirm(before.diagram, after, options.tight_spots())
+  if not may_grow and not is_no_larger(diagram, after) { panic("fitting made it grow") }
   Fitted { diagram: after, fits: true }
 }
 
 // Takes each axis once, in the sheet's order or else in the other, and squeezes it no more than it
 // takes. Returns none if neither order makes the drawing small enough.
 fn squeezed(before: Checked, sheet: Sheet, spreads: Bool) -> Diagram? fails NoRoom {
+  claim every start: Diagram {
+    if succeeds and result is some(after) and keeps_parts(start, before.diagram) {
+      keeps_parts(start, after)
+    }
+  }
+
+  claim if not spreads {
+    succeeds and if sheet.holds(before.diagram) { result == before.diagram }
+  }
+
   if not spreads and sheet.has_room_for(before.diagram) { return before.diagram }
 
   var slider = Slider(before)
@@ -170,9 +231,33 @@ fn squeezed_in_order(take slider: Slider, page: Rect, axes: [Axis]) -> Diagram? 
 // Compacts in whichever order suits the page better. A tie goes to the options' order.
 fn best_compacted(diagram: Diagram, sheet: Sheet, options: Options) -> Compacted
     fails Malformed | NoRoom {
+  proved require sheet.axes == in_order(options.axes)
+  claim if succeeds { keeps_parts(diagram, result.diagram) }
+  claim if succeeds and sheet.axes.has(:x) {
+    is_tight_chain(result.diagram, :x, result.width_chain)
+  }
+
+  claim if succeeds and sheet.axes.has(:y) {
+    is_tight_chain(result.diagram, :y, result.height_chain)
+  }
+
+  claim if Checked(diagram) returns tidy {
+    if options.keep_tight_spots or is_valid(tidy.diagram) {
+      succeeds and stays_within(diagram, result.diagram)
+    }
+  }
+
+  claim if succeeds and not sheet.has_room_for(result.diagram) {
+    not sheet.has_room_for(compact(diagram, options).diagram)
+      and if other_order(options.axes) is some(axes) {
+        not sheet.has_room_for(compact(diagram, Options { ..options, axes }).diagram)
+      }
+  }
+
   first = compact(diagram, options)
   axes = other_order(options.axes) else return first
   second = compact(diagram, Options { ..options, axes })
+  prove first.diagram.boxes.size == second.diagram.boxes.size
   if sheet.misfit(second.diagram) < sheet.misfit(first.diagram) { second } else { first }
 }
 
@@ -195,6 +280,28 @@ fn too_large(compacted: Compacted, sheet: Sheet) -> Fitted {
     width_chain: if width_over > 0 { compacted.width_chain } else { [] },
     height_chain: if height_over > 0 { compacted.height_chain } else { [] },
   }
+}
+
+spec fn has_to_fit(axis: Axis, axes: Axes) -> Bool {
+  axes != if axis == :x { :height_only } else { :width_only }
+}
+
+spec fn is_on_page(diagram: Diagram, page: Rect, axes: Axes) -> Bool {
+  (if has_to_fit(:x, axes) { lies_between(diagram, :x, page.left, page.right) })
+    and if has_to_fit(:y, axes) { lies_between(diagram, :y, page.top, page.bottom) }
+}
+
+spec fn excess(diagram: Diagram, page: Rect, axes: Axes, axis: Axis) -> Int {
+  bounds = diagram.bounds() else return 0
+  if has_to_fit(axis, axes) { max(0, bounds.size(axis) - page.size(axis)) } else { 0 }
+}
+
+spec fn is_too_large(diagram: Diagram, page: Rect, axes: Axes) -> Bool {
+  excess(diagram, page, axes, :x) > 0 or excess(diagram, page, axes, :y) > 0
+}
+
+spec fn has_chain_if_over(diagram: Diagram, axis: Axis, over: Int, chain: [Link]) -> Bool {
+  if over > 0 { is_tight_chain(diagram, axis, chain) } else { chain.is_empty() }
 }
 
 // Widens each tight spot to what it should be, by moving parts to the right and down as little as

@@ -4,8 +4,8 @@ import ./diagram { Alignment, Box, Container, Diagram, Line, Wire }
 import ./geometry { Point, Rect }
 import ./nearby
 import ./terms {
-  are_corners_of, is_all_corners, is_occupied, is_right_angled, keeps_connections, keeps_settings,
-  passes_through,
+  are_corners_of, has_no_empty_box, is_all_corners, is_occupied, is_right_angled, keeps_connections,
+  keeps_settings, passes_through,
 }
 
 // In each of these, it isn't clear what's beside, inside or connected to what, so there would be
@@ -46,6 +46,8 @@ pub fn Checked.new(diagram: Diagram) -> Checked fails Malformed {
   }
 
   claim if succeeds { keeps_settings(diagram, result.diagram) }
+  claim if succeeds { has_no_empty_box(diagram) }
+  claim if succeeds and diagram.boxes.is_empty() { diagram.wires.is_empty() }
   claim if succeeds {
     every index, wire in result.diagram.wires {
       wire.points.size >= 2

@@ -302,6 +302,14 @@ pub fn stays_within(before: Diagram, after: Diagram) -> Bool {
     and now.bottom <= was.bottom
 }
 
+// Whether `after` is no wider or taller than `before`, wherever it is.
+pub fn is_no_larger(before: Diagram, after: Diagram) -> Bool {
+  claim if stays_within(before, after) { result }
+
+  now = after.bounds() else return true
+  before.bounds() is some(was) and now.width() <= was.width() and now.height() <= was.height()
+}
+
 // Whether the box that was added is in just the containers that `at` was in, has nothing in it, and
 // has its clearances and their padding.
 pub fn has_clear_room(before: Diagram, opened: Diagram, at: Point) -> Bool {

@@ -19,6 +19,20 @@ pub spec fn keeps_boxes(before: [Box], after: [Box], added: Int) -> Bool {
     and every index, box in before { is_same_box(box, after[index]) }
 }
 
+// Whether `after` has the same boxes, wires and settings, wherever they are.
+pub spec fn keeps_parts(before: Diagram, after: Diagram) -> Bool {
+  opaque
+  keeps_boxes(before.boxes, after.boxes, 0)
+    and keeps_wires(before.wires, after.wires)
+    and keeps_settings(before, after)
+}
+
+pub spec fn has_no_empty_box(diagram: Diagram) -> Bool {
+  every box in diagram.boxes {
+    box.rect.left < box.rect.right and box.rect.top < box.rect.bottom
+  }
+}
+
 pub spec fn is_right_angled(points: [Point]) -> Bool {
   every at in 1..points.size {
     points[at].x == points[at - 1].x or points[at].y == points[at - 1].y
@@ -98,6 +112,14 @@ pub spec fn is_around(rect: Rect, diagram: Diagram) -> Bool {
       every point in wire.points {
         rect.left <= point.x <= rect.right and rect.top <= point.y <= rect.bottom
       }
+    }
+}
+
+// Whether every box and wire is within these two positions on one axis.
+pub spec fn lies_between(diagram: Diagram, axis: Axis, low: Int, high: Int) -> Bool {
+  (every box in diagram.boxes { low <= box.rect.low(axis) and box.rect.high(axis) <= high })
+    and every wire in diagram.wires {
+      every point in wire.points { low <= point.on(axis) <= high }
     }
 }
 
