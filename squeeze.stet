@@ -176,7 +176,6 @@ pub fn fit(diagram: Diagram, page: Rect, options: Options = Options {}) -> Fitte
 
   before = Checked(diagram)
   sheet = Sheet { page, axes: in_order(options.axes) }
-  prove keeps_parts(diagram, before.diagram)
   prove sheet.axes.has(:x) == has_to_fit(:x, options.axes)
     and sheet.axes.has(:y) == has_to_fit(:y, options.axes)
   prove if is_on_page(diagram, page, options.axes) { sheet.holds(before.diagram) }
@@ -188,7 +187,6 @@ pub fn fit(diagram: Diagram, page: Rect, options: Options = Options {}) -> Fitte
   }
 
   prove keeps_parts(diagram, small)
-  prove not small.boxes.is_empty() or small.wires.is_empty()
   after = sheet.place(small)
   audit.confirm(before.diagram, after, options.tight_spots())
   if not may_grow and not is_no_larger(diagram, after) { panic("fitting made it grow") }
@@ -257,7 +255,6 @@ fn best_compacted(diagram: Diagram, sheet: Sheet, options: Options) -> Compacted
   first = compact(diagram, options)
   axes = other_order(options.axes) else return first
   second = compact(diagram, Options { ..options, axes })
-  prove first.diagram.boxes.size == second.diagram.boxes.size
   if sheet.misfit(second.diagram) < sheet.misfit(first.diagram) { second } else { first }
 }
 

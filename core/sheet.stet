@@ -37,6 +37,8 @@ pub fn Sheet.misfit(self, diagram: Diagram) -> Int {
   }
 
   bounds = diagram.bounds() else return 0
+
+  // Each product is within the page's area just when its side is within the page's.
   proof keeps_order(bounds.width(), @page.width(), @page.height())
   proof keeps_order(bounds.height(), @page.height(), @page.width())
   max(bounds.width() * @page.height(), bounds.height() * @page.width())
