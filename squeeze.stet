@@ -145,7 +145,8 @@ pub fn fit(diagram: Diagram, page: Rect, options: Options = Options {}) -> Fitte
   // It only gives up if compacting falls short in each order.
   claim if succeeds and not result.fits {
     is_too_large(compact(diagram, options).diagram, page, options.axes)
-      and if other_order(options.axes) is some(axes) {
+      and if options.axes is :width_first | :height_first {
+        axes: Axes = if options.axes == :width_first { :height_first } else { :width_first }
         is_too_large(compact(diagram, Options { ..options, axes }).diagram, page, axes)
       }
   }
