@@ -36,8 +36,7 @@ None.
 - A part that could be in several equally good places goes to the leftmost or topmost.
 - Compacting a result again may shrink it further, since parts that no longer face each other are then free of their first order. A chain's link has the reason `order` where only that holds a part back.
 - `spread` and `open_room` only move parts to the right and down. `open_room` leaves other tight spots as they are.
-- `fit` spreads first, and then takes each axis once. On one that's too large, every part goes the least share of the way to where compacting that axis would put it. If that fits in neither order, it takes what `compact` gives in the order that suits the page better, even if that's smaller than the page.
-- A drawing that's small enough is moved whole onto the page, by as little as possible. One that's too large on either axis stays where compacting left it, on both.
+- When `fit` takes what `compact` gives, that may be much smaller than the page. A drawing that's too large on either axis isn't moved toward the page on the other.
 - With options for one axis, `fit` ignores where the page is on the other, and how large.
 - On a page with no width, the narrower drawing suits it better, and on one with no height, the shorter. On a page with neither, the options' order wins.
 - `fit` never makes a centered container wider than the spreading left it. A drawing that stops short of the page's edge because of one keeps its left or top edge, unless it has to move to be on the page.

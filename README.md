@@ -30,11 +30,37 @@ demo/main.stet is a fuller example, with a container and an alignment. Build it 
 | Call | What it does |
 |-|-|
 | `compact(diagram, options)` | Slides everything toward the top left corner. It returns the new diagram, and for each axis the chain of touching parts that prevents further shrinking. |
+| `fit(diagram, page, options)` | Squeezes the drawing no more than it takes to fit a page, and moves it there. It returns the new diagram, whether it fits, and for each axis how far it's over and why. |
 | `spread(diagram)` | Widens every gap that's less than its clearance. Use it after you raise a clearance. |
 | `open_room(diagram, at, width, height)` | Clears a space at an empty point, and returns the diagram with a new last box there. |
 | `tight_spots(diagram)` | Lists the gaps that are too small. A *valid* diagram has none. |
 
 `compact` takes the axes in turn until nothing moves. On each, it makes the drawing as small as it can be, then the containers, and then the total length of the wires. That's the best for one axis at a time, and not always the smallest area. Try `Options { axes: :height_first }` for a different shape, or `:width_only` or `:height_only`. A diagram with tight spots is spread first, on both axes, and so it may grow. `Options { keep_tight_spots: true }` leaves them as they are.
+
+## Fitting a page
+With the diagram above, which is 580 wide:
+```stet
+for page in [Rect(0, 0, 400, 300), Rect(0, 0, 150, 300)] {
+  fitted = squeeze.fit(diagram, page)
+  if fitted.fits {
+    Console.print("it fits, with box 1 at x = {fitted.diagram.boxes[1].rect.left}")
+  } else {
+    Console.print("it's {fitted.width_over} too wide and {fitted.height_over} too tall")
+  }
+}
+```
+```text
+it fits, with box 1 at x = 320
+it's 30 too wide and 0 too tall
+```
+`fit` takes the same options as `compact`, and fails in the same ways.
+1. Tight spots are spread first, unless they're kept.
+2. Each axis is taken once, in the options' order. On one that's too large, every part moves the same share of the way to where compacting that axis would put it, so that the drawing is exactly as wide or as tall as the page. Rounding may put a part up to 1 from its share, measured from the drawing's left or top edge.
+3. If that doesn't fit, it's tried afresh in the other order.
+4. If that doesn't either, you get what `compact` gives, in whichever order suits the page better. That's the one for which the larger of width ÷ page's width and height ÷ page's height is less, or else the options' order.
+5. A drawing that's small enough is moved whole onto the page, by as little as possible.
+
+Being too large isn't a failure. The drawing stays where compacting left it, and each axis that's over has compacting's chain, in `width_chain` or `height_chain`. With `:width_only` or `:height_only`, the other axis needn't fit, as on a page that scrolls.
 
 ## Describing a diagram
 - **Coordinates** are whole numbers within a billion of 0, and y grows downward. Scale fractions up first. Clearances and padding are at least 1. The types hold these ranges, so building a value outside them panics.
@@ -51,6 +77,7 @@ Every call fails with `Malformed` if the diagram breaks one of those rules, and 
 All of this goes for middles and heights too. A centered container's width changes by an even number, so it may end up 1 wider than it needs.
 - `compact` narrows it until it couldn't be 2 narrower without making the drawing or another container wider.
 - `spread`, `open_room` and the spreading before `compact` grow it when it needs room, and any centered ones around it. Parts only move right and down, so what's aligned with it moves right too. If growing can't help, as when its left is aligned with the same box as its center, that's a `conflict`.
+- `fit` narrows it evenly too, and keeps alignments exact. So on that axis the drawing may stop short of the page's edge, and parts may be further from their shares. It's usually 0 or 1 short. In 87,000 random fits it was never more than 3 short, with no part more than 4 from its share. That isn't a bound, since alignments that tie containers' widths together can make them change in larger steps. At worst, the parts go all the way to where compacting that axis would put them.
 - Containers that are aligned with each other both by their centers and by a side are resized as one.
 
 Some limits remain where the widths of centered containers depend on each other, as when wires or alignments tie together what two of them hold:
@@ -61,6 +88,8 @@ Some limits remain where the widths of centered containers depend on each other,
 ## Speed
 A diagram of 1,000 boxes and 1,400 wires takes about 0.2 s to compact, and one ten times as large about 5 s. test/large.stet measures that, and also a crowded one and a tangled one, which take about twice as long. With 170 containers that are centered on each other, the larger one takes 25 to 30 s. Checking the answer is about a tenth of those times, or less. It's a larger share of a diagram that's quick to compact: up to 0.25 s for 10,000 boxes with no wires.
 
+Fitting that diagram of 1,000 boxes to a page takes about 0.2 s, and the larger one about 4 s. If it has to fall back on compacting in both orders, as it does when the page is too small, that's about 0.6 s and 15 s.
+
 Some shapes take longer, since their time grows with the square of their size:
 - Wires that all share one trunk take about 0.5 s for 1,000, and 40 s for 10,000.
 - Wires that all run side by side in one channel take about 0.6 s for 1,000, and 10 s for 4,000.
@@ -68,15 +97,18 @@ Some shapes take longer, since their time grows with the square of their size:
 Every pair of parts within the largest clearance of each other is looked at. So a clearance that spans most of the drawing takes quadratic memory, and at least quadratic time.
 
 ## What's proved, checked and tested
-**Proved,** for each call of `compact`, `spread` or `open_room` that returns a diagram:
+**Proved,** for each call of `compact`, `fit`, `spread` or `open_room` that returns a diagram:
 - No box or wire is lost or renumbered, and solid boxes keep their sizes.
 - Every wire segment is horizontal or vertical, and each wire names the same two boxes.
 - The lists of alignments, the clearances, the containers' settings and `ends_slide` come back as they were.
 - `open_room`'s new box is solid, and is the size that was asked for.
 
 **Also proved,** of a diagram that's accepted as well formed:
-- If it's valid, `compact` and `spread` never fail with `NoRoom`, and `spread` changes nothing but to drop points that aren't bends. Dropping those leaves the same line.
-- `compact` never fails with `NoRoom` when it keeps tight spots.
+- If it's valid, `compact`, `fit` and `spread` never fail with `NoRoom`, and `spread` changes nothing but to drop points that aren't bends. Dropping those leaves the same line.
+- `compact` and `fit` never fail with `NoRoom` when they keep tight spots.
+- When `fit` says that it fits, every box and wire is on the page, on each axis that has to fit, and nothing is over.
+- It only says that it doesn't if `compact` leaves the drawing too large in each order that's tried. The amounts that it's over are then exact, and an axis that isn't over has no chain.
+- A valid drawing that's on the page already fits, and comes back as it was, but for points that aren't bends.
 - `open_room` fails with `occupied` only if the point is on a wire, a wall or a solid box, and it never opens room at such a point.
 
 None of those proofs rules out a panic.
@@ -87,14 +119,14 @@ None of those proofs rules out a panic.
 - Parts that faced each other keep their order and their clearance, and parts that come face to face have theirs. A gap that may be closer than its clearance, or a tight spot that's kept, gets no tighter.
 - Each box is in the same containers, which have their padding and least sizes, and alignments hold. A centered container's width has changed by an even number.
 - No wire that runs along the inside of a container's wall has got into its padding, or deeper into it.
-- `spread` leaves no tight spot, and nor does `compact` unless it keeps them. `tight_spots` is empty just when the diagram is valid.
-- Compacting stays within the drawing's bounds, if it was valid or its tight spots are kept.
+- `spread` leaves no tight spot, and nor do `compact` and `fit` unless they keep them. `tight_spots` is empty just when the diagram is valid.
+- Compacting stays within the drawing's bounds, if it was valid or its tight spots are kept. Fitting such a drawing makes it no wider or taller.
 - A chain's links join up and reach from edge to edge, with no slack.
 - `open_room`'s new box is empty, has its clearances, and is in the containers that the point was in.
 
 The proofs stop at core/promises.stet and core/places.stet, which define those words and "valid". They use none of the solver's logic, and are themselves only tested, on wrong answers and against a slow model.
 
-The solver also checks its own work: that each pass meets every least distance that it was given, that a drawing which was spread first grows no further, and that the answer is well formed. It's proved that no placement that meets the same least distances is smaller than a chain that has no slack.
+The solver also checks its own work: that each pass meets every least distance that it was given, that compacting a drawing which was spread first grows it no further, and that the answer is well formed. It's proved that no placement that meets the same least distances is smaller than a chain that has no slack.
 
 **Only tested,** on thousands of random diagrams, against slow models that try every pair of parts or every placement:
 - A diagram is refused as `Malformed` just when it is, and the complaint is true.
@@ -103,6 +135,7 @@ The solver also checks its own work: that each pass meets every least distance t
 - On the way to the answer, no part slides past another's corner with less than the clearance to spare.
 - On one axis, no part can be nudged to make the containers or the wires any smaller.
 - No centered container could be 2 narrower, and a chain only takes one at its size where what it holds isn't tight.
+- `fit` moves each part by the least share that fits, takes the orders as it should, moves the drawing onto the page by as little as possible, and leaves an axis that needn't fit as the spreading left it.
 - No call panics.
 
 Those all go by the package's own rules, which are in NOTES.md, and by the limits on centered containers above. So another arrangement may be smaller than a chain says, or have room despite a `conflict`, if it moves parts on both axes at once, slides one past another's corner or gives centered containers other widths.
