@@ -1,7 +1,7 @@
 # Notes
 
 ## Open questions about the spec
-None.
+- Should compacting be allowed to make a valid drawing larger, to give an arrowhead its room? It's meant to lengthen a segment that's too short, but such a drawing is valid, and rule 6 says that it never grows. For now rule 6 wins, and the segment gets only as much as fits. So two boxes that are 20 apart, with an arrowhead of 35 between them and nothing else in the drawing, stay 20 apart.
 
 ## Rules that must always hold
 1. My wires stay attached to the same sides of the same boxes, and stay right-angled.
@@ -15,6 +15,8 @@ None.
 9. When I'm told that it fits, the whole drawing is on my page, on each axis that has to fit. It always fits if compacting, in an order that's tried, would make it small enough.
 10. Fitting a valid drawing that's on my page already moves nothing.
 11. Fitting keeps every rule that compacting keeps, judged against the drawing that I gave it. It never makes a valid drawing wider or taller.
+12. No call takes away room that an arrowhead had and needs.
+13. A diagram with no arrowheads gets the same answers as it did before there were any.
 
 ## Other rules that a user would notice
 - A valid drawing is well formed and has no tight spots, which are parts that face each other with less than their clearance between them. Any other well-formed one is spread first and may grow, unless its tight spots are kept. One that's malformed is refused.
@@ -30,7 +32,7 @@ None.
 - How deep a wire may be in the padding goes by the drawing that came in. So `compact` may bring one back to where it was, after the spreading has moved it out.
 - An empty container shrinks to its padding or its least size, whichever is larger, unless wires need more room. It doesn't grow to fit its padding.
 - Centers count as lined up if they're within half a unit, and they keep that offset.
-- A container is centered if an alignment of centers or middles lists it and at least one more entry. `spread` and `open_room` never make it narrower, and move it whole where that makes room. Compacting never makes it wider than the spreading left it.
+- A container is centered if an alignment of centers or middles lists it and at least one more entry. `spread` and `open_room` never make it narrower, and move it whole where that makes room. Compacting only makes it wider than the spreading left it to give an arrowhead room.
 - A chain runs through what a centered container holds, where that's tight. Only otherwise does it take the container at its new size, by a link with the reason `alignment`.
 - A conflict takes each centered container at the size that it came in with. If that axis has a conflict that doesn't involve their centers, that's the one that's reported.
 - A part that could be in several equally good places goes to the leftmost or topmost.
@@ -39,4 +41,9 @@ None.
 - When `fit` takes what `compact` gives, that may be much smaller than the page. A drawing that's too large on either axis isn't moved toward the page on the other.
 - With options for one axis, `fit` ignores where the page is on the other, and how large.
 - On a page with no width, the narrower drawing suits it better, and on one with no height, the shorter. On a page with neither, the options' order wins.
-- `fit` never makes a centered container wider than the spreading left it. A drawing that stops short of the page's edge because of one keeps its left or top edge, unless it has to move to be on the page.
+- `fit` only makes a centered container wider than the spreading left it where compacting would. A drawing that stops short of the page's edge because of one keeps its left or top edge, unless it has to move to be on the page.
+- An arrowhead's segment reaches to the wire's first real bend, whatever other points were given on the way.
+- A segment that's too short never makes a call fail. Compacting lengthens it as far as alignments, fixed ends and the largest coordinate allow, and within the drawing's bounds unless the drawing had to be spread.
+- Where there isn't room for every arrowhead, those that can have all of theirs come first, from left to right or from top to bottom. The others then get what's left, in the same order.
+- If compacting the first axis would take room that the second one's arrowheads need, the segments on both are lengthened before either is compacted.
+- A link with the reason `arrowhead` is for the length that the arrowheads need, or for the segment's own length if that's less.
