@@ -42,7 +42,15 @@ pub fn Padding.high(self, axis: Axis) -> Distance {
 // The points run from the outline of the box `from` to the outline of the box `to`. An end stays at
 // the same spot on its box, unless `ends_slide` lets it move along that side. An end on a container
 // always slides.
-pub data Wire { from: Int, to: Int, points: List<Point>, ends_slide: Bool = false }
+pub data Wire {
+  from: Int,
+  to: Int,
+  points: List<Point>,
+  ends_slide: Bool = false,
+  // An arrowhead needs the segment at its end to be this long. With no bends, the two add up.
+  start_arrowhead: Distance? = none,
+  end_arrowhead: Distance? = none,
+}
 
 // Boxes that line up now, and have to stay that way.
 pub data Alignment { line: Line, boxes: List<Int> }

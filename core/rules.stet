@@ -18,6 +18,7 @@ pub table Reason | phrase: Str {
   alignment      | "an alignment"
   junction       | "wires that touch"
   order          | "the order that they started in"
+  arrowhead      | "an arrowhead"
 }
 
 // `to` has to be at least `least` to the right of `from`, or below it. Parts that move as one can
@@ -124,6 +125,25 @@ pub fn for_wires_in_containers(layout: Layout, axis: Axis) -> List<Rule> {
   })
 
   book.rules.filter(rule => rule.gap.least > clearance)
+}
+
+// Asks for the room that arrowheads need along this axis, even of a segment that's too short now.
+pub fn for_arrowheads(layout: Layout, axis: Axis) -> List<Rule> {
+  var book = Book { layout, axis, rules: [] }
+  for bar in layout.track(axis.other()).bars {
+    :segment(index, segment) = bar.part else continue
+    wire = layout.original.wires[index]
+    var room = 0
+    if segment == 0 and wire.start_arrowhead is some(length) { room += length }
+    if segment == wire.points.size - 2 and wire.end_arrowhead is some(length) { room += length }
+    if room == 0 { continue }
+
+    (a, b) = bar.ends
+    (low, high) = if book.distance(a, b) > 0 { (a, b) } else { (b, a) }
+    book.add(low, high, room, :arrowhead)
+  }
+
+  take book.rules
 }
 
 // Collects the rules for one axis.

@@ -53,8 +53,13 @@ pub fn Slider.finish(self) -> Diagram {
   moved
 }
 
+// A segment that's too short for its arrowheads isn't a tight spot, so it only has to get no
+// shorter.
 fn Slider.rules(self, axis: Axis) -> List<Rule> {
-  rules.of(@layout, axis) + if axis == :x { @kept_x } else { @kept_y }
+  positions = @layout.track(axis).positions
+  arrowheads =
+    rules.for_arrowheads(@layout, axis).map(rule => Rule { ..rule, gap: rule.gap.eased(positions) })
+  rules.of(@layout, axis) + (if axis == :x { @kept_x } else { @kept_y }) + arrowheads
 }
 
 fn Slider.centered(self, axis: Axis) -> Centered {

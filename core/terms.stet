@@ -45,6 +45,8 @@ pub spec fn keeps_connections(before: [Wire], after: [Wire]) -> Bool {
     after[index].from == wire.from
       and after[index].to == wire.to
       and after[index].ends_slide == wire.ends_slide
+      and after[index].start_arrowhead == wire.start_arrowhead
+      and after[index].end_arrowhead == wire.end_arrowhead
   }
 }
 

@@ -10,4 +10,14 @@ pub fn wire(from: Int, to: Int, points: [(Int, Int)]) -> Wire {
   Wire { from, to, points: points.map(((x, y)) => Point(x, y)) }
 }
 
+pub fn arrow(
+  from: Int,
+  to: Int,
+  points: [(Int, Int)],
+  start: Int? = none,
+  end: Int? = none,
+) -> Wire {
+  Wire { ..wire(from, to, points), start_arrowhead: start, end_arrowhead: end }
+}
+
 pub fn drawing(boxes: [Box], wires: [Wire] = []) -> Diagram { Diagram { boxes, wires, clearances } }

@@ -1,0 +1,113 @@
+import squeeze {
+  Alignment, Axes, Box, Diagram, Link, NoRoom, Options, Point, Rect, compact, fit, open_room,
+  spread, tight_spots,
+}
+import ./drawings { arrow, drawing, square }
+
+// Boxes at these positions, with a straight wire from one of them to the next.
+fn row(lefts: [Int], from: Int, start: Int? = none, end: Int? = none) -> Diagram {
+  points = [(lefts[from] + 40, 20), (lefts[from + 1], 20)]
+  drawing(lefts.map(x => square(x, 0)), [arrow(from, from + 1, points, start, end)])
+}
+
+fn arrowheads(links: [Link]) -> List<Int> {
+  links.filter(link => link.reason == :arrowhead).map(link => link.least)
+}
+
+test "compacting leaves an arrowhead its room, and the chain says so" {
+  after = compact(row([0, 300], 0, end: 35))
+  expect after.diagram == row([0, 75], 0, end: 35)
+  expect after.width_chain.filter(link => link.reason == :arrowhead).map(link => "{link}")
+    == ["35 from the start of wire 0 to the end of wire 0, for an arrowhead"]
+}
+
+test "two arrowheads on a straight wire add up" {
+  after = compact(row([0, 300], 0, start: 35, end: 35))
+  expect after.diagram == row([0, 110], 0, start: 35, end: 35)
+  expect arrowheads(after.width_chain) == [70]
+}
+
+test "an arrowhead that fits in the clearance changes nothing" {
+  after = compact(row([0, 300], 0, end: 12))
+  expect after.diagram == row([0, 60], 0, end: 12) and arrowheads(after.width_chain).is_empty()
+}
+
+// A wire that turns down into the top of a box at this corner.
+fn elbow(x: Int, y: Int, start: Int?, end: Int?) -> Diagram {
+  points = [(40, 20), (x + 20, 20), (x + 20, y)]
+  drawing([square(0, 0), square(x, y)], [arrow(0, 1, points, start, end)])
+}
+
+test "on a wire that bends, each arrowhead has a segment of its own" {
+  expect compact(elbow(300, 200, none, 50)).diagram == elbow(30, 70, none, 50)
+  expect compact(elbow(300, 200, 25, 50)).diagram == elbow(45, 70, 25, 50)
+}
+
+fn zigzag(middle: Int, x: Int, start: Int?, end: Int?) -> Diagram {
+  points = [(40, 20), (middle, 20), (middle, 120), (x, 120)]
+  drawing([square(0, 0), square(x, 100)], [arrow(0, 1, points, start, end)])
+}
+
+test "a bend stays clear of the end that has the arrowhead" {
+  options = Options { axes: :width_only }
+  expect compact(zigzag(170, 300, none, 30), options).diagram == zigzag(50, 80, none, 30)
+  expect compact(zigzag(170, 300, 30, none), options).diagram == zigzag(70, 80, 30, none)
+}
+
+test "an arrowhead's segment runs through points that aren't bends, in either direction" {
+  boxes = [square(0, 0), square(300, 0)]
+  before = drawing(boxes, [arrow(1, 0, [(300, 20), (50, 20), (40, 20), (40, 20)], 10, 25)])
+  expect compact(before).diagram.wires == [arrow(1, 0, [(75, 20), (40, 20)], 10, 25)]
+}
+
+test "a container's wall may cross an arrowhead's segment" {
+  boxes = [square(0, 10), square(300, 10), Box.padded(Rect(200, 0, 200, 60), 10)]
+  after = compact(drawing(boxes, [arrow(0, 1, [(40, 30), (300, 30)], end: 25)])).diagram
+  expect after.boxes[1..] == [square(70, 10), Box.padded(Rect(60, 0, 60, 60), 10)]
+}
+
+test "a segment that's too short isn't a tight spot" {
+  before = row([0, 60, 400], 0, end: 35)
+  expect tight_spots(before).is_empty() and spread(before) == before
+}
+
+test "fitting goes its share of the way, and no further than an arrowhead allows" {
+  before = row([0, 300], 0, end: 35)
+  roomy = fit(before, Rect(0, 0, 200, 40))
+  expect roomy.fits and roomy.diagram == row([0, 160], 0, end: 35)
+
+  narrow = fit(before, Rect(0, 0, 110, 40))
+  expect not narrow.fits and narrow.diagram == row([0, 75], 0, end: 35)
+  expect narrow.width_over == 5 and arrowheads(narrow.width_chain) == [35]
+}
+
+test "spreading and opening room take no room that an arrowhead has and needs" {
+  (end, last) = each((35, 135), (50, 140))
+  expect spread(row([0, 45, 125], 1, end: end)) == row([0, 60, last], 1, end: end)
+
+  opened = open_room(row([-100, 45, 125], 1, end: end), Point(0, 0), 40, 40)
+  expect opened.boxes == [square(-100, 0), square(60, 0), square(last, 0), square(0, 0)]
+}
+
+// The same drawing over one long box, which its first box and its last are aligned with.
+fn braced(row: Diagram) -> Diagram {
+  last = row.boxes.size - 1
+  Diagram {
+    ..row,
+    boxes: row.boxes + [Box.solid(Rect(0, 60, row.boxes[last].rect.right, 40))],
+    alignments: [
+      Alignment { line: :left, boxes: [0, last + 1] },
+      Alignment { line: :right, boxes: [last, last + 1] },
+    ],
+  }
+}
+
+test "a conflict names an arrowhead that's in the way, for no more than its segment has" {
+  (end, least) = each((35, 35), (50, 40))
+  _ = spread(braced(row([0, 45, 125], 1, end: end))) catch NoRoom.conflict(links) {
+    expect arrowheads(links) == [least]
+    return
+  }
+
+  panic("it should have failed")
+}
