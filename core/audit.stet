@@ -4,9 +4,9 @@
 import ./diagram { Diagram }
 import ./places { all_moved, all_moved_boxes }
 import ./promises {
-  TightSpots, is_valid, keeps_alignments, keeps_contact, keeps_containers, keeps_nesting,
-  keeps_crossings, keeps_distance, keeps_distances, keeps_off_padding, keeps_promises, keeps_routes,
-  keeps_wires_off_padding,
+  TightSpots, is_valid, keeps_alignments, keeps_arrowheads, keeps_contact, keeps_containers,
+  keeps_nesting, keeps_crossings, keeps_distance, keeps_distances, keeps_off_padding,
+  keeps_promises, keeps_routes, keeps_wires_off_padding,
 }
 import ./suspects { all_pass }
 
@@ -18,7 +18,15 @@ pub fn confirm(before: Diagram, after: Diagram, spots: TightSpots) {
   }
 }
 
-pub type Promise = routes | crossings | distances | containers | padding | alignments | tight_spots
+pub type Promise =
+  | routes
+  | crossings
+  | distances
+  | containers
+  | padding
+  | alignments
+  | arrowheads
+  | tight_spots
 
 // Returns the first promise that's broken.
 pub fn breach(before: Diagram, after: Diagram, spots: TightSpots) -> Promise? {
@@ -30,6 +38,7 @@ pub fn breach(before: Diagram, after: Diagram, spots: TightSpots) -> Promise? {
   if not has_same_containers(before, after, spots) { return :containers }
   if not has_wires_off_padding(before, after) { return :padding }
   if not keeps_alignments(before, after) { return :alignments }
+  if not keeps_arrowheads(before, after) { return :arrowheads }
   if spots == :widened and has_tight_spots(after) { return :tight_spots }
   none
 }

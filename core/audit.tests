@@ -1,7 +1,7 @@
 // The solver gives no wrong answers to try the audit on, so these tests make their own.
 
 import random
-import ../tests/drawings { drawing, square, wire }
+import ../tests/drawings { arrow, drawing, square, wire }
 import ../tests/plain
 import ../tests/promises as model
 import ../tests/sketches { Spacing, sketch }
@@ -41,6 +41,26 @@ test "a wire has to keep its turns, and stay on its boxes" {
 test "an end that's fixed has to keep its spot" {
   after = wired(each(zigzag(21, 100, 120), zigzag(20, 100, 121)))
   expect fault(wired(zigzag(20, 100, 120)), after) == :routes
+}
+
+fn pointed(x: Int) -> Diagram {
+  drawing([square(0, 0), square(200, 100)], [arrow(0, 1, zigzag(20, x, 120), 30, 50)])
+}
+
+test "an arrowhead keeps the room that it needs, or else all that it had" {
+  expect fault(pointed(100), pointed(each(70, 150))) is none
+  expect fault(pointed(100), pointed(each(69, 151))) == :arrowheads
+  expect breach(pointed(60), pointed(60), :widened) is none
+  expect fault(pointed(60), pointed(59)) == :arrowheads
+}
+
+fn straight(x: Int) -> Diagram {
+  drawing([square(0, 0), square(x, 0)], [arrow(1, 0, [(x, 20), (40, 20)], 30, 50)])
+}
+
+test "two arrowheads on a straight wire need room for both" {
+  expect fault(straight(200), straight(120)) is none
+  expect fault(straight(200), straight(119)) == :arrowheads
 }
 
 // Two wires run from one column of boxes to another, and turn at these positions.

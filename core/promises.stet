@@ -5,7 +5,7 @@
 
 import ./diagram { Diagram, Line, Padding }
 import ./geometry { Axis, Point, Rect }
-import ./layout { Part }
+import ./layout { End, Part }
 import ./places { last_stretch, moved, moved_box, parts, place, sides }
 import ./rules { Link }
 import ./suspects { Move, Moved }
@@ -24,6 +24,7 @@ pub spec fn keeps_promises(before: Diagram, after: Diagram, spots: TightSpots) -
     and keeps_containers(before, after, spots)
     and keeps_wires_off_padding(before, after)
     and keeps_alignments(before, after)
+    and keeps_arrowheads(before, after)
     and if spots == :widened { is_valid(after) }
 }
 
@@ -290,6 +291,27 @@ fn doubled(line: Line, rect: Rect) -> Int {
     :middle => rect.top + rect.bottom
     :bottom => 2 * rect.bottom
   }
+}
+
+// Whether each arrowhead has the room that it needs, or at least as much as it had.
+pub fn keeps_arrowheads(before: Diagram, after: Diagram) -> Bool {
+  for index, wire in before.wires {
+    start: Int = wire.start_arrowhead else 0
+    end: Int = wire.end_arrowhead else 0
+    for (tip, own) in [(End.from, start), (End.to, end)] {
+      needed = if wire.points.size == 2 { start + end } else { own }
+      was = stretch_length(before, index, tip) else return false
+      now = stretch_length(after, index, tip) else return false
+      if now < min(needed, was) { return false }
+    }
+  }
+
+  true
+}
+
+fn stretch_length(diagram: Diagram, wire: Int, end: End) -> Int? {
+  (tip, next) = try last_stretch(diagram, wire, end)
+  (next.x - tip.x).abs() + (next.y - tip.y).abs()
 }
 
 // Whether `after` fits in the rectangle around `before`.

@@ -147,6 +147,29 @@ pub fn least_size(diagram: Diagram, a: Stroke, b: Stroke) -> Int? {
   if a.axis == :x { container.min_width } else { container.min_height }
 }
 
+// Returns the room that arrowheads need from `a` up to `b`, if a wire's first segment or its last
+// reaches between them.
+pub fn arrowhead_room(diagram: Diagram, a: Stroke, b: Stroke) -> Int? {
+  if a.at >= b.at { return none }
+  for (tip, other) in [(a.part, b.part), (b.part, a.part)] {
+    :end(index, end) = tip else continue
+    wire = diagram.wires[index]
+    (at_start, at_end) = (wire.start_arrowhead, wire.end_arrowhead)
+    if wire.points.size == 2 and end == :from and other == :end(index, :to) {
+      return if at_start is some(first) and at_end is some(second) {
+        first + second
+      } else {
+        at_start else at_end
+      }
+    }
+
+    if end == :from and other == :segment(index, 1) { return at_start }
+    if end == :to and other == :segment(index, wire.points.size - 3) { return at_end }
+  }
+
+  none
+}
+
 pub fn is_inside(inner: Rect, outer: Rect) -> Bool {
   outer.left < inner.left
     and inner.right < outer.right

@@ -6,7 +6,9 @@ import squeeze {
   open_room,
 }
 import ./faults { collide }
-import ./parts { Stroke, clearance, least_size, may_be_close, miss, padding, strokes, wire_padding }
+import ./parts {
+  Stroke, arrowhead_room, clearance, least_size, may_be_close, miss, padding, strokes, wire_padding,
+}
 
 // Returns every link that the diagram calls for on this axis, apart from those for centers.
 fn links(diagram: Diagram, axis: Axis) -> List<Link> {
@@ -34,6 +36,7 @@ fn needs(diagram: Diagram, a: Stroke, b: Stroke) -> List<(Int, Reason)> {
   if padding(diagram, a, b) is some(room) { found.push((room, :padding)) }
   if least_size(diagram, a, b) is some(room) { found.push((room, :size)) }
   if both_paddings(diagram, a, b) is some(room) { found.push((min(room, distance), :padding)) }
+  if arrowhead_room(diagram, a, b) is some(room) { found.push((min(room, distance), :arrowhead)) }
 
   // The rest are between parts that move as one.
   match (a.part, b.part) {

@@ -3,7 +3,8 @@
 
 import squeeze { Alignment, Axis, Diagram, Point, Rect, Wire }
 import ./parts {
-  Stroke, clearance, is_inside, least_size, may_be_close, miss, padding, strokes, wire_padding,
+  Stroke, arrowhead_room, clearance, is_inside, least_size, may_be_close, miss, padding, strokes,
+  wire_padding,
 }
 
 // Whatever was beside, inside or connected to something still is.
@@ -25,6 +26,8 @@ pub fn expect_same_structure(before: Diagram, after: Diagram) {
     moved = after.wires[index]
     expect moved.from == wire.from and moved.to == wire.to and headings(moved) == headings(wire)
     expect moved.ends_slide == wire.ends_slide
+    expect moved.start_arrowhead == wire.start_arrowhead
+    expect moved.end_arrowhead == wire.end_arrowhead
     last = wire.points.size - 1
     for (box, point) in [(wire.from, 0), (wire.to, last)] {
       was = offsets(wire.points[point], before.boxes[box].rect)
@@ -76,6 +79,11 @@ fn expect_gaps(before: Diagram, after: Diagram, least: fn(Int, Int) -> Int) {
 
         // A wire that's in the padding isn't a tight spot, so it only has to go no deeper.
         if wire_padding(before, a, b) is some(room) {
+          expect now[j].at - now[i].at >= min(room, b.at - a.at)
+        }
+
+        // Nor is a segment that's too short for its arrowheads.
+        if arrowhead_room(before, a, b) is some(room) {
           expect now[j].at - now[i].at >= min(room, b.at - a.at)
         }
 

@@ -80,6 +80,19 @@ pub fn centered_sketch(seed: u64, spacing: Spacing) -> Diagram {
   diagram
 }
 
+// Gives about half of the wires' ends an arrowhead. In some sketches they're all small, and in
+// others most are too long for their segments.
+pub fn with_arrowheads(diagram: Diagram, seed: u64) -> Diagram {
+  var rng = random.new(seed + 2), pointed = copy diagram
+  longest = [4, 12, 30, 100][rng.below(4)]
+  for edit wire in pointed.wires {
+    if rng.below(2) == 0 { wire.start_arrowhead = 1 + rng.below(longest) }
+    if rng.below(2) == 0 { wire.end_arrowhead = 1 + rng.below(longest) }
+  }
+
+  pointed
+}
+
 // Multiplies a centered sketch's coordinates, and drops the alignments that were half a unit out.
 pub fn magnified(diagram: Diagram, factor: Int) -> Diagram {
   var large = copy diagram

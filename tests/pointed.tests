@@ -1,0 +1,81 @@
+// Holds each call to the plain version, on sketches with arrowheads.
+
+import random
+import squeeze { Axes, Axis, Diagram, NoRoom, Options, Point, compact, spread, tight_spots }
+import ./plain {
+  center_links, eased, expect_real_conflict, expect_room, links_since, positions, widen,
+}
+import ./promises {
+  expect_clearances, expect_no_larger, expect_no_tighter, expect_same_structure, extent,
+}
+import ./sketches { Spacing, centered_sketch, sketch, with_arrowheads }
+
+fn bare(seed: Int) -> Diagram {
+  spacing = Spacing.all[seed % 3]
+  if seed % 5 < 3 { sketch(u64(seed), spacing) } else { centered_sketch(u64(seed), spacing) }
+}
+
+fn pointed(seed: Int) -> Diagram { with_arrowheads(bare(seed), u64(seed)) }
+
+test "arrowheads make no difference to the tight spots" {
+  seed = each(0..500)
+  expect tight_spots(pointed(seed)) == tight_spots(bare(seed))
+}
+
+test "spreading leaves arrowheads their room, and otherwise moves parts as little as it can" {
+  before = pointed(each(0..1000))
+  expected = widen(before, _ => true)
+  after = spread(before) catch NoRoom.conflict(links) {
+    return expect_real_conflict(links, expected)
+  }
+
+  expect expected.has(:widened(after))
+  expect_same_structure(before, after)
+  expect_clearances(before, after)
+}
+
+test "so does opening room" {
+  seed = each(0..1000)
+  before = pointed(seed)
+  bounds = before.bounds() else panic("a sketch has a box")
+  var rng = random.new(u64(seed) + 1)
+  at = Point(bounds.left + rng.below(bounds.width()), bounds.top + rng.below(bounds.height()))
+  opened = expect_room(before, at, 1 + rng.below(60), 1 + rng.below(60)) else return
+
+  after = Diagram { ..opened, boxes: opened.boxes[..before.boxes.size] }
+  expect_same_structure(before, after)
+  expect_no_tighter(before, after)
+}
+
+test "compacting keeps every promise, and its chains are real" {
+  seed = each(0..1000)
+  before = pointed(seed)
+  options = Options { axes: Axes.all[seed % 4], keep_tight_spots: each(true, false) }
+  may_grow = not options.keep_tight_spots and not tight_spots(before).is_empty()
+  compacted = compact(before, options) catch NoRoom.conflict(links) {
+    expect may_grow
+    return expect_real_conflict(links, widen(before, _ => true))
+  }
+
+  after = compacted.diagram
+  expect_same_structure(before, after)
+  if may_grow {
+    expect_clearances(before, after)
+  } else {
+    expect_no_tighter(before, after)
+    expect_no_larger(before, after)
+  }
+
+  for (axis, chain) in [(Axis.x, compacted.width_chain), (Axis.y, compacted.height_chain)] {
+    at = positions(after, axis)
+    if options.axes == if axis == :x { :height_only } else { :width_only } {
+      expect at == positions(if may_grow { spread(before) } else { before }, axis)
+      continue
+    }
+
+    var real = links_since(before, after, axis) + center_links(after, axis)
+    if options.keep_tight_spots { real = real.map(link => eased(link, at)) }
+    expect chain.sum(link => link.least) == extent(after, axis)
+    for link in chain { expect real.has(link) }
+  }
+}
