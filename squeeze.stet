@@ -63,6 +63,8 @@ pub data Compacted { diagram: Diagram, width_chain: List<Link>, height_chain: Li
 
 // Slides the parts together toward the drawing's top left corner, which stays where it is. On each
 // axis the drawing's size comes first, then the containers' sizes, and then the wires' lengths.
+// A segment that's too short for its arrowheads is lengthened as far as there's room. Only a
+// drawing that had to be spread grows to make that room.
 pub fn compact(diagram: Diagram, options: Options = Options {}) -> Compacted
     fails Malformed | NoRoom {
   claim if succeeds { keeps_boxes(diagram.boxes, result.diagram.boxes, 0) }

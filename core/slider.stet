@@ -29,11 +29,18 @@ pub type Slider {
   // The rules that go by where things were at the start.
   kept_x: List<Rule>,
   kept_y: List<Rule>,
+  // Making room for arrowheads mustn't take the drawing past this, unless it has been spread.
+  frame: Rect?,
 }
 
 pub fn Slider.new(checked: Checked) -> Slider {
   layout = Layout(checked)
-  Slider { layout, kept_x: rules_to_keep(layout, :x), kept_y: rules_to_keep(layout, :y) }
+  Slider {
+    layout,
+    kept_x: rules_to_keep(layout, :x),
+    kept_y: rules_to_keep(layout, :y),
+    frame: checked.diagram.bounds(),
+  }
 }
 
 // The clearances between parts that face each other go on holding even if the parts slide out of
@@ -67,7 +74,19 @@ fn Slider.centered(self, axis: Axis) -> Centered {
   Centered { groups: centers.groups(@layout, axis), ties }
 }
 
-pub fn Slider.spread(edit self) fails NoRoom { @widen(_ => true) }
+// Returns the room that arrowheads need on this axis and don't have.
+fn Slider.wishes(self, axis: Axis) -> List<Gap> {
+  positions = @layout.track(axis).positions
+  rules.for_arrowheads(@layout, axis).map(rule => rule.gap).filter(gap => gap.slack(positions) < 0)
+}
+
+// Returns how far the drawing may reach.
+fn Slider.edge(self, axis: Axis) -> Int { @frame?.high(axis) else max_coordinate }
+
+pub fn Slider.spread(edit self) fails NoRoom {
+  @frame = none
+  @widen(_ => true)
+}
 
 // Gives one box its size and its clearances, and leaves other tight spots as they are.
 pub fn Slider.spread_around(edit self, box: Int) fails NoRoom {
@@ -98,9 +117,11 @@ fn Slider.widen(edit self, is_chosen: fn(Int) -> Bool) fails NoRoom {
 }
 
 // Compacts along each of these axes in turn, until nothing moves. It can't go round in circles,
-// since a pass only moves bars to a strictly better placement, and leaves the other axis as it was.
+// since a pass only moves bars to give an arrowhead more room, or else to a strictly better
+// placement, and leaves the other axis as it was.
 pub fn Slider.compact(edit self, axes: [Axis]) {
   before = @bounds() else return
+  has_short_segments = axes.any(axis => not @wishes(axis).is_empty())
 
   // A pass leaves its own axis settled, but may free bars on the other.
   var settled = 0, turn = 0
@@ -109,28 +130,31 @@ pub fn Slider.compact(edit self, axes: [Axis]) {
     turn = (turn + 1) % axes.size
   }
 
-  if @bounds().map(after => after.union(before)) != before { panic("compacting made it grow") }
+  has_grown = @bounds().map(after => after.union(before)) != before
+  if has_grown and not has_short_segments { panic("compacting made it grow") }
 }
 
-// Makes the drawing as small as it can be on one axis, then the containers, and then the wires.
-// Returns whether anything moved.
+// Lengthens the segments that are too short on one axis. Then it makes the drawing as small as it
+// can be, then the containers, and then the wires. Returns whether anything moved.
 fn Slider.compact_once(edit self, axis: Axis) -> Bool {
-  page = Page(@layout.track(axis), @rules(axis))
-  whole = Span { low: page.start, high: page.finish }
-  containers = @layout.container_spans()
-  goals: List<List<Span>> = [[whole], containers, @layout.wire_spans(axis)]
-
-  // The solver takes the centered containers at fixed sizes, which only get smaller.
-  var centered = @centered(axis), placed = copy page.positions
-  loop {
-    placed = solver.pull_together(placed, copy page.gaps + copy centered.ties, goals, page.start)
-    (narrowed, ties) = resizer.narrow(placed, page.gaps, centered, whole, containers) else break
-    placed = narrowed
-    centered.ties = ties
+  var page = Page(@layout.track(axis), @rules(axis)), centered = @centered(axis)
+  (containers, wires) = (@layout.container_spans(), @layout.wire_spans(axis))
+  (wishes, edge) = (@wishes(axis), @edge(axis))
+  if centered.groups.is_empty() {
+    _ = page.lengthen(centered, wishes, edge)
+    page.pull_together(edit centered, containers, wires)
+  } else {
+    // How much room there is for arrowheads isn't known until these have been narrowed.
+    loop {
+      page.pull_together(edit centered, containers, wires)
+      if not page.lengthen(centered, wishes, edge) { break }
+    }
   }
 
-  @layout.track(axis).positions = placed[..page.start]
-  placed != page.positions
+  placed = page.positions[..page.start]
+  has_moved = placed != @layout.track(axis).positions
+  @layout.track(axis).positions = placed
+  has_moved
 }
 
 // Moves every bar the same share of the way to where compacting this axis would put it, and no
@@ -212,4 +236,34 @@ fn Page.new(track: Track, wanted: [Rule]) -> Page {
   lowest = positions.min() else panic("an empty diagram has no page")
   highest = positions.max() else panic("an empty diagram has no page")
   Page { positions: positions + [lowest, highest], gaps, start, finish }
+}
+
+// Meets as much of each wish as fits before `edge`, and adds gaps that keep it so. Returns false,
+// and changes nothing, if none would get any more.
+fn Page.lengthen(edit self, centered: Centered, wishes: [Gap], edge: Int) -> Bool {
+  if wishes.all(wish => wish.slack(@positions) >= 0) { return false }
+  low = @positions[@start]
+  limit = Gap { from: @finish, to: @start, least: low - edge }
+  placed = solver.stretch(@positions, @gaps + centered.ties + [limit], wishes)
+  granted = wishes.map(wish => wish.eased(placed))
+  if granted.all(gap => gap.slack(@positions) >= 0) { return false }
+
+  // Pushing against the limit moves the other end of the drawing too, so this moves it all back.
+  drift = (placed[..@start].min() else panic("a wish is between bars")) - low
+  @positions = placed.map(position => position - drift)
+  @positions[@start] = low
+  @gaps.append(granted)
+  true
+}
+
+// The solver takes the centered containers at fixed sizes, which only get smaller.
+fn Page.pull_together(edit self, edit centered: Centered, containers: [Span], wires: [Span]) {
+  whole = Span { low: @start, high: @finish }
+  goals: List<List<Span>> = [[whole], containers, wires]
+  loop {
+    @positions = solver.pull_together(@positions, copy @gaps + copy centered.ties, goals, @start)
+    (narrowed, ties) = resizer.narrow(@positions, @gaps, centered, whole, containers) else break
+    @positions = narrowed
+    centered.ties = ties
+  }
 }

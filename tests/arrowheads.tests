@@ -111,3 +111,68 @@ test "a conflict names an arrowhead that's in the way, for no more than its segm
 
   panic("it should have failed")
 }
+
+test "compacting lengthens a segment that's too short" {
+  options = Options { keep_tight_spots: each(true, false) }
+  after = compact(row([0, 60, 400], 0, end: 35), options)
+  expect after.diagram == row([0, 75, 135], 0, end: 35) and arrowheads(after.width_chain) == [35]
+}
+
+test "it only does so on an axis that it compacts" {
+  before = row([0, 60, 400], 0, end: 35)
+  expect compact(before, Options { axes: :height_only }).diagram == before
+}
+
+test "a valid drawing doesn't grow for an arrowhead, which gets what room there is" {
+  expect compact(row([0, 60], 0, end: 35)).diagram == row([0, 60], 0, end: 35)
+
+  after = compact(row([0, 60, 125], 0, end: 35))
+  expect after.diagram == row([0, 65, 125], 0, end: 35) and arrowheads(after.width_chain) == [25]
+
+  // Here the room is on the other side of the wire.
+  expect compact(row([0, 100, 160], 1, end: 35)).diagram == row([0, 60, 135], 1, end: 35)
+}
+
+test "a drawing that has to be spread may grow for one, unless its tight spots are kept" {
+  before = row([0, 45], 0, end: 35)
+  expect compact(before).diagram == row([0, 75], 0, end: 35)
+  expect compact(before, Options { keep_tight_spots: true }).diagram == before
+}
+
+test "an arrowhead that can't have all of its room takes none from one that can" {
+  before = drawing(
+    [square(0, 0), square(60, 0), square(120, 0), square(200, 0)],
+    [arrow(0, 1, [(40, 20), (60, 20)], end: 1000), arrow(1, 2, [(100, 20), (120, 20)], end: 35)],
+  )
+
+  expect compact(before).diagram.boxes.map(box => box.rect.left) == [0, 65, 140, 200]
+}
+
+test "a segment that alignments hold stays too short, and that's no failure" {
+  held = braced(row([0, 60], 0, end: 35))
+  before = Diagram { ..held, boxes: held.boxes + [square(400, 0)] }
+  expect compact(before).diagram == Diagram { ..held, boxes: held.boxes + [square(120, 0)] }
+}
+
+test "a segment is lengthened no further than the largest coordinate" {
+  most = 1_000_000_000
+  expect compact(row([0, 45], 0, most, most)).diagram == row([0, most - 40], 0, most, most)
+}
+
+test "fitting lengthens a segment by its share, and only on an axis that's too large" {
+  before = row([0, 60, 400], 0, end: 40)
+  expect fit(before, Rect(0, 0, 310, 40)).diagram == row([0, 70, 270], 0, end: 40)
+  expect fit(before, Rect(0, 0, 440, 40)).diagram == before
+  expect fit(row([0, 60], 0, end: 35), Rect(0, 0, 99, 40)).width_over == 1
+}
+
+test "narrowing a centered container leaves room for an arrowhead beside it" {
+  boxes = [Box.padded(Rect(0, 0, 200, 40), 10), square(220, 0), square(80, 100)]
+  before = Diagram {
+    ..drawing(boxes, [arrow(0, 1, [(200, 20), (220, 20)], end: 35)]),
+    alignments: [Alignment { line: :center, boxes: [0, 2] }],
+  }
+
+  after = compact(before, Options { axes: :width_only }).diagram
+  expect after.wires == [arrow(0, 1, [(30, 20), (65, 20)], end: 35)]
+}

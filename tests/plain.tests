@@ -140,6 +140,20 @@ fn wire_paddings(diagram: Diagram, axis: Axis) -> List<Link> {
   found
 }
 
+// Returns links for all the room that arrowheads need, whether they have it or not.
+pub fn arrowhead_links(diagram: Diagram, axis: Axis) -> List<Link> {
+  all = strokes(diagram, axis)
+  var found = List<Link>()
+  for a in all {
+    for b in all {
+      least = arrowhead_room(diagram, a, b) else continue
+      found.push(Link { from: a.part, to: b.part, least, reason: :arrowhead })
+    }
+  }
+
+  found
+}
+
 // Returns the links for a diagram that started the call as `before`, apart from those for centers.
 pub fn links_since(before: Diagram, diagram: Diagram, axis: Axis) -> List<Link> {
   links(diagram, axis) + orders(before, axis) + wire_paddings(before, axis)

@@ -1,9 +1,12 @@
 // Holds each call to the plain version, on sketches with arrowheads.
 
 import random
-import squeeze { Axes, Axis, Diagram, NoRoom, Options, Point, compact, spread, tight_spots }
+import squeeze {
+  Axes, Axis, Diagram, Link, NoRoom, Part, Options, Point, compact, spread, tight_spots,
+}
 import ./plain {
-  center_links, eased, expect_real_conflict, expect_room, links_since, positions, widen,
+  arrowhead_links, center_links, eased, pushed, expect_real_conflict, expect_room, links_since,
+  positions, widen,
 }
 import ./promises {
   expect_clearances, expect_no_larger, expect_no_tighter, expect_same_structure, extent,
@@ -77,5 +80,39 @@ test "compacting keeps every promise, and its chains are real" {
     if options.keep_tight_spots { real = real.map(link => eased(link, at)) }
     expect chain.sum(link => link.least) == extent(after, axis)
     for link in chain { expect real.has(link) }
+  }
+}
+
+// Returns how small these links let the drawing be, or none if they can't all hold.
+fn least_extent(at: Map<Part, Int>, wanted: [Link]) -> Int? {
+  (try pushed(Map.of(at.keys(), part => (part, 0)), wanted)).values().max()
+}
+
+test "on one axis, a segment only stays short for lack of room, and the rest is as small as can be" {
+  seed = each(0..1000)
+  before = pointed(seed)
+  (axis, axes) = each((Axis.x, Axes.width_only), (Axis.y, Axes.height_only))
+  keep_tight_spots = seed % 2 == 0
+  start = if keep_tight_spots {
+    before
+  } else {
+    spread(before) catch NoRoom.conflict(_) { return }
+  }
+
+  after = compact(before, Options { axes, keep_tight_spots }).diagram
+
+  (was, now) = (positions(start, axis), positions(after, axis))
+  needed = arrowhead_links(before, axis)
+  wanted = links_since(before, start, axis).map(link => eased(link, was))
+    + center_links(after, axis)
+    + needed.map(link => eased(link, now))
+  for link in wanted { expect now[link.to] - now[link.from] >= link.least }
+  expect least_extent(was, wanted) == extent(after, axis)
+  expect now.values().min() == was.values().min()
+
+  for link in needed.filter(link => eased(link, now) != link) {
+    longer = Link { ..link, least: now[link.to] - now[link.from] + 1 }
+    size = least_extent(was, wanted + [longer]) else continue
+    expect start == before and size > extent(before, axis)
   }
 }
