@@ -44,8 +44,9 @@ fn rounded(from: [Int], to: [Int], share: Share, gaps: [Gap], centered: Centered
     placed[span.low] = from[span.low] + shift - growth
     placed[span.high] = from[span.high] + shift + growth
 
-    // It may have to grow back, but never past the size that it had.
-    limits.push(Gap { from: span.high, to: span.low, least: from[span.low] - from[span.high] })
+    // It may have to grow back, but never past the larger of its two sizes.
+    most = max(from[span.high] - from[span.low], to[span.high] - to[span.low])
+    limits.push(Gap { from: span.high, to: span.low, least: -most })
   }
 
   ties = centered.ties.map(tie => Gap { ..tie, least: placed[tie.to] - placed[tie.from] })

@@ -59,6 +59,40 @@ pub fn narrow(
   (placed.map(position => position - placed[page.low] + positions[page.low]), resizer.ties())
 }
 
+// Moves nodes to the right and grows the centered spans, to meet as much of each wish as the gaps
+// allow. The wishes that can be met in full come first, from left to right, and then the others get
+// what's left. The gaps and ties have to hold already. Also returns the ties for the new sizes.
+pub fn stretch(
+  positions: [Int],
+  gaps: [Gap],
+  centered: Centered,
+  wishes: [Gap],
+) -> (List<Int>, List<Gap>) {
+  // A wish asks for nothing until its turn comes.
+  ordered = wishes.sorted_by(wish => positions[wish.to])
+  idle = ordered.map(wish => Gap { ..wish, least: -most_growth })
+  var resizer = Resizer(positions, idle + gaps, centered), unmet = List<Int>()
+  resizer.settle() catch _ { panic("the ties held already") }
+
+  for index, wish in ordered {
+    sizes = resizer.sizes()
+    if not resizer.grow_for(index, wish.least) {
+      unmet.push(index)
+      resizer.aim_for(sizes)
+    }
+  }
+
+  for index in unmet {
+    sizes = resizer.sizes()
+    least = ordered[index].least
+    if not centered.groups.is_empty() { _ = resizer.grow_for(index, least) }
+    resizer.ask_up_to(index, least)
+    resizer.aim_for(sizes)
+  }
+
+  (resizer.system.positions, resizer.ties())
+}
+
 fn length(span: Span, positions: [Int]) -> Int { positions[span.high] - positions[span.low] }
 
 // This is far past the largest coordinate, and only keeps sizes that chase each other from
@@ -189,10 +223,12 @@ fn Resizer.settle(edit self) fails Conflict {
   }
 }
 
+fn Resizer.gain(self, conflict: Conflict) -> Int { conflict.gaps.sum(index => @gap(index).least) }
+
 // Returns a group, and a growth for it that eases the loop. Taking growth back is the last resort,
 // which gives another group the turn to grow, or else leads to the loop that called for it.
 fn Resizer.remedy(edit self, conflict: Conflict) -> (Int, Int)? {
-  gain = conflict.gaps.sum(index => @gap(index).least)
+  gain = @gain(conflict)
 
   // How much more the loop gains for each unit that a group grows.
   var rates = Map<Int, Int>()
@@ -266,5 +302,39 @@ fn Resizer.tighten(edit self, index: Int) {
 
     self = trial
     step *= 2
+  }
+}
+
+// Returns each group with its growth, as `aim_for` takes them.
+fn Resizer.sizes(self) -> List<(Int, Int)> {
+  List.filled_by(@growths.size, group => (group, @growths[group].now))
+}
+
+fn Resizer.ask(edit self, index: Int, least: Int) {
+  @gaps[index].least = least
+  @take_out(index)
+}
+
+// Makes a gap ask for more, and grows the groups where that helps. If it can't hold, this returns
+// false and the gap asks for what it did, but the groups stay as large as they got.
+fn Resizer.grow_for(edit self, index: Int, least: Int) -> Bool {
+  for group in 0..@growths.size { @allow(group, @growths[group].now, most_growth) }
+  was = @gaps[index].least
+  @ask(index, least)
+  @settle() catch _ {
+    @ask(index, was)
+    @settle() catch _ { panic("the sizes that they had before still fit") }
+  }
+
+  for group in 0..@growths.size { @hold(group) }
+  @gaps[index].least == least
+}
+
+// Makes a gap ask for as much of this as it can have. The groups have to be held at their sizes.
+fn Resizer.ask_up_to(edit self, index: Int, least: Int) {
+  @ask(index, least)
+  @settle() catch conflict {
+    @ask(index, least - @gain(conflict))
+    @settle() catch _ { panic("no loop gains more than the first one found") }
   }
 }

@@ -98,3 +98,38 @@ test "spans that hold each other back give up needless growth quickly" {
     expect growth == 0 or not fits(concentric, gaps, [6, 6, 6], less)
   }
 }
+
+type Node = Int where 0 <= it < 5
+type Offset = Int where -6 <= it <= 6
+type Slack = Int where 0 <= it <= 5
+
+fn can_hold(positions: [Int], gaps: [Gap]) -> Bool {
+  _ = solver.push_apart(positions, gaps) catch _ { return false }
+  true
+}
+
+test "stretching meets the wishes that it can in full, and then as much of the others" (
+  start: [Offset; 5],
+  wanted: List<(Node, Node, Slack)>,
+  asked: List<(Node, Node, Offset)>,
+) {
+  positions = start[..].map(position => Int(position))
+  gaps = wanted.first_items(8).map(((from, to, slack)) => {
+    Gap { from, to, least: positions[to] - positions[from] - slack }
+  })
+
+  wishes = asked.first_items(6).map(((from, to, least)) => Gap { from, to, least })
+  var granted = copy gaps, unmet = List<Gap>()
+  for wish in wishes.sorted_by(wish => positions[wish.to]) {
+    if can_hold(positions, granted + [wish]) { granted.push(wish) } else { unmet.push(wish) }
+  }
+
+  for wish in unmet {
+    var part = wish
+    while not can_hold(positions, granted + [part]) { part.least -= 1 }
+    granted.push(part)
+  }
+
+  (placed, _) = stretch(positions, gaps, Centered { groups: [], ties: [] }, wishes)
+  expect placed == solver.push_apart(positions, granted)
+}

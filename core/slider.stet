@@ -141,13 +141,13 @@ fn Slider.compact_once(edit self, axis: Axis) -> Bool {
   (containers, wires) = (@layout.container_spans(), @layout.wire_spans(axis))
   (wishes, edge) = (@wishes(axis), @edge(axis))
   if centered.groups.is_empty() {
-    _ = page.lengthen(centered, wishes, edge)
+    _ = page.lengthen(edit centered, wishes, edge)
     page.pull_together(edit centered, containers, wires)
   } else {
     // How much room there is for arrowheads isn't known until these have been narrowed.
     loop {
       page.pull_together(edit centered, containers, wires)
-      if not page.lengthen(centered, wishes, edge) { break }
+      if not page.lengthen(edit centered, wishes, edge) { break }
     }
   }
 
@@ -240,11 +240,11 @@ fn Page.new(track: Track, wanted: [Rule]) -> Page {
 
 // Meets as much of each wish as fits before `edge`, and adds gaps that keep it so. Returns false,
 // and changes nothing, if none would get any more.
-fn Page.lengthen(edit self, centered: Centered, wishes: [Gap], edge: Int) -> Bool {
+fn Page.lengthen(edit self, edit centered: Centered, wishes: [Gap], edge: Int) -> Bool {
   if wishes.all(wish => wish.slack(@positions) >= 0) { return false }
   low = @positions[@start]
   limit = Gap { from: @finish, to: @start, least: low - edge }
-  placed = solver.stretch(@positions, @gaps + centered.ties + [limit], wishes)
+  (placed, ties) = resizer.stretch(@positions, @gaps + [limit], centered, wishes)
   granted = wishes.map(wish => wish.eased(placed))
   if granted.all(gap => gap.slack(@positions) >= 0) { return false }
 
@@ -253,6 +253,7 @@ fn Page.lengthen(edit self, centered: Centered, wishes: [Gap], edge: Int) -> Boo
   @positions = placed.map(position => position - drift)
   @positions[@start] = low
   @gaps.append(granted)
+  centered.ties = ties
   true
 }
 

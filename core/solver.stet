@@ -44,30 +44,6 @@ pub fn push_apart(positions: [Int], gaps: [Gap]) -> List<Int> fails Conflict {
   take system.positions
 }
 
-// Moves nodes to the right, to meet as much of each wish as the gaps allow. The wishes that can be
-// met in full come first, from left to right, and then the others get what's left.
-pub fn stretch(positions: [Int], gaps: [Gap], wishes: [Gap]) -> List<Int> {
-  require all_hold(gaps, positions)
-  claim all_hold(gaps, result)
-
-  var system = System.of(positions, gaps), search = Search.new(positions.size), unmet = List<Gap>()
-  for wish in wishes.sorted_by(wish => positions[wish.to]) {
-    system.make_room(edit search, wish, system.gap_count) catch _ { unmet.push(wish) }
-  }
-
-  for wish in unmet {
-    _ = search.run(system, wish.to, unlimited, node => node == wish.from) else {
-      panic("a wish that can't be met is on a loop")
-    }
-
-    system.push(search, search.slack_to[wish.from])
-    system.add(wish.eased(system.positions), system.gap_count)
-  }
-
-  if not all_hold(gaps, system.positions) { panic("stretching left a gap too small") }
-  take system.positions
-}
-
 // Returns the indexes of the fewest gaps that lead from one node to another with no slack in them.
 pub fn tight_path(positions: [Int], gaps: [Gap], from: Int, to: Int) -> List<Int>? {
   // If there's such a path, then no placement that meets the gaps has those two nodes any closer.

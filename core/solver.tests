@@ -44,35 +44,6 @@ test "a push carries along what's tied to it" {
   expect push_apart([0, 1, 4, 5], gaps) == [0, 7, 10, 5]
 }
 
-test "stretching meets the wishes that it can in full, and then as much of the others" (
-  start: [Offset; 5],
-  wanted: List<(Node, Node, Position)>,
-  asked: List<(Node, Node, Offset)>,
-) {
-  positions = start[..].map(position => Int(position))
-  gaps = wanted.first_items(8).map(((from, to, slack)) => {
-    Gap { from, to, least: positions[to] - positions[from] - slack }
-  })
-
-  wishes = asked.first_items(6).map(((from, to, least)) => Gap { from, to, least })
-  var granted = copy gaps, unmet = List<Gap>()
-  for wish in wishes.sorted_by(wish => positions[wish.to]) {
-    if plain_push_apart(positions, granted + [wish]) is none {
-      unmet.push(wish)
-    } else {
-      granted.push(wish)
-    }
-  }
-
-  for wish in unmet {
-    var part = wish
-    while plain_push_apart(positions, granted + [part]) is none { part.least -= 1 }
-    granted.push(part)
-  }
-
-  expect plain_push_apart(positions, granted) == stretch(positions, gaps, wishes)
-}
-
 type Position = Int where 0 <= it <= 5
 
 fn length(spans: [Span], positions: [Int]) -> Int {

@@ -176,3 +176,27 @@ test "narrowing a centered container leaves room for an arrowhead beside it" {
   after = compact(before, Options { axes: :width_only }).diagram
   expect after.wires == [arrow(0, 1, [(30, 20), (65, 20)], end: 35)]
 }
+
+// A container that's centered over a box, and holds two more with this much between them.
+fn centered_pair(gap: Int, end: Int, beside: [Box]) -> Diagram {
+  width = 100 + gap
+  boxes = [square(10, 10), square(50 + gap, 10), Box.padded(Rect(0, 0, width, 60), 10)]
+  Diagram {
+    ..drawing(boxes + [square(width / 2 - 20, 80)] + beside, [
+      arrow(0, 1, [(50, 30), (50 + gap, 30)], end: end),
+    ]),
+    alignments: [Alignment { line: :center, boxes: [2, 3] }],
+  }
+}
+
+test "a centered container grows evenly for an arrowhead, as far as there's room" {
+  expect compact(centered_pair(20, 36, [square(400, 0)])).diagram
+    == centered_pair(36, 36, [square(156, 0)])
+  expect compact(centered_pair(20, 36, [square(145, 0)])).diagram
+    == centered_pair(24, 36, [square(144, 0)])
+}
+
+test "fitting grows it by its share" {
+  after = fit(centered_pair(20, 40, [square(400, 0)]), Rect(0, 0, 320, 120))
+  expect after.fits and after.diagram == centered_pair(30, 40, [square(280, 0)])
+}

@@ -5,8 +5,8 @@ import squeeze {
   Axes, Axis, Diagram, Link, NoRoom, Part, Options, Point, compact, spread, tight_spots,
 }
 import ./plain {
-  arrowhead_links, center_links, eased, pushed, expect_real_conflict, expect_room, links_since,
-  positions, widen,
+  arrowhead_links, center_links, centered, eased, pushed, expect_real_conflict, expect_room,
+  links_since, positions, widen,
 }
 import ./promises {
   expect_clearances, expect_no_larger, expect_no_tighter, expect_same_structure, extent,
@@ -114,5 +114,26 @@ test "on one axis, a segment only stays short for lack of room, and the rest is 
     longer = Link { ..link, least: now[link.to] - now[link.from] + 1 }
     size = least_extent(was, wanted + [longer]) else continue
     expect start == before and size > extent(before, axis)
+  }
+}
+
+test "with just one centered container, no other size would give a short segment more room" {
+  seed = each(0..3000)
+  before = with_arrowheads(centered_sketch(u64(seed), Spacing.all[seed % 3]), u64(seed))
+  (axis, axes) = each((Axis.x, Axes.width_only), (Axis.y, Axes.height_only))
+  [box] = centered(before, axis) else return
+  after = compact(before, Options { axes, keep_tight_spots: true }).diagram
+
+  (was, now) = (positions(before, axis), positions(after, axis))
+  needed = arrowhead_links(before, axis)
+  wanted = links_since(before, before, axis).map(link => eased(link, was))
+    + needed.map(link => eased(link, now))
+  for link in needed.filter(link => eased(link, now) != link) {
+    longer = Link { ..link, least: now[link.to] - now[link.from] + 1 }
+    for step in -2..=2 {
+      size =
+        least_extent(was, wanted + [longer] + center_links(after, axis, [box], step)) else continue
+      expect size > extent(before, axis)
+    }
   }
 }
