@@ -5,11 +5,9 @@ import squeeze {
   Axes, Axis, Compacted, Diagram, Fitted, NoRoom, Options, Part, Rect, compact, fit, spread,
   tight_spots,
 }
-import ./plain { centered, eased, links_since, positions, pushed }
-import ./promises {
-  expect_clearances, expect_no_larger, expect_no_tighter, expect_same_structure, extent,
-}
-import ./sketches { Spacing, centered_sketch, magnified, sketch }
+import ./plain { arrowhead_links, centered, eased, links_since, positions, pushed }
+import ./promises { expect_clearances, expect_no_tighter, expect_same_structure, extent }
+import ./sketches { Spacing, centered_sketch, magnified, sketch, with_arrowheads }
 
 fn only(axis: Axis, options: Options) -> Options {
   Options { ..options, axes: if axis == :x { :width_only } else { :height_only } }
@@ -94,15 +92,22 @@ fn distance_from_shares(
 
 fn any_sketch(seed: Int) -> Diagram {
   spacing = Spacing.all[seed % 3]
-  match seed % 8 {
+  drawn = match seed % 8 {
     0..=3 => sketch(u64(seed), spacing)
     4 => magnified(centered_sketch(u64(seed), spacing), 1_000_000)
     else => centered_sketch(u64(seed), spacing)
   }
+
+  if seed < 1500 { drawn } else { with_arrowheads(drawn, u64(seed)) }
+}
+
+fn has_short_segment(diagram: Diagram, axis: Axis) -> Bool {
+  at = positions(diagram, axis)
+  arrowhead_links(diagram, axis).any(link => eased(link, at) != link)
 }
 
 test "fitting keeps the rules, is on the page if it says so, and fits whenever compacting would" {
-  seed = each(0..1500)
+  seed = each(0..2100)
   before = any_sketch(seed)
   options = Options { axes: Axes.all[seed / 24 % 4], keep_tight_spots: each(true, false) }
   start = started(before, options) else {
@@ -114,7 +119,6 @@ test "fitting keeps the rules, is on the page if it says so, and fits whenever c
   answer = fit(before, page, options)
   after = answer.diagram
   expect_same_structure(before, after)
-  expect_no_larger(start, after)
   if options.keep_tight_spots {
     expect_no_tighter(before, after)
   } else {
@@ -129,6 +133,10 @@ test "fitting keeps the rules, is on the page if it says so, and fits whenever c
       expect at.all((_, position) => page.low(axis) <= position <= page.high(axis))
     }
 
+    // Only a segment that's too short makes anything larger, and only a drawing that was spread.
+    is_short = has_short_segment(start, axis)
+    if start == before or not is_short { expect extent(after, axis) <= extent(start, axis) }
+    if is_short { continue }
     for box in centered(before, axis) {
       expect room(after.boxes[box].rect, axis) <= room(start.boxes[box].rect, axis)
     }
@@ -145,7 +153,7 @@ test "fitting keeps the rules, is on the page if it says so, and fits whenever c
 }
 
 test "on one axis, each part goes its share of the way, or close to it with centered containers" {
-  seed = each(0..1500)
+  seed = each(0..2100)
   before = any_sketch(seed)
   axis = each(Axis.all)
   options = only(axis, Options { keep_tight_spots: seed / 24 % 2 == 0 })
@@ -154,7 +162,9 @@ test "on one axis, each part goes its share of the way, or close to it with cent
   size = room(page, axis)
   small = compact(before, options).diagram
   answer = fit(before, page, options)
-  expect answer.fits == (extent(small, axis) <= size)
+
+  // Compacting may grow a drawing for its arrowheads, but one that's small enough is left alone.
+  expect answer.fits == (min(extent(start, axis), extent(small, axis)) <= size)
   if not answer.fits { return }
   if extent(start, axis) <= size { return expect_moved_whole(start, answer.diagram, page, axis) }
 
