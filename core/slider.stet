@@ -116,22 +116,48 @@ fn Slider.widen(edit self, is_chosen: fn(Int) -> Bool) fails NoRoom {
   }
 }
 
+pub fn Slider.compact(edit self, axes: [Axis]) {
+  before = @bounds() else return
+  if axes.all(axis => @wishes(axis).is_empty()) {
+    @take_turns(axes)
+    if @bounds().map(after => after.union(before)) != before { panic("compacting made it grow") }
+    return
+  }
+
+  var cautious = copy self
+  @take_turns(axes)
+  if axes[1..].all(axis => @wishes(axis).is_empty()) { return }
+
+  // Closing up the first axis may have taken room that the second one's arrowheads needed.
+  for axis in axes { cautious.lengthen(axis) }
+  cautious.take_turns(axes)
+  if cautious.shortage() < @shortage() { self = cautious }
+}
+
+// Returns how many segments are too short, and by how much in all.
+fn Slider.shortage(self) -> (Int, Int) {
+  lacks = Axis.all[..].flat_map(
+    axis => @wishes(axis).map(wish => -wish.slack(@layout.track(axis).positions))
+  )
+  (lacks.size, lacks.sum())
+}
+
+fn Slider.lengthen(edit self, axis: Axis) {
+  var page = Page(@layout.track(axis), @rules(axis)), centered = @centered(axis)
+  _ = page.lengthen(edit centered, @wishes(axis), @edge(axis))
+  @layout.track(axis).positions = page.positions[..page.start]
+}
+
 // Compacts along each of these axes in turn, until nothing moves. It can't go round in circles,
 // since a pass only moves bars to give an arrowhead more room, or else to a strictly better
 // placement, and leaves the other axis as it was.
-pub fn Slider.compact(edit self, axes: [Axis]) {
-  before = @bounds() else return
-  has_short_segments = axes.any(axis => not @wishes(axis).is_empty())
-
+fn Slider.take_turns(edit self, axes: [Axis]) {
   // A pass leaves its own axis settled, but may free bars on the other.
   var settled = 0, turn = 0
   while settled < axes.size {
     settled = if @compact_once(axes[turn]) { 1 } else { settled + 1 }
     turn = (turn + 1) % axes.size
   }
-
-  has_grown = @bounds().map(after => after.union(before)) != before
-  if has_grown and not has_short_segments { panic("compacting made it grow") }
 }
 
 // Lengthens the segments that are too short on one axis. Then it makes the drawing as small as it

@@ -200,3 +200,16 @@ test "fitting grows it by its share" {
   after = fit(centered_pair(20, 40, [square(400, 0)]), Rect(0, 0, 320, 120))
   expect after.fits and after.diagram == centered_pair(30, 40, [square(280, 0)])
 }
+
+// Two boxes, one above the other, with this much between them for an arrowhead of 35.
+fn column(gap: Int, third: Box) -> Diagram {
+  drawing(
+    [square(0, 0), square(0, 40 + gap), third],
+    [arrow(0, 1, [(20, 40), (20, 40 + gap)], end: 35)],
+  )
+}
+
+test "the first axis doesn't take room that an arrowhead on the second needs" {
+  expect compact(column(20, square(200, 135))).diagram == column(35, square(0, 135))
+  expect compact(column(20, square(200, 120))).diagram == column(35, square(60, 0))
+}

@@ -137,3 +137,20 @@ test "with just one centered container, no other size would give a short segment
     }
   }
 }
+
+fn has_all_room(diagram: Diagram, axis: Axis) -> Bool {
+  at = positions(diagram, axis)
+  arrowhead_links(diagram, axis).all(link => eased(link, at) == link)
+}
+
+test "if one axis has room for its arrowheads, compacting the other first doesn't lose it" {
+  seed = each(0..3000)
+  before = with_arrowheads(sketch(u64(seed), Spacing.all[seed % 3]), u64(seed))
+  (axis, only, last) =
+    each((Axis.x, Axes.width_only, Axes.height_first), (Axis.y, Axes.height_only, Axes.width_first))
+  if has_all_room(before, axis) or not has_all_room(before, axis.other()) { return }
+
+  alone = compact(before, Options { axes: only, keep_tight_spots: true }).diagram
+  both = compact(before, Options { axes: last, keep_tight_spots: true }).diagram
+  expect has_all_room(both, axis) or not has_all_room(alone, axis)
+}
