@@ -31,6 +31,8 @@ pub type Slider {
   kept_y: List<Rule>,
   // Making room for arrowheads mustn't take the drawing past this, unless it has been spread.
   frame: Rect?,
+  // Where things were before compacting. It's only kept if there are arrowheads.
+  uncompacted: Layout? = none,
 }
 
 pub fn Slider.new(checked: Checked) -> Slider {
@@ -118,6 +120,7 @@ fn Slider.widen(edit self, is_chosen: fn(Int) -> Bool) fails NoRoom {
 
 pub fn Slider.compact(edit self, axes: [Axis]) {
   before = @bounds() else return
+  if axes.any(axis => not rules.for_arrowheads(@layout, axis).is_empty()) { @uncompacted = @layout }
   if axes.all(axis => @wishes(axis).is_empty()) {
     @take_turns(axes)
     if @bounds().map(after => after.union(before)) != before { panic("compacting made it grow") }
@@ -203,12 +206,28 @@ pub fn Slider.shrink_to(edit self, axis: Axis, size: Int) -> Bool {
 // this axis. Links that only keep an earlier order are a last resort, since they can't be seen.
 pub fn Slider.chain(self, axis: Axis) -> List<Link> {
   if @layout.original.boxes.is_empty() { return [] }
-  track = @layout.track(axis)
-  var wanted = @rules(axis)
-  wanted.append(@ties_for_chain(axis, wanted))
-  chain_across(track, wanted.filter(rule => rule.reason != :order))
-    else chain_across(track, wanted)
+  wanted = @rules(axis)
+  @chain_without_widened_gaps(axis, wanted)
+    else @chain_from(axis, wanted)
     else panic("a compacted drawing has a chain")
+}
+
+// A gap that may be closer than its clearance asks for whatever it has now. One that an arrowhead
+// has widened would then seem to be what holds its parts apart, so this does without those.
+fn Slider.chain_without_widened_gaps(self, axis: Axis, wanted: [Rule]) -> List<Link>? {
+  was = (try @uncompacted).track(axis).positions
+  now = @layout.track(axis).positions
+  @chain_from(axis, wanted.filter(rule => {
+    rule.reason == :arrowhead
+      or (rule.is_facing and rule.gap.slack(now) >= 0)
+      or rule.gap.eased(now).slack(was) >= 0
+  }))
+}
+
+fn Slider.chain_from(self, axis: Axis, take wanted: List<Rule>) -> List<Link>? {
+  track = @layout.track(axis)
+  wanted.append(@ties_for_chain(axis, wanted))
+  chain_across(track, wanted.filter(rule => rule.reason != :order)) else chain_across(track, wanted)
 }
 
 // Returns the rules for centers that a chain can't do without. Those take a container at its size,

@@ -213,3 +213,8 @@ test "the first axis doesn't take room that an arrowhead on the second needs" {
   expect compact(column(20, square(200, 135))).diagram == column(35, square(0, 135))
   expect compact(column(20, square(200, 120))).diagram == column(35, square(60, 0))
 }
+
+test "a chain doesn't put an arrowhead's room down to a tight spot that it widened" {
+  after = compact(row([0, 45, 400], 0, end: 12), Options { keep_tight_spots: true })
+  expect after.diagram == row([0, 52, 112], 0, end: 12) and arrowheads(after.width_chain) == [12]
+}

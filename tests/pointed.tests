@@ -154,3 +154,20 @@ test "if one axis has room for its arrowheads, compacting the other first doesn'
   both = compact(before, Options { axes: last, keep_tight_spots: true }).diagram
   expect has_all_room(both, axis) or not has_all_room(alone, axis)
 }
+
+test "if arrowheads are why a drawing isn't smaller, its chain has a link for one" {
+  seed = each(0..2000)
+  (axis, axes) = each((Axis.x, Axes.width_only), (Axis.y, Axes.height_only))
+  if not centered(bare(seed), axis).is_empty() { return }
+  options = Options { axes, keep_tight_spots: true }
+  (without, after) = (compact(bare(seed), options).diagram, compact(pointed(seed), options))
+  if extent(after.diagram, axis) == extent(without, axis) { return }
+
+  // A clearance may be named instead, if it calls for as much.
+  chain = after.width_chain + after.height_chain
+  was = positions(bare(seed), axis)
+  whole = links_since(bare(seed), bare(seed), axis)
+  expect chain.any(
+    link => link.reason == :arrowhead or (whole.has(link) and eased(link, was) != link)
+  )
+}
