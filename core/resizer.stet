@@ -4,6 +4,7 @@
 // tie a span's two ends to each other and to what it's centered on. So this tries some sizes, and
 // when the solver runs into a loop that can't hold, the ties in that loop say which size to change.
 
+import graph { Graph }
 import ./solver { Conflict, Gap, Search, Span, System }
 
 // The spans in a group are resized together. The ties hold every span at the size that it has now,
@@ -74,20 +75,20 @@ pub fn stretch(
   var resizer = Resizer(positions, idle + gaps, centered), unmet = List<Int>()
   resizer.settle() catch _ { panic("the ties held already") }
 
+  // Finding that a wish can't be met may take a search of the whole drawing. These labels rule out
+  // most of the hopeless ones at once.
+  var rigid = resizer.rigid_pieces()
   for index, wish in ordered {
-    sizes = resizer.sizes()
-    if not resizer.grow_for(index, wish.least) {
-      unmet.push(index)
-      resizer.aim_for(sizes)
-    }
+    if rigid[wish.from] == rigid[wish.to] { continue }
+    if not resizer.try_for(index, wish.least) { unmet.push(index) }
   }
 
   for index in unmet {
-    sizes = resizer.sizes()
-    least = ordered[index].least
-    if not centered.groups.is_empty() { _ = resizer.grow_for(index, least) }
-    resizer.ask_up_to(index, least)
-    resizer.aim_for(sizes)
+    wish = ordered[index]
+    if rigid[wish.from] == rigid[wish.to] { continue }
+    slack = wish.slack(resizer.system.positions)
+    resizer.ask_up_to(index, wish.least)
+    if wish.slack(resizer.system.positions) == slack { rigid = resizer.rigid_pieces() }
   }
 
   (resizer.system.positions, resizer.ties())
@@ -305,36 +306,55 @@ fn Resizer.tighten(edit self, index: Int) {
   }
 }
 
-// Returns each group with its growth, as `aim_for` takes them.
-fn Resizer.sizes(self) -> List<(Int, Int)> {
-  List.filled_by(@growths.size, group => (group, @growths[group].now))
-}
-
 fn Resizer.ask(edit self, index: Int, least: Int) {
   @gaps[index].least = least
   @take_out(index)
 }
 
 // Makes a gap ask for more, and grows the groups where that helps. If it can't hold, this returns
-// false and the gap asks for what it did, but the groups stay as large as they got.
-fn Resizer.grow_for(edit self, index: Int, least: Int) -> Bool {
-  for group in 0..@growths.size { @allow(group, @growths[group].now, most_growth) }
-  was = @gaps[index].least
+// false, and the gap and the sizes are as they were.
+fn Resizer.try_for(edit self, index: Int, least: Int) -> Bool {
+  (was, sizes) = (@gaps[index].least, @growths.map(growth => growth.now))
+  for group, size in sizes { @allow(group, size, most_growth) }
   @ask(index, least)
   @settle() catch _ {
     @ask(index, was)
-    @settle() catch _ { panic("the sizes that they had before still fit") }
+    for group, size in sizes {
+      if @growths[group].now != size { @resize(group, size) }
+    }
   }
 
-  for group in 0..@growths.size { @hold(group) }
+  for group in 0..sizes.size { @hold(group) }
+  @settle() catch _ { panic("the sizes that they had before still fit") }
   @gaps[index].least == least
 }
 
 // Makes a gap ask for as much of this as it can have. The groups have to be held at their sizes.
-fn Resizer.ask_up_to(edit self, index: Int, least: Int) {
-  @ask(index, least)
+fn Resizer.ask_up_to(edit self, index: Int, most: Int) {
+  @ask(index, most)
   @settle() catch conflict {
-    @ask(index, least - @gain(conflict))
+    @ask(index, most - @gain(conflict))
     @settle() catch _ { panic("no loop gains more than the first one found") }
   }
+
+  // That's all that it can have at these sizes.
+  if @growths.is_empty() { return }
+  var step = 1
+  while step > 0 and @gaps[index].least < most {
+    step = if @try_for(index, min(most, @gaps[index].least + step)) { 2 * step } else { step / 2 }
+  }
+}
+
+// Labels the nodes. Two that have the same label are on a loop with no slack, and with no tie that
+// growing would ease. So they stay as far apart as they are, unless a group is narrowed.
+fn Resizer.rigid_pieces(self) -> List<u32> {
+  var tight = List<(Int, Int)>()
+  for index, gap in @gaps {
+    may_ease =
+      index >= @first_tie and (@ends[gap.from]?.direction == 1 or @ends[gap.to]?.direction == -1)
+    if not may_ease and @gap(index).slack(@system.positions) == 0 { tight.push((gap.from, gap.to)) }
+  }
+
+  loops = Graph.from_edges(@ends.size, tight) else panic("gaps are between nodes")
+  loops.strongly_connected_components().labels
 }

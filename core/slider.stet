@@ -171,12 +171,12 @@ fn Slider.compact_once(edit self, axis: Axis) -> Bool {
   (wishes, edge) = (@wishes(axis), @edge(axis))
   if centered.groups.is_empty() {
     _ = page.lengthen(edit centered, wishes, edge)
-    page.pull_together(edit centered, containers, wires)
+    _ = page.pull_together(edit centered, containers, wires)
   } else {
     // How much room there is for arrowheads isn't known until these have been narrowed.
-    loop {
-      page.pull_together(edit centered, containers, wires)
-      if not page.lengthen(edit centered, wishes, edge) { break }
+    _ = page.pull_together(edit centered, containers, wires)
+    while page.lengthen(edit centered, wishes, edge) {
+      if not page.pull_together(edit centered, containers, wires) { break }
     }
   }
 
@@ -302,8 +302,15 @@ fn Page.lengthen(edit self, edit centered: Centered, wishes: [Gap], edge: Int) -
   true
 }
 
-// The solver takes the centered containers at fixed sizes, which only get smaller.
-fn Page.pull_together(edit self, edit centered: Centered, containers: [Span], wires: [Span]) {
+// The solver takes the centered containers at fixed sizes, which only get smaller. Returns whether
+// any did.
+fn Page.pull_together(
+  edit self,
+  edit centered: Centered,
+  containers: [Span],
+  wires: [Span],
+) -> Bool {
+  var has_narrowed = false
   whole = Span { low: @start, high: @finish }
   goals: List<List<Span>> = [[whole], containers, wires]
   loop {
@@ -311,5 +318,8 @@ fn Page.pull_together(edit self, edit centered: Centered, containers: [Span], wi
     (narrowed, ties) = resizer.narrow(@positions, @gaps, centered, whole, containers) else break
     @positions = narrowed
     centered.ties = ties
+    has_narrowed = true
   }
+
+  has_narrowed
 }

@@ -141,6 +141,10 @@ fn with_padding(diagram: Diagram, padding: Int) -> Diagram {
   Diagram { ..diagram, boxes }
 }
 
+fn with_arrowheads(diagram: Diagram, length: Int) -> Diagram {
+  Diagram { ..diagram, wires: diagram.wires.map(wire => Wire { ..wire, end_arrowhead: length }) }
+}
+
 fn run(name: Str, diagram: Diagram) {
   started = Clock.monotonic()
   compacted = squeeze.compact(diagram)
@@ -210,4 +214,17 @@ fn main() {
   run("captioned row", captioned(count / 3, 1))
   run("nested", nested(count / 25))
   run("nested, growing", with_padding(nested(count / 25), 80))
+
+  // Many of these segments are too short.
+  run("arrowheads", with_arrowheads(square, 60))
+  run("arrowheads, row", with_arrowheads(mesh(count, 1), 60))
+
+  // In a drawing that's compact already, many have to stay that way. That's slow, so it's smaller.
+  quarter = mesh(count.isqrt() / 2, count.isqrt() / 2)
+  run("arrowheads, no room", with_arrowheads(squeeze.compact(quarter).diagram, 30))
+  run("arrowheads, centered", with_arrowheads(centered(quarter), 60))
+  run(
+    "arrowheads, centered, no room",
+    with_arrowheads(squeeze.compact(centered(quarter)).diagram, 30),
+  )
 }

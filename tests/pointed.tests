@@ -11,7 +11,7 @@ import ./plain {
 import ./promises {
   expect_clearances, expect_no_larger, expect_no_tighter, expect_same_structure, extent,
 }
-import ./sketches { Spacing, centered_sketch, sketch, with_arrowheads }
+import ./sketches { Spacing, centered_sketch, magnified, sketch, with_arrowheads }
 
 fn bare(seed: Int) -> Diagram {
   spacing = Spacing.all[seed % 3]
@@ -118,7 +118,8 @@ test "on one axis, a segment only stays short for lack of room, and the rest is 
 }
 
 test "with just one centered container, no other size would give a short segment more room" {
-  seed = each(0..3000)
+  // Seeds 1604 and 3017 once missed a size that gave a segment just some of what it lacked.
+  seed = each(0..3100)
   before = with_arrowheads(centered_sketch(u64(seed), Spacing.all[seed % 3]), u64(seed))
   (axis, axes) = each((Axis.x, Axes.width_only), (Axis.y, Axes.height_only))
   [box] = centered(before, axis) else return
@@ -170,4 +171,21 @@ test "if arrowheads are why a drawing isn't smaller, its chain has a link for on
   expect chain.any(
     link => link.reason == :arrowhead or (whole.has(link) and eased(link, was) != link)
   )
+}
+
+// Growing by small steps would never finish with these.
+test "centered containers grow for arrowheads that are millions long" {
+  seed = each(0..500)
+  var before = with_arrowheads(
+    magnified(centered_sketch(u64(seed), Spacing.all[seed % 3]), 1_000_000),
+    u64(seed),
+  )
+  for edit wire in before.wires {
+    if wire.end_arrowhead is some(length) { wire.end_arrowhead = length * 999_999 }
+  }
+
+  after = compact(before, Options { axes: Axes.all[seed % 4] }).diagram
+  expect_same_structure(before, after)
+  expect_clearances(before, after)
+  expect_no_larger(before, after)
 }
