@@ -43,7 +43,7 @@
 - On a page with no width, the narrower drawing suits it better, and on one with no height, the shorter. On a page with neither, the options' order wins.
 - `fit` only makes a centered container wider than the spreading left it where compacting would. A drawing that stops short of the page's edge because of one keeps its left or top edge, unless it has to move to be on the page.
 - An arrowhead's segment reaches to the wire's first real bend, whatever other points were given on the way.
-- A segment that's too short never makes a call fail. Compacting lengthens it as far as alignments, fixed ends and the largest coordinate allow, and within the drawing's bounds unless the drawing had to be spread.
+- Compacting never fails for want of room to lengthen a segment. It lengthens one as far as alignments, fixed ends and the largest coordinate allow, and within the drawing's bounds unless the drawing had to be spread.
 - Where there isn't room for every arrowhead, those that can have all of theirs come first, from left to right or from top to bottom. The others then get what's left, in the same order.
-- If compacting the first axis would take room that the second one's arrowheads need, the segments on both are lengthened before either is compacted.
+- If compacting leaves a segment too short on the second axis, it's tried afresh with the segments on both lengthened first. That's the answer if it leaves fewer too short, or as many and by less in all.
 - A link with the reason `arrowhead` is for the length that the arrowheads need, or for the segment's own length if that's less.

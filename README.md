@@ -62,8 +62,29 @@ it's 30 too wide and 0 too tall
 
 Being too large isn't a failure. The drawing stays where compacting left it, and each axis that's over has compacting's chain, in `width_chain` or `height_chain`. With `:width_only` or `:height_only`, the other axis needn't fit, as on a page that scrolls.
 
+## Arrowheads
+Give a wire a `start_arrowhead`, an `end_arrowhead` or both. Each is a length. With the diagram above:
+```stet
+arrow = Wire { from: 0, to: 1, points: [Point(80, 20), Point(500, 20)], end_arrowhead: 35 }
+pointed = squeeze.compact(Diagram { ..diagram, wires: [arrow] })
+Console.print("box 1 is now at x = {pointed.diagram.boxes[1].rect.left}")
+for link in pointed.width_chain {
+  if link.reason == :arrowhead { Console.print("{link}") }
+}
+```
+```text
+box 1 is now at x = 115
+35 from the start of wire 0 to the end of wire 0, for an arrowhead
+```
+An arrowhead needs the segment at its end of the wire to be at least its length. On a wire with no bends, the two lengths add up. It has no width, so walls and other wires may cross that segment. No call takes away room that an arrowhead had and needs.
+
+A segment that's too short isn't a tight spot, and `spread` and `open_room` needn't lengthen it. `compact` lengthens it on the axes that it compacts, and `fit` goes its share of the way there. But it may stay short, with no failure:
+- **A valid drawing never grows,** and nor does one whose tight spots are kept. So the segment only gets as much as fits in the drawing's bounds. Give wires their arrowheads before you first compact, while there's room to spare. A drawing that has to be spread may grow for its arrowheads.
+- Alignments and wires' fixed ends may hold it short.
+- Where arrowheads compete for room, those that can have all of theirs come first. Not every arrangement is tried, so one that moves parts on both axes at once, or resizes several centered containers together, might have more room.
+
 ## Describing a diagram
-- **Coordinates** are whole numbers within a billion of 0, and y grows downward. Scale fractions up first. Clearances and padding are at least 1. The types hold these ranges, so building a value outside them panics.
+- **Coordinates** are whole numbers within a billion of 0, and y grows downward. Scale fractions up first. Clearances, padding and arrowheads are at least 1. The types hold these ranges, so building a value outside them panics.
 - **Boxes** keep their sizes, and may not touch or overlap.
 - **Containers** are boxes that are resized to fit what lies inside them. `Box.padded(rect, 12)` makes one, and `Container` has padding for each side and a least size, to leave room for a title. A wire may cross the padding at a right angle, but one that runs along a wall is never moved into it. One that's there already isn't a tight spot, and goes no deeper.
 - **Wires** run from one box's outline to another's, or back to the same one. They may cross each other and containers' walls, and may share a path. They may not enter a solid box, run along an outline or end on a corner. An end keeps its spot on a solid box unless the wire has `ends_slide: true`, and always slides along a container's wall.
@@ -75,7 +96,7 @@ Every call fails with `Malformed` if the diagram breaks one of those rules, and 
 
 ## Centered containers
 All of this goes for middles and heights too. A centered container's width changes by an even number, so it may end up 1 wider than it needs.
-- `compact` narrows it until it couldn't be 2 narrower without making the drawing or another container wider.
+- `compact` narrows it until it couldn't be 2 narrower without making the drawing or another container wider. It grows one to lengthen a segment for an arrowhead.
 - `spread`, `open_room` and the spreading before `compact` grow it when it needs room, and any centered ones around it. Parts only move right and down, so what's aligned with it moves right too. If growing can't help, as when its left is aligned with the same box as its center, that's a `conflict`.
 - `fit` narrows it evenly too, and keeps alignments exact. So on that axis the drawing may stop short of the page's edge, and parts may be further from their shares. It's usually 0 or 1 short. In 87,000 random fits it was never more than 3 short, with no part more than 4 from its share. That isn't a bound, since alignments that tie containers' widths together can make them change in larger steps. At worst, the parts go all the way to where compacting that axis would put them.
 - Containers that are aligned with each other both by their centers and by a side are resized as one.
@@ -90,9 +111,13 @@ A diagram of 1,000 boxes and 1,400 wires takes about 0.2 s to compact, and one t
 
 Fitting that diagram of 1,000 boxes to a page takes about 0.2 s, and the larger one about 4 s. If it has to fall back on compacting in both orders, as it does when the page is too small, that's about 0.6 s and 15 s.
 
+Arrowheads add little to those times if there's room for them, and no container is centered.
+
 Some shapes take longer, since their time grows with the square of their size:
 - Wires that all share one trunk take about 0.5 s for 1,000, and 40 s for 10,000.
 - Wires that all run side by side in one channel take about 0.6 s for 1,000, and 10 s for 4,000.
+- A drawing that's compact already, with arrowheads that are too long for it on most wires, takes about 1 s for 1,000 boxes and 140 s for 10,000. With centered containers too, it's 4 s for 1,000 and 45 s for 2,500.
+- Containers that are centered on each other and have to grow for arrowheads take about 0.7 s for 1,000 boxes, and 3 minutes for 10,000.
 
 Every pair of parts within the largest clearance of each other is looked at. So a clearance that spans most of the drawing takes quadratic memory, and at least quadratic time.
 
@@ -100,7 +125,7 @@ Every pair of parts within the largest clearance of each other is looked at. So 
 **Proved,** for each call of `compact`, `fit`, `spread` or `open_room` that returns a diagram:
 - No box or wire is lost or renumbered, and solid boxes keep their sizes.
 - Every wire segment is horizontal or vertical, and each wire names the same two boxes.
-- The lists of alignments, the clearances, the containers' settings and `ends_slide` come back as they were.
+- The lists of alignments, the clearances, the containers' settings, `ends_slide` and the arrowheads come back as they were.
 - `open_room`'s new box is solid, and is the size that was asked for.
 
 **Also proved,** of a diagram that's accepted as well formed:
@@ -119,6 +144,7 @@ None of those proofs rules out a panic.
 - Parts that faced each other keep their order and their clearance, and parts that come face to face have theirs. A gap that may be closer than its clearance, or a tight spot that's kept, gets no tighter.
 - Each box is in the same containers, which have their padding and least sizes, and alignments hold. A centered container's width has changed by an even number.
 - No wire that runs along the inside of a container's wall has got into its padding, or deeper into it.
+- Each arrowhead has the room that it needs, or at least as much as it had.
 - `spread` leaves no tight spot, and nor do `compact` and `fit` unless they keep them. `tight_spots` is empty just when the diagram is valid.
 - Compacting stays within the drawing's bounds, if it was valid or its tight spots are kept. Fitting such a drawing makes it no wider or taller.
 - A chain's links join up and reach from edge to edge, with no slack.
@@ -126,7 +152,7 @@ None of those proofs rules out a panic.
 
 The proofs stop at core/promises.stet and core/places.stet, which define those words and "valid". They use none of the solver's logic, and are themselves only tested, on wrong answers and against a slow model.
 
-The solver also checks its own work: that each pass meets every least distance that it was given, that compacting a drawing which was spread first grows it no further, and that the answer is well formed. It's proved that no placement that meets the same least distances is smaller than a chain that has no slack.
+The solver also checks its own work: that each pass meets every least distance that it was given, that compacting a drawing which was spread first grows it no further unless a segment is too short, and that the answer is well formed. It's proved that no placement that meets the same least distances is smaller than a chain that has no slack.
 
 **Only tested,** on thousands of random diagrams, against slow models that try every pair of parts or every placement:
 - A diagram is refused as `Malformed` just when it is, and the complaint is true.
@@ -136,6 +162,8 @@ The solver also checks its own work: that each pass meets every least distance t
 - On one axis, no part can be nudged to make the containers or the wires any smaller.
 - No centered container could be 2 narrower, and a chain only takes one at its size where what it holds isn't tight.
 - `fit` moves each part by the least share that fits, takes the orders as it should, moves the drawing onto the page by as little as possible, and leaves an axis that needn't fit as the spreading left it.
+- Compacting one axis leaves a segment too short only if it couldn't be 1 longer, with the other arrowheads' room as it is. Compacting the other axis first doesn't lose that room, where only one axis has short segments and they can all be lengthened.
+- Arrowheads make no difference to the tight spots, and a chain names one where they're why the drawing isn't smaller.
 - No call panics.
 
 Those all go by the package's own rules, which are in NOTES.md, and by the limits on centered containers above. So another arrangement may be smaller than a chain says, or have room despite a `conflict`, if it moves parts on both axes at once, slides one past another's corner or gives centered containers other widths.

@@ -118,6 +118,7 @@ fn Slider.widen(edit self, is_chosen: fn(Int) -> Bool) fails NoRoom {
   }
 }
 
+// Compacts along these axes. Only lengthening a segment can make the drawing grow.
 pub fn Slider.compact(edit self, axes: [Axis]) {
   before = @bounds() else return
   if axes.any(axis => not rules.for_arrowheads(@layout, axis).is_empty()) { @uncompacted = @layout }
