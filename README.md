@@ -132,16 +132,16 @@ Every pair of parts within the largest clearance of each other is looked at. So 
 - If it's valid, `compact`, `fit` and `spread` never fail with `NoRoom`, and `spread` changes nothing but to drop points that aren't bends. Dropping those leaves the same line.
 - `compact` and `fit` never fail with `NoRoom` when they keep tight spots.
 - When `fit` says that it fits, every box and wire is on the page, on each axis that has to fit, and nothing is over.
-- It only says that it doesn't if `compact` leaves the drawing too large in each order that's tried. The amounts that it's over are then exact, and an axis that isn't over has no chain.
+- `fit` only says that a drawing doesn't fit if `compact` leaves it too large in each order that's tried. It then says exactly how far the drawing that it returns is over, and an axis that isn't over has no chain.
 - A valid drawing that's on the page already fits, and comes back as it was, but for points that aren't bends.
 - `open_room` fails with `occupied` only if the point is on a wire, a wall or a solid box, and it never opens room at such a point.
 
-None of those proofs rules out a panic.
+None of those proofs rules out a panic, or says how small compacting makes a drawing.
 
 **Checked on every call,** with a panic if it's false. The solver isn't proved, so each answer is compared with the diagram that came in. It's proved that no answer is returned without these checks, and that those on pairs of parts miss no pair.
 - Each wire takes the same turns, and ends on the same sides of its boxes, at the same spots unless it slides.
 - Wires and walls that crossed or touched still do, in the same way, and no others do.
-- Parts that faced each other keep their order and their clearance, and parts that come face to face have theirs. A gap that may be closer than its clearance, or a tight spot that's kept, gets no tighter.
+- Parts that faced each other keep their order and their clearance, and parts that come face to face have theirs. NOTES.md lists some gaps that may be less than their clearance, such as one from corner to corner. Those get no tighter.
 - Each box is in the same containers, which have their padding and least sizes, and alignments hold. A centered container's width has changed by an even number.
 - No wire that runs along the inside of a container's wall has got into its padding, or deeper into it.
 - Each arrowhead has the room that it needs, or at least as much as it had.
@@ -150,20 +150,26 @@ None of those proofs rules out a panic.
 - A chain's links join up and reach from edge to edge, with no slack.
 - `open_room`'s new box is empty, has its clearances, and is in the containers that the point was in.
 
-The proofs stop at core/promises.stet and core/places.stet, which define those words and "valid". They use none of the solver's logic, and are themselves only tested, on wrong answers and against a slow model.
+`open_room` and `keep_tight_spots` leave tight spots in place. A clearance, a padding or a least size that fell short already is then only checked to get no worse.
 
-The solver also checks its own work: that each pass meets every least distance that it was given, that compacting a drawing which was spread first grows it no further unless a segment is too short, and that the answer is well formed. It's proved that no placement that meets the same least distances is smaller than a chain that has no slack.
+core/promises.stet and core/places.stet define those checks, and "valid". They use none of the solver's logic, and are themselves only tested, on wrong answers and against a slow model.
+
+The solver also checks that its answer is well formed, and that compacting a drawing which was spread first grows it no further unless a segment is too short.
+
+It's proved that the drawing can't be smaller while all of a chain's links hold. That your diagram really calls for those links is only tested.
 
 **Only tested,** on thousands of random diagrams, against slow models that try every pair of parts or every placement:
 - A diagram is refused as `Malformed` just when it is, and the complaint is true.
-- A `conflict` is reported just when sliding along one axis and growing centered containers can't make room, and its links are real. So are a chain's links, which is what makes a chain the reason that the drawing can't shrink.
+- A `conflict` is reported just when sliding along one axis and growing centered containers can't make room, and its links are real.
+- A chain's links are real for the drawing that's returned. But a link may ask for more than your diagram did, where compacting has widened a gap that was less than its clearance. The drawing could then be smaller than the chain says (REVIEWS.md, bug 1).
 - `tight_spots` lists the right spots, `open_room` puts the room as near its point as it can, and it and `spread` move parts as little as they can.
 - On the way to the answer, no part slides past another's corner with less than the clearance to spare.
 - On one axis, no part can be nudged to make the containers or the wires any smaller.
 - No centered container could be 2 narrower, and a chain only takes one at its size where what it holds isn't tight.
 - `fit` moves each part by the least share that fits, takes the orders as it should, moves the drawing onto the page by as little as possible, and leaves an axis that needn't fit as the spreading left it.
 - Compacting one axis leaves a segment too short only if it couldn't be 1 longer, with the other arrowheads' room as it is. Compacting the other axis first doesn't lose that room, where only one axis has short segments and they can all be lengthened.
-- Arrowheads make no difference to the tight spots, and a chain names one where they're why the drawing isn't smaller.
+- Arrowheads make no difference to the tight spots.
+- When one axis is compacted and arrowheads are why the drawing isn't smaller, its chain names one. With a centered container, it may only say `alignment` (REVIEWS.md, bug 2).
 - No call panics.
 
 Those all go by the package's own rules, which are in NOTES.md, and by the limits on centered containers above. So another arrangement may be smaller than a chain says, or have room despite a `conflict`, if it moves parts on both axes at once, slides one past another's corner or gives centered containers other widths.
