@@ -156,7 +156,7 @@ core/promises.stet and core/places.stet define those checks, and "valid". They u
 
 The solver also checks that its answer is well formed, and that compacting a drawing which was spread first grows it no further unless a segment is too short.
 
-It's proved that the drawing can't be smaller while all of a chain's links hold. That your diagram really calls for those links is only tested.
+When the solver finds a chain, it's proved that nothing smaller meets the least distances that it was given. That your diagram really calls for those distances is only tested.
 
 **Only tested,** on thousands of random diagrams, against slow models that try every pair of parts or every placement:
 - A diagram is refused as `Malformed` just when it is, and the complaint is true.
