@@ -4,7 +4,7 @@ import squeeze {
   Alignment, Axis, Box, Container, Diagram, Line, NoRoom, Padding, Point, Reason, Rect, compact,
   fit, open_room, spread,
 }
-import ./drawings { drawing, square }
+import ./drawings { arrow, drawing, square }
 
 fn group(x: Int, y: Int, width: Int, height: Int) -> Box {
   Box.padded(Rect(x, y, width, height), 10)
@@ -15,6 +15,8 @@ fn solid(x: Int, y: Int, width: Int, height: Int) -> Box { Box.solid(Rect(x, y, 
 fn centers(boxes: [Int]) -> Alignment { Alignment { line: :center, boxes } }
 
 fn lefts(boxes: [Int]) -> Alignment { Alignment { line: :left, boxes } }
+
+fn rights(boxes: [Int]) -> Alignment { Alignment { line: :right, boxes } }
 
 fn aligned(boxes: [Box], alignments: [Alignment]) -> Diagram {
   Diagram { ..drawing(boxes), alignments }
@@ -30,6 +32,10 @@ fn turned(diagram: Diagram, axis: Axis) -> Diagram {
       Padding { left, top, right, bottom } = container.padding
       container.padding = Padding { left: top, top: left, right: bottom, bottom: right }
     }
+  }
+
+  for edit wire in swapped.wires {
+    wire.points = wire.points.map(point => Point(point.y, point.x))
   }
 
   for edit alignment in swapped.alignments {
@@ -259,4 +265,47 @@ test "rounding doesn't add up along a row of centered containers" {
   width = each(3400..3580)
   bounds = fit(before, Rect(0, 0, width, 500)).diagram.bounds() else panic("it has boxes")
   expect bounds.left == 0 and width - 2 <= bounds.right <= width
+}
+
+// Four containers that are aligned by their centers and by their sides, with other boxes below. A
+// wire that's 40 long runs from the last container's box to its wall.
+fn tied_with_arrowhead(end: Int, others: [Box]) -> Diagram {
+  boxes = [
+    group(10, 0, 100, 60),
+    square(20, 10),
+    group(40, 80, 80, 60),
+    square(60, 90),
+    group(0, 160, 80, 60),
+    group(0, 240, 120, 60),
+    square(40, 250),
+  ]
+  alignments = [
+    centers([0, 5, 6]),
+    centers([1, 4]),
+    centers([2, 3]),
+    lefts([4, 5]),
+    lefts([2, 6]),
+    rights([2, 5]),
+  ]
+
+  Diagram {
+    ..aligned(boxes + others, alignments),
+    wires: [arrow(6, 5, [(80, 270), (120, 270)], end: end)],
+  }
+}
+
+fn size(diagram: Diagram, axis: Axis) -> Int? { diagram.bounds()?.size(axis) }
+
+test "containers that depend on each other grow as far as an arrowhead needs, whatever the room" {
+  axis = each(Axis.all)
+  (end, width) = each((40, 120), (50, 140), (100, 240))
+  others: List<List<Box>> = [[square(0, 400), square(45, 400)], [square(2000, 400)]]
+  after = compact(turned(tied_with_arrowhead(end, each(others)), axis)).diagram
+  [start, tip] = after.wires[0].points else panic("the wire is straight")
+  expect size(after, axis) == width and tip.on(axis) - start.on(axis) == end
+}
+
+test "so the drawing still fits a page that has room" {
+  before = turned(tied_with_arrowhead(50, [square(2000, 400)]), each(Axis.all))
+  expect fit(before, Rect(0, 0, 500, 500)).fits
 }
