@@ -209,7 +209,7 @@ const most_steps = 400
 
 // Returns a placement for each least way of growing the centered containers that makes room. It
 // grows them a step at a time, and tries every one that would ease the loop that's in the way.
-fn grown(diagram: Diagram, axis: Axis, wanted: [Link]) -> List<Map<Part, Int>> {
+pub fn grown(diagram: Diagram, axis: Axis, wanted: [Link]) -> List<Map<Part, Int>> {
   start = positions(diagram, axis)
   var found = List<(List<Int>, Map<Part, Int>)>(), tries: List<List<Int>> = [[]]
   for _ in 0..most_steps {

@@ -1,15 +1,17 @@
 // Holds each call to the plain version, on sketches with many centered containers.
 
 import random
-import squeeze { Axes, Axis, Diagram, Line, Link, NoRoom, Options, Part, Point, compact, spread }
+import squeeze {
+  Axes, Axis, Box, Diagram, Line, Link, NoRoom, Options, Part, Point, Rect, compact, spread,
+}
 import ./plain {
-  center_links, centered, eased, expect_real_conflict, expect_room, links_since, positions, pushed,
-  widen,
+  arrowhead_links, center_links, centered, grown, eased, expect_real_conflict, expect_room,
+  links_since, positions, pushed, widen,
 }
 import ./promises {
   expect_clearances, expect_no_larger, expect_no_tighter, expect_same_structure, extent,
 }
-import ./sketches { Spacing, centered_sketch, magnified }
+import ./sketches { Spacing, centered_sketch, magnified, tied_sketch, with_needs }
 
 test "spreading grows centered containers no more than it must, and only fails if that can't help" {
   before = centered_sketch(u64(each(0..1500)), each(Spacing.cramped, :dense))
@@ -125,6 +127,38 @@ test "with just one container, no size up to the one that it had makes the drawi
     expect packed.values().any(at => at >= extent(after, axis))
     step -= 1
   }
+}
+
+fn widths(at: Map<Part, Int>, boxes: [Int]) -> List<Int> {
+  boxes.map(box => at[:side(box, :right)] - at[:side(box, :left)])
+}
+
+// Expects that no smaller growth of a tied sketch's containers would meet these links, even if
+// several changed together. None of them may be narrower in `after`.
+fn expect_least_growth(before: Diagram, after: Diagram, links: [Link]) {
+  (boxes, now) = (centered(before, :x), positions(after, :x))
+
+  // The plain version grows them a step at a time, so it couldn't follow any further than this.
+  expect widths(now, boxes).all(width => width < 1000)
+  ways = grown(before, :x, links + no_wider(after, :x))
+  expect ways.map(at => widths(at, boxes)) == [widths(now, boxes)]
+}
+
+test "containers that depend on each other grow no more than their arrowheads need, with any room" {
+  seed = each(0..5000)
+  var before = with_needs(tied_sketch(u64(seed)), u64(seed), 6, by_arrowheads: true)
+  for edit box in before.boxes {
+    if edit box.container is some(container) { container.min_width = box.rect.width() }
+  }
+
+  // One box leaves some room to the right, and two make a tight spot, which leaves all there is.
+  far = [Box.solid(Rect(900, -20, 9, 9)), Box.solid(Rect(910, -20, 9, 9))]
+  before.boxes.extend(far[..1 + seed % 2])
+  after = compact(before, Options { axes: :width_only }).diagram
+
+  now = positions(after, :x)
+  granted = arrowhead_links(before, :x).map(link => eased(link, now))
+  expect_least_growth(before, after, links_since(before, before, :x) + granted)
 }
 
 // Whether a run of these links leads from one part to another.

@@ -80,6 +80,57 @@ pub fn centered_sketch(seed: u64, spacing: Spacing) -> Diagram {
   diagram
 }
 
+// Returns a valid column of centered containers whose widths depend on each other. Most take two of
+// their left, center and right from what's above them, and are aligned with that. Each has a small
+// box on its center, whose sides the later ones can take too.
+pub fn tied_sketch(seed: u64) -> Diagram {
+  var rng = random.new(seed)
+  clearances = Clearances { box_to_box: 4, box_to_wire: 2, wire_to_wire: 2 }
+  var diagram = Diagram { boxes: [], clearances }
+  count = 3 + rng.below(4)
+  while diagram.boxes.size < 2 * count {
+    // These say how many halves of its width each of the two lines is from its left.
+    halves = [[0, 1], [1, 0], [1, 2], [2, 1], [0, 2], [2, 0]][rng.below(6)]
+    (box, top) = (diagram.boxes.size, 30 * diagram.boxes.size)
+    var at = [16 * rng.below(8), 16 * rng.below(8)]
+    var alignments: List<Alignment> = [Alignment { line: :center, boxes: [box, box + 1] }]
+    for index, half in halves {
+      if box == 0 or (index == 1 and rng.below(12) == 0) { continue }
+      other = rng.below(box)
+      at[index] = diagram.boxes[other].rect.left + half * diagram.boxes[other].rect.width() / 2
+      alignments.push(Alignment { line: Line.all[half], boxes: [other, box] })
+    }
+
+    reach = (at[1] - at[0]) / (halves[1] - halves[0])
+    if reach < 4 or reach * (halves[1] - halves[0]) != at[1] - at[0] { continue }
+    center = at[0] + (1 - halves[0]) * reach
+    diagram.boxes.push(Box.padded(Rect(center - reach, top, 2 * reach, 20), 1))
+    diagram.boxes.push(Box.solid(Rect(center - 8, top + 30, 16, 20)))
+    diagram.alignments.append(alignments)
+  }
+
+  diagram
+}
+
+// Has about a third of a tied sketch's containers ask for more width than they have. They do that
+// by their least size, or else by a wire from wall to wall with an arrowhead.
+pub fn with_needs(diagram: Diagram, seed: u64, most: Int, by_arrowheads: Bool) -> Diagram {
+  var rng = random.new(seed + 3), needy = copy diagram
+  for index, box in diagram.boxes {
+    container = box.container else continue
+    if rng.below(3) > 0 { continue }
+    (rect, needed) = (box.rect, box.rect.width() + 1 + rng.below(most))
+    if by_arrowheads {
+      points = [Point(rect.left, rect.top + 10), Point(rect.right, rect.top + 10)]
+      needy.wires.push(Wire { from: index, to: index, points, end_arrowhead: needed })
+    } else {
+      needy.boxes[index].container = Container { ..container, min_width: needed }
+    }
+  }
+
+  needy
+}
+
 // Gives about half of the wires' ends an arrowhead. In some sketches they're all small, and in
 // others most are too long for their segments.
 pub fn with_arrowheads(diagram: Diagram, seed: u64) -> Diagram {
