@@ -1,7 +1,7 @@
 # Notes
 
 ## Open questions about the spec
-- Should compacting be allowed to make a valid drawing larger, to give an arrowhead its room? It's meant to lengthen a segment that's too short, but such a drawing is valid, and rule 6 says that it never grows. For now rule 6 wins, and the segment gets only as much as fits. So two boxes that are 20 apart, with an arrowhead of 35 between them and nothing else in the drawing, stay 20 apart.
+None.
 
 ## Rules that must always hold
 1. My wires stay attached to the same sides of the same boxes, and stay right-angled.
@@ -9,14 +9,14 @@
 3. Parts that face each other keep their order and their clearance.
 4. What was inside a container stays inside it, and nothing else gets in.
 5. My boxes keep their sizes unless they're containers, and my alignments hold exactly.
-6. Compacting a valid drawing never makes it wider or taller.
+6. Compacting a valid drawing never makes it wider or taller, even for an arrowhead.
 7. The chain that I'm given really is what stops the drawing from shrinking further, and every link of a chain or a conflict is real.
 8. No call moves a wire that runs along a container's wall into its padding, or deeper into it.
 9. When I'm told that it fits, the whole drawing is on my page, on each axis that has to fit. It always fits if compacting, in an order that's tried, would make it small enough.
 10. Fitting a valid drawing that's on my page already moves nothing.
 11. Fitting keeps every rule that compacting keeps, judged against the drawing that I gave it. It never makes a valid drawing wider or taller.
 12. No call takes away room that an arrowhead had and needs.
-13. A diagram with no arrowheads gets the same answers as it did before there were any.
+13. No centered container grows just because there's room for it to.
 
 ## Other rules that a user would notice
 - A valid drawing is well formed and has no tight spots, which are parts that face each other with less than their clearance between them. Any other well-formed one is spread first and may grow, unless its tight spots are kept. One that's malformed is refused.

@@ -3,8 +3,11 @@
 // A center isn't a node, so no gap can hold it. But for any one choice of sizes, ordinary gaps can
 // tie a span's two ends to each other and to what it's centered on. So this tries some sizes, and
 // when the solver runs into a loop that can't hold, the ties in that loop say which size to change.
+// That's quick, but it guesses where either of two sizes would do. mix.stet is slower and exact,
+// and checks what the guesses come to.
 
 import graph { Graph }
+import ./mix { Mix, NoMix }
 import ./solver { Conflict, Gap, Search, Span, System }
 
 // The spans in a group are resized together. The ties hold every span at the size that it has now,
@@ -30,13 +33,15 @@ pub fn push_apart(positions: [Int], gaps: [Gap], centered: Centered) -> List<Int
 
 // Narrows the centered spans as far as they go without making the page or another of `spans` any
 // longer. The gaps and ties have to hold already. Returns a placement with the page's low end where
-// it was, and the ties for the new sizes, or none if no group could be narrower.
+// it was, and the ties for the new sizes, or none if no group could be narrower. Groups that have
+// grown since the `earlier` placement are tried together too.
 pub fn narrow(
   positions: [Int],
   gaps: [Gap],
   centered: Centered,
   page: Span,
   spans: [Span],
+  earlier: [Int],
 ) -> (List<Int>, List<Gap>)? {
   if centered.groups.is_empty() { return none }
   lows = Set.of(centered.groups.flat_map(group => group.map(span => span.low)))
@@ -47,7 +52,13 @@ pub fn narrow(
   var resizer = Resizer(positions, gaps + limits, centered)
   resizer.settle() catch _ { panic("the ties held already") }
   resizer.narrow(centered.groups.map(group => -length(group[0], positions) / 2))
-  if resizer.growths.all(growth => growth.now == 0) { return none }
+  if resizer.is_unchanged() {
+    floors =
+      centered.groups.map(group => (length(group[0], earlier) - length(group[0], positions)) / 2)
+    _ = resizer.give_back(floors)
+  }
+
+  if resizer.is_unchanged() { return none }
 
   // Narrowing a group can shorten the page at first and then lengthen it again, so the groups may
   // take some of it back. That's slow, so the page first closes up as far as it can without.
@@ -203,11 +214,20 @@ fn Resizer.take_out(edit self, index: Int) {
   @is_waiting[index] = true
 }
 
-// Puts the waiting gaps into the system, and resizes groups until they all hold.
+// Puts the waiting gaps into the system, at the sizes as they are.
+fn Resizer.put_back(edit self) fails Conflict {
+  while @waiting.last() is some(index) {
+    @system.make_room(edit @search, @gap(index), index)
+    _ = @waiting.pop()
+    @is_waiting[index] = false
+  }
+}
+
+// Does the same, and resizes groups until the gaps all hold.
 fn Resizer.settle(edit self) fails Conflict {
   var changes = Map<Int, Int>()
-  while @waiting.last() is some(index) {
-    @system.make_room(edit @search, @gap(index), index) catch conflict {
+  loop {
+    @put_back() catch conflict {
       var (group, growth) = @remedy(conflict) else fail conflict
       changes.increment(group)
       if changes[group] > @gaps.size - @first_tie + spare_changes {
@@ -219,24 +239,38 @@ fn Resizer.settle(edit self) fails Conflict {
       continue
     }
 
-    _ = @waiting.pop()
-    @is_waiting[index] = false
+    return
   }
 }
 
+fn Resizer.is_unchanged(self) -> Bool { @growths.all(growth => growth.now == 0) }
+
+// Whether `settle` has stopped a group that was allowed to grow freely, for lack of room or of
+// tries.
+fn Resizer.was_stopped(self) -> Bool { @growths.any(growth => growth.most < most_growth) }
+
 fn Resizer.gain(self, conflict: Conflict) -> Int { conflict.gaps.sum(index => @gap(index).least) }
+
+fn Resizer.ties_in(self, conflict: Conflict) -> List<Gap> {
+  conflict.gaps.filter(index => index >= @first_tie).map(index => @gaps[index])
+}
+
+// Returns how much more these ties ask for in all, for each unit that a group grows.
+fn Resizer.rates(self, ties: [Gap]) -> Map<Int, Int> {
+  var rates = Map<Int, Int>()
+  for tie in ties {
+    if @ends[tie.to] is some(end) { rates.get_or_insert(end.group, 0) += end.direction }
+    if @ends[tie.from] is some(end) { rates.get_or_insert(end.group, 0) -= end.direction }
+  }
+
+  rates
+}
 
 // Returns a group, and a growth for it that eases the loop. Taking growth back is the last resort,
 // which gives another group the turn to grow, or else leads to the loop that called for it.
 fn Resizer.remedy(edit self, conflict: Conflict) -> (Int, Int)? {
   gain = @gain(conflict)
-
-  // How much more the loop gains for each unit that a group grows.
-  var rates = Map<Int, Int>()
-  for index in conflict.gaps.filter(index => index >= @first_tie) {
-    if @ends[@gaps[index].to] is some(end) { rates.get_or_insert(end.group, 0) += end.direction }
-    if @ends[@gaps[index].from] is some(end) { rates.get_or_insert(end.group, 0) -= end.direction }
-  }
+  rates = @rates(@ties_in(conflict))
 
   growable =
     rates.keys().filter(group => rates[group] < 0 and @growths[group].now < @growths[group].most)
@@ -254,6 +288,44 @@ fn Resizer.remedy(edit self, conflict: Conflict) -> (Int, Int)? {
   edit growth = @growths[group]
   growth.most = max(growth.least, growth.now - gain.ceil_div(rates[group]))
   (group, growth.most)
+}
+
+// Grows the groups by the least total that makes the gaps hold. None grows by more than its limit.
+fn Resizer.grow_least(edit self, limits: [Int]) fails NoMix {
+  start = @growths.map(growth => growth.now)
+  var mix = Mix(limits)
+  loop {
+    for group, size in start {
+      growth = size + mix.amount(group)
+      if growth != @growths[group].now { @resize(group, growth) }
+    }
+
+    @put_back() catch conflict {
+      savings = @rates(@ties_in(conflict)).map((group, rate) => (group, -rate))
+      mix.demand(Map.of_pairs(savings), @gain(conflict))
+      continue
+    }
+
+    for group in 0..start.size { @hold(group) }
+    return
+  }
+}
+
+// Groups that depend on each other may have chased each other far past what's needed, to sizes that
+// none can leave by itself. So this takes them to the least sizes that fit, from their floors up to
+// what they have now. Returns false, and changes nothing, if it can't tell what those are.
+fn Resizer.give_back(edit self, floors: [Int]) -> Bool {
+  grown = List.filled_by(floors.size, group => max(0, @growths[group].now - floors[group]))
+  if grown.sum() == 0 { return true }
+
+  var trial = copy self
+  for group in reverse 0..floors.size {
+    if grown[group] > 0 { trial.resize(group, floors[group]) }
+  }
+
+  trial.grow_least(grown) catch _ { return false }
+  if trial.ties() != @ties() { self = trial }
+  true
 }
 
 // Narrows the groups until none can go further by itself, or it has reached its floor.
@@ -317,7 +389,16 @@ fn Resizer.try_for(edit self, index: Int, least: Int) -> Bool {
   (was, sizes) = (@gaps[index].least, @growths.map(growth => growth.now))
   for group, size in sizes { @allow(group, size, most_growth) }
   @ask(index, least)
-  @settle() catch _ {
+
+  // A chase that only ended for lack of room mustn't keep that room.
+  is_met = {
+    @settle()
+    not @was_stopped() or @give_back(sizes)
+  } catch _ {
+    false
+  }
+
+  if not is_met {
     @ask(index, was)
     for group, size in sizes {
       if @growths[group].now != size { @resize(group, size) }

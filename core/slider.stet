@@ -170,14 +170,15 @@ fn Slider.compact_once(edit self, axis: Axis) -> Bool {
   var page = Page(@layout.track(axis), @rules(axis)), centered = @centered(axis)
   (containers, wires) = (@layout.container_spans(), @layout.wire_spans(axis))
   (wishes, edge) = (@wishes(axis), @edge(axis))
+  earlier = @uncompacted?.track(axis).positions else @layout.track(axis).positions
   if centered.groups.is_empty() {
     _ = page.lengthen(edit centered, wishes, edge)
-    _ = page.pull_together(edit centered, containers, wires)
+    _ = page.pull_together(edit centered, containers, wires, earlier)
   } else {
     // How much room there is for arrowheads isn't known until these have been narrowed.
-    _ = page.pull_together(edit centered, containers, wires)
+    _ = page.pull_together(edit centered, containers, wires, earlier)
     while page.lengthen(edit centered, wishes, edge) {
-      if not page.pull_together(edit centered, containers, wires) { break }
+      if not page.pull_together(edit centered, containers, wires, earlier) { break }
     }
   }
 
@@ -310,13 +311,15 @@ fn Page.pull_together(
   edit centered: Centered,
   containers: [Span],
   wires: [Span],
+  earlier: [Int],
 ) -> Bool {
   var has_narrowed = false
   whole = Span { low: @start, high: @finish }
   goals: List<List<Span>> = [[whole], containers, wires]
   loop {
     @positions = solver.pull_together(@positions, copy @gaps + copy centered.ties, goals, @start)
-    (narrowed, ties) = resizer.narrow(@positions, @gaps, centered, whole, containers) else break
+    (narrowed, ties) =
+      resizer.narrow(@positions, @gaps, centered, whole, containers, earlier) else break
     @positions = narrowed
     centered.ties = ties
     has_narrowed = true

@@ -1,8 +1,8 @@
 // Containers that are aligned by their centers. Each case is tried on its side too.
 
 import squeeze {
-  Alignment, Axis, Box, Container, Diagram, Line, NoRoom, Padding, Point, Reason, Rect, compact,
-  fit, open_room, spread,
+  Alignment, Axes, Axis, Box, Container, Diagram, Line, NoRoom, Options, Padding, Point, Reason,
+  Rect, compact, fit, open_room, spread,
 }
 import ./drawings { arrow, drawing, square }
 
@@ -297,10 +297,10 @@ fn tied_with_arrowhead(end: Int, others: [Box]) -> Diagram {
 fn size(diagram: Diagram, axis: Axis) -> Int? { diagram.bounds()?.size(axis) }
 
 test "containers that depend on each other grow as far as an arrowhead needs, whatever the room" {
-  axis = each(Axis.all)
+  (axis, axes) = each((Axis.x, Axes.width_first), (Axis.y, Axes.height_first))
   (end, width) = each((40, 120), (50, 140), (100, 240))
   others: List<List<Box>> = [[square(0, 400), square(45, 400)], [square(2000, 400)]]
-  after = compact(turned(tied_with_arrowhead(end, each(others)), axis)).diagram
+  after = compact(turned(tied_with_arrowhead(end, each(others)), axis), Options { axes }).diagram
   [start, tip] = after.wires[0].points else panic("the wire is straight")
   expect size(after, axis) == width and tip.on(axis) - start.on(axis) == end
 }
