@@ -309,3 +309,49 @@ test "so the drawing still fits a page that has room" {
   before = turned(tied_with_arrowhead(50, [square(2000, 400)]), each(Axis.all))
   expect fit(before, Rect(0, 0, 500, 500)).fits
 }
+
+// Three containers that are aligned by their centers and by their sides. The last has this padding
+// at its left and right.
+fn tied_with_padding(sides: Int) -> Diagram {
+  padding = Padding { ..Padding.all(10), left: sides, right: sides }
+  last = Box { rect: Rect(0, 160, 100, 60), container: Container { padding } }
+  aligned(
+    [group(0, 0, 80, 60), square(20, 10), group(20, 80, 60, 60), last, square(30, 170)],
+    [centers([0, 1]), centers([2, 3, 4]), lefts([0, 3]), lefts([1, 2]), rights([0, 2])],
+  )
+}
+
+fn rects(diagram: Diagram) -> List<Rect> { diagram.boxes.map(box => box.rect) }
+
+test "containers that depend on each other grow as far as their padding needs" {
+  before = tied_with_padding(40)
+  after = spread(before)
+  expect rects(after) == [
+    Rect(0, 0, 96, 60),
+    Rect(28, 10, 40, 40),
+    Rect(28, 80, 68, 60),
+    Rect(0, 160, 124, 60),
+    Rect(42, 170, 40, 40),
+  ]
+
+  expect spread(turned(before, :y)) == turned(after, :y)
+  expect fit(before, Rect(0, 0, 500, 500)).diagram == after
+  expect size(compact(before).diagram, :x) == 124
+}
+
+test "whatever that padding is" {
+  // The last container's width can only go up in steps of 6.
+  sides = each(10..=100)
+  expect size(spread(tied_with_padding(sides)), :x) == 100 + max(0, 2 * sides - 60).round_up(6)
+}
+
+test "and as far as a room needs" {
+  expect rects(open_room(tied_with_padding(10), Point(80, 170), 40, 20)) == [
+    Rect(0, 0, 136, 60),
+    Rect(48, 10, 40, 40),
+    Rect(48, 80, 88, 60),
+    Rect(0, 160, 184, 60),
+    Rect(72, 170, 40, 40),
+    Rect(132, 170, 40, 20),
+  ]
+}
