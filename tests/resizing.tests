@@ -6,7 +6,7 @@ import squeeze {
 }
 import ./plain {
   arrowhead_links, center_links, centered, grown, eased, expect_real_conflict, expect_room,
-  links_since, positions, pushed, widen,
+  links_since, placed, positions, pushed, widen,
 }
 import ./promises {
   expect_clearances, expect_no_larger, expect_no_tighter, expect_same_structure, extent,
@@ -65,24 +65,19 @@ fn as_one(diagram: Diagram, axis: Axis, first: Int) -> List<Int> {
   found
 }
 
+// Returns links that keep every part within this distance of every other.
+fn within(at: Map<Part, Int>, distance: Int) -> List<Link> {
+  at.keys()
+    .flat_map(from => at.keys().map(to => Link { from, to, least: -distance, reason: :size }))
+}
+
 // Returns links that let neither the drawing nor a container get any wider.
 fn no_wider(diagram: Diagram, axis: Axis) -> List<Link> {
   at = positions(diagram, axis)
-  width = extent(diagram, axis)
-  var found = List<Link>()
-  for from, start in at {
-    for to, end in at {
-      is_one_box = (from, to) is (:side(a, :right | :bottom), :side(b, _)) and a == b
-      found.push(Link {
-        from,
-        to,
-        least: if is_one_box { end - start } else { -width },
-        reason: :size,
-      })
-    }
-  }
-
-  found
+  within(at, extent(diagram, axis)).map(link => {
+    is_one_box = (link.from, link.to) is (:side(a, :right | :bottom), :side(b, _)) and a == b
+    if is_one_box { Link { ..link, least: at[link.to] - at[link.from] } } else { link }
+  })
 }
 
 // The links that a compacted drawing has to meet, apart from those for centers.
@@ -159,6 +154,31 @@ test "containers that depend on each other grow no more than their arrowheads ne
   now = positions(after, :x)
   granted = arrowhead_links(before, :x).map(link => eased(link, now))
   expect_least_growth(before, after, links_since(before, before, :x) + granted)
+}
+
+test "nor any more than making room needs, and they never fail for lack of coordinates" {
+  seed = each(0..5000)
+  before = with_needs(tied_sketch(u64(seed)), u64(seed), 6, by_arrowheads: false)
+  needed = links_since(before, before, :x)
+  after = spread(before) catch NoRoom.conflict(links) {
+    return expect_real_conflict(links, [:stuck(needed + center_links(before, :x))])
+  }
+
+  expect_least_growth(before, after, needed)
+}
+
+fn moved_right(diagram: Diagram, distance: Int) -> Diagram {
+  placed(diagram, :x, Map.of_pairs(positions(diagram, :x).map((part, at) => (part, at + distance))))
+}
+
+test "near the largest coordinate, spreading works if any way of growing them stays in range" {
+  seed = each(0..2000)
+  before = with_needs(tied_sketch(u64(seed)), u64(seed), 6, by_arrowheads: false)
+  after = spread(before) catch NoRoom.conflict(_) { return }
+  needed = links_since(before, before, :x) + within(positions(after, :x), extent(after, :x))
+  reach = grown(before, :x, needed).filter_map(at => at.values().max()).min()
+    else panic("spreading found one")
+  expect spread(moved_right(before, 1_000_000_000 - reach)) succeeds
 }
 
 // Whether a run of these links leads from one part to another.
