@@ -17,6 +17,7 @@ None.
 11. Fitting keeps every rule that compacting keeps, judged against the drawing that I gave it. It never makes a valid drawing wider or taller.
 12. No call takes away room that an arrowhead had and needs.
 13. No centered container grows just because there's room for it to.
+14. I'm only told that a drawing would pass the largest coordinate when it needs that much room.
 
 ## Other rules that a user would notice
 - A valid drawing is well formed and has no tight spots, which are parts that face each other with less than their clearance between them. Any other well-formed one is spread first and may grow, unless its tight spots are kept. One that's malformed is refused.
@@ -32,7 +33,7 @@ None.
 - How deep a wire may be in the padding goes by the drawing that came in. So `compact` may bring one back to where it was, after the spreading has moved it out.
 - An empty container shrinks to its padding or its least size, whichever is larger, unless wires need more room. It doesn't grow to fit its padding.
 - Centers count as lined up if they're within half a unit, and they keep that offset.
-- A container is centered if an alignment of centers or middles lists it and at least one more entry. `spread` and `open_room` never make it narrower, and move it whole where that makes room. Compacting only makes it wider than the spreading left it to give an arrowhead room.
+- A container is centered if an alignment of centers or middles lists it and at least one more entry. `spread` and `open_room` never make it narrower, and move it whole where that makes room, unless only growing it stays within the largest coordinate. Compacting only makes it wider than the spreading left it to give an arrowhead room.
 - A chain runs through what a centered container holds, where that's tight. Only otherwise does it take the container at its new size, by a link with the reason `alignment`.
 - A conflict takes each centered container at the size that it came in with. If that axis has a conflict that doesn't involve their centers, that's the one that's reported.
 - A part that could be in several equally good places goes to the leftmost or topmost.

@@ -92,7 +92,7 @@ A segment that's too short isn't a tight spot, and `spread` and `open_room` need
 
 Boxes and wires are known by their positions in the lists, which don't change. A wire comes back with just its ends and bends, and has as many bends as before.
 
-Every call fails with `Malformed` if the diagram breaks one of those rules, and names the box, wire or alignment. One that has to push parts apart can also fail with `NoRoom`. Its `conflict` case lists the links that can't all hold, as when a third wire runs between two that are fixed too close together.
+Every call fails with `Malformed` if the diagram breaks one of those rules, and names the box, wire or alignment. One that has to push parts apart can also fail with `NoRoom`. Its `conflict` case lists the links that can't all hold, as when a third wire runs between two that are fixed too close together. `out_of_range` means that the room can only be made past the largest coordinate.
 
 ## Centered containers
 All of this goes for middles and heights too. A centered container's width changes by an even number, so it may end up 1 wider than it needs.
@@ -104,8 +104,8 @@ All of this goes for middles and heights too. A centered container's width chang
 Some limits remain where the widths of centered containers depend on each other, as when wires or alignments tie together what two of them hold:
 - `compact` doesn't look for the best widths for several at once. No one of them could be narrower with the others at their sizes, but the drawing might be smaller if two changed together, or if one grew.
 - Where several have to grow together for an arrowhead, they give back any growth that it doesn't need. If no widths are found for them, the segment stays short.
-- Where either of two could grow to make room, one is chosen. No one of them grows more than it has to with the others at their sizes, but another choice might move parts less.
-- If that choice runs into trouble, it's taken back and another is tried, but not every mix of widths is. So on rare occasions there's a `conflict` although some mix would fit. Containers that keep making each other grow are a `conflict` too.
+- Where either of two could grow to make room, one is chosen. They don't keep any growth that they could give back, even together, but another choice might move parts less.
+- If that choice runs into trouble, it's taken back and another is tried, but not every mix of widths is. So on rare occasions there's a `conflict` although some mix would fit. Containers that keep making each other grow are a `conflict` too, unless the least widths that they need are found.
 
 ## Speed
 A diagram of 1,000 boxes and 1,400 wires takes about 0.2 s to compact, and one ten times as large about 5 s. test/large.stet measures that, and also a crowded one and a tangled one, which take about twice as long. With 170 containers that are centered on each other, the larger one takes 25 to 30 s. Checking the answer is about a tenth of those times, or less. It's a larger share of a diagram that's quick to compact: up to 0.25 s for 10,000 boxes with no wires.
@@ -166,7 +166,7 @@ When the solver finds a chain, it's proved that nothing smaller meets the least 
 - `tight_spots` lists the right spots, `open_room` puts the room as near its point as it can, and it and `spread` move parts as little as they can.
 - On the way to the answer, no part slides past another's corner with less than the clearance to spare.
 - On one axis, no part can be nudged to make the containers or the wires any smaller.
-- No centered containers could have grown less for their arrowheads, even together.
+- No centered containers could have grown less, even together, and `out_of_range` isn't reported where another way of growing them stays in range.
 - No centered container could be 2 narrower, and a chain only takes one at its size where what it holds isn't tight.
 - `fit` moves each part by the least share that fits, takes the orders as it should, moves the drawing onto the page by as little as possible, and leaves an axis that needn't fit as the spreading left it.
 - Compacting one axis leaves a segment too short only if it couldn't be 1 longer, with the other arrowheads' room as it is. Compacting the other axis first doesn't lose that room, where only one axis has short segments and they can all be lengthened.

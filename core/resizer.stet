@@ -16,18 +16,55 @@ pub data Centered { groups: List<List<Span>>, ties: List<Gap> }
 
 // Does what `solver.push_apart` does, but lets the centered spans grow where they have to. In a
 // conflict, the ties are numbered after the gaps, and the loop gains at the sizes that came in.
-pub fn push_apart(positions: [Int], gaps: [Gap], centered: Centered) -> List<Int> fails Conflict {
+// No smaller sizes would do, unless `is_rough`, which is for gaps that limit the sizes themselves.
+pub fn push_apart(
+  positions: [Int],
+  gaps: [Gap],
+  centered: Centered,
+  is_rough: Bool = false,
+) -> List<Int> fails Conflict {
   loose = solver.push_apart(positions, gaps)
   if centered.groups.is_empty() { return loose }
 
   var resizer = Resizer(loose, gaps, centered)
   for group in 0..centered.groups.size { resizer.allow(group, 0, most_growth) }
   resizer.settle()
+  was_stopped = resizer.was_stopped()
+  is_in_doubt = not is_rough and (was_stopped or resizer.growths.any(growth => growth.is_guess))
 
   // Where there was a choice of which group to grow, a later one may have made that needless.
-  resizer.narrow(List.filled(centered.groups.size, 0))
+  floors = List.filled(centered.groups.size, 0)
+  resizer.narrow(floors)
+  may_have_run_away = is_in_doubt and not resizer.give_back(floors) and was_stopped
 
-  // The tries have pushed things further than these sizes call for.
+  // The tries have pushed things further than these sizes call for. If the sizes can't be trusted,
+  // the ones that came in give the conflict.
+  solver.push_apart(
+    positions,
+    gaps + if may_have_run_away { centered.ties } else { resizer.ties() },
+  )
+}
+
+// Does the same, for when that has taken a node past `edge`. Returns none if any sizes would.
+pub fn push_apart_before(positions: [Int], gaps: [Gap], centered: Centered, edge: Int) -> List<Int>?
+    fails Conflict {
+  loose = solver.push_apart(positions, gaps)
+  if centered.groups.is_empty() or loose.any(position => position > edge) { return none }
+
+  // One more node stands for the edge. No other may pass it, or get further from it.
+  var limits = List<Gap>()
+  for node, position in loose {
+    limits.push(Gap { from: node, to: loose.size, least: 0 })
+    limits.push(Gap { from: loose.size, to: node, least: position - edge })
+  }
+
+  var resizer = Resizer(loose + [edge], gaps + limits, centered)
+  resizer.grow_least(List.filled(centered.groups.size, most_growth)) catch problem {
+    // Other sizes might have done, so it's a conflict if the ones that came in don't fit.
+    if problem == :gave_up { _ = solver.push_apart(positions, gaps + centered.ties) }
+    return none
+  }
+
   solver.push_apart(positions, gaps + resizer.ties())
 }
 

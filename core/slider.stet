@@ -9,7 +9,7 @@ import ./partway
 import ./resizer { Centered }
 import ./rules { Link, Rule }
 import ./share { extent }
-import ./solver { Gap, Span }
+import ./solver { Conflict, Gap, Span }
 
 // A conflict is a loop of links that asks for more room than its rigid parts can give.
 pub type NoRoom = conflict(List<Link>) | out_of_range | occupied
@@ -108,14 +108,20 @@ fn Slider.widen(edit self, is_chosen: fn(Int) -> Bool) fails NoRoom {
     }
 
     gaps = wanted.map(rule => rule.gap)
-    positions = resizer.push_apart(track.positions, gaps, @centered(axis)) catch conflict {
+    positions = pushed_apart(track.positions, gaps, @centered(axis)) catch conflict {
       wanted.append(rules.for_centers(@layout, axis))
       fail :conflict(conflict.gaps.map(index => wanted[index].link(track.bars)))
     }
 
-    if positions.any(position => position > max_coordinate) { fail :out_of_range }
-    @layout.track(axis).positions = positions
+    @layout.track(axis).positions = positions else fail :out_of_range
   }
+}
+
+// Returns none if the gaps can only hold past the largest coordinate.
+fn pushed_apart(positions: [Int], gaps: [Gap], centered: Centered) -> List<Int>? fails Conflict {
+  pushed = resizer.push_apart(positions, gaps, centered)
+  if pushed.all(position => position <= max_coordinate) { return pushed }
+  resizer.push_apart_before(positions, gaps, centered, max_coordinate)
 }
 
 // Compacts along these axes. Only lengthening a segment can make the drawing grow.
