@@ -1,4 +1,6 @@
-import squeeze { Axes, Axis, Box, Compacted, Diagram, Link, NoRoom, Options, Rect, compact, spread }
+import squeeze {
+  Axes, Axis, Box, Compacted, Diagram, Link, NoRoom, Options, Rect, compact, fit, spread,
+}
 import ./drawings { drawing, square, wire }
 import ./plain { center_links, eased, expect_real_conflict, links_since, positions, pushed, widen }
 import ./promises { extent }
@@ -27,6 +29,28 @@ test "there's no chain in an empty diagram, or on an axis that wasn't compacted"
   expect compact(drawing([])).width_chain.is_empty()
   expect compact(drawing([square(0, 0)]), Options { axes: :width_only }).height_chain.is_empty()
   expect compact(drawing([square(0, 0)]), Options { axes: :height_only }).width_chain.is_empty()
+}
+
+test "boxes that came in corner to corner may end up that close, though they were apart on the way" {
+  before = drawing([square(130, 0), square(175, 55), square(0, 20), square(55, 70)])
+  after = compact(before)
+  expect after.diagram == drawing([square(60, 0), square(105, 55), square(0, 0), square(0, 60)])
+  expect after.width_chain.has(Link {
+    from: :side(0, :right),
+    to: :side(1, :left),
+    least: 5,
+    reason: :clearance,
+  })
+
+  expect fit(before, Rect(0, 0, 150, 100)).fits
+}
+
+test "so may a tight spot that's kept" {
+  before = drawing([square(50, 0), square(0, 20), square(195, 70), square(140, 100)])
+  options = Options { keep_tight_spots: true }
+  expect compact(before, options).diagram
+    == drawing([square(50, 0), square(0, 0), square(55, 60), square(0, 60)])
+  expect fit(before, Rect(0, 0, 95, 100), options).fits
 }
 
 test "a chain crosses the whole drawing, and each of its links is real" {
