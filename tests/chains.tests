@@ -1,8 +1,9 @@
 import squeeze {
-  Axes, Axis, Box, Compacted, Diagram, Link, NoRoom, Options, Rect, compact, fit, spread,
+  Axes, Axis, Box, Clearances, Compacted, Diagram, Link, NoRoom, Options, Rect, compact, fit,
+  spread,
 }
 import ./drawings { drawing, square, wire }
-import ./plain { center_links, eased, expect_real_conflict, links_since, positions, pushed, widen }
+import ./plain { center_links, expect_real_conflict, links_since, positions, pushed, widen }
 import ./promises { extent }
 import ./sketches { Spacing, sketch }
 
@@ -71,9 +72,8 @@ test "a chain crosses the whole drawing, and each of its links is real" {
 
     // A solver that made up a rule could explain any width, so each link is held to the diagram.
     at = positions(after.diagram, axis)
-    var real = links_since(before, after.diagram, axis) + center_links(after.diagram, axis)
-    if options.keep_tight_spots { real = real.map(link => eased(link, at)) }
-
+    real = links_since(before, after.diagram, axis, options.keep_tight_spots)
+      + center_links(after.diagram, axis)
     expect chain.sum(link => link.least) == extent(after.diagram, axis)
     for index, link in chain {
       if index > 0 { expect link.from == chain[index - 1].to }
@@ -82,8 +82,23 @@ test "a chain crosses the whole drawing, and each of its links is real" {
   }
 }
 
-// A chain's links are judged by the drawing that comes out, where a gap that may be close is always
-// as small as it's allowed to be. This judges by the drawing that went in.
+// This doesn't go by the plain version, which could share a mistake about when each one applies.
+test "a link for a clearance or an order is for a whole clearance, or for the gap that came in" {
+  seed = each(0..3000)
+  before = sketch(u64(seed), Spacing.all[seed % 3])
+  options = Options { axes: each(Axes.width_first, :height_first), keep_tight_spots: seed % 2 == 0 }
+  after = compact(before, options) catch NoRoom.conflict(_) { return }
+  Clearances { box_to_box, box_to_wire, wire_to_wire } = before.clearances
+  for (axis, chain) in [(Axis.x, after.width_chain), (Axis.y, after.height_chain)] {
+    was = positions(before, axis)
+    for link in chain.filter(link => link.reason is :clearance | :order) {
+      sides = [link.from, link.to].count(part => part is :side(_, _))
+      whole = [wire_to_wire, box_to_wire, box_to_box][sides]
+      expect link.least == whole or link.least == min(whole, was[link.to] - was[link.from])
+    }
+  }
+}
+
 test "compacting one axis keeps every link, goes as far as they allow, and leaves the other alone" {
   seed = each(0..1000)
   before = sketch(u64(seed), Spacing.all[seed % 3])
@@ -99,8 +114,7 @@ test "compacting one axis keeps every link, goes as far as they allow, and leave
 
   was = positions(start, axis)
   now = positions(after, axis)
-  wanted =
-    links_since(before, start, axis).map(link => eased(link, was)) + center_links(after, axis)
+  wanted = links_since(before, start, axis, keep_tight_spots) + center_links(after, axis)
   for link in wanted { expect now[link.to] - now[link.from] >= link.least }
 
   packed = pushed(Map.of(was.keys(), part => (part, 0)), wanted) else panic("they held at first")

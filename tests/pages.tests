@@ -187,7 +187,7 @@ fn is_squeezed(before: Diagram, page: Rect, options: Options, first: Axis, answe
 
   (start, axis) = (halfway.diagram, first.other())
   (was, size) = (positions(start, axis), room(page, axis))
-  wanted = links_since(before, start, axis).map(link => eased(link, was))
+  wanted = links_since(before, start, axis, options.keep_tight_spots)
   packed = pushed(Map.of(was.keys(), part => (part, 0)), wanted) else panic("they held at first")
   if packed.any((_, at) => at > size) { return false }
 

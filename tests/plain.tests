@@ -1,4 +1,4 @@
-// A plain version of the package, which lists a link forevery pair of parts and then pushes parts
+// A plain version of the package, which lists a link for every pair of parts and then pushes parts
 // along until they all hold. It says what's a real link, and when there really is no room.
 
 import squeeze {
@@ -10,14 +10,32 @@ import ./parts {
   Stroke, arrowhead_room, clearance, least_size, may_be_close, miss, padding, strokes, wire_padding,
 }
 
-// Returns every link that the diagram calls for on this axis, apart from those for centers.
-fn links(diagram: Diagram, axis: Axis) -> List<Link> {
-  all = strokes(diagram, axis)
+// Returns every link that a diagram which came in as `before` calls for on this axis, apart from
+// those for centers.
+fn links(before: Diagram, diagram: Diagram, axis: Axis, keeps_tight_spots: Bool) -> List<Link> {
+  (was, all) = (strokes(before, axis), strokes(diagram, axis))
   var found = List<Link>()
-  for a in all {
-    for b in all {
+  for i, a in all {
+    for j, b in all {
       if a.part == b.part { continue }
-      for (least, reason) in needs(diagram, a, b) {
+      came_in = was[j].at - was[i].at
+      if clearance(diagram, a, b) is some(room) {
+        is_allowed = if may_be_close(was[i], was[j]) {
+          may_be_close(a, b)
+        } else {
+          keeps_tight_spots
+        }
+
+        is_within_corner = may_be_close(a, b) and b.at - a.at < room
+        if 0 < came_in < room and is_allowed and keeps_corners(before, diagram, a, b) {
+          found.push(Link { from: a.part, to: b.part, least: came_in, reason: :clearance })
+        } else if came_in > 0 or not is_within_corner {
+          least = if is_within_corner { min(came_in, room) } else { room }
+          found.push(Link { from: a.part, to: b.part, least, reason: :clearance })
+        }
+      }
+
+      for (least, reason) in needs(diagram, a, b, came_in, keeps_tight_spots) {
         found.push(Link { from: a.part, to: b.part, least, reason })
       }
     }
@@ -26,16 +44,50 @@ fn links(diagram: Diagram, axis: Axis) -> List<Link> {
   found
 }
 
-fn needs(diagram: Diagram, a: Stroke, b: Stroke) -> List<(Int, Reason)> {
-  distance = b.at - a.at
-  var found = List<(Int, Reason)>()
-  if clearance(diagram, a, b) is some(room) {
-    found.push((if may_be_close(a, b) { min(room, distance) } else { room }, :clearance))
+// Whether the parts at the ends of these two still have the room that their corners came in with.
+fn keeps_corners(before: Diagram, diagram: Diagram, a: Stroke, b: Stroke) -> Bool {
+  (was, now) = (strokes(before, a.axis.other()), strokes(diagram, a.axis.other()))
+  for i, p in was {
+    for j, q in was {
+      are_ends = [(a, b), (b, a)].any(
+        ((one, other)) => joins(before, p.part, one.part) and joins(before, q.part, other.part)
+      )
+      if not are_ends { continue }
+      room = clearance(before, p, q) else continue
+      if now[j].at - now[i].at < min(room, q.at - p.at) { return false }
+    }
   }
 
+  true
+}
+
+// Whether a part is at one end of another, which is on the other axis.
+fn joins(diagram: Diagram, a: Part, b: Part) -> Bool {
+  match (a, b) {
+    (:side(box, _), :side(other, _)) => box == other
+    (:segment(wire, n), :segment(other, m)) => wire == other and (n - m).abs() == 1
+    (:segment(wire, n), :end(other, end)) | (:end(other, end), :segment(wire, n)) => wire == other
+      and n == if end == :from { 0 } else { diagram.wires[wire].points.size - 2 }
+    else => false
+  }
+}
+
+fn needs(
+  diagram: Diagram,
+  a: Stroke,
+  b: Stroke,
+  came_in: Int,
+  keeps_tight_spots: Bool,
+) -> List<(Int, Reason)> {
+  distance = b.at - a.at
+  var found = List<(Int, Reason)>()
   if padding(diagram, a, b) is some(room) { found.push((room, :padding)) }
   if least_size(diagram, a, b) is some(room) { found.push((room, :size)) }
-  if both_paddings(diagram, a, b) is some(room) { found.push((min(room, distance), :padding)) }
+  if keeps_tight_spots {
+    found = found.map(((room, reason)) => (min(room, came_in), reason))
+  }
+
+  if both_paddings(diagram, a, b) is some(room) { found.push((min(room, came_in), :padding)) }
   if arrowhead_room(diagram, a, b) is some(room) { found.push((min(room, distance), :arrowhead)) }
 
   // The rest are between parts that move as one.
@@ -155,8 +207,17 @@ pub fn arrowhead_links(diagram: Diagram, axis: Axis) -> List<Link> {
 }
 
 // Returns the links for a diagram that started the call as `before`, apart from those for centers.
-pub fn links_since(before: Diagram, diagram: Diagram, axis: Axis) -> List<Link> {
-  links(diagram, axis) + orders(before, axis) + wire_paddings(before, axis)
+// None asks for more than `before` calls for, whatever has been widened since.
+pub fn links_since(
+  before: Diagram,
+  diagram: Diagram,
+  axis: Axis,
+  keeps_tight_spots: Bool = false,
+) -> List<Link> {
+  was = positions(before, axis)
+  links(before, diagram, axis, keeps_tight_spots)
+    + orders(before, axis).map(link => if keeps_tight_spots { eased(link, was) } else { link })
+    + wire_paddings(before, axis)
 }
 
 pub fn positions(diagram: Diagram, axis: Axis) -> Map<Part, Int> {

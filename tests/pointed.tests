@@ -76,8 +76,7 @@ test "compacting keeps every promise, and its chains are real" {
       continue
     }
 
-    var real = links_since(before, after, axis) + center_links(after, axis)
-    if options.keep_tight_spots { real = real.map(link => eased(link, at)) }
+    real = links_since(before, after, axis, options.keep_tight_spots) + center_links(after, axis)
     expect chain.sum(link => link.least) == extent(after, axis)
     for link in chain { expect real.has(link) }
   }
@@ -103,7 +102,7 @@ test "on one axis, a segment only stays short for lack of room, and the rest is 
 
   (was, now) = (positions(start, axis), positions(after, axis))
   needed = arrowhead_links(before, axis)
-  wanted = links_since(before, start, axis).map(link => eased(link, was))
+  wanted = links_since(before, start, axis, keep_tight_spots)
     + center_links(after, axis)
     + needed.map(link => eased(link, now))
   for link in wanted { expect now[link.to] - now[link.from] >= link.least }

@@ -80,12 +80,6 @@ fn no_wider(diagram: Diagram, axis: Axis) -> List<Link> {
   })
 }
 
-// The links that a compacted drawing has to meet, apart from those for centers.
-fn wanted(before: Diagram, after: Diagram, axis: Axis) -> List<Link> {
-  at = positions(after, axis)
-  links_since(before, after, axis).map(link => eased(link, at))
-}
-
 test "no centered container could be 2 narrower without making something else wider" {
   seed = each(0..1500)
   drawn = centered_sketch(u64(seed), Spacing.all[seed % 3])
@@ -99,7 +93,7 @@ test "no centered container could be 2 narrower without making something else wi
   expect_no_larger(before, after)
 
   for axis in Axis.all {
-    limits = wanted(before, after, axis) + no_wider(after, axis)
+    limits = links_since(before, after, axis, true) + no_wider(after, axis)
     for box in centered(after, axis) {
       narrower = center_links(after, axis, as_one(after, axis, box), -1)
       expect pushed(positions(after, axis), limits + narrower) is none
@@ -115,7 +109,7 @@ test "with just one container, no size up to the one that it had makes the drawi
   [box] = centered(before, axis) else return
   after = compact(before, Options { axes, keep_tight_spots: true }).diagram
 
-  limits = wanted(before, before, axis)
+  limits = links_since(before, before, axis, true)
   origin = Map.of(positions(before, axis).keys(), part => (part, 0))
   var step = 0
   while pushed(origin, limits + center_links(before, axis, [box], step)) is some(packed) {
@@ -199,8 +193,8 @@ test "a chain is real, and only takes a container at its size where what it hold
 
   for (axis, chain) in [(Axis.x, after.width_chain), (Axis.y, after.height_chain)] {
     at = positions(after.diagram, axis)
-    tight =
-      wanted(before, after.diagram, axis).filter(link => at[link.to] - at[link.from] == link.least)
+    tight = links_since(before, after.diagram, axis, options.keep_tight_spots)
+      .filter(link => at[link.to] - at[link.from] == link.least)
     centers = center_links(after.diagram, axis)
     expect chain.sum(link => link.least) == extent(after.diagram, axis)
     for link in chain {
