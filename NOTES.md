@@ -18,6 +18,7 @@ None.
 12. No call takes away room that an arrowhead had and needs.
 13. No centered container grows just because there's room for it to.
 14. I'm only told that a drawing would pass the largest coordinate when it needs that much room.
+15. No link of a chain or a conflict asks for more than the drawing that I gave calls for, or gives a false reason.
 
 ## Other rules that a user would notice
 - A valid drawing is well formed and has no tight spots, which are parts that face each other with less than their clearance between them. Any other well-formed one is spread first and may grow, unless its tight spots are kept. One that's malformed is refused.
@@ -28,10 +29,12 @@ None.
 - A wire's end faces parts too, but only those behind it, on the side away from its wire. It keeps a wire's clearances from them, even through a wall or a box, since it would otherwise look attached to them. So with `wire_to_wire` at 10, a wire that ends on the inside of a container's wall and another that passes 4 outside that wall are a tight spot.
 - Parts that are corner to corner may be closer than their clearance in a valid drawing. They're never brought closer than that, or slid past each other with less than the clearance to spare. So parts that come face to face always have their whole clearance, even when tight spots are kept.
 - Three things may also be closer than their clearance, and are never made tighter: the two halves of a jog in a wire, two wires where they're fixed to the same box, and a wire's end and a corner or the far side of its own box.
+- A gap that was allowed to come in below its clearance may end up as small as it came in, however it was widened on the way. So may a padding or a least size that's a kept tight spot. But two parts get their whole clearance if that would leave their corners closer on the other axis than they came in, or if one has gone round the other's corner.
+- Parts that came in face to face and too close may slide out of each other's view and back, until they're a whole clearance out of it.
 - Wires that touch or share a path go on doing so. They aren't pulled apart, since that would add or remove a crossing. A chain or a conflict may name any of them, and go from one to another by links with the reason `junction`.
 - Padding holds back each segment that runs inside a container, wholly or partly and at any depth, from the two walls that are parallel to it. A segment that only ends on the outside of a wall isn't inside. A link for this has the reason `padding`, and one that `box_to_wire` calls for as well has the reason `clearance`.
 - How deep a wire may be in the padding goes by the drawing that came in. So `compact` may bring one back to where it was, after the spreading has moved it out.
-- An empty container shrinks to its padding or its least size, whichever is larger, unless wires need more room. It doesn't grow to fit its padding.
+- An empty container shrinks to its padding or its least size, whichever is larger, unless wires need more room. One that came in smaller than its padding may end up that small.
 - Centers count as lined up if they're within half a unit, and they keep that offset.
 - A container is centered if an alignment of centers or middles lists it and at least one more entry. `spread` and `open_room` never make it narrower, and move it whole where that makes room, unless only growing it stays within the largest coordinate. Compacting only makes it wider than the spreading left it to give an arrowhead room.
 - A chain runs through what a centered container holds, where that's tight. Only otherwise does it take the container at its new size, by a link with the reason `alignment`.

@@ -35,7 +35,7 @@ demo/main.stet is a fuller example, with a container and an alignment. Build it 
 | `open_room(diagram, at, width, height)` | Clears a space at an empty point, and returns the diagram with a new last box there. |
 | `tight_spots(diagram)` | Lists the gaps that are too small. A *valid* diagram has none. |
 
-`compact` takes the axes in turn until nothing moves. On each, it makes the drawing as small as it can be, then the containers, and then the total length of the wires. That's the best for one axis at a time, and not always the smallest area. Try `Options { axes: :height_first }` for a different shape, or `:width_only` or `:height_only`. A diagram with tight spots is spread first, on both axes, and so it may grow. `Options { keep_tight_spots: true }` leaves them as they are.
+`compact` takes the axes in turn until nothing moves. On each, it makes the drawing as small as it can be, then the containers, and then the total length of the wires. That's the best for one axis at a time, and not always the smallest area. Try `Options { axes: :height_first }` for a different shape, or `:width_only` or `:height_only`. A diagram with tight spots is spread first, on both axes, and so it may grow. `Options { keep_tight_spots: true }` lets them stay as tight as they came in.
 
 ## Fitting a page
 With the diagram above, which is 580 wide:
@@ -162,7 +162,7 @@ When the solver finds a chain, it's proved that nothing smaller meets the least 
 **Only tested,** on thousands of random diagrams, against slow models that try every pair of parts or every placement:
 - A diagram is refused as `Malformed` just when it is, and the complaint is true.
 - A `conflict` is reported just when sliding along one axis and growing centered containers can't make room, and its links are real.
-- A chain's links are real for the drawing that's returned. But a link may ask for more than your diagram did, where compacting has widened a gap that was less than its clearance. The drawing could then be smaller than the chain says (REVIEWS.md, bug 1).
+- A chain's links are real, and none asks for more than the diagram that you gave calls for.
 - `tight_spots` lists the right spots, `open_room` puts the room as near its point as it can, and it and `spread` move parts as little as they can.
 - On the way to the answer, no part slides past another's corner with less than the clearance to spare.
 - On one axis, no part can be nudged to make the containers or the wires any smaller.

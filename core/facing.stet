@@ -15,8 +15,10 @@ import ./nearby
 pub data Pair { low: Int, high: Int, distance: Int, overlap: Int }
 
 pub fn Pair.new(shapes: [Rect], low: Int, high: Int) -> Pair {
-  a = shapes[low]
-  b = shapes[high]
+  Pair.of(low, shapes[low], high, shapes[high])
+}
+
+pub fn Pair.of(low: Int, a: Rect, high: Int, b: Rect) -> Pair {
   Pair {
     low,
     high,
@@ -48,14 +50,15 @@ fn spacing(clearances: Clearances, low: Face, high: Face) -> Spacing? {
 // be too close on the other axis, and mending that could make the drawing grow.
 fn all_around(clearance: Int) -> Spacing { Spacing { clearance, reach: clearance - 1 } }
 
-pub fn each_pair(bars: [Bar], shapes: [Rect], clearances: Clearances, visit: fn(Pair)) {
+// `visit` returns whether the pair will be kept its whole clearance apart.
+pub fn each_pair(bars: [Bar], shapes: [Rect], clearances: Clearances, visit: fn(Pair) -> Bool) {
   far = max(clearances.box_to_box, max(clearances.box_to_wire, clearances.wire_to_wire))
 
   // A close pair may be let off its clearance, so it can't be trusted to shield the bars behind it.
   nearby.each_pair(shapes, far - 1, (low, high) => {
     needed = spacing_between(clearances, bars[low], bars[high]) else return
     pair = Pair(shapes, low, high)
-    if pair.distance < needed.clearance { visit(pair) }
+    if pair.distance < needed.clearance { _ = visit(pair) }
   })
 
   order = nearby.order_by(shapes, shape => shape.left)
@@ -63,34 +66,61 @@ pub fn each_pair(bars: [Bar], shapes: [Rect], clearances: Clearances, visit: fn(
     for high_face in Face.all {
       needed = spacing(clearances, low_face, high_face) else continue
       seen = order.filter(index => bars[index].high_face == low_face)
-      viewers = order.filter(index => bars[index].low_face == high_face)
-      each_visible(shapes, seen, viewers, needed, visit)
+      var views = order.filter(index => bars[index].low_face == high_face).map(viewer => {
+        View { viewer, edge: shapes[viewer].left - needed.clearance }
+      })
+
+      while not views.is_empty() { views = each_visible(shapes, seen, views, needed, visit) }
     }
   }
 }
 
-// Pairs each viewer with the nearest bars of `seen` that are at least a clearance before it. Both
-// lists are in order of position. This relies on bars with the same face keeping their order.
-fn each_visible(shapes: [Rect], seen: [Int], viewers: [Int], needed: Spacing, visit: fn(Pair)) {
+// Only the bars at `edge` or before it may hide others from the viewer.
+data View { viewer: Int, edge: Int }
+
+// Pairs each viewer with the bars of `seen` that are at least a clearance before it, and aren't
+// hidden. Both lists are in order of position. This relies on bars with the same face keeping their
+// order. A bar that may come within the clearance hides nothing, so this returns views from behind
+// those.
+fn each_visible(
+  shapes: [Rect],
+  seen: [Int],
+  views: [View],
+  needed: Spacing,
+  visit: fn(Pair) -> Bool,
+) -> List<View> {
   Spacing { clearance, reach } = needed
-  var skyline = Skyline.new(), painted = 0
-  for viewer in viewers {
+  var skyline = Skyline.new(), painted = 0, further = List<View>()
+  for View { viewer, edge } in views {
     shape = shapes[viewer]
-    while seen.get(painted) is some(bar) and shapes[bar].left <= shape.left - clearance {
+    while seen.get(painted) is some(bar) and shapes[bar].left <= edge {
       decreases seen.size - painted
 
       skyline.paint(shapes[bar].top, shapes[bar].bottom, bar)
       painted += 1
     }
 
-    for bar in skyline.bars_in(shape.top - reach, shape.bottom + reach) {
-      visit(Pair(shapes, bar, viewer))
+    for bar in seen[painted..] {
+      pair = Pair(shapes, bar, viewer)
+      if pair.distance < clearance { break }
+      if -pair.overlap <= reach { _ = visit(pair) }
     }
 
-    // Any later viewer that could see this stretch is behind this one. Without this, each wire of
-    // a bundle would be paired with every box that the bundle passes.
-    skyline.paint(shape.top + reach, shape.bottom - reach, none)
+    var next_edge = edge
+    for bar in skyline.bars_in(shape.top - reach, shape.bottom + reach) {
+      if not visit(Pair(shapes, bar, viewer)) { next_edge = min(next_edge, shapes[bar].left - 1) }
+    }
+
+    if next_edge < edge {
+      further.push(View { viewer, edge: next_edge })
+    } else if edge == shape.left - clearance {
+      // Any later viewer that could see this stretch is behind this one. Without this, each wire of
+      // a bundle would be paired with every box that the bundle passes.
+      skyline.paint(shape.top + reach, shape.bottom - reach, none)
+    }
   }
+
+  further.sorted_by(view => view.edge)
 }
 
 // The nearest bar at each height. An entry holds from its key until the next one.

@@ -45,8 +45,8 @@ pub data Bar {
 
 pub fn Bar.is_wire(self) -> Bool { @part is not :side(_, _) }
 
-// The bars of one axis. The boxes' sides come first.
-pub data Track { bars: List<Bar> = [], positions: List<Int> = [] }
+// The bars of one axis, where they are now and where they came in. The boxes' sides come first.
+pub data Track { bars: List<Bar> = [], positions: List<Int> = [], came_in: List<Int> = [] }
 
 pub fn low_side(box: Int) -> Int { 2 * box }
 
@@ -98,6 +98,7 @@ pub fn Layout.track(self, axis: Axis) -> edit Track {
 fn Track.add(edit self, take bar: Bar, position: Int) {
   @bars.push(bar)
   @positions.push(position)
+  @came_in.push(position)
 }
 
 fn Track.add_sides(edit self, box: Int, low: (Side, Int), high: (Side, Int)) {
@@ -158,11 +159,17 @@ fn end_bar(part: Part, box: Int, segment_bar: Int, is_low_end: Bool) -> Bar {
 pub fn Layout.shapes(self, axis: Axis) -> List<Rect> {
   track = @track(axis)
   across = @track(axis.other()).positions
-  List.filled_by(track.bars.size, index => {
-    position = track.positions[index]
-    (first, second) = track.bars[index].ends
-    Rect.between(Point(position, across[first]), Point(position, across[second]))
-  })
+  List.filled_by(track.bars.size, bar => track.bars[bar].shape(track.positions[bar], across))
+}
+
+// Returns the same for one bar, as it came in.
+pub fn Layout.first_shape(self, axis: Axis, bar: Int) -> Rect {
+  track = @track(axis)
+  track.bars[bar].shape(track.came_in[bar], @track(axis.other()).came_in)
+}
+
+fn Bar.shape(self, position: Int, across: [Int]) -> Rect {
+  Rect.between(Point(position, across[@ends.0]), Point(position, across[@ends.1]))
 }
 
 // Returns the distance across each container, which is between the same bars on either axis.

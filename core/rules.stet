@@ -37,25 +37,29 @@ pub fn Rule.link(self, bars: [Bar]) -> Link {
 }
 
 // Returns what has to hold on this axis, whatever size the centered containers are. A trunk moves
-// as one, so it only gets one clearance from each neighbor, however many wires share it.
-pub fn of(layout: Layout, axis: Axis) -> List<Rule> {
+// as one, so it only gets one clearance from each neighbor, however many wires share it. Tight
+// spots that are kept only ask for what they came in with.
+pub fn of(layout: Layout, axis: Axis, keeps_tight_spots: Bool = false) -> List<Rule> {
   bars = layout.track(axis).bars
   shapes = layout.shapes(axis)
   trunks = Trunks(bars, shapes)
-  var book = Book(layout, axis), between_trunks = Map<(Int, Int), Rule>()
+  var book = Book(layout, axis, keeps_tight_spots), between_trunks = Map<(Int, Int), Rule>()
   for (a, b) in trunks.joints { book.tie(a, b, :junction) }
 
   facing.each_pair(bars, shapes, layout.original.clearances, pair => {
-    rule = book.clearance(pair) else return
+    rule = book.clearance(pair) else return false
     match (trunks.heads[pair.low], trunks.heads[pair.high]) {
       (none, none) => book.rules.push(rule)
       (low, high) => {
-        // A rule for bars that face each other asks for at least as much as any of the others.
         edit strongest =
           between_trunks.get_or_insert((low else pair.low, high else pair.high), rule)
-        if rule.is_facing and not strongest.is_facing { strongest = rule }
+        if (rule.gap.least, rule.is_facing) > (strongest.gap.least, strongest.is_facing) {
+          strongest = rule
+        }
       }
     }
+
+    rule.gap.least == book.spacing(axis, pair.low, pair.high)?.clearance
   })
 
   book.rules + between_trunks.values()
@@ -69,6 +73,7 @@ pub fn unmet(layout: Layout, axis: Axis) -> List<Rule> {
   var found = book.rules.filter(rule => rule.gap.slack(track.positions) < 0)
   facing.each_pair(track.bars, layout.shapes(axis), layout.original.clearances, pair => {
     if book.clearance(pair) is some(rule) and pair.distance < rule.gap.least { found.push(rule) }
+    true
   })
 
   found
@@ -147,11 +152,11 @@ pub fn for_arrowheads(layout: Layout, axis: Axis) -> List<Rule> {
 }
 
 // Collects the rules for one axis.
-type Book { layout: read Layout, axis: Axis, rules: List<Rule> }
+type Book { layout: read Layout, axis: Axis, rules: List<Rule>, keeps_tight_spots: Bool = false }
 
 // Starts with the rules that don't depend on which bars are neighbors.
-fn Book.new(layout: Layout, axis: Axis) -> Book {
-  var book = Book { layout, axis, rules: [] }
+fn Book.new(layout: Layout, axis: Axis, keeps_tight_spots: Bool = false) -> Book {
+  var book = Book { layout, axis, rules: [], keeps_tight_spots }
   for index, box in layout.original.boxes {
     book.add_size(index, box)
     book.add_padding(index)
@@ -177,6 +182,22 @@ fn Book.add(edit self, from: Int, to: Int, least: Int, reason: Reason) {
   @rules.push(Rule { gap: Gap { from, to, least }, reason })
 }
 
+fn Book.first_distance(self, from: Int, to: Int) -> Int {
+  came_in = @layout.track(@axis).came_in
+  came_in[to] - came_in[from]
+}
+
+// Adds a rule that would make a tight spot if it didn't hold. One that's kept asks for no more than
+// it came in with.
+fn Book.add_room(edit self, from: Int, to: Int, least: Int, reason: Reason) {
+  @add(
+    from,
+    to,
+    if @keeps_tight_spots { min(least, @first_distance(from, to)) } else { least },
+    reason,
+  )
+}
+
 // Makes two bars move as one.
 fn Book.tie(edit self, a: Int, b: Int, reason: Reason) {
   @add(a, b, @distance(a, b), reason)
@@ -187,27 +208,27 @@ fn Book.add_size(edit self, index: Int, box: Box) {
   low = low_side(index)
   high = high_side(index)
   container = box.container else return @tie(low, high, :size)
-  @add(low, high, container.min_size(@axis), :size)
+  @add_room(low, high, container.min_size(@axis), :size)
 
   // This keeps an empty container from collapsing to a speck.
   padding = container.padding.low(@axis) + container.padding.high(@axis)
-  @add(low, high, min(padding, @distance(low, high)), :padding)
+  @add(low, high, min(padding, @first_distance(low, high)), :padding)
 }
 
 // Keeps a box out of the padding of each container around it. An inner container does that for the
-// boxes that it holds, unless it's in the padding itself.
+// boxes that it holds, unless it came in within the padding itself.
 fn Book.add_padding(edit self, box: Int) {
   var inner = box
   while @layout.parents[inner] is some(outer) {
     container = @layout.original.boxes[outer].container else panic("a parent is a container")
     low = container.padding.low(@axis)
-    if inner == box or @distance(low_side(outer), low_side(inner)) < low {
-      @add(low_side(outer), low_side(box), low, :padding)
+    if inner == box or @first_distance(low_side(outer), low_side(inner)) < low {
+      @add_room(low_side(outer), low_side(box), low, :padding)
     }
 
     high = container.padding.high(@axis)
-    if inner == box or @distance(high_side(inner), high_side(outer)) < high {
-      @add(high_side(box), high_side(outer), high, :padding)
+    if inner == box or @first_distance(high_side(inner), high_side(outer)) < high {
+      @add_room(high_side(box), high_side(outer), high, :padding)
     }
 
     inner = outer
@@ -249,22 +270,57 @@ fn Book.add_alignment(edit self, alignment: Alignment) {
   }
 }
 
+fn Book.spacing(self, axis: Axis, low: Int, high: Int) -> facing.Spacing? {
+  bars = @layout.track(axis).bars
+  facing.spacing_between(@layout.original.clearances, bars[low], bars[high])
+}
+
 // Returns none if the two don't have to be kept apart.
 fn Book.clearance(self, pair: Pair) -> Rule? {
   if pair.distance == 0 { return none }
-  bars = @layout.track(@axis).bars
-  spacing = try facing.spacing_between(@layout.original.clearances, bars[pair.low], bars[pair.high])
+  spacing = try @spacing(@axis, pair.low, pair.high)
   if -pair.overlap > spacing.reach { return none }
 
-  is_facing = pair.overlap >= 0 and not @is_let_off(pair)
-  least = least_distance(spacing.clearance, pair.distance, is_facing)
+  is_facing = @is_facing(pair)
+  least = try @least_distance(pair, spacing.clearance, is_facing)
   Rule { gap: Gap { from: pair.low, to: pair.high, least }, reason: :clearance, is_facing }
 }
 
-// Bars that don't face each other are never pushed apart, so they can't make a drawing grow. They
-// just may not come any closer within the clearance.
-fn least_distance(clearance: Int, distance: Int, is_facing: Bool) -> Int {
-  if is_facing { clearance } else { min(clearance, distance) }
+fn Book.is_facing(self, pair: Pair) -> Bool { pair.overlap >= 0 and not @is_let_off(pair) }
+
+// A gap that came in within its clearance, and was allowed to, may be that small again however it
+// has been widened since. Bars that don't face each other are never pushed apart, so they can't
+// make a drawing grow.
+fn Book.least_distance(self, pair: Pair, clearance: Int, is_facing: Bool) -> Int? {
+  was = @first_distance(pair.low, pair.high)
+  if 0 < was < clearance and @may_close_again(pair, is_facing) { return was }
+  if is_facing or pair.distance >= clearance { return clearance }
+
+  // These came in with no gap between them, and aren't yet clear of each other.
+  if was <= 0 { none } else { pair.distance }
+}
+
+fn Book.may_close_again(self, pair: Pair, is_facing: Bool) -> Bool {
+  (low, high) = (pair.low, pair.high)
+  first = Pair.of(low, @layout.first_shape(@axis, low), high, @layout.first_shape(@axis, high))
+  is_allowed = if @is_facing(first) { @keeps_tight_spots } else { not is_facing }
+
+  // Closing up brings the bars at their ends corner to corner, so those can't have come any closer.
+  (a, b) = (@layout.track(@axis).bars[low].ends, @layout.track(@axis).bars[high].ends)
+  is_allowed and [(a.0, b.0), (a.0, b.1), (a.1, b.0), (a.1, b.1)].all(((one, other)) => {
+    @keeps_corner(one, other) and @keeps_corner(other, one)
+  })
+}
+
+// Whether two bars of the other axis have the room that a corner needs, or as much as they came in
+// with.
+fn Book.keeps_corner(self, low: Int, high: Int) -> Bool {
+  across = @layout.track(@axis.other())
+  spacing = @spacing(@axis.other(), low, high) else return true
+  was = across.came_in[high] - across.came_in[low]
+  was <= 0
+    or spacing.reach == 0
+    or across.positions[high] - across.positions[low] >= min(was, spacing.clearance)
 }
 
 // Whether two bars that are side by side may be closer than their clearance in a valid drawing.

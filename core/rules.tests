@@ -20,10 +20,10 @@ fn implied(rules: [Rule], positions: [Int], from: Int) -> List<Int?> {
   }
 }
 
-fn for_every_pair(layout: Layout, axis: Axis) -> List<Rule> {
+fn for_every_pair(layout: Layout, axis: Axis, keeps_tight_spots: Bool = false) -> List<Rule> {
   bars = layout.track(axis).bars
   shapes = layout.shapes(axis)
-  var book = Book(layout, axis)
+  var book = Book(layout, axis, keeps_tight_spots)
   for low, a in shapes {
     for high, b in shapes {
       if a.left < b.left and book.clearance(Pair(shapes, low, high)) is some(rule) {
@@ -64,6 +64,22 @@ test "the pairs that the sweep skips are kept apart by those that it finds" (
           expect least[rule.gap.to] is some(distance) and distance >= rule.gap.least
         }
       }
+    }
+  }
+}
+
+test "so are they once gaps that came in close have been widened" {
+  seed = each(0..300)
+  var layout = Layout(Checked(sketch(u64(seed), each(Spacing.cramped, :dense))))
+  axis = each(Axis.all)
+  for edit position in layout.track(axis).positions { position *= 9 }
+
+  positions = layout.track(axis).positions
+  swept = of(layout, axis, true)
+  for _, group in for_every_pair(layout, axis, true).group_by(rule => rule.gap.from) {
+    least = implied(swept, positions, group[0].gap.from)
+    for rule in group {
+      expect least[rule.gap.to] is some(distance) and distance >= rule.gap.least
     }
   }
 }

@@ -31,6 +31,8 @@ pub type Slider {
   kept_y: List<Rule>,
   // Making room for arrowheads mustn't take the drawing past this, unless it has been spread.
   frame: Rect?,
+  // This is true until room has been made.
+  keeps_tight_spots: Bool = true,
   // Where things were before compacting. It's only kept if there are arrowheads.
   uncompacted: Layout? = none,
 }
@@ -65,10 +67,15 @@ pub fn Slider.finish(self) -> Diagram {
 // A segment that's too short for its arrowheads isn't a tight spot, so it only has to get no
 // shorter.
 fn Slider.rules(self, axis: Axis) -> List<Rule> {
-  positions = @layout.track(axis).positions
-  arrowheads =
-    rules.for_arrowheads(@layout, axis).map(rule => Rule { ..rule, gap: rule.gap.eased(positions) })
-  rules.of(@layout, axis) + (if axis == :x { @kept_x } else { @kept_y }) + arrowheads
+  track = @layout.track(axis)
+  kept = if axis == :x { @kept_x } else { @kept_y }
+  rules.of(@layout, axis, @keeps_tight_spots)
+    + (if @keeps_tight_spots { eased(kept, track.came_in) } else { kept })
+    + eased(rules.for_arrowheads(@layout, axis), track.positions)
+}
+
+fn eased(wanted: [Rule], positions: [Int]) -> List<Rule> {
+  wanted.map(rule => Rule { ..rule, gap: rule.gap.eased(positions) })
 }
 
 fn Slider.centered(self, axis: Axis) -> Centered {
@@ -98,6 +105,7 @@ pub fn Slider.spread_around(edit self, box: Int) fails NoRoom {
 // Widens the tight spots next to the chosen bars. One pass on each axis is enough, since a pass
 // never brings two parts face to face with less than their clearance.
 fn Slider.widen(edit self, is_chosen: fn(Int) -> Bool) fails NoRoom {
+  @keeps_tight_spots = false
   for axis in Axis.all {
     var wanted = @rules(axis)
     track = @layout.track(axis)
@@ -215,14 +223,14 @@ pub fn Slider.shrink_to(edit self, axis: Axis, size: Int) -> Bool {
 pub fn Slider.chain(self, axis: Axis) -> List<Link> {
   if @layout.original.boxes.is_empty() { return [] }
   wanted = @rules(axis)
-  @chain_without_widened_gaps(axis, wanted)
+  @chain_without_new_corners(axis, wanted)
     else @chain_from(axis, wanted)
     else panic("a compacted drawing has a chain")
 }
 
-// A gap that may be closer than its clearance asks for whatever it has now. One that an arrowhead
-// has widened would then seem to be what holds its parts apart, so this does without those.
-fn Slider.chain_without_widened_gaps(self, axis: Axis, wanted: [Rule]) -> List<Link>? {
+// Two corners may only be at their clearance because an arrowhead has taken them there, so this
+// does without the corners that were closer before compacting.
+fn Slider.chain_without_new_corners(self, axis: Axis, wanted: [Rule]) -> List<Link>? {
   was = (try @uncompacted).track(axis).positions
   now = @layout.track(axis).positions
   @chain_from(axis, wanted.filter(rule => {

@@ -14,6 +14,7 @@ import ./parts {
 // those for centers.
 fn links(before: Diagram, diagram: Diagram, axis: Axis, keeps_tight_spots: Bool) -> List<Link> {
   (was, all) = (strokes(before, axis), strokes(diagram, axis))
+  (was_across, across) = (strokes(before, axis.other()), positions(diagram, axis.other()))
   var found = List<Link>()
   for i, a in all {
     for j, b in all {
@@ -27,7 +28,9 @@ fn links(before: Diagram, diagram: Diagram, axis: Axis, keeps_tight_spots: Bool)
         }
 
         is_within_corner = may_be_close(a, b) and b.at - a.at < room
-        if 0 < came_in < room and is_allowed and keeps_corners(before, diagram, a, b) {
+        if 0 < came_in < room
+            and is_allowed
+            and keeps_corners(before, was_across, across, a.part, b.part) {
           found.push(Link { from: a.part, to: b.part, least: came_in, reason: :clearance })
         } else if came_in > 0 or not is_within_corner {
           least = if is_within_corner { min(came_in, room) } else { room }
@@ -45,16 +48,14 @@ fn links(before: Diagram, diagram: Diagram, axis: Axis, keeps_tight_spots: Bool)
 }
 
 // Whether the parts at the ends of these two still have the room that their corners came in with.
-fn keeps_corners(before: Diagram, diagram: Diagram, a: Stroke, b: Stroke) -> Bool {
-  (was, now) = (strokes(before, a.axis.other()), strokes(diagram, a.axis.other()))
-  for i, p in was {
-    for j, q in was {
-      are_ends = [(a, b), (b, a)].any(
-        ((one, other)) => joins(before, p.part, one.part) and joins(before, q.part, other.part)
-      )
-      if not are_ends { continue }
-      room = clearance(before, p, q) else continue
-      if now[j].at - now[i].at < min(room, q.at - p.at) { return false }
+// `was` and `now` are for the other axis.
+fn keeps_corners(before: Diagram, was: [Stroke], now: Map<Part, Int>, a: Part, b: Part) -> Bool {
+  for one in was.filter(stroke => joins(before, stroke.part, a)) {
+    for other in was.filter(stroke => joins(before, stroke.part, b)) {
+      for (low, high) in [(one, other), (other, one)] {
+        room = clearance(before, low, high) else continue
+        if now[high.part] - now[low.part] < min(room, high.at - low.at) { return false }
+      }
     }
   }
 
