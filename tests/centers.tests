@@ -1,8 +1,8 @@
 // Containers that are aligned by their centers. Each case is tried on its side too.
 
 import squeeze {
-  Alignment, Axes, Axis, Box, Container, Diagram, Line, NoRoom, Options, Padding, Point, Reason,
-  Rect, compact, fit, open_room, spread,
+  Alignment, Axes, Axis, Box, Container, Diagram, Line, Link, NoRoom, Options, Padding, Point,
+  Reason, Rect, compact, fit, open_room, spread,
 }
 import ./drawings { arrow, drawing, square }
 
@@ -354,4 +354,46 @@ test "and as far as a room needs" {
     Rect(72, 170, 40, 40),
     Rect(132, 170, 40, 20),
   ]
+}
+
+fn arrowheads(chain: [Link]) -> List<Int> {
+  chain.filter(link => link.reason == :arrowhead).map(link => link.least)
+}
+
+// Expects compacting to give this width and a chain that names an arrowhead of 35, which a page
+// that's too narrow gets too. Returns that chain.
+fn expect_arrowhead_named(before: Diagram, width: Int, page_width: Int) -> List<(Int, Reason)> {
+  (axis, axes) = each((Axis.x, Axes.width_first), (Axis.y, Axes.height_first))
+  after = compact(turned(before, axis), Options { axes })
+  chain = if axis == :x { after.width_chain } else { after.height_chain }
+  expect size(after.diagram, axis) == width and arrowheads(chain) == [35]
+
+  fitted = fit(before, Rect(0, 0, page_width, 300))
+  expect fitted.width_over == width - page_width and arrowheads(fitted.width_chain) == [35]
+  chain.map(link => (link.least, link.reason))
+}
+
+test "a chain names the arrowhead that sets a centered container's width, though that's rounded up" {
+  boxes = [group(0, 0, 400, 60), square(10, 10), square(350, 10), square(180, 100)]
+  before = Diagram {
+    ..aligned(boxes, [centers([0, 3])]),
+    wires: [arrow(1, 2, [(50, 30), (350, 30)], end: 35)],
+  }
+
+  expect expect_arrowhead_named(before, 136, 130) == [
+    (10, :padding),
+    (40, :size),
+    (0, :attachment),
+    (35, :arrowhead),
+    (0, :attachment),
+    (40, :size),
+    (11, :alignment),
+  ]
+}
+
+test "and one that sets half of its width from outside" {
+  wires = [arrow(1, 0, [(220, 20), (300, 20), (300, 100)], start: 35)]
+  before = Diagram { ..aligned([group(0, 100, 400, 60), square(180, 0)], [centers([0, 1])]), wires }
+  expect expect_arrowhead_named(before, 130, 100)
+    == [(45, :alignment), (40, :size), (0, :attachment), (35, :arrowhead), (10, :clearance)]
 }
