@@ -155,13 +155,24 @@ test "if one axis has room for its arrowheads, compacting the other first doesn'
   expect has_all_room(both, axis) or not has_all_room(alone, axis)
 }
 
+// Whether `without` may only be smaller because a container is wider there, or could be.
+fn may_be_a_trade(without: Diagram, after: Diagram, axis: Axis) -> Bool {
+  held = centered(after, axis)
+  not held.is_empty() and any index, box in after.boxes {
+    box.is_container()
+      and (not held.has(index) or without.boxes[index].rect.size(axis) > box.rect.size(axis))
+  }
+}
+
 test "if arrowheads are why a drawing isn't smaller, its chain has a link for one" {
-  seed = each(0..2000)
+  seed = each(0..4000)
   (axis, axes) = each((Axis.x, Axes.width_only), (Axis.y, Axes.height_only))
-  if not centered(bare(seed), axis).is_empty() { return }
   options = Options { axes, keep_tight_spots: true }
   (without, after) = (compact(bare(seed), options).diagram, compact(pointed(seed), options))
   if extent(after.diagram, axis) == extent(without, axis) { return }
+
+  // Compacting doesn't widen one container so that a centered one can be narrower.
+  if may_be_a_trade(without, after.diagram, axis) { return }
 
   // A clearance may be named instead, if it calls for as much.
   chain = after.width_chain + after.height_chain

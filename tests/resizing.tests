@@ -133,24 +133,36 @@ fn expect_least_growth(before: Diagram, after: Diagram, links: [Link]) {
   expect ways.map(at => widths(at, boxes)) == [widths(now, boxes)]
 }
 
-test "containers that depend on each other grow no more than their arrowheads need, with any room" {
-  seed = each(0..5000)
-  var before = with_needs(tied_sketch(u64(seed)), u64(seed), 6, by_arrowheads: true)
-  for edit box in before.boxes {
+// Returns a tied sketch with arrowheads that are too long, whose containers can't be narrowed.
+fn tied_with_arrowheads(seed: Int) -> Diagram {
+  var diagram = with_needs(tied_sketch(u64(seed)), u64(seed), 6, by_arrowheads: true)
+  for edit box in diagram.boxes {
     if edit box.container is some(container) { container.min_width = box.rect.width() }
   }
 
   // One box leaves some room to the right, and two make a tight spot, which leaves all there is.
   far = [Box.solid(Rect(900, -20, 9, 9)), Box.solid(Rect(910, -20, 9, 9))]
-  before.boxes.extend(far[..1 + seed % 2])
-  after = compact(before, Options { axes: :width_only }).diagram
+  Diagram { ..diagram, boxes: diagram.boxes + far[..1 + seed % 2] }
+}
 
+test "containers that depend on each other grow no more than their arrowheads need, with any room" {
+  before = tied_with_arrowheads(each(0..5000))
+  after = compact(before, Options { axes: :width_only }).diagram
   now = positions(after, :x)
   granted = arrowhead_links(before, :x).map(link => eased(link, now))
   expect_least_growth(before, after, links_since(before, before, :x) + granted)
 }
 
-test "nor any more than making room needs, and they never fail for lack of coordinates" {
+test "if that makes the drawing wider, its chain has a link for an arrowhead" {
+  before = tied_with_arrowheads(each(0..5000))
+  options = Options { axes: :width_only }
+  (without, after) = (compact(Diagram { ..before, wires: [] }, options), compact(before, options))
+  if extent(after.diagram, :x) > extent(without.diagram, :x) {
+    expect after.width_chain.any(link => link.reason == :arrowhead)
+  }
+}
+
+test "they grow no more than making room needs either, and never fail for lack of coordinates" {
   seed = each(0..5000)
   before = with_needs(tied_sketch(u64(seed)), u64(seed), 6, by_arrowheads: false)
   needed = links_since(before, before, :x)
