@@ -38,6 +38,7 @@ None.
 - Centers count as lined up if they're within half a unit, and they keep that offset.
 - A container is centered if an alignment of centers or middles lists it and at least one more entry. `spread` and `open_room` never make it narrower, and move it whole where that makes room, unless only growing it stays within the largest coordinate. Compacting only makes it wider than the spreading left it to give an arrowhead room.
 - A chain runs through what a centered container holds, where that's tight. Only otherwise does it take the container at its new size, by a link with the reason `alignment`.
+- Where an arrowhead sets that size, the chain goes through the arrowhead, and may double back to reach it. What resizing evenly adds is in an `alignment` link, which stands in for the link that has the slack. If that's the arrowhead's own, the `alignment` link follows it, and leads from a part to itself.
 - A conflict takes each centered container at the size that it came in with. If that axis has a conflict that doesn't involve their centers, that's the one that's reported.
 - A part that could be in several equally good places goes to the leftmost or topmost.
 - Compacting a result again may shrink it further, since parts that no longer face each other are then free of their first order. A chain's link has the reason `order` where only that holds a part back.

@@ -97,12 +97,13 @@ Every call fails with `Malformed` if the diagram breaks one of those rules, and 
 ## Centered containers
 All of this goes for middles and heights too. A centered container's width changes by an even number, so it may end up 1 wider than it needs.
 - `compact` narrows it until it couldn't be 2 narrower without making the drawing or another container wider. It grows one to lengthen a segment for an arrowhead, and by no more than that takes.
+- Where an arrowhead sets its width, the chain has an `arrowhead` link. The extra 1 is then in an `alignment` link, so a padding of 10 may show as 11 for an alignment.
 - `spread`, `open_room` and the spreading before `compact` grow it when it needs room, and any centered ones around it. Parts only move right and down, so what's aligned with it moves right too. If growing can't help, as when its left is aligned with the same box as its center, that's a `conflict`.
 - `fit` narrows it evenly too, and keeps alignments exact. So on that axis the drawing may stop short of the page's edge, and parts may be further from their shares. It's usually 0 or 1 short. In 87,000 random fits it was never more than 3 short, with no part more than 4 from its share. That isn't a bound, since alignments that tie containers' widths together can make them change in larger steps. At worst, the parts go all the way to where compacting that axis would put them.
 - Containers that are aligned with each other both by their centers and by a side are resized as one.
 
 Some limits remain where the widths of centered containers depend on each other, as when wires or alignments tie together what two of them hold:
-- `compact` doesn't look for the best widths for several at once. No one of them could be narrower with the others at their sizes, but the drawing might be smaller if two changed together, or if one grew.
+- `compact` doesn't look for the best widths for several at once. No one of them could be narrower with the others at their sizes, but the drawing might be smaller if two changed together, or if one grew. The chain may then only say `alignment`, even if an arrowhead plays a part.
 - Where several have to grow together for an arrowhead, they give back any growth that it doesn't need. If no widths are found for them, the segment stays short.
 - Where either of two could grow to make room, one is chosen. They don't keep any growth that they could give back, even together, but another choice might move parts less.
 - If that choice runs into trouble, it's taken back and another is tried, but not every mix of widths is. So on rare occasions there's a `conflict` although some mix would fit. Containers that keep making each other grow are a `conflict` too, unless the least widths that they need are found.
@@ -148,7 +149,7 @@ None of those proofs rules out a panic, or says how small compacting makes a dra
 - Each arrowhead has the room that it needs, or at least as much as it had.
 - `spread` leaves no tight spot, and nor do `compact` and `fit` unless they keep them. `tight_spots` is empty just when the diagram is valid.
 - Compacting stays within the drawing's bounds, if it was valid or its tight spots are kept. Fitting such a drawing makes it no wider or taller.
-- A chain's links join up and reach from edge to edge, with no slack.
+- A chain's links join up and reach from edge to edge, with no slack. The exception is an arrowhead's segment that centering has made longer, where the next link is for the difference.
 - `open_room`'s new box is empty, has its clearances, and is in the containers that the point was in.
 
 `open_room` and `keep_tight_spots` leave tight spots in place. A clearance, a padding or a least size that fell short already is then only checked to get no worse.
@@ -171,7 +172,7 @@ When the solver finds a chain, it's proved that nothing smaller meets the least 
 - `fit` moves each part by the least share that fits, takes the orders as it should, moves the drawing onto the page by as little as possible, and leaves an axis that needn't fit as the spreading left it.
 - Compacting one axis leaves a segment too short only if it couldn't be 1 longer, with the other arrowheads' room as it is. Compacting the other axis first doesn't lose that room, where only one axis has short segments and they can all be lengthened.
 - Arrowheads make no difference to the tight spots.
-- When one axis is compacted and arrowheads are why the drawing isn't smaller, its chain names one. With a centered container, it may only say `alignment` (REVIEWS.md, bug 2).
+- When one axis is compacted and arrowheads are why the drawing isn't smaller, its chain names one. With centered containers, that's tested where no other container would have to be wider for them to be narrower.
 - No call panics.
 
 Those all go by the package's own rules, which are in NOTES.md, and by the limits on centered containers above. So another arrangement may be smaller than a chain says, or have room despite a `conflict`, if it moves parts on both axes at once, slides one past another's corner or gives centered containers other widths.

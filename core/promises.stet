@@ -366,18 +366,34 @@ pub fn has_clear_room(before: Diagram, opened: Diagram, at: Point) -> Bool {
 }
 
 // Whether the links lead from one edge of the drawing to the other, each from where the last one
-// ended, with no slack. This doesn't ask whether the drawing really calls for them.
+// ended, with no slack that a link doesn't account for. This doesn't ask whether the drawing really
+// calls for them.
 pub fn is_tight_chain(diagram: Diagram, axis: Axis, chain: [Link]) -> Bool {
   bounds = diagram.bounds() else return chain.is_empty()
   var position: Int = bounds.low(axis)
   for index, link in chain {
     if index > 0 and link.from != chain[index - 1].to { return false }
-    if not is_at(diagram, link.from, axis, position) { return false }
+    if not is_surplus(chain, index) and not is_at(diagram, link.from, axis, position) {
+      return false
+    }
+
     position += link.least
-    if not is_at(diagram, link.to, axis, position) { return false }
+    if not is_surplus(chain, index + 1) and not is_at(diagram, link.to, axis, position) {
+      return false
+    }
   }
 
   position == bounds.high(axis)
+}
+
+// Whether this link is for the length that an alignment adds to the arrowhead's segment before it.
+fn is_surplus(chain: [Link], index: Int) -> Bool {
+  link = chain.get(index) else return false
+  link.reason == :alignment
+    and link.from == link.to
+    and link.least > 0
+    and index > 0
+    and chain[index - 1].reason == :arrowhead
 }
 
 fn is_at(diagram: Diagram, part: Part, axis: Axis, position: Int) -> Bool {

@@ -67,6 +67,24 @@ test "a chain has to join up, reach both edges and have no slack" {
   expect not is_tight_chain(row, :x, each(wrong))
 }
 
+test "only an alignment's link right after an arrowhead's may account for its slack" {
+  row = drawing([square(0, 0), square(60, 0)])
+  (first, last) = (link((0, :left), (0, :right), 40), link((1, :left), (1, :right), 40))
+  short = Link { ..link((0, :right), (1, :left), 19), reason: :arrowhead }
+  surplus = Link { ..link((1, :left), (1, :left), 1), reason: :alignment }
+  expect is_tight_chain(row, :x, [first, short, surplus, last])
+
+  wrong: List<List<Link>> = [
+    [first, short, last],
+    [first, short, Link { ..surplus, least: 2 }, Link { ..last, least: 39 }],
+    [first, short, Link { ..surplus, reason: :size }, last],
+    [first, Link { ..short, reason: :clearance }, surplus, last],
+    [first, Link { ..short, least: 21 }, Link { ..surplus, least: -1 }, last],
+  ]
+
+  expect not is_tight_chain(row, :x, each(wrong))
+}
+
 test "a line that only touched another may not come to cross it" {
   bar = Move { was: Rect(10, 0, 0, 20), now: Rect(10, 0, 0, 20) }
   touching = Rect(0, 5, 10, 0)

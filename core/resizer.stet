@@ -59,7 +59,7 @@ pub fn push_apart_before(positions: [Int], gaps: [Gap], centered: Centered, edge
   }
 
   var resizer = Resizer(loose + [edge], gaps + limits, centered)
-  resizer.grow_least(List.filled(centered.groups.size, most_growth)) catch problem {
+  _ = resizer.change_least(1, List.filled(centered.groups.size, most_growth)) catch problem {
     // Other sizes might have done, so it's a conflict if the ones that came in don't fit.
     if problem == :gave_up { _ = solver.push_apart(positions, gaps + centered.ties) }
     return none
@@ -106,6 +106,41 @@ pub fn narrow(
 
   placed = resizer.system.positions
   (placed.map(position => position - placed[page.low] + positions[page.low]), resizer.ties())
+}
+
+// A suspect that keeps a path from being shorter, and the gaps that pass its effect on. Among
+// those, the suspects are numbered after the other gaps.
+pub data Blocker { suspect: Int, gaps: List<Int> }
+
+// Tries the least narrowing that would shorten a path's ties if it weren't for the suspects, and
+// wouldn't make the page longer. Returns none if there's no such narrowing, or they aren't in its
+// way. The gaps, suspects and ties have to hold already.
+pub fn blocker(
+  positions: [Int],
+  gaps: [Gap],
+  suspects: [Gap],
+  centered: Centered,
+  page: Span,
+  path: [Gap],
+) -> Blocker? {
+  limit = Gap { from: page.high, to: page.low, least: -length(page, positions) }
+  idle = suspects.map(gap => Gap { ..gap, least: -most_growth })
+  var resizer = Resizer(positions, gaps + idle + [limit], centered)
+  resizer.put_back() catch _ { panic("the ties held already") }
+
+  halves = centered.groups.map(group => length(group[0], positions) / 2)
+  met = resizer.change_least(-1, halves, path) catch _ { return none }
+  for suspect, gap in suspects {
+    resizer.ask(gaps.size + suspect, gap.least)
+    resizer.put_back() catch conflict {
+      return Blocker {
+        suspect,
+        gaps: (met + conflict.gaps).filter(index => index < gaps.size + suspects.size),
+      }
+    }
+  }
+
+  none
 }
 
 // Moves nodes to the right and grows the centered spans, to meet as much of each wish as the gaps
@@ -327,25 +362,43 @@ fn Resizer.remedy(edit self, conflict: Conflict) -> (Int, Int)? {
   (group, growth.most)
 }
 
-// Grows the groups by the least total that makes the gaps hold. None grows by more than its limit.
-fn Resizer.grow_least(edit self, limits: [Int]) fails NoMix {
+// Grows the groups, or narrows them if `direction` is -1, by the least total that makes the gaps
+// hold and has the ties in `shortened` ask for less in all. None changes by more than its limit.
+// Returns the indexes of the gaps in the loops that it met on the way.
+fn Resizer.change_least(
+  edit self,
+  direction: Int,
+  limits: [Int],
+  shortened: [Gap] = [],
+) -> List<Int> fails NoMix {
   start = @growths.map(growth => growth.now)
-  var mix = Mix(limits)
+  var mix = Mix(limits), met = List<Int>()
   loop {
     for group, size in start {
-      growth = size + mix.amount(group)
+      growth = size + direction * mix.amount(group)
       if growth != @growths[group].now { @resize(group, growth) }
     }
 
+    lack = 1 + shortened.sum(tie => @shift(tie.to) - @shift(tie.from))
+    if not shortened.is_empty() and lack > 0 {
+      mix.demand(@savings(shortened, direction), lack)
+      continue
+    }
+
     @put_back() catch conflict {
-      savings = @rates(@ties_in(conflict)).map((group, rate) => (group, -rate))
-      mix.demand(Map.of_pairs(savings), @gain(conflict))
+      mix.demand(@savings(@ties_in(conflict), direction), @gain(conflict))
+      met.extend(conflict.gaps)
       continue
     }
 
     for group in 0..start.size { @hold(group) }
-    return
+    return met
   }
+}
+
+// Returns how much less these ties ask for, for each unit that a group changes in this direction.
+fn Resizer.savings(self, ties: [Gap], direction: Int) -> Map<Int, Int> {
+  Map.of_pairs(@rates(ties).map((group, rate) => (group, -direction * rate)))
 }
 
 // Groups that depend on each other may have chased each other far past what's needed, to sizes that
@@ -360,7 +413,7 @@ fn Resizer.give_back(edit self, floors: [Int]) -> Bool {
     if grown[group] > 0 { trial.resize(group, floors[group]) }
   }
 
-  trial.grow_least(grown) catch _ { return false }
+  _ = trial.change_least(1, grown) catch _ { return false }
   if trial.ties() != @ties() { self = trial }
   true
 }

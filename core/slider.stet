@@ -4,7 +4,7 @@ import ./centers
 import ./checked { Checked }
 import ./diagram { Diagram }
 import ./geometry { Axis, Rect, max_coordinate }
-import ./layout { Layout, Track, high_side, low_side }
+import ./layout { Layout, Track, box_of, high_side, low_side }
 import ./partway
 import ./resizer { Centered }
 import ./rules { Link, Rule }
@@ -218,54 +218,102 @@ pub fn Slider.shrink_to(edit self, axis: Axis, size: Int) -> Bool {
   true
 }
 
-// Returns links with no slack that reach right across the drawing. It has to have been compacted on
-// this axis. Links that only keep an earlier order are a last resort, since they can't be seen.
+// Returns links that reach right across the drawing. It has to have been compacted on
+// this axis.
 pub fn Slider.chain(self, axis: Axis) -> List<Link> {
   if @layout.original.boxes.is_empty() { return [] }
-  wanted = @rules(axis)
-  @chain_without_new_corners(axis, wanted)
-    else @chain_from(axis, wanted)
+  (track, wanted) = (@layout.track(axis), @rules(axis))
+  ties = rules.for_centers(@layout, axis).sorted_by(rule => centers.rank(@layout, axis, rule.gap))
+  (start, finish) = (track.bars.size, track.bars.size + 1)
+  fewer = @without_new_corners(axis, wanted)
+  chain = (if fewer is some(rest) { path(track, rest, ties, start, finish) } else { none })
+    else path(track, wanted, ties, start, finish)
     else panic("a compacted drawing has a chain")
+  (@through_arrowhead(axis, wanted, ties, chain) else chain).map(rule => rule.link(track.bars))
 }
 
-// Two corners may only be at their clearance because an arrowhead has taken them there, so this
-// does without the corners that were closer before compacting.
-fn Slider.chain_without_new_corners(self, axis: Axis, wanted: [Rule]) -> List<Link>? {
+// Two corners may only be at their clearance because an arrowhead has taken them there, so a chain
+// first tries to do without those that were closer before. Returns none if there are no arrowheads.
+fn Slider.without_new_corners(self, axis: Axis, wanted: [Rule]) -> List<Rule>? {
   was = (try @uncompacted).track(axis).positions
   now = @layout.track(axis).positions
-  @chain_from(axis, wanted.filter(rule => {
+  wanted.filter(rule => {
     rule.reason == :arrowhead
       or (rule.is_facing and rule.gap.slack(now) >= 0)
       or rule.gap.eased(now).slack(was) >= 0
-  }))
+  })
 }
 
-fn Slider.chain_from(self, axis: Axis, take wanted: List<Rule>) -> List<Link>? {
+// A chain that takes a centered container at its size doesn't say what sets that size. If it's an
+// arrowhead, this returns a chain that goes through it.
+fn Slider.through_arrowhead(
+  self,
+  axis: Axis,
+  wanted: [Rule],
+  ties: [Rule],
+  chain: [Rule],
+) -> List<Rule>? {
+  arrowheads = wanted.filter(rule => rule.reason == :arrowhead)
+  if arrowheads.is_empty() or chain.any(rule => rule.reason == :arrowhead) { return none }
+  all_ties = Set.of(ties)
+  taken = chain.filter(rule => all_ties.has(rule)).map(rule => rule.gap)
+  if taken.is_empty() { return none }
+
   track = @layout.track(axis)
-  wanted.append(@ties_for_chain(axis, wanted))
-  chain_across(track, wanted.filter(rule => rule.reason != :order)) else chain_across(track, wanted)
+  page = Page(track, wanted.filter(rule => rule.reason != :arrowhead))
+  whole = Span { low: page.start, high: page.finish }
+  suspects = arrowheads.map(rule => rule.gap)
+  blocker = try resizer.blocker(page.positions, page.gaps, suspects, @centered(axis), whole, taken)
+
+  // Sizes change by even numbers, so these may have some slack. That's put down to the alignment.
+  all = page.gaps + suspects
+  rounded = blocker.gaps
+    .map(index => all[index])
+    .filter(gap => max(gap.from, gap.to) < page.start and gap.slack(page.positions) > 0)
+    .map(gap => Rule {
+      gap: Gap { ..gap, least: gap.least + gap.slack(page.positions) },
+      reason: :alignment,
+    })
+
+  arrowhead = arrowheads[blocker.suspect]
+  (tip, surplus) = (arrowhead.gap.to, arrowhead.gap.slack(page.positions))
+
+  // Ties that cross a container would go past the arrowhead and have to come back.
+  ranked = ties.sorted_by(tie => box_of(tie.gap.from) != box_of(tie.gap.to))
+  var found = try path(track, wanted + rounded, ranked, page.start, arrowhead.gap.from)
+  found.push(arrowhead)
+  if surplus > 0 {
+    found.push(Rule { gap: Gap { from: tip, to: tip, least: surplus }, reason: :alignment })
+  }
+
+  found + try path(track, wanted + rounded, ranked, tip, page.finish)
 }
 
-// Returns the rules for centers that a chain can't do without. Those take a container at its size,
-// and so say less than a path through what it holds.
-fn Slider.ties_for_chain(self, axis: Axis, wanted: [Rule]) -> List<Rule> {
-  track = @layout.track(axis)
-  ties = rules.for_centers(@layout, axis).sorted_by(rule => centers.rank(@layout, axis, rule.gap))
-  if ties.is_empty() { return [] }
-  page = Page(track, wanted)
-  gaps = ties.map(rule => rule.gap)
-  solver.needed_for_path(page.positions, page.gaps, gaps, page.start, page.finish)
-    .map(at => ties[at])
+// Returns rules with no slack that lead from one of a page's nodes to another. It does without each
+// of the ties for centers if it can, in their order, since they say less than a path through what a
+// container holds. Rules that only keep an earlier order are a last resort, since they can't be
+// seen.
+fn path(track: Track, take wanted: List<Rule>, ties: [Rule], from: Int, to: Int) -> List<Rule>? {
+  if not ties.is_empty() {
+    page = Page(track, wanted)
+    gaps = ties.map(rule => rule.gap)
+    wanted.append(
+      solver.needed_for_path(page.positions, page.gaps, gaps, from, to).map(at => ties[at])
+    )
+  }
+
+  tight_path(track, wanted.filter(rule => rule.reason != :order), from, to)
+    else tight_path(track, wanted, from, to)
 }
 
-fn chain_across(track: Track, wanted: [Rule]) -> List<Link>? {
+fn tight_path(track: Track, wanted: [Rule], from: Int, to: Int) -> List<Rule>? {
   page = Page(track, wanted)
-  path = try solver.tight_path(page.positions, page.gaps, page.start, page.finish)
+  indexes = try solver.tight_path(page.positions, page.gaps, from, to)
 
-  // The first gap and the last are the ones at the page's edges.
-  path[1..path.size - 1].map(
-    index => Rule { ..wanted[index], gap: page.gaps[index] }.link(track.bars)
-  )
+  // The gaps after the rules' are the ones at the page's edges.
+  indexes
+    .filter(index => index < wanted.size)
+    .map(index => Rule { ..wanted[index], gap: page.gaps[index] })
 }
 
 // The bars of one axis, followed by two more nodes for the drawing's edges. The first gaps are the

@@ -397,3 +397,41 @@ test "and one that sets half of its width from outside" {
   expect expect_arrowhead_named(before, 130, 100)
     == [(45, :alignment), (40, :size), (0, :attachment), (35, :arrowhead), (10, :clearance)]
 }
+
+test "if it's the arrowhead's own segment that's rounded up, the 1 has a link of its own" {
+  wires = [arrow(0, 0, [(0, 30), (400, 30)], end: 35)]
+  before = Diagram {
+    ..aligned([group(0, 0, 400, 60), solid(195, 100, 10, 10)], [centers([0, 1])]),
+    wires,
+  }
+
+  expect expect_arrowhead_named(before, 36, 30).filter(((least, _)) => least != 0)
+    == [(35, :arrowhead), (1, :alignment)]
+}
+
+test "a chain finds an arrowhead through centered containers that are one inside another" {
+  boxes = [group(0, 0, 400, 60), square(10, 10), square(350, 10), square(180, 100)]
+  before = Diagram {
+    ..aligned(boxes + [Box.padded(Rect(-50, -20, 500, 100), 7)], [centers([0, 3, 4])]),
+    wires: [arrow(1, 2, [(50, 30), (350, 30)], end: 35)],
+  }
+
+  expect expect_arrowhead_named(before, 150, 140).count(((_, reason)) => reason == :alignment) == 1
+}
+
+test "an arrowhead that doesn't set the width is left out" {
+  boxes = [
+    group(0, 0, 400, 160),
+    square(10, 10),
+    square(350, 10),
+    square(180, 200),
+    solid(10, 100, 115, 40),
+  ]
+  before = Diagram {
+    ..aligned(boxes, [centers([0, 3])]),
+    wires: [arrow(1, 2, [(50, 30), (350, 30)], end: 35)],
+  }
+
+  chain = compact(before, Options { axes: :width_only }).width_chain
+  expect chain.map(link => (link.least, link.reason)) == [(136, :alignment)]
+}

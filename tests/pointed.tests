@@ -50,6 +50,16 @@ test "so does opening room" {
   expect_no_tighter(before, after)
 }
 
+// Whether this link holds the 1 that comes from resizing evenly, by itself or on top of a real one.
+fn is_rounded_up(link: Link, real: [Link]) -> Bool {
+  link.reason == :alignment
+    and if link.from == link.to {
+      link.least == 1
+    } else {
+      real.any(other => (other.from, other.to, other.least + 1) == (link.from, link.to, link.least))
+    }
+}
+
 test "compacting keeps every promise, and its chains are real" {
   seed = each(0..1000)
   before = pointed(seed)
@@ -78,7 +88,10 @@ test "compacting keeps every promise, and its chains are real" {
 
     real = links_since(before, after, axis, options.keep_tight_spots) + center_links(after, axis)
     expect chain.sum(link => link.least) == extent(after, axis)
-    for link in chain { expect real.has(link) }
+    unreal = chain.filter(link => not real.has(link))
+    expect unreal.all(link => is_rounded_up(link, real))
+    expect unreal.size <= centered(after, axis).size
+    expect unreal.is_empty() or chain.any(link => link.reason == :arrowhead)
   }
 }
 
