@@ -1,5 +1,5 @@
 import random
-import squeeze { Box, Diagram, Point, Rect, open_room, tight_spots }
+import squeeze { Box, Diagram, Link, NoRoom, Point, Rect, open_room, tight_spots }
 import ./drawings { drawing, square, wire }
 import ./plain { expect_room, names_box }
 import ./promises { expect_clearances, expect_no_tighter, expect_same_structure }
@@ -37,6 +37,24 @@ test "the room between two wires that are fixed to a box is limited" {
   before = drawing([square(0, 0), square(100, 0)], wires)
   expect open_room(before, Point(70, 15), 5, 10).boxes[2].rect == Rect(70, 15, 5, 10)
   expect open_room(before, Point(70, 15), 5, 11) fails :conflict(_)
+}
+
+test "a conflict puts the gap from a wire to the room down to its clearance" {
+  boxes = [Box.solid(Rect(0, 0, 40, 80)), Box.solid(Rect(200, 0, 40, 80))]
+  before = drawing(boxes, [wire(0, 1, [(40, 60), (200, 60)]), wire(0, 1, [(40, 20), (200, 20)])])
+  _ = open_room(before, Point(100, each(45, 50)), 40, 40) catch NoRoom.conflict(links) {
+    expect links.has(Link {
+      from: :segment(1, 0),
+      to: :side(2, :top),
+      least: 10,
+      reason: :clearance,
+    })
+
+    expect links.all(link => link.reason != :order)
+    return
+  }
+
+  panic("it should have failed")
 }
 
 test "opening room keeps every promise" {
