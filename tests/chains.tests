@@ -3,7 +3,9 @@ import squeeze {
   spread,
 }
 import ./drawings { drawing, square, wire }
-import ./plain { center_links, expect_real_conflict, links_since, positions, pushed, widen }
+import ./plain {
+  center_links, expect_real_conflict, is_real, links_since, positions, pushed, widen,
+}
 import ./promises { extent }
 import ./sketches { Spacing, sketch }
 
@@ -77,7 +79,7 @@ test "a chain crosses the whole drawing, and each of its links is real" {
     expect chain.sum(link => link.least) == extent(after.diagram, axis)
     for index, link in chain {
       if index > 0 { expect link.from == chain[index - 1].to }
-      expect at[link.to] - at[link.from] == link.least and real.has(link)
+      expect at[link.to] - at[link.from] == link.least and is_real(link, real)
     }
   }
 }

@@ -83,3 +83,11 @@ test "opening room keeps every promise" {
 
   if is_valid { expect_clearances(opened, opened) }
 }
+
+test "room between wires that are fixed to two boxes is opened, or refused for true reasons" {
+  var rng = random.new(u64(each(0..500)))
+  boxes = [Box.solid(Rect(0, 0, 40, 80)), Box.solid(Rect(200, 0, 40, 80))]
+  heights = List.filled_by(2 + rng.below(3), _ => 1 + rng.below(79))
+  before = drawing(boxes, heights.map(y => wire(0, 1, [(40, y), (200, y)])))
+  _ = expect_room(before, Point(100, rng.below(80)), 40, 1 + rng.below(60))
+}

@@ -355,6 +355,16 @@ pub fn placed(diagram: Diagram, axis: Axis, at: Map<Part, Int>) -> Diagram {
   moved
 }
 
+// Whether a link is one of these, and is only put down to order if nothing else calls for as much.
+pub fn is_real(link: Link, wanted: [Link]) -> Bool {
+  wanted.has(link)
+    and (link.reason != :order or not wanted.any(other => {
+      other.reason != :order
+        and (other.from, other.to) == (link.from, link.to)
+        and other.least >= link.least
+    }))
+}
+
 // A conflict is only real if the diagram calls for its links, and they go round a loop that gains.
 pub fn expect_real_conflict(conflict: [Link], outcomes: [Outcome]) {
   if outcomes.all(outcome => outcome is :widened(_)) {
@@ -362,7 +372,7 @@ pub fn expect_real_conflict(conflict: [Link], outcomes: [Outcome]) {
   }
 
   expect outcomes.any(
-    outcome => outcome is :stuck(wanted) and conflict.all(link => wanted.has(link))
+    outcome => outcome is :stuck(wanted) and conflict.all(link => is_real(link, wanted))
   )
   expect conflict.sum(link => link.least) > 0
   for at, link in conflict { expect link.to == conflict[(at + 1) % conflict.size].from }

@@ -6,7 +6,7 @@ import squeeze {
 }
 import ./plain {
   arrowhead_links, center_links, centered, eased, pushed, expect_real_conflict, expect_room,
-  links_since, positions, widen,
+  is_real, links_since, positions, widen,
 }
 import ./promises {
   expect_clearances, expect_no_larger, expect_no_tighter, expect_same_structure, extent,
@@ -88,7 +88,7 @@ test "compacting keeps every promise, and its chains are real" {
 
     real = links_since(before, after, axis, options.keep_tight_spots) + center_links(after, axis)
     expect chain.sum(link => link.least) == extent(after, axis)
-    unreal = chain.filter(link => not real.has(link))
+    unreal = chain.filter(link => not is_real(link, real))
     expect unreal.all(link => is_rounded_up(link, real))
     expect unreal.size <= centered(after, axis).size
     expect unreal.is_empty() or chain.any(link => link.reason == :arrowhead)
