@@ -41,7 +41,8 @@ None.
 - Where an arrowhead sets that size, the chain goes through the arrowhead, and may double back to reach it. What resizing evenly adds is in an `alignment` link, which stands in for the link that has the slack. If that's the arrowhead's own, the `alignment` link follows it, and leads from a part to itself.
 - A conflict takes each centered container at the size that it came in with. If that axis has a conflict that doesn't involve their centers, that's the one that's reported.
 - A part that could be in several equally good places goes to the leftmost or topmost.
-- Compacting a result again may shrink it further, since parts that no longer face each other are then free of their first order. A chain's link has the reason `order` where only that holds a part back.
+- Compacting a result again may shrink it further, since parts that no longer face each other are then free of their first order.
+- A link of a chain or a conflict has the reason `order` only where nothing else calls for as much between its two parts. In a conflict on the way down, that goes by where making room across has left them.
 - `spread` and `open_room` only move parts to the right and down. `open_room` leaves other tight spots as they are.
 - When `fit` takes what `compact` gives, that may be much smaller than the page. A drawing that's too large on either axis isn't moved toward the page on the other.
 - With options for one axis, `fit` ignores where the page is on the other, and how large.

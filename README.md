@@ -162,7 +162,7 @@ When the solver finds a chain, it's proved that nothing smaller meets the least 
 
 **Only tested,** on thousands of random diagrams, against slow models that try every pair of parts or every placement:
 - A diagram is refused as `Malformed` just when it is, and the complaint is true.
-- A `conflict` is reported just when sliding along one axis and growing centered containers can't make room, and its links are real.
+- A `conflict` is reported just when sliding along one axis and growing centered containers can't make room, and its links are real. No link of a chain or a conflict is put down to `order` if something else calls for as much.
 - A chain's links are real, and none asks for more than the diagram that you gave calls for.
 - `tight_spots` lists the right spots, `open_room` puts the room as near its point as it can, and it and `spread` move parts as little as they can.
 - On the way to the answer, no part slides past another's corner with less than the clearance to spare.

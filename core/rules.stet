@@ -65,6 +65,19 @@ pub fn of(layout: Layout, axis: Axis, keeps_tight_spots: Bool = false) -> List<R
   book.rules + between_trunks.values()
 }
 
+// Turns rules into links. One that keeps an earlier order is put down to the clearance, if that
+// calls for as much where the bars are now.
+pub fn links(layout: Layout, axis: Axis, rules: [Rule]) -> List<Link> {
+  (book, shapes) = (Book { layout, axis, rules: [] }, layout.shapes(axis))
+  rules.map(rule => {
+    is_plain = rule.reason == :order
+      and book.clearance(Pair(shapes, rule.gap.from, rule.gap.to)) is some(plain)
+      and plain.gap.least >= rule.gap.least
+    link = rule.link(layout.track(axis).bars)
+    if is_plain { Link { ..link, reason: :clearance } } else { link }
+  })
+}
+
 // Returns the rules that don't hold yet, which are the tight spots. Each wire on a trunk has its
 // own.
 pub fn unmet(layout: Layout, axis: Axis) -> List<Rule> {

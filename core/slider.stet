@@ -118,7 +118,7 @@ fn Slider.widen(edit self, is_chosen: fn(Int) -> Bool) fails NoRoom {
     gaps = wanted.map(rule => rule.gap)
     positions = pushed_apart(track.positions, gaps, @centered(axis)) catch conflict {
       wanted.append(rules.for_centers(@layout, axis))
-      fail :conflict(conflict.gaps.map(index => wanted[index].link(track.bars)))
+      fail :conflict(rules.links(@layout, axis, conflict.gaps.map(index => wanted[index])))
     }
 
     @layout.track(axis).positions = positions else fail :out_of_range
@@ -229,7 +229,7 @@ pub fn Slider.chain(self, axis: Axis) -> List<Link> {
   chain = (if fewer is some(rest) { path(track, rest, ties, start, finish) } else { none })
     else path(track, wanted, ties, start, finish)
     else panic("a compacted drawing has a chain")
-  (@through_arrowhead(axis, wanted, ties, chain) else chain).map(rule => rule.link(track.bars))
+  rules.links(@layout, axis, @through_arrowhead(axis, wanted, ties, chain) else chain)
 }
 
 // Two corners may only be at their clearance because an arrowhead has taken them there, so a chain
