@@ -475,19 +475,11 @@ fn Resizer.ask(edit self, index: Int, least: Int) {
 
 // Makes a gap ask for more, and grows the groups where that helps. If it can't hold, this returns
 // false, and the gap and the sizes are as they were.
-fn Resizer.try_for(edit self, index: Int, least: Int) -> Bool {
+fn Resizer.try_for(edit self, index: Int, least: Int, may_guess: Bool = true) -> Bool {
   (was, sizes) = (@gaps[index].least, @growths.map(growth => growth.now))
   for group, size in sizes { @allow(group, size, most_growth) }
   @ask(index, least)
-
-  // A chase that only ended for lack of room mustn't keep that room.
-  is_met = {
-    @settle()
-    not @was_stopped() or @give_back(sizes)
-  } catch _ {
-    false
-  }
-
+  is_met = @grow_from(sizes, may_guess) catch _ { false }
   if not is_met {
     @ask(index, was)
     for group, size in sizes {
@@ -500,6 +492,21 @@ fn Resizer.try_for(edit self, index: Int, least: Int) -> Bool {
   @gaps[index].least == least
 }
 
+// Grows the groups until the gaps hold. A chase that only ended for lack of room mustn't keep that
+// room, so this returns false if it can't be given back.
+fn Resizer.grow_from(edit self, sizes: [Int], may_guess: Bool) -> Bool fails Conflict | NoMix {
+  if may_guess {
+    @settle()
+    return not @was_stopped() or @give_back(sizes)
+  }
+
+  _ = @change_least(1, List.filled(sizes.size, most_growth))
+  true
+}
+
+// Doubling and halving never take this many tries, unless guessing only works for small steps.
+const most_guesses = 4 * spare_changes
+
 // Makes a gap ask for as much of this as it can have. The groups have to be held at their sizes.
 fn Resizer.ask_up_to(edit self, index: Int, most: Int) {
   @ask(index, most)
@@ -510,9 +517,11 @@ fn Resizer.ask_up_to(edit self, index: Int, most: Int) {
 
   // That's all that it can have at these sizes.
   if @growths.is_empty() { return }
-  var step = 1
+  var step = 1, tries = 0
   while step > 0 and @gaps[index].least < most {
-    step = if @try_for(index, min(most, @gaps[index].least + step)) { 2 * step } else { step / 2 }
+    is_met = @try_for(index, min(most, @gaps[index].least + step), tries < most_guesses)
+    step = if is_met { 2 * step } else { step / 2 }
+    tries += 1
   }
 }
 

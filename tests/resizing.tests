@@ -153,6 +153,22 @@ test "containers that depend on each other grow no more than their arrowheads ne
   expect_least_growth(before, after, links_since(before, before, :x) + granted)
 }
 
+// With these seeds, guessing only works for the smallest steps, which would take minutes.
+test "they grow for arrowheads that are millions long" {
+  seed = each(List.filled_by(300, seed => seed) + [12585, 24714])
+  var wide = tied_sketch(u64(seed))
+  for edit box in wide.boxes {
+    box.rect =
+      Rect(100_000 * box.rect.left, box.rect.top, 100_000 * box.rect.width(), box.rect.height())
+  }
+
+  var before = with_needs(wide, u64(seed), 4_000_000, by_arrowheads: true)
+  before.boxes.push(Box.solid(Rect(300_000_000, 1000, 9, 9)))
+  after = compact(before).diagram
+  expect_same_structure(before, after)
+  expect extent(after, :x) < 100_000_000
+}
+
 test "if that makes the drawing wider, its chain has a link for an arrowhead" {
   before = tied_with_arrowheads(each(0..5000))
   options = Options { axes: :width_only }
