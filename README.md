@@ -120,6 +120,10 @@ Some shapes take longer, since their time grows with the square of their size:
 - Wires that all run side by side in one channel take about 0.6 s for 1,000, and 10 s for 4,000.
 - A drawing that's compact already, with arrowheads that are too long for it on most wires, takes about 1 s for 1,000 boxes and 140 s for 10,000. With centered containers too, it's 4 s for 1,000 and 45 s for 2,500.
 - Containers that are centered on each other and have to grow for arrowheads take about 0.7 s for 1,000 boxes, and 3 minutes for 10,000.
+- Long wires that cross a lot take about 110 s for 10,000 boxes.
+- 3,333 containers, with a box from each all on one center line, take about 37 s. That's 10,000 boxes.
+
+Centered containers that are tied together by their sides too are now and then resized by the smallest steps, so the time grows with their widths. With widths in the millions, that made 2 of about 150,000 random drawings of that kind too slow to wait for.
 
 Every pair of parts within the largest clearance of each other is looked at. So a clearance that spans most of the drawing takes quadratic memory, and at least quadratic time.
 
