@@ -1,7 +1,7 @@
 # Notes
 
 ## Open questions about the spec
-None.
+- Should compacting widen one container so that a centered one can be narrower? It doesn't today. Where an arrowhead and that limit together set a centered container's width, the chain only says `alignment`. A chain through the arrowhead would need a link that holds the other container at its size, and rule 15 doesn't allow one.
 
 ## Rules that must always hold
 1. My wires stay attached to the same sides of the same boxes, and stay right-angled.
@@ -34,7 +34,7 @@ None.
 - Wires that touch or share a path go on doing so. They aren't pulled apart, since that would add or remove a crossing. A chain or a conflict may name any of them, and go from one to another by links with the reason `junction`.
 - Padding holds back each segment that runs inside a container, wholly or partly and at any depth, from the two walls that are parallel to it. A segment that only ends on the outside of a wall isn't inside. A link for this has the reason `padding`, and one that `box_to_wire` calls for as well has the reason `clearance`.
 - How deep a wire may be in the padding goes by the drawing that came in. So `compact` may bring one back to where it was, after the spreading has moved it out.
-- An empty container shrinks to its padding or its least size, whichever is larger, unless wires need more room. One that came in smaller than its padding may end up that small.
+- An empty container shrinks to its padding or its least size, whichever is larger, unless wires need more room. It doesn't grow to fit its padding, so one that came in smaller than that may end up as small.
 - Centers count as lined up if they're within half a unit, and they keep that offset.
 - A container is centered if an alignment of centers or middles lists it and at least one more entry. `spread` and `open_room` never make it narrower, and move it whole where that makes room, unless only growing it stays within the largest coordinate. Compacting only makes it wider than the spreading left it to give an arrowhead room.
 - A chain runs through what a centered container holds, where that's tight. Only otherwise does it take the container at its new size, by a link with the reason `alignment`.

@@ -97,7 +97,7 @@ Every call fails with `Malformed` if the diagram breaks one of those rules, and 
 ## Centered containers
 All of this goes for middles and heights too. A centered container's width changes by an even number, so it may end up 1 wider than it needs.
 - `compact` narrows it until it couldn't be 2 narrower without making the drawing or another container wider. It grows one to lengthen a segment for an arrowhead, and by no more than that takes.
-- Where an arrowhead sets its width, the chain has an `arrowhead` link. The extra 1 is then in an `alignment` link, so a padding of 10 may show as 11 for an alignment.
+- Where an arrowhead sets its width, a chain that crosses it has an `arrowhead` link. The extra 1 is then in an `alignment` link, so a padding of 10 may show as 11 for an alignment.
 - `spread`, `open_room` and the spreading before `compact` grow it when it needs room, and any centered ones around it. Parts only move right and down, so what's aligned with it moves right too. If growing can't help, as when its left is aligned with the same box as its center, that's a `conflict`.
 - `fit` narrows it evenly too, and keeps alignments exact. So on that axis the drawing may stop short of the page's edge, and parts may be further from their shares. It's usually 0 or 1 short. In 87,000 random fits it was never more than 3 short, with no part more than 4 from its share. That isn't a bound, since alignments that tie containers' widths together can make them change in larger steps. At worst, the parts go all the way to where compacting that axis would put them.
 - Containers that are aligned with each other both by their centers and by a side are resized as one.
@@ -105,7 +105,7 @@ All of this goes for middles and heights too. A centered container's width chang
 Some limits remain where the widths of centered containers depend on each other, as when wires or alignments tie together what two of them hold:
 - `compact` doesn't look for the best widths for several at once. No one of them could be narrower with the others at their sizes, but the drawing might be smaller if two changed together, or if one grew. The chain may then only say `alignment`, even if an arrowhead plays a part.
 - Where several have to grow together for an arrowhead, they give back any growth that it doesn't need. If no widths are found for them, the segment stays short.
-- Where either of two could grow to make room, one is chosen. They don't keep any growth that they could give back, even together, but another choice might move parts less.
+- Where either of two could grow to make room, one is chosen. They then give back any growth that they can do without, even together, but another choice might move parts less. The search for that growth has a limit, which no random drawing has reached.
 - If that choice runs into trouble, it's taken back and another is tried, but not every mix of widths is. So on rare occasions there's a `conflict` although some mix would fit. Containers that keep making each other grow are a `conflict` too, unless the least widths that they need are found.
 
 ## Speed
@@ -167,7 +167,7 @@ When the solver finds a chain, it's proved that nothing smaller meets the least 
 **Only tested,** on thousands of random diagrams, against slow models that try every pair of parts or every placement:
 - A diagram is refused as `Malformed` just when it is, and the complaint is true.
 - A `conflict` is reported just when sliding along one axis and growing centered containers can't make room, and its links are real. No link of a chain or a conflict is put down to `order` if something else calls for as much.
-- A chain's links are real, and none asks for more than the diagram that you gave calls for.
+- A chain's links are real, and none asks for more than the diagram that you gave calls for. But an `alignment` link may take a centered container at its new size, or hold what resizing evenly adds.
 - `tight_spots` lists the right spots, `open_room` puts the room as near its point as it can, and it and `spread` move parts as little as they can.
 - On the way to the answer, no part slides past another's corner with less than the clearance to spare.
 - On one axis, no part can be nudged to make the containers or the wires any smaller.

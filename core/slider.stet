@@ -218,8 +218,7 @@ pub fn Slider.shrink_to(edit self, axis: Axis, size: Int) -> Bool {
   true
 }
 
-// Returns links that reach right across the drawing. It has to have been compacted on
-// this axis.
+// Returns links that reach right across the drawing. It has to have been compacted on this axis.
 pub fn Slider.chain(self, axis: Axis) -> List<Link> {
   if @layout.original.boxes.is_empty() { return [] }
   (track, wanted) = (@layout.track(axis), @rules(axis))
