@@ -1,24 +1,19 @@
 # Notes
 
-## Open questions about the spec
-- Should compacting widen one container so that a centered one can be narrower? It doesn't today. Where an arrowhead and that limit together set a centered container's width, the chain only says `alignment`. A chain through the arrowhead would need a link that holds the other container at its size, and rule 15 doesn't allow one.
-
 ## Rules that must always hold
 1. My wires stay attached to the same sides of the same boxes, and stay right-angled.
 2. No crossing is added or removed.
 3. Parts that face each other keep their order and their clearance.
 4. What was inside a container stays inside it, and nothing else gets in.
 5. My boxes keep their sizes unless they're containers, and my alignments hold exactly.
-6. Compacting a valid drawing never makes it wider or taller, even for an arrowhead.
-7. The chain that I'm given really is what stops the drawing from shrinking further, and every link of a chain or a conflict is real.
+6. Neither compacting nor fitting makes a valid drawing wider or taller, even for an arrowhead. Fitting keeps every other rule that compacting keeps too, judged against the drawing that I gave it.
+7. The chain that I'm given really is what stops the drawing from shrinking further. Every link of a chain or a conflict is real: it gives a true reason, and asks for no more than the drawing that I gave calls for.
 8. No call moves a wire that runs along a container's wall into its padding, or deeper into it.
 9. When I'm told that it fits, the whole drawing is on my page, on each axis that has to fit. It always fits if compacting, in an order that's tried, would make it small enough.
 10. Fitting a valid drawing that's on my page already moves nothing.
-11. Fitting keeps every rule that compacting keeps, judged against the drawing that I gave it. It never makes a valid drawing wider or taller.
-12. No call takes away room that an arrowhead had and needs.
-13. No centered container grows just because there's room for it to.
-14. I'm only told that a drawing would pass the largest coordinate when it needs that much room.
-15. No link of a chain or a conflict asks for more than the drawing that I gave calls for, or gives a false reason.
+11. No call takes away room that an arrowhead had and needs.
+12. No centered container grows just because there's room for it to.
+13. I'm only told that a drawing would pass the largest coordinate when it needs that much room.
 
 ## Other rules that a user would notice
 - A valid drawing is well formed and has no tight spots, which are parts that face each other with less than their clearance between them. Any other well-formed one is spread first and may grow, unless its tight spots are kept. One that's malformed is refused.
