@@ -43,6 +43,12 @@ test "on a wire that bends, each arrowhead has a segment of its own" {
   expect compact(elbow(300, 200, 25, 50)).diagram == elbow(45, 70, 25, 50)
 }
 
+test "a loop keeps both of its arrowheads" {
+  wide = arrow(0, 0, [(40, 20), (140, 20), (140, 140), (20, 140), (20, 40)], 25, 35)
+  tight = arrow(0, 0, [(40, 20), (65, 20), (65, 75), (20, 75), (20, 40)], 25, 35)
+  expect compact(drawing([square(0, 0)], [wide])).diagram == drawing([square(0, 0)], [tight])
+}
+
 fn zigzag(middle: Int, x: Int, start: Int?, end: Int?) -> Diagram {
   points = [(40, 20), (middle, 20), (middle, 120), (x, 120)]
   drawing([square(0, 0), square(x, 100)], [arrow(0, 1, points, start, end)])
@@ -146,6 +152,18 @@ test "an arrowhead that can't have all of its room takes none from one that can"
   )
 
   expect compact(before).diagram.boxes.map(box => box.rect.left) == [0, 65, 140, 200]
+}
+
+test "where either arrowhead could have its room, the left one gets it" {
+  before = drawing(
+    [square(0, 0), square(60, 0), square(120, 0), square(200, 0)],
+    [arrow(0, 1, [(40, 20), (60, 20)], end: 35), arrow(1, 2, [(100, 20), (120, 20)], end: 35)],
+  )
+
+  expect compact(before).diagram == drawing(
+    [square(0, 0), square(75, 0), square(140, 0), square(200, 0)],
+    [arrow(0, 1, [(40, 20), (75, 20)], end: 35), arrow(1, 2, [(115, 20), (140, 20)], end: 35)],
+  )
 }
 
 test "a segment that alignments hold stays too short, and that's no failure" {

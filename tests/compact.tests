@@ -81,6 +81,14 @@ test "aligned boxes move together" {
     == square(60, 100)
 }
 
+test "centers that are half a unit apart keep that offset" {
+  offset = each(0, 1)
+  boxes = [square(0, 0), Box.solid(Rect(200, 0, 41, 40)), square(200 + offset, 100)]
+  before = Diagram { ..drawing(boxes), alignments: [Alignment { line: :center, boxes: [1, 2] }] }
+  expect compacted(before, :width_only).boxes
+    == [square(0, 0), Box.solid(Rect(60, 0, 41, 40)), square(60 + offset, 100)]
+}
+
 test "a container that's aligned by its center shrinks about it" {
   boxes = [Box.padded(Rect(0, 0, 200, 200), 5), square(80, 80)]
   after = compacted(Diagram {
@@ -89,6 +97,18 @@ test "a container that's aligned by its center shrinks about it" {
   })
 
   expect after.boxes.map(box => box.rect) == [Rect(0, 0, 50, 50), Rect(5, 5, 40, 40)]
+}
+
+test "wires that cross go on crossing" {
+  before = drawing(
+    [square(0, 200), square(400, 200), square(200, 0), square(200, 400)],
+    [wire(0, 1, [(40, 220), (400, 220)]), wire(2, 3, [(220, 40), (220, 400)])],
+  )
+
+  expect compacted(before) == drawing(
+    [square(0, 60), square(60, 60), square(30, 0), square(30, 120)],
+    [wire(0, 1, [(40, 80), (60, 80)]), wire(2, 3, [(50, 40), (50, 120)])],
+  )
 }
 
 test "wires that share a trunk go on sharing it" {
@@ -105,11 +125,26 @@ test "a box stays on its side of one that it faced, though it no longer faces it
   expect compacted(before, :height_first).boxes[2] == square(460, 0)
 }
 
+test "compacting again may shrink a drawing further" {
+  long = Box.solid(Rect(0, 60, 440, 40))
+  before = drawing([square(0, 0), Box.solid(Rect(0, 200, 440, 40)), square(500, 200)])
+  once = compacted(before, :height_first)
+  expect once.boxes == [square(0, 0), long, square(460, 0)]
+  expect compacted(once, :height_first).boxes == [square(0, 0), long, square(60, 0)]
+}
+
 test "tight spots are spread out, unless they're to be kept" {
   before = drawing([square(0, 0), square(45, 0), square(300, 0)])
   expect compacted(before).boxes == [square(0, 0), square(60, 0), square(120, 0)]
   kept = compact(before, Options { keep_tight_spots: true }).diagram
   expect kept.boxes == [square(0, 0), square(45, 0), square(105, 0)]
+}
+
+test "a padding and a least size may be kept as tight spots" {
+  container = Container { padding: Padding.all(10), min_width: 80 }
+  before = drawing([Box { rect: Rect(0, 0, 50, 60), container }, square(5, 10)])
+  expect compact(before, Options { keep_tight_spots: true }).diagram == before
+  expect compacted(before).boxes == [Box { rect: Rect(0, 0, 80, 60), container }, square(10, 10)]
 }
 
 test "a box stays out of an outer container's padding, even if its own container is in it" {

@@ -25,6 +25,12 @@ test "tight spots elsewhere are left alone" {
   expect after.boxes == [square(0, 0), square(45, 0), square(0, 100)]
 }
 
+test "a room may be close to a corner, but not to a side that it faces" {
+  before = drawing([square(0, 0)])
+  expect open_room(before, Point(41, 41), 40, 40) == drawing([square(0, 0), square(41, 41)])
+  expect open_room(before, Point(41, 40), 40, 40) == drawing([square(0, 0), square(60, 40)])
+}
+
 test "room can't be opened on top of something" {
   boxes = [square(0, 0), square(100, 0), Box.padded(Rect(0, 100, 50, 50), 8)]
   before = drawing(boxes, [wire(0, 1, [(40, 20), (100, 20)])])

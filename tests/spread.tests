@@ -35,6 +35,18 @@ test "a clearance that alignments rule out is explained" {
   panic("it should have failed")
 }
 
+// Two boxes whose outer sides are aligned with a long one below. The second has its top here.
+fn braced_pair(top: Int) -> Diagram {
+  boxes = [square(0, 0), square(50, top), Box.solid(Rect(0, 200, 90, 40))]
+  alignments = [Alignment { line: :left, boxes: [0, 2] }, Alignment { line: :right, boxes: [1, 2] }]
+  Diagram { ..drawing(boxes), alignments }
+}
+
+test "a tight spot is judged on its own axis, though moving a box down by 1 would mend it" {
+  expect spread(braced_pair(40)) fails :conflict(_)
+  expect spread(braced_pair(41)) == braced_pair(41)
+}
+
 test "a diagram isn't pushed past the largest coordinate" {
   expect spread(drawing([square(999_999_919, 0), square(999_999_960, 0)])) fails :out_of_range
 }
