@@ -68,21 +68,21 @@ pub fn push_apart_before(positions: [Int], gaps: [Gap], centered: Centered, edge
   solver.push_apart(positions, gaps + resizer.ties())
 }
 
-// Narrows the centered spans as far as they go without making the page or another of `spans` any
-// longer. The gaps and ties have to hold already. Returns a placement with the page's low end where
+// Narrows the centered spans as far as they go without making `whole` or another of `spans` any
+// longer. The gaps and ties have to hold already. Returns a placement with `whole`'s low end where
 // it was, and the ties for the new sizes, or none if no group could be narrower. Groups that have
 // grown since the `earlier` placement are tried together too.
 pub fn narrow(
   positions: [Int],
   gaps: [Gap],
   centered: Centered,
-  page: Span,
+  whole: Span,
   spans: [Span],
   earlier: [Int],
 ) -> (List<Int>, List<Gap>)? {
   if centered.groups.is_empty() { return none }
   lows = Set.of(centered.groups.flat_map(group => group.map(span => span.low)))
-  limits = (spans.filter(span => not lows.has(span.low)) + [page]).map(span => {
+  limits = (spans.filter(span => not lows.has(span.low)) + [whole]).map(span => {
     Gap { from: span.high, to: span.low, least: -length(span, positions) }
   })
 
@@ -97,15 +97,15 @@ pub fn narrow(
 
   if resizer.is_unchanged() { return none }
 
-  // Narrowing a group can shorten the page at first and then lengthen it again, so the groups may
-  // take some of it back. That's slow, so the page first closes up as far as it can without.
-  page_limit = gaps.size + limits.size - 1
-  resizer.tighten(page_limit)
+  // Narrowing a group can shorten the whole at first and then lengthen it again, so the groups may
+  // take some of it back. That's slow, so the whole first closes up as far as it can without.
+  whole_limit = gaps.size + limits.size - 1
+  resizer.tighten(whole_limit)
   for group in 0..centered.groups.size { resizer.allow(group, resizer.growths[group].now, 0) }
-  resizer.tighten(page_limit)
+  resizer.tighten(whole_limit)
 
   placed = resizer.system.positions
-  (placed.map(position => position - placed[page.low] + positions[page.low]), resizer.ties())
+  (placed.map(position => position - placed[whole.low] + positions[whole.low]), resizer.ties())
 }
 
 // A suspect that keeps a path from being shorter, and the gaps that pass its effect on. Among
@@ -113,17 +113,17 @@ pub fn narrow(
 pub data Blocker { suspect: Int, gaps: List<Int> }
 
 // Tries the least narrowing that would shorten a path's ties if it weren't for the suspects, and
-// wouldn't make the page longer. Returns none if there's no such narrowing, or they aren't in its
+// wouldn't make `whole` longer. Returns none if there's no such narrowing, or they aren't in its
 // way. The gaps, suspects and ties have to hold already.
 pub fn blocker(
   positions: [Int],
   gaps: [Gap],
   suspects: [Gap],
   centered: Centered,
-  page: Span,
+  whole: Span,
   path: [Gap],
 ) -> Blocker? {
-  limit = Gap { from: page.high, to: page.low, least: -length(page, positions) }
+  limit = Gap { from: whole.high, to: whole.low, least: -length(whole, positions) }
   idle = suspects.map(gap => Gap { ..gap, least: -most_growth })
   var resizer = Resizer(positions, gaps + idle + [limit], centered)
   resizer.put_back() catch _ { panic("the ties held already") }

@@ -9,7 +9,8 @@ import ./partway
 import ./resizer { Centered }
 import ./rules { Link, Rule }
 import ./share { extent }
-import ./solver { Conflict, Gap, Span }
+import ./solver { Conflict, Gap }
+import ./strip as strips { Strip }
 
 // A conflict is a loop of links that asks for more room than its rigid parts can give.
 pub type NoRoom = conflict(List<Link>) | out_of_range | occupied
@@ -161,9 +162,9 @@ fn Slider.shortage(self) -> (Int, Int) {
 }
 
 fn Slider.lengthen(edit self, axis: Axis) {
-  var page = Page(@layout.track(axis), @rules(axis)), centered = @centered(axis)
-  _ = page.lengthen(edit centered, @wishes(axis), @edge(axis))
-  @layout.track(axis).positions = page.positions[..page.start]
+  var strip = Strip(@layout.track(axis), @rules(axis)), centered = @centered(axis)
+  _ = strip.lengthen(edit centered, @wishes(axis), @edge(axis))
+  @layout.track(axis).positions = strip.bar_positions()
 }
 
 // Compacts along each of these axes in turn, until nothing moves. It can't go round in circles,
@@ -181,22 +182,22 @@ fn Slider.take_turns(edit self, axes: [Axis]) {
 // Lengthens the segments that are too short on one axis. Then it makes the drawing as small as it
 // can be, then the containers, and then the wires. Returns whether anything moved.
 fn Slider.compact_once(edit self, axis: Axis) -> Bool {
-  var page = Page(@layout.track(axis), @rules(axis)), centered = @centered(axis)
+  var strip = Strip(@layout.track(axis), @rules(axis)), centered = @centered(axis)
   (containers, wires) = (@layout.container_spans(), @layout.wire_spans(axis))
   (wishes, edge) = (@wishes(axis), @edge(axis))
   earlier = @uncompacted?.track(axis).positions else @layout.track(axis).positions
   if centered.groups.is_empty() {
-    _ = page.lengthen(edit centered, wishes, edge)
-    _ = page.pull_together(edit centered, containers, wires, earlier)
+    _ = strip.lengthen(edit centered, wishes, edge)
+    _ = strip.pull_together(edit centered, containers, wires, earlier)
   } else {
     // How much room there is for arrowheads isn't known until these have been narrowed.
-    _ = page.pull_together(edit centered, containers, wires, earlier)
-    while page.lengthen(edit centered, wishes, edge) {
-      if not page.pull_together(edit centered, containers, wires, earlier) { break }
+    _ = strip.pull_together(edit centered, containers, wires, earlier)
+    while strip.lengthen(edit centered, wishes, edge) {
+      if not strip.pull_together(edit centered, containers, wires, earlier) { break }
     }
   }
 
-  placed = page.positions[..page.start]
+  placed = strip.bar_positions()
   has_moved = placed != @layout.track(axis).positions
   @layout.track(axis).positions = placed
   has_moved
@@ -223,10 +224,10 @@ pub fn Slider.chain(self, axis: Axis) -> List<Link> {
   if @layout.original.boxes.is_empty() { return [] }
   (track, wanted) = (@layout.track(axis), @rules(axis))
   ties = rules.for_centers(@layout, axis).sorted_by(rule => centers.rank(@layout, axis, rule.gap))
-  (start, finish) = (track.bars.size, track.bars.size + 1)
+  whole = strips.edges(track)
   fewer = @without_new_corners(axis, wanted)
-  chain = (if fewer is some(rest) { path(track, rest, ties, start, finish) } else { none })
-    else path(track, wanted, ties, start, finish)
+  chain = (if fewer is some(rest) { path(track, rest, ties, whole.low, whole.high) } else { none })
+    else path(track, wanted, ties, whole.low, whole.high)
     else panic("a compacted drawing has a chain")
   rules.links(@layout, axis, @through_arrowhead(axis, wanted, ties, chain) else chain)
 }
@@ -259,45 +260,45 @@ fn Slider.through_arrowhead(
   if taken.is_empty() { return none }
 
   track = @layout.track(axis)
-  page = Page(track, wanted.filter(rule => rule.reason != :arrowhead))
-  whole = Span { low: page.start, high: page.finish }
+  strip = Strip(track, wanted.filter(rule => rule.reason != :arrowhead))
   suspects = arrowheads.map(rule => rule.gap)
-  blocker = try resizer.blocker(page.positions, page.gaps, suspects, @centered(axis), whole, taken)
+  blocker =
+    try resizer.blocker(strip.positions, strip.gaps, suspects, @centered(axis), strip.whole, taken)
 
   // Sizes change by even numbers, so these may have some slack. That's put down to the alignment.
-  all = page.gaps + suspects
+  all = strip.gaps + suspects
   rounded = blocker.gaps
     .map(index => all[index])
-    .filter(gap => max(gap.from, gap.to) < page.start and gap.slack(page.positions) > 0)
+    .filter(gap => strip.is_between_bars(gap) and gap.slack(strip.positions) > 0)
     .map(gap => Rule {
-      gap: Gap { ..gap, least: gap.least + gap.slack(page.positions) },
+      gap: Gap { ..gap, least: gap.least + gap.slack(strip.positions) },
       reason: :alignment,
     })
 
   arrowhead = arrowheads[blocker.suspect]
-  (tip, surplus) = (arrowhead.gap.to, arrowhead.gap.slack(page.positions))
+  (tip, surplus) = (arrowhead.gap.to, arrowhead.gap.slack(strip.positions))
 
   // Ties that cross a container would go past the arrowhead and have to come back.
   ranked = ties.sorted_by(tie => box_of(tie.gap.from) != box_of(tie.gap.to))
-  var found = try path(track, wanted + rounded, ranked, page.start, arrowhead.gap.from)
+  var found = try path(track, wanted + rounded, ranked, strip.whole.low, arrowhead.gap.from)
   found.push(arrowhead)
   if surplus > 0 {
     found.push(Rule { gap: Gap { from: tip, to: tip, least: surplus }, reason: :alignment })
   }
 
-  found + try path(track, wanted + rounded, ranked, tip, page.finish)
+  found + try path(track, wanted + rounded, ranked, tip, strip.whole.high)
 }
 
-// Returns rules with no slack that lead from one of a page's nodes to another. It does without each
-// of the ties for centers if it can, in their order, since they say less than a path through what a
-// container holds. Rules that only keep an earlier order are a last resort, since they can't be
-// seen.
+// Returns rules with no slack that lead from one of a strip's nodes to another. It does without
+// each of the ties for centers if it can, in their order, since they say less than a path through
+// what a container holds. Rules that only keep an earlier order are a last resort, since they can't
+// be seen.
 fn path(track: Track, take wanted: List<Rule>, ties: [Rule], from: Int, to: Int) -> List<Rule>? {
   if not ties.is_empty() {
-    page = Page(track, wanted)
+    strip = Strip(track, wanted)
     gaps = ties.map(rule => rule.gap)
     wanted.append(
-      solver.needed_for_path(page.positions, page.gaps, gaps, from, to).map(at => ties[at])
+      solver.needed_for_path(strip.positions, strip.gaps, gaps, from, to).map(at => ties[at])
     )
   }
 
@@ -306,85 +307,11 @@ fn path(track: Track, take wanted: List<Rule>, ties: [Rule], from: Int, to: Int)
 }
 
 fn tight_path(track: Track, wanted: [Rule], from: Int, to: Int) -> List<Rule>? {
-  page = Page(track, wanted)
-  indexes = try solver.tight_path(page.positions, page.gaps, from, to)
+  strip = Strip(track, wanted)
+  indexes = try solver.tight_path(strip.positions, strip.gaps, from, to)
 
-  // The gaps after the rules' are the ones at the page's edges.
+  // The gaps after the rules' are the ones at the strip's edges.
   indexes
     .filter(index => index < wanted.size)
-    .map(index => Rule { ..wanted[index], gap: page.gaps[index] })
-}
-
-// The bars of one axis, followed by two more nodes for the drawing's edges. The first gaps are the
-// rules', with any tight spots taken as they are, and the rest keep the bars between those edges.
-data Page { positions: List<Int>, gaps: List<Gap>, start: Int, finish: Int }
-
-fn Page.new(track: Track, wanted: [Rule]) -> Page {
-  positions = track.positions
-  var gaps = wanted.map(rule => rule.gap.eased(positions))
-
-  // Most bars are kept on the page by another bar, and a wire's end is by its box. Leaving those
-  // out keeps the solver's searches short.
-  var has_before = track.bars.map(bar => bar.part is :end(_, _))
-  var has_after = copy has_before
-  for gap in gaps {
-    if gap.least > 0 {
-      has_after[gap.from] = true
-      has_before[gap.to] = true
-    }
-  }
-
-  start = positions.size
-  finish = start + 1
-  for bar in 0..positions.size {
-    if not has_before[bar] { gaps.push(Gap { from: start, to: bar, least: 0 }) }
-    if not has_after[bar] { gaps.push(Gap { from: bar, to: finish, least: 0 }) }
-  }
-
-  lowest = positions.min() else panic("an empty diagram has no page")
-  highest = positions.max() else panic("an empty diagram has no page")
-  Page { positions: positions + [lowest, highest], gaps, start, finish }
-}
-
-// Meets as much of each wish as fits before `edge`, and adds gaps that keep it so. Returns false,
-// and changes nothing, if none would get any more.
-fn Page.lengthen(edit self, edit centered: Centered, wishes: [Gap], edge: Int) -> Bool {
-  if wishes.all(wish => wish.slack(@positions) >= 0) { return false }
-  low = @positions[@start]
-  limit = Gap { from: @finish, to: @start, least: low - edge }
-  (placed, ties) = resizer.stretch(@positions, @gaps + [limit], centered, wishes)
-  granted = wishes.map(wish => wish.eased(placed))
-  if granted.all(gap => gap.slack(@positions) >= 0) { return false }
-
-  // Pushing against the limit moves the other end of the drawing too, so this moves it all back.
-  drift = (placed[..@start].min() else panic("a wish is between bars")) - low
-  @positions = placed.map(position => position - drift)
-  @positions[@start] = low
-  @gaps.append(granted)
-  centered.ties = ties
-  true
-}
-
-// The solver takes the centered containers at fixed sizes, which only get smaller. Returns whether
-// any did.
-fn Page.pull_together(
-  edit self,
-  edit centered: Centered,
-  containers: [Span],
-  wires: [Span],
-  earlier: [Int],
-) -> Bool {
-  var has_narrowed = false
-  whole = Span { low: @start, high: @finish }
-  goals: List<List<Span>> = [[whole], containers, wires]
-  loop {
-    @positions = solver.pull_together(@positions, copy @gaps + copy centered.ties, goals, @start)
-    (narrowed, ties) =
-      resizer.narrow(@positions, @gaps, centered, whole, containers, earlier) else break
-    @positions = narrowed
-    centered.ties = ties
-    has_narrowed = true
-  }
-
-  has_narrowed
+    .map(index => Rule { ..wanted[index], gap: strip.gaps[index] })
 }
