@@ -5,6 +5,7 @@ pub module
 
 import ./core/audit
 import ./core/checked { Checked }
+import ./core/compaction { Compaction }
 import ./core/diagram as diagrams
 import ./core/geometry
 import ./core/layout as layouts { Layout }
@@ -91,23 +92,22 @@ pub fn compact(diagram: Diagram, options: Options = Options {}) -> Compacted
   }
 
   before = Checked(diagram)
-  var slider = Slider(before)
   may_grow = not options.keep_tight_spots and audit.has_tight_spots(before.diagram)
-  if may_grow { slider.spread() }
+  slider = if may_grow { Slider.spread(before) } else { Slider(before) }
   axes = in_order(options.axes)
-  slider.compact(axes)
-  after = slider.finish()
+  compaction = Compaction(slider, axes)
+  after = compaction.slider.finish()
   audit.confirm(before.diagram, after, options.tight_spots())
   if not may_grow and not stays_within(diagram, after) { panic("compacting made it grow") }
   Compacted {
     diagram: after,
-    width_chain: if axes.has(:x) { checked_chain(slider, after, :x) } else { [] },
-    height_chain: if axes.has(:y) { checked_chain(slider, after, :y) } else { [] },
+    width_chain: if axes.has(:x) { checked_chain(compaction, after, :x) } else { [] },
+    height_chain: if axes.has(:y) { checked_chain(compaction, after, :y) } else { [] },
   }
 }
 
-fn checked_chain(slider: Slider, compacted: Diagram, axis: Axis) -> List<Link> {
-  chain = slider.chain(axis)
+fn checked_chain(compaction: Compaction, compacted: Diagram, axis: Axis) -> List<Link> {
+  chain = compaction.slider.chain(compaction, axis)
   if not is_tight_chain(compacted, axis, chain) { panic("the chain doesn't fit the drawing") }
   chain
 }
@@ -211,8 +211,7 @@ fn squeezed(before: Checked, sheet: Sheet, spreads: Bool) -> Diagram? fails NoRo
 
   if not spreads and sheet.has_room_for(before.diagram) { return before.diagram }
 
-  var slider = Slider(before)
-  if spreads { slider.spread() }
+  slider = if spreads { Slider.spread(before) } else { Slider(before) }
   if squeezed_in_order(slider, sheet.page, sheet.axes) is some(after) { return after }
   if sheet.axes.size == 1 {
     none
@@ -317,9 +316,7 @@ pub fn spread(diagram: Diagram) -> Diagram fails Malformed | NoRoom {
 
   before = Checked(diagram)
   after = if audit.has_tight_spots(before.diagram) {
-    var slider = Slider(before)
-    slider.spread()
-    slider.finish()
+    Slider.spread(before).finish()
   } else {
     before.diagram
   }
@@ -348,10 +345,7 @@ pub fn open_room(diagram: Diagram, at: Point, width: Distance, height: Distance)
   if not seeded.add_seed(at, growth) { fail NoRoom.occupied }
 
   room = diagram.boxes.size
-  var slider = Slider(seeded)
-  slider.spread_around(room)
-
-  var opened = slider.finish()
+  var opened = Slider.spread_around(seeded, room).finish()
   grown = opened.boxes[room].rect
   opened.boxes[room] = Box.solid(Rect(grown.left, grown.top, width, height))
   audit.confirm(before.diagram, opened, :kept)

@@ -2,8 +2,9 @@
 
 import ./centers
 import ./checked { Checked }
+import ./compaction { Compaction }
 import ./diagram { Diagram }
-import ./geometry { Axis, Rect, max_coordinate }
+import ./geometry { Axis, max_coordinate }
 import ./layout { Layout, Track, box_of, high_side, low_side }
 import ./partway
 import ./resizer { Centered }
@@ -25,26 +26,41 @@ NoRoom is Shown {
   }
 }
 
+// Sliding only changes the layout's positions. The rest is settled when a slider is made.
 pub type Slider {
-  layout: Layout,
-  // The rules that go by where things were at the start.
+  pub readonly layout: Layout,
+  // The rules that go by where things came in.
   kept_x: List<Rule>,
   kept_y: List<Rule>,
-  // Making room for arrowheads mustn't take the drawing past this, unless it has been spread.
-  frame: Rect?,
-  // This is true until room has been made.
-  keeps_tight_spots: Bool = true,
-  // Where things were before compacting. It's only kept if there are arrowheads.
-  uncompacted: Layout? = none,
+  // A slider that leaves tight spots as they came in also stays within the drawing's bounds. One
+  // that starts by making room does neither.
+  keeps_tight_spots: Bool,
 }
 
-pub fn Slider.new(checked: Checked) -> Slider {
+// Starts from the diagram as it is.
+pub fn Slider.new(checked: Checked) -> Slider { Slider.of(checked, keeps_tight_spots: true) }
+
+// Starts by widening every tight spot.
+pub fn Slider.spread(checked: Checked) -> Slider fails NoRoom {
+  var slider = Slider.of(checked, keeps_tight_spots: false)
+  slider.widen(_ => true)
+  slider
+}
+
+// Starts by giving one box its size and its clearances. Other tight spots get no tighter.
+pub fn Slider.spread_around(checked: Checked, box: Int) -> Slider fails NoRoom {
+  var slider = Slider.of(checked, keeps_tight_spots: false)
+  slider.widen(bar => bar == low_side(box) or bar == high_side(box))
+  slider
+}
+
+fn Slider.of(checked: Checked, keeps_tight_spots: Bool) -> Slider {
   layout = Layout(checked)
   Slider {
     layout,
     kept_x: rules_to_keep(layout, :x),
     kept_y: rules_to_keep(layout, :y),
-    frame: checked.diagram.bounds(),
+    keeps_tight_spots,
   }
 }
 
@@ -54,8 +70,6 @@ fn rules_to_keep(layout: Layout, axis: Axis) -> List<Rule> {
   facing = rules.of(layout, axis).filter(rule => rule.is_facing)
   facing.map(rule => Rule { ..rule, reason: :order }) + rules.for_wires_in_containers(layout, axis)
 }
-
-fn Slider.bounds(self) -> Rect? { @layout.diagram().bounds() }
 
 // Returns the diagram as it is now, after holding it to the same standard as one that comes in.
 pub fn Slider.finish(self) -> Diagram {
@@ -85,28 +99,20 @@ fn Slider.centered(self, axis: Axis) -> Centered {
 }
 
 // Returns the room that arrowheads need on this axis and don't have.
-fn Slider.wishes(self, axis: Axis) -> List<Gap> {
+pub fn Slider.wishes(self, axis: Axis) -> List<Gap> {
   positions = @layout.track(axis).positions
   rules.for_arrowheads(@layout, axis).map(rule => rule.gap).filter(gap => gap.slack(positions) < 0)
 }
 
-// Returns how far the drawing may reach.
-fn Slider.edge(self, axis: Axis) -> Int { @frame?.high(axis) else max_coordinate }
-
-pub fn Slider.spread(edit self) fails NoRoom {
-  @frame = none
-  @widen(_ => true)
-}
-
-// Gives one box its size and its clearances, and leaves other tight spots as they are.
-pub fn Slider.spread_around(edit self, box: Int) fails NoRoom {
-  @widen(bar => bar == low_side(box) or bar == high_side(box))
+// Returns how far the drawing may reach, as it makes room for arrowheads.
+fn Slider.furthest(self, axis: Axis) -> Int {
+  if not @keeps_tight_spots { return max_coordinate }
+  @layout.original.bounds()?.high(axis) else panic("an empty diagram has nothing to slide")
 }
 
 // Widens the tight spots next to the chosen bars. One pass on each axis is enough, since a pass
 // never brings two parts face to face with less than their clearance.
 fn Slider.widen(edit self, is_chosen: fn(Int) -> Bool) fails NoRoom {
-  @keeps_tight_spots = false
   for axis in Axis.all {
     var wanted = @rules(axis)
     track = @layout.track(axis)
@@ -133,66 +139,27 @@ fn pushed_apart(positions: [Int], gaps: [Gap], centered: Centered) -> List<Int>?
   resizer.push_apart_before(positions, gaps, centered, max_coordinate)
 }
 
-// Compacts along these axes. Only lengthening a segment can make the drawing grow.
-pub fn Slider.compact(edit self, axes: [Axis]) {
-  before = @bounds() else return
-  if axes.any(axis => not rules.for_arrowheads(@layout, axis).is_empty()) { @uncompacted = @layout }
-  if axes.all(axis => @wishes(axis).is_empty()) {
-    @take_turns(axes)
-    if @bounds().map(after => after.union(before)) != before { panic("compacting made it grow") }
-    return
-  }
-
-  var cautious = copy self
-  @take_turns(axes)
-  if axes[1..].all(axis => @wishes(axis).is_empty()) { return }
-
-  // Closing up the first axis may have taken room that the second one's arrowheads needed.
-  for axis in axes { cautious.lengthen(axis) }
-  cautious.take_turns(axes)
-  if cautious.shortage() < @shortage() { self = cautious }
-}
-
-// Returns how many segments are too short, and by how much in all.
-fn Slider.shortage(self) -> (Int, Int) {
-  lacks = Axis.all[..].flat_map(
-    axis => @wishes(axis).map(wish => -wish.slack(@layout.track(axis).positions))
-  )
-  (lacks.size, lacks.sum())
-}
-
-fn Slider.lengthen(edit self, axis: Axis) {
+// Lengthens the segments that are too short on one axis, as far as there's room.
+pub fn Slider.lengthen(edit self, axis: Axis) {
   var strip = Strip(@layout.track(axis), @rules(axis)), centered = @centered(axis)
-  _ = strip.lengthen(edit centered, @wishes(axis), @edge(axis))
+  _ = strip.lengthen(edit centered, @wishes(axis), @furthest(axis))
   @layout.track(axis).positions = strip.bar_positions()
 }
 
-// Compacts along each of these axes in turn, until nothing moves. It can't go round in circles,
-// since a pass only moves bars to give an arrowhead more room, or else to a strictly better
-// placement, and leaves the other axis as it was.
-fn Slider.take_turns(edit self, axes: [Axis]) {
-  // A pass leaves its own axis settled, but may free bars on the other.
-  var settled = 0, turn = 0
-  while settled < axes.size {
-    settled = if @compact_once(axes[turn]) { 1 } else { settled + 1 }
-    turn = (turn + 1) % axes.size
-  }
-}
-
 // Lengthens the segments that are too short on one axis. Then it makes the drawing as small as it
-// can be, then the containers, and then the wires. Returns whether anything moved.
-fn Slider.compact_once(edit self, axis: Axis) -> Bool {
+// can be, then the containers, and then the wires. Returns whether anything moved. `earlier` is
+// where the bars were before the first such pass.
+pub fn Slider.compact_once(edit self, axis: Axis, earlier: [Int]) -> Bool {
   var strip = Strip(@layout.track(axis), @rules(axis)), centered = @centered(axis)
   (containers, wires) = (@layout.container_spans(), @layout.wire_spans(axis))
-  (wishes, edge) = (@wishes(axis), @edge(axis))
-  earlier = @uncompacted?.track(axis).positions else @layout.track(axis).positions
+  (wishes, furthest) = (@wishes(axis), @furthest(axis))
   if centered.groups.is_empty() {
-    _ = strip.lengthen(edit centered, wishes, edge)
+    _ = strip.lengthen(edit centered, wishes, furthest)
     _ = strip.pull_together(edit centered, containers, wires, earlier)
   } else {
     // How much room there is for arrowheads isn't known until these have been narrowed.
     _ = strip.pull_together(edit centered, containers, wires, earlier)
-    while strip.lengthen(edit centered, wishes, edge) {
+    while strip.lengthen(edit centered, wishes, furthest) {
       if not strip.pull_together(edit centered, containers, wires, earlier) { break }
     }
   }
@@ -211,7 +178,7 @@ pub fn Slider.shrink_to(edit self, axis: Axis, size: Int) -> Bool {
 
   gaps = @rules(axis).map(rule => rule.gap.eased(from))
   centered = @centered(axis)
-  _ = @compact_once(axis)
+  _ = @compact_once(axis, from)
   to = @layout.track(axis).positions
   if extent(to) > size { return false }
 
@@ -220,12 +187,12 @@ pub fn Slider.shrink_to(edit self, axis: Axis, size: Int) -> Bool {
 }
 
 // Returns links that reach right across the drawing. It has to have been compacted on this axis.
-pub fn Slider.chain(self, axis: Axis) -> List<Link> {
+pub fn Slider.chain(self, compaction: Compaction, axis: Axis) -> List<Link> {
   if @layout.original.boxes.is_empty() { return [] }
   (track, wanted) = (@layout.track(axis), @rules(axis))
   ties = rules.for_centers(@layout, axis).sorted_by(rule => centers.rank(@layout, axis, rule.gap))
   whole = strips.edges(track)
-  fewer = @without_new_corners(axis, wanted)
+  fewer = @without_new_corners(compaction, axis, wanted)
   chain = (if fewer is some(rest) { path(track, rest, ties, whole.low, whole.high) } else { none })
     else path(track, wanted, ties, whole.low, whole.high)
     else panic("a compacted drawing has a chain")
@@ -234,8 +201,14 @@ pub fn Slider.chain(self, axis: Axis) -> List<Link> {
 
 // Two corners may only be at their clearance because an arrowhead has taken them there, so a chain
 // first tries to do without those that were closer before. Returns none if there are no arrowheads.
-fn Slider.without_new_corners(self, axis: Axis, wanted: [Rule]) -> List<Rule>? {
-  was = (try @uncompacted).track(axis).positions
+fn Slider.without_new_corners(
+  self,
+  compaction: Compaction,
+  axis: Axis,
+  wanted: [Rule],
+) -> List<Rule>? {
+  if not compaction.has_arrowheads() { return none }
+  was = compaction.start(axis)
   now = @layout.track(axis).positions
   wanted.filter(rule => {
     rule.reason == :arrowhead
