@@ -4,6 +4,7 @@
 pub module
 
 import ./core/audit
+import ./core/chains
 import ./core/checked { Checked }
 import ./core/compaction { Compaction }
 import ./core/diagram as diagrams
@@ -107,7 +108,7 @@ pub fn compact(diagram: Diagram, options: Options = Options {}) -> Compacted
 }
 
 fn checked_chain(compaction: Compaction, compacted: Diagram, axis: Axis) -> List<Link> {
-  chain = compaction.slider.chain(compaction, axis)
+  chain = chains.across(compaction, axis)
   if not is_tight_chain(compacted, axis, chain) { panic("the chain doesn't fit the drawing") }
   chain
 }

@@ -2,16 +2,15 @@
 
 import ./centers
 import ./checked { Checked }
-import ./compaction { Compaction }
 import ./diagram { Diagram }
 import ./geometry { Axis, max_coordinate }
-import ./layout { Layout, Track, box_of, high_side, low_side }
+import ./layout { Layout, high_side, low_side }
 import ./partway
 import ./resizer { Centered }
 import ./rules { Link, Rule }
 import ./share { extent }
 import ./solver { Conflict, Gap }
-import ./strip as strips { Strip }
+import ./strip { Strip }
 
 // A conflict is a loop of links that asks for more room than its rigid parts can give.
 pub type NoRoom = conflict(List<Link>) | out_of_range | occupied
@@ -81,7 +80,7 @@ pub fn Slider.finish(self) -> Diagram {
 
 // A segment that's too short for its arrowheads isn't a tight spot, so it only has to get no
 // shorter.
-fn Slider.rules(self, axis: Axis) -> List<Rule> {
+pub fn Slider.rules(self, axis: Axis) -> List<Rule> {
   track = @layout.track(axis)
   kept = if axis == :x { @kept_x } else { @kept_y }
   rules.of(@layout, axis, @keeps_tight_spots)
@@ -93,7 +92,7 @@ fn eased(wanted: [Rule], positions: [Int]) -> List<Rule> {
   wanted.map(rule => Rule { ..rule, gap: rule.gap.eased(positions) })
 }
 
-fn Slider.centered(self, axis: Axis) -> Centered {
+pub fn Slider.centered(self, axis: Axis) -> Centered {
   ties = rules.for_centers(@layout, axis).map(rule => rule.gap)
   Centered { groups: centers.groups(@layout, axis), ties }
 }
@@ -184,107 +183,4 @@ pub fn Slider.shrink_to(edit self, axis: Axis, size: Int) -> Bool {
 
   @layout.track(axis).positions = partway.placement(from, to, gaps, centered, size)
   true
-}
-
-// Returns links that reach right across the drawing. It has to have been compacted on this axis.
-pub fn Slider.chain(self, compaction: Compaction, axis: Axis) -> List<Link> {
-  if @layout.original.boxes.is_empty() { return [] }
-  (track, wanted) = (@layout.track(axis), @rules(axis))
-  ties = rules.for_centers(@layout, axis).sorted_by(rule => centers.rank(@layout, axis, rule.gap))
-  whole = strips.edges(track)
-  fewer = @without_new_corners(compaction, axis, wanted)
-  chain = (if fewer is some(rest) { path(track, rest, ties, whole.low, whole.high) } else { none })
-    else path(track, wanted, ties, whole.low, whole.high)
-    else panic("a compacted drawing has a chain")
-  rules.links(@layout, axis, @through_arrowhead(axis, wanted, ties, chain) else chain)
-}
-
-// Two corners may only be at their clearance because an arrowhead has taken them there, so a chain
-// first tries to do without those that were closer before. Returns none if there are no arrowheads.
-fn Slider.without_new_corners(
-  self,
-  compaction: Compaction,
-  axis: Axis,
-  wanted: [Rule],
-) -> List<Rule>? {
-  if not compaction.has_arrowheads() { return none }
-  was = compaction.start(axis)
-  now = @layout.track(axis).positions
-  wanted.filter(rule => {
-    rule.reason == :arrowhead
-      or (rule.is_facing and rule.gap.slack(now) >= 0)
-      or rule.gap.eased(now).slack(was) >= 0
-  })
-}
-
-// A chain that takes a centered container at its size doesn't say what sets that size. If it's an
-// arrowhead, this returns a chain that goes through it.
-fn Slider.through_arrowhead(
-  self,
-  axis: Axis,
-  wanted: [Rule],
-  ties: [Rule],
-  chain: [Rule],
-) -> List<Rule>? {
-  arrowheads = wanted.filter(rule => rule.reason == :arrowhead)
-  if arrowheads.is_empty() or chain.any(rule => rule.reason == :arrowhead) { return none }
-  all_ties = Set.of(ties)
-  taken = chain.filter(rule => all_ties.has(rule)).map(rule => rule.gap)
-  if taken.is_empty() { return none }
-
-  track = @layout.track(axis)
-  strip = Strip(track, wanted.filter(rule => rule.reason != :arrowhead))
-  suspects = arrowheads.map(rule => rule.gap)
-  blocker =
-    try resizer.blocker(strip.positions, strip.gaps, suspects, @centered(axis), strip.whole, taken)
-
-  // Sizes change by even numbers, so these may have some slack. That's put down to the alignment.
-  all = strip.gaps + suspects
-  rounded = blocker.gaps
-    .map(index => all[index])
-    .filter(gap => strip.is_between_bars(gap) and gap.slack(strip.positions) > 0)
-    .map(gap => Rule {
-      gap: Gap { ..gap, least: gap.least + gap.slack(strip.positions) },
-      reason: :alignment,
-    })
-
-  arrowhead = arrowheads[blocker.suspect]
-  (tip, surplus) = (arrowhead.gap.to, arrowhead.gap.slack(strip.positions))
-
-  // Ties that cross a container would go past the arrowhead and have to come back.
-  ranked = ties.sorted_by(tie => box_of(tie.gap.from) != box_of(tie.gap.to))
-  var found = try path(track, wanted + rounded, ranked, strip.whole.low, arrowhead.gap.from)
-  found.push(arrowhead)
-  if surplus > 0 {
-    found.push(Rule { gap: Gap { from: tip, to: tip, least: surplus }, reason: :alignment })
-  }
-
-  found + try path(track, wanted + rounded, ranked, tip, strip.whole.high)
-}
-
-// Returns rules with no slack that lead from one of a strip's nodes to another. It does without
-// each of the ties for centers if it can, in their order, since they say less than a path through
-// what a container holds. Rules that only keep an earlier order are a last resort, since they can't
-// be seen.
-fn path(track: Track, take wanted: List<Rule>, ties: [Rule], from: Int, to: Int) -> List<Rule>? {
-  if not ties.is_empty() {
-    strip = Strip(track, wanted)
-    gaps = ties.map(rule => rule.gap)
-    wanted.append(
-      solver.needed_for_path(strip.positions, strip.gaps, gaps, from, to).map(at => ties[at])
-    )
-  }
-
-  tight_path(track, wanted.filter(rule => rule.reason != :order), from, to)
-    else tight_path(track, wanted, from, to)
-}
-
-fn tight_path(track: Track, wanted: [Rule], from: Int, to: Int) -> List<Rule>? {
-  strip = Strip(track, wanted)
-  indexes = try solver.tight_path(strip.positions, strip.gaps, from, to)
-
-  // The gaps after the rules' are the ones at the strip's edges.
-  indexes
-    .filter(index => index < wanted.size)
-    .map(index => Rule { ..wanted[index], gap: strip.gaps[index] })
 }
