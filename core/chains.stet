@@ -92,7 +92,7 @@ fn Network.detour(self, chain: [Rule], slider: Slider, axis: Axis) -> Detour? {
     .map(index => all[index])
     .filter(gap => strip.is_between_bars(gap) and gap.slack(strip.positions) > 0)
     .map(gap => for_alignment(gap.from, gap.to, gap.least + gap.slack(strip.positions)))
-  Detour { arrowhead: arrowheads[blocker.suspect], rounded }
+  Detour { arrowhead: arrowheads[blocker.candidate], rounded }
 }
 
 // Returns a chain that leads from one edge to the arrowhead, along it and on to the other edge.

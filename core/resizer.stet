@@ -27,14 +27,14 @@ pub fn push_apart(
   if centered.groups.is_empty() { return loose }
 
   var resizer = Resizer(loose, gaps, centered)
-  for group in 0..centered.groups.size { resizer.allow(group, 0, most_growth) }
+  for group in 0..centered.groups.size { resizer.allow(group, 0, none) }
   resizer.settle()
   was_stopped = resizer.was_stopped()
-  is_in_doubt = not is_rough and (was_stopped or resizer.growths.any(growth => growth.is_guess))
+  is_in_doubt = not is_rough and (was_stopped or resizer.growths.any(growth => growth.was_chosen))
 
   // Where there was a choice of which group to grow, a later one may have made that needless.
   floors = List.filled(centered.groups.size, 0)
-  resizer.narrow(floors)
+  resizer.narrow_each(floors)
   may_have_run_away = is_in_doubt and not resizer.give_back(floors) and was_stopped
 
   // The tries have pushed things further than these sizes call for. If the sizes can't be trusted,
@@ -88,7 +88,7 @@ pub fn narrow(
 
   var resizer = Resizer(positions, gaps + limits, centered)
   resizer.settle() catch _ { panic("the ties held already") }
-  resizer.narrow(centered.groups.map(group => -length(group[0], positions) / 2))
+  resizer.narrow_each(centered.groups.map(group => -length(group[0], positions) / 2))
   if resizer.is_unchanged() {
     floors =
       centered.groups.map(group => (length(group[0], earlier) - length(group[0], positions)) / 2)
@@ -108,34 +108,33 @@ pub fn narrow(
   (placed.map(position => position - placed[whole.low] + positions[whole.low]), resizer.ties())
 }
 
-// A suspect that keeps a path from being shorter, and the gaps that pass its effect on. Among
-// those, the suspects are numbered after the other gaps.
-pub data Blocker { suspect: Int, gaps: List<Int> }
+// The candidate that keeps a path from being shorter, and the gaps that pass its effect on. Among
+// those, the candidates are numbered after the other gaps.
+pub data Blocker { candidate: Int, gaps: List<Int> }
 
-// Tries the least narrowing that would shorten a path's ties if it weren't for the suspects, and
+// Tries the least narrowing that would shorten a path's ties if it weren't for the candidates, and
 // wouldn't make `whole` longer. Returns none if there's no such narrowing, or they aren't in its
-// way. The gaps, suspects and ties have to hold already.
+// way. The gaps, candidates and ties have to hold already.
 pub fn blocker(
   positions: [Int],
   gaps: [Gap],
-  suspects: [Gap],
+  candidates: [Gap],
   centered: Centered,
   whole: Span,
   path: [Gap],
 ) -> Blocker? {
   limit = Gap { from: whole.high, to: whole.low, least: -length(whole, positions) }
-  idle = suspects.map(gap => Gap { ..gap, least: -most_growth })
-  var resizer = Resizer(positions, gaps + idle + [limit], centered)
+  var resizer = Resizer(positions, gaps + candidates.map(idle) + [limit], centered)
   resizer.put_back() catch _ { panic("the ties held already") }
 
   halves = centered.groups.map(group => length(group[0], positions) / 2)
   met = resizer.change_least(-1, halves, path) catch _ { return none }
-  for suspect, gap in suspects {
-    resizer.ask(gaps.size + suspect, gap.least)
+  for candidate, gap in candidates {
+    resizer.ask(gaps.size + candidate, gap.least)
     resizer.put_back() catch conflict {
       return Blocker {
-        suspect,
-        gaps: (met + conflict.gaps).filter(index => index < gaps.size + suspects.size),
+        candidate,
+        gaps: (met + conflict.gaps).filter(index => index < gaps.size + candidates.size),
       }
     }
   }
@@ -154,8 +153,7 @@ pub fn stretch(
 ) -> (List<Int>, List<Gap>) {
   // A wish asks for nothing until its turn comes.
   ordered = wishes.sorted_by(wish => positions[wish.to])
-  idle = ordered.map(wish => Gap { ..wish, least: -most_growth })
-  var resizer = Resizer(positions, idle + gaps, centered), unmet = List<Int>()
+  var resizer = Resizer(positions, ordered.map(idle) + gaps, centered), unmet = List<Int>()
   resizer.settle() catch _ { panic("the ties held already") }
 
   // Finding that a wish can't be met may take a search of the whole drawing. These labels rule out
@@ -179,6 +177,10 @@ pub fn stretch(
 
 fn length(span: Span, positions: [Int]) -> Int { positions[span.high] - positions[span.low] }
 
+// Returns a gap that asks for nothing, since no two nodes are ever this far apart. It holds a place
+// in the list until `ask` gives it a distance.
+fn idle(gap: Gap) -> Gap { Gap { ..gap, least: -(1 << 40) } }
+
 // This is far past the largest coordinate, and only keeps sizes that chase each other from
 // overflowing.
 const most_growth = 1 << 40
@@ -188,19 +190,22 @@ const most_growth = 1 << 40
 const spare_changes = 64
 
 // An end of a span, which moves in this direction as its group grows.
-data End { group: Int, direction: Int }
+data SpanEnd { group: Int, direction: Int }
 
 // How far each end of a group's spans has moved out from its center, and the range that it has to
 // stay in.
 data Growth {
   now: Int = 0,
   least: Int = 0,
-  most: Int = 0,
+  // This is none for a group that's free to grow.
+  most: Int? = 0,
   // Where the group is held if it keeps changing.
   fallback: Int = 0,
   // Whether it has grown where another group could have.
-  is_guess: Bool = false,
+  was_chosen: Bool = false,
 }
+
+fn Growth.ceiling(self) -> Int { @most else most_growth }
 
 type Resizer {
   system: System,
@@ -209,7 +214,7 @@ type Resizer {
   gaps: List<Gap>,
   first_tie: Int,
   // For each node.
-  ends: List<End?>,
+  ends: List<SpanEnd?>,
   // For each group.
   growths: List<Growth>,
   ties_of: List<List<Int>>,
@@ -235,8 +240,8 @@ fn Resizer.new(positions: [Int], gaps: [Gap], centered: Centered) -> Resizer {
 
   for group, spans in centered.groups {
     for span in spans {
-      resizer.ends[span.low] = End { group, direction: -1 }
-      resizer.ends[span.high] = End { group, direction: 1 }
+      resizer.ends[span.low] = SpanEnd { group, direction: -1 }
+      resizer.ends[span.high] = SpanEnd { group, direction: 1 }
     }
   }
 
@@ -267,7 +272,7 @@ fn Resizer.ties(self) -> List<Gap> {
 }
 
 // Lets `settle` resize a group within this range.
-fn Resizer.allow(edit self, group: Int, least: Int, most: Int) {
+fn Resizer.allow(edit self, group: Int, least: Int, most: Int?) {
   now = @growths[group].now
   @growths[group] = Growth { now, least, most, fallback: now }
 }
@@ -319,7 +324,7 @@ fn Resizer.is_unchanged(self) -> Bool { @growths.all(growth => growth.now == 0) 
 
 // Whether `settle` has stopped a group that was allowed to grow freely, for lack of room or of
 // tries.
-fn Resizer.was_stopped(self) -> Bool { @growths.any(growth => growth.most < most_growth) }
+fn Resizer.was_stopped(self) -> Bool { @growths.any(growth => growth.most is not none) }
 
 fn Resizer.gain(self, conflict: Conflict) -> Int { conflict.gaps.sum(index => @gap(index).least) }
 
@@ -344,22 +349,23 @@ fn Resizer.remedy(edit self, conflict: Conflict) -> (Int, Int)? {
   gain = @gain(conflict)
   rates = @rates(@ties_in(conflict))
 
-  growable =
-    rates.keys().filter(group => rates[group] < 0 and @growths[group].now < @growths[group].most)
+  growable = rates.keys()
+    .filter(group => rates[group] < 0 and @growths[group].now < @growths[group].ceiling())
 
   // Taking turns keeps one bad guess from being made over and over.
   if growable.min_by(group => (rates[group], @growths[group].now)) is some(group) {
     edit growth = @growths[group]
-    if growable.size > 1 { growth.is_guess = true }
-    return (group, min(growth.most, growth.now + gain.ceil_div(-rates[group])))
+    if growable.size > 1 { growth.was_chosen = true }
+    return (group, min(growth.ceiling(), growth.now + gain.ceil_div(-rates[group])))
   }
 
   grown =
     rates.keys().filter(group => rates[group] > 0 and @growths[group].now > @growths[group].least)
-  group = try (grown.first_where(group => @growths[group].is_guess) else grown.first())
+  group = try (grown.first_where(group => @growths[group].was_chosen) else grown.first())
   edit growth = @growths[group]
-  growth.most = max(growth.least, growth.now - gain.ceil_div(rates[group]))
-  (group, growth.most)
+  smaller = max(growth.least, growth.now - gain.ceil_div(rates[group]))
+  growth.most = smaller
+  (group, smaller)
 }
 
 // Grows the groups, or narrows them if `direction` is -1, by the least total that makes the gaps
@@ -419,7 +425,7 @@ fn Resizer.give_back(edit self, floors: [Int]) -> Bool {
 }
 
 // Narrows the groups until none can go further by itself, or it has reached its floor.
-fn Resizer.narrow(edit self, floors: [Int]) {
+fn Resizer.narrow_each(edit self, floors: [Int]) {
   for group in 0..floors.size { @hold(group) }
   var targets = List.filled_by(floors.size, group => (group, floors[group]))
   while not targets.is_empty() {
@@ -477,7 +483,7 @@ fn Resizer.ask(edit self, index: Int, least: Int) {
 // false, and the gap and the sizes are as they were.
 fn Resizer.try_for(edit self, index: Int, least: Int, may_guess: Bool = true) -> Bool {
   (was, sizes) = (@gaps[index].least, @growths.map(growth => growth.now))
-  for group, size in sizes { @allow(group, size, most_growth) }
+  for group, size in sizes { @allow(group, size, none) }
   @ask(index, least)
   is_met = @grow_from(sizes, may_guess) catch _ { false }
   if not is_met {
