@@ -50,7 +50,5 @@ fn rounded(from: [Int], to: [Int], share: Share, gaps: [Gap], centered: Centered
   }
 
   ties = centered.ties.map(tie => Gap { ..tie, least: placed[tie.to] - placed[tie.from] })
-  resizer.push_apart(placed, gaps + limits, Centered { ..centered, ties }, is_rough: true) catch _ {
-    none
-  }
+  resizer.push_apart(placed, gaps + limits, Centered { ..centered, ties }, :rough) catch _ { none }
 }

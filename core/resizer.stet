@@ -3,8 +3,8 @@
 // A center isn't a node, so no gap can hold it. But for any one choice of sizes, ordinary gaps can
 // tie a span's two ends to each other and to what it's centered on. So this tries some sizes, and
 // when the solver runs into a loop that can't hold, the ties in that loop say which size to change.
-// That's quick, but it guesses where either of two sizes would do. mix.stet is slower and exact,
-// and checks what the guesses come to.
+// That's quick, but it guesses where either of two sizes would do. The exact search is slower, and
+// may give up. `Method` says how the two share the work when spans have to grow.
 
 import graph { Graph }
 import ./mix { Mix, NoMix }
@@ -14,35 +14,62 @@ import ./solver { Conflict, Gap, Search, Span, System }
 // and say where its ends are from the nodes that it's centered on.
 pub data Centered { groups: List<List<Span>>, ties: List<Gap> }
 
+// The ways to find how much the groups have to grow.
+pub type Method =
+  // Guesses, and then narrows each group as far as it goes by itself. There's no exact search, so
+  // this is for gaps that limit the sizes themselves.
+  | rough
+  // Does the same, and then has the exact search give back what isn't needed, unless the guesses
+  // were all forced.
+  | thorough
+  // Guesses, and only calls on the exact search after a chase.
+  | quick
+  // Leaves it all to the exact search.
+  | exact
+
+// Grows the groups until the gaps hold. It fails with Conflict if guessing meets a loop that no
+// growth would ease. It fails with NoMix if it depended on the exact search, and that found no
+// sizes or gave up. The sizes that it has reached then mustn't be kept.
+fn Resizer.grow(edit self, method: Method) fails Conflict | NoMix {
+  floors = @sizes()
+  if method == :exact {
+    _ = @change_least(1, List.filled(floors.size, most_growth))
+    return
+  }
+
+  guesswork = @guess_growth()
+
+  // Where there was a choice of which group to grow, a later one may have made that needless.
+  if method != :quick { @narrow_each(floors) }
+
+  match (method, guesswork) {
+    // The guesses are sound, so they stand if the exact search gives up.
+    (:thorough, :chosen) => @give_back(floors) catch _ {}
+    // A chase may have taken all the room that there was, and mustn't keep it.
+    (:thorough | :quick, :chased) => @give_back(floors)
+    else => {}
+  }
+}
+
 // Does what `solver.push_apart` does, but lets the centered spans grow where they have to. In a
 // conflict, the ties are numbered after the gaps, and the loop gains at the sizes that came in.
-// No smaller sizes would do, unless `is_rough`, which is for gaps that limit the sizes themselves.
 pub fn push_apart(
   positions: [Int],
   gaps: [Gap],
   centered: Centered,
-  is_rough: Bool = false,
+  method: Method = :thorough,
 ) -> List<Int> fails Conflict {
   loose = solver.push_apart(positions, gaps)
   if centered.groups.is_empty() { return loose }
 
   var resizer = Resizer(loose, gaps, centered)
-  for group in 0..centered.groups.size { resizer.allow(group, 0, none) }
-  resizer.settle()
-  was_stopped = resizer.was_stopped()
-  is_in_doubt = not is_rough and (was_stopped or resizer.growths.any(growth => growth.was_chosen))
+  resizer.grow(method) catch NoMix(_) {
+    // With no sizes that can be trusted, the ones that came in give the conflict.
+    return solver.push_apart(positions, gaps + centered.ties)
+  }
 
-  // Where there was a choice of which group to grow, a later one may have made that needless.
-  floors = List.filled(centered.groups.size, 0)
-  resizer.narrow_each(floors)
-  may_have_run_away = is_in_doubt and not resizer.give_back(floors) and was_stopped
-
-  // The tries have pushed things further than these sizes call for. If the sizes can't be trusted,
-  // the ones that came in give the conflict.
-  solver.push_apart(
-    positions,
-    gaps + if may_have_run_away { centered.ties } else { resizer.ties() },
-  )
+  // The tries have pushed things further than these sizes call for.
+  solver.push_apart(positions, gaps + resizer.ties())
 }
 
 // Does the same, for when that has taken a node past `edge`. Returns none if any sizes would.
@@ -59,7 +86,7 @@ pub fn push_apart_before(positions: [Int], gaps: [Gap], centered: Centered, edge
   }
 
   var resizer = Resizer(loose + [edge], gaps + limits, centered)
-  _ = resizer.change_least(1, List.filled(centered.groups.size, most_growth)) catch problem {
+  resizer.grow(:exact) catch NoMix(problem) {
     // Other sizes might have done, so it's a conflict if the ones that came in don't fit.
     if problem == :gave_up { _ = solver.push_apart(positions, gaps + centered.ties) }
     return none
@@ -92,7 +119,9 @@ pub fn narrow(
   if resizer.is_unchanged() {
     floors =
       centered.groups.map(group => (length(group[0], earlier) - length(group[0], positions)) / 2)
-    _ = resizer.give_back(floors)
+
+    // If the exact search gives up, the sizes stay as they are.
+    resizer.give_back(floors) catch _ {}
   }
 
   if resizer.is_unchanged() { return none }
@@ -113,8 +142,8 @@ pub fn narrow(
 pub data Blocker { candidate: Int, gaps: List<Int> }
 
 // Tries the least narrowing that would shorten a path's ties if it weren't for the candidates, and
-// wouldn't make `whole` longer. Returns none if there's no such narrowing, or they aren't in its
-// way. The gaps, candidates and ties have to hold already.
+// wouldn't make `whole` longer. Returns none if the exact search finds no such narrowing, or they
+// aren't in its way. The gaps, candidates and ties have to hold already.
 pub fn blocker(
   positions: [Int],
   gaps: [Gap],
@@ -161,7 +190,7 @@ pub fn stretch(
   var rigid = resizer.rigid_pieces()
   for index, wish in ordered {
     if rigid[wish.from] == rigid[wish.to] { continue }
-    if not resizer.try_for(index, wish.least) { unmet.push(index) }
+    if not resizer.try_for(index, wish.least, :quick) { unmet.push(index) }
   }
 
   for index in unmet {
@@ -320,11 +349,28 @@ fn Resizer.settle(edit self) fails Conflict {
   }
 }
 
+// Returns each group's growth so far.
+fn Resizer.sizes(self) -> List<Int> { @growths.map(growth => growth.now) }
+
 fn Resizer.is_unchanged(self) -> Bool { @growths.all(growth => growth.now == 0) }
 
-// Whether `settle` has stopped a group that was allowed to grow freely, for lack of room or of
-// tries.
-fn Resizer.was_stopped(self) -> Bool { @growths.any(growth => growth.most is not none) }
+// What guessing did to reach its sizes.
+type Guesswork =
+  // Only one group could ease each loop.
+  | forced
+  // Some group grew where another could have.
+  | chosen
+  // Some group was stopped, for lack of room or of tries. That's how it ends when groups keep
+  // making each other grow.
+  | chased
+
+// Lets every group grow freely, until the gaps hold.
+fn Resizer.guess_growth(edit self) -> Guesswork fails Conflict {
+  for group, size in @sizes() { @allow(group, size, none) }
+  @settle()
+  if @growths.any(growth => growth.most is not none) { return :chased }
+  if @growths.any(growth => growth.was_chosen) { :chosen } else { :forced }
+}
 
 fn Resizer.gain(self, conflict: Conflict) -> Int { conflict.gaps.sum(index => @gap(index).least) }
 
@@ -377,7 +423,7 @@ fn Resizer.change_least(
   limits: [Int],
   shortened: [Gap] = [],
 ) -> List<Int> fails NoMix {
-  start = @growths.map(growth => growth.now)
+  start = @sizes()
   var mix = Mix(limits), met = List<Int>()
   loop {
     for group, size in start {
@@ -409,19 +455,18 @@ fn Resizer.savings(self, ties: [Gap], direction: Int) -> Map<Int, Int> {
 
 // Groups that depend on each other may have chased each other far past what's needed, to sizes that
 // none can leave by itself. So this takes them to the least sizes that fit, from their floors up to
-// what they have now. Returns false, and changes nothing, if it can't tell what those are.
-fn Resizer.give_back(edit self, floors: [Int]) -> Bool {
+// what they have now. If it can't tell what those are, it fails and changes nothing.
+fn Resizer.give_back(edit self, floors: [Int]) fails NoMix {
   grown = List.filled_by(floors.size, group => max(0, @growths[group].now - floors[group]))
-  if grown.sum() == 0 { return true }
+  if grown.sum() == 0 { return }
 
   var trial = copy self
   for group in reverse 0..floors.size {
     if grown[group] > 0 { trial.resize(group, floors[group]) }
   }
 
-  _ = trial.change_least(1, grown) catch _ { return false }
+  _ = trial.change_least(1, grown)
   if trial.ties() != @ties() { self = trial }
-  true
 }
 
 // Narrows the groups until none can go further by itself, or it has reached its floor.
@@ -429,7 +474,7 @@ fn Resizer.narrow_each(edit self, floors: [Int]) {
   for group in 0..floors.size { @hold(group) }
   var targets = List.filled_by(floors.size, group => (group, floors[group]))
   while not targets.is_empty() {
-    before = @growths.map(growth => growth.now)
+    before = @sizes()
     @aim_for(targets)
     for group, floor in floors { @aim_for([(group, max(floor, @growths[group].now - 1))]) }
 
@@ -479,14 +524,12 @@ fn Resizer.ask(edit self, index: Int, least: Int) {
   @take_out(index)
 }
 
-// Makes a gap ask for more, and grows the groups where that helps. If it can't hold, this returns
-// false, and the gap and the sizes are as they were.
-fn Resizer.try_for(edit self, index: Int, least: Int, may_guess: Bool = true) -> Bool {
-  (was, sizes) = (@gaps[index].least, @growths.map(growth => growth.now))
-  for group, size in sizes { @allow(group, size, none) }
+// Makes a gap ask for more, and grows the groups where that helps. If no sizes are found, this
+// returns false, and the gap and the sizes are as they were.
+fn Resizer.try_for(edit self, index: Int, least: Int, method: Method) -> Bool {
+  (was, sizes) = (@gaps[index].least, @sizes())
   @ask(index, least)
-  is_met = @grow_from(sizes, may_guess) catch _ { false }
-  if not is_met {
+  @grow(method) catch _ {
     @ask(index, was)
     for group, size in sizes {
       if @growths[group].now != size { @resize(group, size) }
@@ -496,18 +539,6 @@ fn Resizer.try_for(edit self, index: Int, least: Int, may_guess: Bool = true) ->
   for group in 0..sizes.size { @hold(group) }
   @settle() catch _ { panic("the sizes that they had before still fit") }
   @gaps[index].least == least
-}
-
-// Grows the groups until the gaps hold. A chase that only ended for lack of room mustn't keep that
-// room, so this returns false if it can't be given back.
-fn Resizer.grow_from(edit self, sizes: [Int], may_guess: Bool) -> Bool fails Conflict | NoMix {
-  if may_guess {
-    @settle()
-    return not @was_stopped() or @give_back(sizes)
-  }
-
-  _ = @change_least(1, List.filled(sizes.size, most_growth))
-  true
 }
 
 // Doubling and halving never take this many tries, unless guessing only works for small steps.
@@ -525,7 +556,8 @@ fn Resizer.ask_up_to(edit self, index: Int, most: Int) {
   if @growths.is_empty() { return }
   var step = 1, tries = 0
   while step > 0 and @gaps[index].least < most {
-    is_met = @try_for(index, min(most, @gaps[index].least + step), tries < most_guesses)
+    method: Method = if tries < most_guesses { :quick } else { :exact }
+    is_met = @try_for(index, min(most, @gaps[index].least + step), method)
     step = if is_met { 2 * step } else { step / 2 }
     tries += 1
   }
