@@ -6,6 +6,8 @@
 // That's quick, but it guesses where either of two sizes would do. The exact search is slower, and
 // may give up. `Method` says how the two share the work when spans have to grow.
 
+part resizer/exact, resizer/guessing, resizer/stretching
+
 import graph { Graph }
 import ./mix { Mix, NoMix }
 import ./solver { Conflict, Gap, Search, Span, System }
@@ -17,14 +19,15 @@ pub data Centered { groups: List<List<Span>>, ties: List<Gap> }
 // The ways to find how much the groups have to grow.
 pub type Method =
   // Guesses, and then narrows each group as far as it goes by itself. There's no exact search, so
-  // this is for gaps that limit the sizes themselves.
+  // this is for gaps that limit the sizes themselves, as `fit`'s do.
   | rough
   // Does the same, and then has the exact search give back what isn't needed, unless the guesses
-  // were all forced.
+  // were all forced. This is for making room.
   | thorough
-  // Guesses, and only calls on the exact search after a chase.
+  // Guesses, and only calls on the exact search after a chase. This is for arrowheads.
   | quick
-  // Leaves it all to the exact search.
+  // Leaves it all to the exact search. This is for when guessing has gone out of range, or is
+  // getting nowhere.
   | exact
 
 // Grows the groups until the gaps hold. It fails with Conflict if guessing meets a loop that no
@@ -171,39 +174,6 @@ pub fn blocker(
   none
 }
 
-// Moves nodes to the right and grows the centered spans, to meet as much of each wish as the gaps
-// allow. The wishes that can be met in full come first, from left to right, and then the others get
-// what's left. The gaps and ties have to hold already. Also returns the ties for the new sizes.
-pub fn stretch(
-  positions: [Int],
-  gaps: [Gap],
-  centered: Centered,
-  wishes: [Gap],
-) -> (List<Int>, List<Gap>) {
-  // A wish asks for nothing until its turn comes.
-  ordered = wishes.sorted_by(wish => positions[wish.to])
-  var resizer = Resizer(positions, ordered.map(idle) + gaps, centered), unmet = List<Int>()
-  resizer.settle() catch _ { panic("the ties held already") }
-
-  // Finding that a wish can't be met may take a search of the whole drawing. These labels rule out
-  // most of the hopeless ones at once.
-  var rigid = resizer.rigid_pieces()
-  for index, wish in ordered {
-    if rigid[wish.from] == rigid[wish.to] { continue }
-    if not resizer.try_for(index, wish.least, :quick) { unmet.push(index) }
-  }
-
-  for index in unmet {
-    wish = ordered[index]
-    if rigid[wish.from] == rigid[wish.to] { continue }
-    slack = wish.slack(resizer.system.positions)
-    resizer.ask_up_to(index, wish.least)
-    if wish.slack(resizer.system.positions) == slack { rigid = resizer.rigid_pieces() }
-  }
-
-  (resizer.system.positions, resizer.ties())
-}
-
 fn length(span: Span, positions: [Int]) -> Int { positions[span.high] - positions[span.low] }
 
 // Returns a gap that asks for nothing, since no two nodes are ever this far apart. It holds a place
@@ -213,10 +183,6 @@ fn idle(gap: Gap) -> Gap { Gap { ..gap, least: -(1 << 40) } }
 // This is far past the largest coordinate, and only keeps sizes that chase each other from
 // overflowing.
 const most_growth = 1 << 40
-
-// Sizes that depend on each other can chase each other forever, so a group only gets one change
-// for each tie, and this many more. That's enough to halve any difference until it's gone.
-const spare_changes = 64
 
 // An end of a span, which moves in this direction as its group grows.
 data SpanEnd { group: Int, direction: Int }
@@ -329,48 +295,10 @@ fn Resizer.put_back(edit self) fails Conflict {
   }
 }
 
-// Does the same, and resizes groups until the gaps all hold.
-fn Resizer.settle(edit self) fails Conflict {
-  var changes = Map<Int, Int>()
-  loop {
-    @put_back() catch conflict {
-      var (group, growth) = @remedy(conflict) else fail conflict
-      changes.increment(group)
-      if changes[group] > @gaps.size - @first_tie + spare_changes {
-        growth = @growths[group].fallback
-        @allow(group, growth, growth)
-      }
-
-      @resize(group, growth)
-      continue
-    }
-
-    return
-  }
-}
-
 // Returns each group's growth so far.
 fn Resizer.sizes(self) -> List<Int> { @growths.map(growth => growth.now) }
 
 fn Resizer.is_unchanged(self) -> Bool { @growths.all(growth => growth.now == 0) }
-
-// What guessing did to reach its sizes.
-type Guesswork =
-  // Only one group could ease each loop.
-  | forced
-  // Some group grew where another could have.
-  | chosen
-  // Some group was stopped, for lack of room or of tries. That's how it ends when groups keep
-  // making each other grow.
-  | chased
-
-// Lets every group grow freely, until the gaps hold.
-fn Resizer.guess_growth(edit self) -> Guesswork fails Conflict {
-  for group, size in @sizes() { @allow(group, size, none) }
-  @settle()
-  if @growths.any(growth => growth.most is not none) { return :chased }
-  if @growths.any(growth => growth.was_chosen) { :chosen } else { :forced }
-}
 
 fn Resizer.gain(self, conflict: Conflict) -> Int { conflict.gaps.sum(index => @gap(index).least) }
 
@@ -389,190 +317,7 @@ fn Resizer.rates(self, ties: [Gap]) -> Map<Int, Int> {
   rates
 }
 
-// Returns a group, and a growth for it that eases the loop. Taking growth back is the last resort,
-// which gives another group the turn to grow, or else leads to the loop that called for it.
-fn Resizer.remedy(edit self, conflict: Conflict) -> (Int, Int)? {
-  gain = @gain(conflict)
-  rates = @rates(@ties_in(conflict))
-
-  growable = rates.keys()
-    .filter(group => rates[group] < 0 and @growths[group].now < @growths[group].ceiling())
-
-  // Taking turns keeps one bad guess from being made over and over.
-  if growable.min_by(group => (rates[group], @growths[group].now)) is some(group) {
-    edit growth = @growths[group]
-    if growable.size > 1 { growth.was_chosen = true }
-    return (group, min(growth.ceiling(), growth.now + gain.ceil_div(-rates[group])))
-  }
-
-  grown =
-    rates.keys().filter(group => rates[group] > 0 and @growths[group].now > @growths[group].least)
-  group = try (grown.first_where(group => @growths[group].was_chosen) else grown.first())
-  edit growth = @growths[group]
-  smaller = max(growth.least, growth.now - gain.ceil_div(rates[group]))
-  growth.most = smaller
-  (group, smaller)
-}
-
-// Grows the groups, or narrows them if `direction` is -1, by the least total that makes the gaps
-// hold and has the ties in `shortened` ask for less in all. None changes by more than its limit.
-// Returns the indexes of the gaps in the loops that it met on the way.
-fn Resizer.change_least(
-  edit self,
-  direction: Int,
-  limits: [Int],
-  shortened: [Gap] = [],
-) -> List<Int> fails NoMix {
-  start = @sizes()
-  var mix = Mix(limits), met = List<Int>()
-  loop {
-    for group, size in start {
-      growth = size + direction * mix.amount(group)
-      if growth != @growths[group].now { @resize(group, growth) }
-    }
-
-    lack = 1 + shortened.sum(tie => @shift(tie.to) - @shift(tie.from))
-    if not shortened.is_empty() and lack > 0 {
-      mix.demand(@savings(shortened, direction), lack)
-      continue
-    }
-
-    @put_back() catch conflict {
-      mix.demand(@savings(@ties_in(conflict), direction), @gain(conflict))
-      met.extend(conflict.gaps)
-      continue
-    }
-
-    for group in 0..start.size { @hold(group) }
-    return met
-  }
-}
-
-// Returns how much less these ties ask for, for each unit that a group changes in this direction.
-fn Resizer.savings(self, ties: [Gap], direction: Int) -> Map<Int, Int> {
-  Map.of_pairs(@rates(ties).map((group, rate) => (group, -direction * rate)))
-}
-
-// Groups that depend on each other may have chased each other far past what's needed, to sizes that
-// none can leave by itself. So this takes them to the least sizes that fit, from their floors up to
-// what they have now. If it can't tell what those are, it fails and changes nothing.
-fn Resizer.give_back(edit self, floors: [Int]) fails NoMix {
-  grown = List.filled_by(floors.size, group => max(0, @growths[group].now - floors[group]))
-  if grown.sum() == 0 { return }
-
-  var trial = copy self
-  for group in reverse 0..floors.size {
-    if grown[group] > 0 { trial.resize(group, floors[group]) }
-  }
-
-  _ = trial.change_least(1, grown)
-  if trial.ties() != @ties() { self = trial }
-}
-
-// Narrows the groups until none can go further by itself, or it has reached its floor.
-fn Resizer.narrow_each(edit self, floors: [Int]) {
-  for group in 0..floors.size { @hold(group) }
-  var targets = List.filled_by(floors.size, group => (group, floors[group]))
-  while not targets.is_empty() {
-    before = @sizes()
-    @aim_for(targets)
-    for group, floor in floors { @aim_for([(group, max(floor, @growths[group].now - 1))]) }
-
-    // Groups that hold each other back may only gain a little each time, so the next round starts
-    // by trying to take them all twice as far.
-    targets.clear()
-    for group, growth in @growths {
-      step = before[group] - growth.now
-      if step > 0 {
-        targets.push((group, max(floors[group], growth.now - 2 * step)))
-      }
-    }
-  }
-}
-
-// Narrows some groups to these growths all at once, and then gives each back what it needs.
-fn Resizer.aim_for(edit self, targets: [(Int, Int)]) {
-  for (group, target) in targets.reversed() {
-    if target == @growths[group].now { continue }
-    @allow(group, target, @growths[group].now)
-    @resize(group, target)
-  }
-
-  @settle() catch _ { panic("the sizes that they had before still fit") }
-  for (group, _) in targets { @hold(group) }
-}
-
-// Makes a gap ask for as much as it can, by resizing the groups that are allowed to change.
-fn Resizer.tighten(edit self, index: Int) {
-  var step = 1
-  while step > 0 {
-    var trial = copy self
-    trial.gaps[index].least += step
-    trial.take_out(index)
-    trial.settle() catch _ {
-      step /= 2
-      continue
-    }
-
-    self = trial
-    step *= 2
-  }
-}
-
 fn Resizer.ask(edit self, index: Int, least: Int) {
   @gaps[index].least = least
   @take_out(index)
-}
-
-// Makes a gap ask for more, and grows the groups where that helps. If no sizes are found, this
-// returns false, and the gap and the sizes are as they were.
-fn Resizer.try_for(edit self, index: Int, least: Int, method: Method) -> Bool {
-  (was, sizes) = (@gaps[index].least, @sizes())
-  @ask(index, least)
-  @grow(method) catch _ {
-    @ask(index, was)
-    for group, size in sizes {
-      if @growths[group].now != size { @resize(group, size) }
-    }
-  }
-
-  for group in 0..sizes.size { @hold(group) }
-  @settle() catch _ { panic("the sizes that they had before still fit") }
-  @gaps[index].least == least
-}
-
-// Doubling and halving never take this many tries, unless guessing only works for small steps.
-const most_guesses = 4 * spare_changes
-
-// Makes a gap ask for as much of this as it can have. The groups have to be held at their sizes.
-fn Resizer.ask_up_to(edit self, index: Int, most: Int) {
-  @ask(index, most)
-  @settle() catch conflict {
-    @ask(index, most - @gain(conflict))
-    @settle() catch _ { panic("no loop gains more than the first one found") }
-  }
-
-  // That's all that it can have at these sizes.
-  if @growths.is_empty() { return }
-  var step = 1, tries = 0
-  while step > 0 and @gaps[index].least < most {
-    method: Method = if tries < most_guesses { :quick } else { :exact }
-    is_met = @try_for(index, min(most, @gaps[index].least + step), method)
-    step = if is_met { 2 * step } else { step / 2 }
-    tries += 1
-  }
-}
-
-// Labels the nodes. Two that have the same label are on a loop with no slack, and with no tie that
-// growing would ease. So they stay as far apart as they are, unless a group is narrowed.
-fn Resizer.rigid_pieces(self) -> List<u32> {
-  var tight = List<(Int, Int)>()
-  for index, gap in @gaps {
-    may_ease =
-      index >= @first_tie and (@ends[gap.from]?.direction == 1 or @ends[gap.to]?.direction == -1)
-    if not may_ease and @gap(index).slack(@system.positions) == 0 { tight.push((gap.from, gap.to)) }
-  }
-
-  loops = Graph.from_edges(@ends.size, tight) else panic("gaps are between nodes")
-  loops.strongly_connected_components().labels
 }
