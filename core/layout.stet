@@ -46,7 +46,11 @@ pub data Bar {
 pub fn Bar.is_wire(self) -> Bool { @part is not :side(_, _) }
 
 // The bars of one axis, where they are now and where they came in. The boxes' sides come first.
-pub data Track { bars: List<Bar> = [], positions: List<Int> = [], came_in: List<Int> = [] }
+pub data Track { bars: List<Bar> = [], positions: List<Int> = [], original: List<Int> = [] }
+
+pub fn Track.distance(self, from: Int, to: Int) -> Int { @positions[to] - @positions[from] }
+
+pub fn Track.original_distance(self, from: Int, to: Int) -> Int { @original[to] - @original[from] }
 
 pub fn low_side(box: Int) -> Int { 2 * box }
 
@@ -98,7 +102,7 @@ pub fn Layout.track(self, axis: Axis) -> edit Track {
 fn Track.add(edit self, take bar: Bar, position: Int) {
   @bars.push(bar)
   @positions.push(position)
-  @came_in.push(position)
+  @original.push(position)
 }
 
 fn Track.add_sides(edit self, box: Int, low: (Side, Int), high: (Side, Int)) {
@@ -163,13 +167,19 @@ pub fn Layout.shapes(self, axis: Axis) -> List<Rect> {
 }
 
 // Returns the same for one bar, as it came in.
-pub fn Layout.first_shape(self, axis: Axis, bar: Int) -> Rect {
+pub fn Layout.original_shape(self, axis: Axis, bar: Int) -> Rect {
   track = @track(axis)
-  track.bars[bar].shape(track.came_in[bar], @track(axis.other()).came_in)
+  track.bars[bar].shape(track.original[bar], @track(axis.other()).original)
 }
 
 fn Bar.shape(self, position: Int, across: [Int]) -> Rect {
   Rect.between(Point(position, across[@ends.0]), Point(position, across[@ends.1]))
+}
+
+// Whether a bar is part of a wire that ends on this box, and can't move unless the box does.
+pub fn Layout.is_pinned(self, bar: Bar, box: Int) -> Bool {
+  slides = bar.part is :segment(wire, _) and @original.wires[wire].ends_slide
+  bar.attached_to.has(box) and not slides and not @original.boxes[box].is_container()
 }
 
 // Returns the distance across each container, which is between the same bars on either axis.

@@ -1,9 +1,10 @@
 // Turns the relations between the bars of one axis into least distances.
 
 import ./centers
+import ./closeness { Clearance, Closeness }
 import ./diagram { Alignment, Box, Padding }
 import ./facing { Pair }
-import ./geometry { Axis }
+import ./geometry { Axis, Rect }
 import ./layout { Bar, Layout, Part, high_side, low_side }
 import ./nearby
 import ./solver { Gap }
@@ -36,43 +37,32 @@ pub fn Rule.link(self, bars: [Bar]) -> Link {
   Link { from: bars[@gap.from].part, to: bars[@gap.to].part, least: @gap.least, reason: @reason }
 }
 
-// Returns what has to hold on this axis, whatever size the centered containers are. A trunk moves
-// as one, so it only gets one clearance from each neighbor, however many wires share it. Tight
-// spots that are kept only ask for what they came in with.
+fn Rule.of(clearance: Clearance) -> Rule {
+  Clearance { low, high, least, is_facing, .. } = clearance
+  Rule { gap: Gap { from: low, to: high, least }, reason: :clearance, is_facing }
+}
+
+// Returns what has to hold on this axis, whatever size the centered containers are. Tight spots
+// that are kept only ask for what they came in with.
 pub fn of(layout: Layout, axis: Axis, keeps_tight_spots: Bool = false) -> List<Rule> {
-  bars = layout.track(axis).bars
+  closeness = Closeness { layout, axis, keeps_tight_spots }
   shapes = layout.shapes(axis)
-  trunks = Trunks(bars, shapes)
-  var book = Book(layout, axis, keeps_tight_spots), between_trunks = Map<(Int, Int), Rule>()
+  trunks = Trunks(layout.track(axis).bars, shapes)
+  var book = Book { layout, axis }
+  book.add_structure(closeness)
   for (a, b) in trunks.joints { book.tie(a, b, :junction) }
-
-  facing.each_pair(bars, shapes, layout.original.clearances, pair => {
-    rule = book.clearance(pair) else return false
-    match (trunks.heads[pair.low], trunks.heads[pair.high]) {
-      (none, none) => book.rules.push(rule)
-      (low, high) => {
-        edit strongest =
-          between_trunks.get_or_insert((low else pair.low, high else pair.high), rule)
-        if (rule.gap.least, rule.is_facing) > (strongest.gap.least, strongest.is_facing) {
-          strongest = rule
-        }
-      }
-    }
-
-    rule.gap.least == book.spacing(axis, pair.low, pair.high)?.clearance
-  })
-
-  book.rules + between_trunks.values()
+  book.add_clearances(closeness, shapes, trunks)
+  take book.rules
 }
 
 // Turns rules into links. One that keeps an earlier order is put down to the clearance, if that
 // calls for as much where the bars are now.
 pub fn links(layout: Layout, axis: Axis, rules: [Rule]) -> List<Link> {
-  (book, shapes) = (Book { layout, axis, rules: [] }, layout.shapes(axis))
+  (closeness, shapes) = (Closeness { layout, axis }, layout.shapes(axis))
   rules.map(rule => {
     is_plain = rule.reason == :order
-      and book.clearance(Pair(shapes, rule.gap.from, rule.gap.to)) is some(plain)
-      and plain.gap.least >= rule.gap.least
+      and closeness.clearance(Pair(shapes, rule.gap.from, rule.gap.to)) is some(plain)
+      and plain.least >= rule.gap.least
     link = rule.link(layout.track(axis).bars)
     if is_plain { Link { ..link, reason: :clearance } } else { link }
   })
@@ -82,11 +72,14 @@ pub fn links(layout: Layout, axis: Axis, rules: [Rule]) -> List<Link> {
 // own.
 pub fn unmet(layout: Layout, axis: Axis) -> List<Rule> {
   track = layout.track(axis)
-  book = Book(layout, axis)
+  closeness = Closeness { layout, axis }
+  var book = Book { layout, axis }
+  book.add_structure(closeness)
+
   var found = book.rules.filter(rule => rule.gap.slack(track.positions) < 0)
-  facing.each_pair(track.bars, layout.shapes(axis), layout.original.clearances, pair => {
-    if book.clearance(pair) is some(rule) and pair.distance < rule.gap.least { found.push(rule) }
-    true
+  closeness.each_clearance(layout.shapes(axis), clearance => {
+    rule = Rule.of(clearance)
+    if rule.gap.slack(track.positions) < 0 { found.push(rule) }
   })
 
   found
@@ -96,7 +89,7 @@ pub fn unmet(layout: Layout, axis: Axis) -> List<Rule> {
 // A center isn't a bar, so this ties both of their walls.
 pub fn for_centers(layout: Layout, axis: Axis) -> List<Rule> {
   diagram = layout.original
-  var book = Book { layout, axis, rules: [] }
+  var book = Book { layout, axis }
   for alignment in diagram.alignments.filter(alignment => alignment.line.axis == axis) {
     containers = centers.held_by(alignment, diagram)
     solid = alignment.boxes.first_where(box => not diagram.boxes[box].is_container())
@@ -115,8 +108,8 @@ pub fn for_centers(layout: Layout, axis: Axis) -> List<Rule> {
 }
 
 // Keeps each segment that runs inside a container out of the padding of the two walls that are
-// parallel to it, or no deeper in than it is now. A wire's own clearance from a wall covers padding
-// that's no wider than that, so only wider padding gets rules.
+// parallel to it, or no deeper in than it came in. A wire's own clearance from a wall covers
+// padding that's no wider than that, so only wider padding gets rules.
 pub fn for_wires_in_containers(layout: Layout, axis: Axis) -> List<Rule> {
   clearance = layout.original.clearances.box_to_wire
   var padded = List<(Int, Padding)>()
@@ -132,14 +125,15 @@ pub fn for_wires_in_containers(layout: Layout, axis: Axis) -> List<Rule> {
   rects = padded.map(((box, _)) => shapes[low_side(box)].union(shapes[high_side(box)]))
     + segments.map(bar => shapes[bar])
 
-  var book = Book { layout, axis, rules: [] }
+  closeness = Closeness { layout, axis }
+  var book = Book { layout, axis }
   nearby.each_pair(rects, 0, (outer, inner) => {
     if not (outer < padded.size <= inner and rects[outer].is_entered_by(rects[inner])) { return }
     (box, padding) = padded[outer]
     segment = segments[inner - padded.size]
     (low, high) = (low_side(box), high_side(box))
-    book.add(low, segment, min(padding.low(axis), book.distance(low, segment)), :padding)
-    book.add(segment, high, min(padding.high(axis), book.distance(segment, high)), :padding)
+    book.add(low, segment, closeness.no_worse(low, segment, padding.low(axis)), :padding)
+    book.add(segment, high, closeness.no_worse(segment, high, padding.high(axis)), :padding)
   })
 
   book.rules.filter(rule => rule.gap.least > clearance)
@@ -147,7 +141,7 @@ pub fn for_wires_in_containers(layout: Layout, axis: Axis) -> List<Rule> {
 
 // Asks for the room that arrowheads need along this axis, even of a segment that's too short now.
 pub fn for_arrowheads(layout: Layout, axis: Axis) -> List<Rule> {
-  var book = Book { layout, axis, rules: [] }
+  var book = Book { layout, axis }
   for bar in layout.track(axis.other()).bars {
     :segment(index, segment) = bar.part else continue
     wire = layout.original.wires[index]
@@ -164,51 +158,13 @@ pub fn for_arrowheads(layout: Layout, axis: Axis) -> List<Rule> {
   take book.rules
 }
 
-// Collects the rules for one axis.
-type Book { layout: read Layout, axis: Axis, rules: List<Rule>, keeps_tight_spots: Bool = false }
+// Collects rules for one axis. It starts empty.
+type Book { layout: read Layout, axis: Axis, rules: List<Rule> = [] }
 
-// Starts with the rules that don't depend on which bars are neighbors.
-fn Book.new(layout: Layout, axis: Axis, keeps_tight_spots: Bool = false) -> Book {
-  var book = Book { layout, axis, rules: [], keeps_tight_spots }
-  for index, box in layout.original.boxes {
-    book.add_size(index, box)
-    book.add_padding(index)
-  }
-
-  for index, bar in layout.track(axis).bars {
-    for box in bar.attached_to { book.add_attachment(index, box) }
-  }
-
-  for alignment in layout.original.alignments {
-    if alignment.line.axis == axis { book.add_alignment(alignment) }
-  }
-
-  book
-}
-
-fn Book.distance(self, from: Int, to: Int) -> Int {
-  positions = @layout.track(@axis).positions
-  positions[to] - positions[from]
-}
+fn Book.distance(self, from: Int, to: Int) -> Int { @layout.track(@axis).distance(from, to) }
 
 fn Book.add(edit self, from: Int, to: Int, least: Int, reason: Reason) {
   @rules.push(Rule { gap: Gap { from, to, least }, reason })
-}
-
-fn Book.first_distance(self, from: Int, to: Int) -> Int {
-  came_in = @layout.track(@axis).came_in
-  came_in[to] - came_in[from]
-}
-
-// Adds a rule that would make a tight spot if it didn't hold. One that's kept asks for no more than
-// it came in with.
-fn Book.add_room(edit self, from: Int, to: Int, least: Int, reason: Reason) {
-  @add(
-    from,
-    to,
-    if @keeps_tight_spots { min(least, @first_distance(from, to)) } else { least },
-    reason,
-  )
 }
 
 // Makes two bars move as one.
@@ -217,31 +173,71 @@ fn Book.tie(edit self, a: Int, b: Int, reason: Reason) {
   @add(b, a, @distance(b, a), reason)
 }
 
-fn Book.add_size(edit self, index: Int, box: Box) {
+// A trunk moves as one, so it only gets its strongest clearance from each neighbor, however many
+// wires share it.
+fn Book.add_clearances(edit self, closeness: Closeness, shapes: [Rect], trunks: Trunks) {
+  var between_trunks = Map<(Int, Int), Rule>()
+  closeness.each_clearance(shapes, clearance => {
+    rule = Rule.of(clearance)
+    match (trunks.heads[clearance.low], trunks.heads[clearance.high]) {
+      (none, none) => @rules.push(rule)
+      (low, high) => {
+        neighbors = (low else clearance.low, high else clearance.high)
+        edit strongest = between_trunks.get_or_insert(neighbors, rule)
+        if rule.is_stronger_than(strongest) { strongest = rule }
+      }
+    }
+  })
+
+  @rules.append(between_trunks.values())
+}
+
+fn Rule.is_stronger_than(self, other: Rule) -> Bool {
+  (@gap.least, @is_facing) > (other.gap.least, other.is_facing)
+}
+
+// Adds the rules that don't depend on which bars are neighbors.
+fn Book.add_structure(edit self, closeness: Closeness) {
+  layout = closeness.layout
+  for index, box in layout.original.boxes {
+    @add_size(closeness, index, box)
+    @add_padding(closeness, index)
+  }
+
+  for index, bar in layout.track(@axis).bars {
+    for box in bar.attached_to { @add_attachment(index, box) }
+  }
+
+  for alignment in layout.original.alignments {
+    if alignment.line.axis == @axis { @add_alignment(alignment) }
+  }
+}
+
+fn Book.add_size(edit self, closeness: Closeness, index: Int, box: Box) {
   low = low_side(index)
   high = high_side(index)
   container = box.container else return @tie(low, high, :size)
-  @add_room(low, high, container.min_size(@axis), :size)
+  @add(low, high, closeness.room(low, high, container.min_size(@axis)), :size)
 
   // This keeps an empty container from collapsing to a speck.
   padding = container.padding.low(@axis) + container.padding.high(@axis)
-  @add(low, high, min(padding, @first_distance(low, high)), :padding)
+  @add(low, high, closeness.no_worse(low, high, padding), :padding)
 }
 
 // Keeps a box out of the padding of each container around it. An inner container does that for the
 // boxes that it holds, unless it came in within the padding itself.
-fn Book.add_padding(edit self, box: Int) {
+fn Book.add_padding(edit self, closeness: Closeness, box: Int) {
   var inner = box
   while @layout.parents[inner] is some(outer) {
     container = @layout.original.boxes[outer].container else panic("a parent is a container")
-    low = container.padding.low(@axis)
-    if inner == box or @first_distance(low_side(outer), low_side(inner)) < low {
-      @add_room(low_side(outer), low_side(box), low, :padding)
+    (wall, side, low) = (low_side(outer), low_side(box), container.padding.low(@axis))
+    if inner == box or closeness.came_in_short(wall, low_side(inner), low) {
+      @add(wall, side, closeness.room(wall, side, low), :padding)
     }
 
-    high = container.padding.high(@axis)
-    if inner == box or @first_distance(high_side(inner), high_side(outer)) < high {
-      @add_room(high_side(box), high_side(outer), high, :padding)
+    (far_wall, far_side, high) = (high_side(outer), high_side(box), container.padding.high(@axis))
+    if inner == box or closeness.came_in_short(high_side(inner), far_wall, high) {
+      @add(far_side, far_wall, closeness.room(far_side, far_wall, high), :padding)
     }
 
     inner = outer
@@ -253,17 +249,9 @@ fn Book.add_attachment(edit self, bar: Int, box: Int) {
   if @layout.track(@axis).bars[bar].part is :end(_, _) {
     side = if @distance(low_side(box), bar) == 0 { low_side(box) } else { high_side(box) }
     @tie(side, bar, :attachment)
-  } else if @is_pinned(bar, box) {
+  } else if @layout.is_pinned(@layout.track(@axis).bars[bar], box) {
     @tie(low_side(box), bar, :attachment)
   }
-}
-
-// Whether a bar is part of a wire that ends on this box, and can't move unless the box does.
-fn Book.is_pinned(self, index: Int, box: Int) -> Bool {
-  bar = @layout.track(@axis).bars[index]
-  diagram = @layout.original
-  slides = bar.part is :segment(wire, _) and diagram.wires[wire].ends_slide
-  bar.attached_to.has(box) and not slides and not diagram.boxes[box].is_container()
 }
 
 // `for_centers` has the rules for a container that's aligned by its center.
@@ -281,81 +269,4 @@ fn Book.add_alignment(edit self, alignment: Alignment) {
       @tie(high_side(first), high_side(box), :alignment)
     }
   }
-}
-
-fn Book.spacing(self, axis: Axis, low: Int, high: Int) -> facing.Spacing? {
-  bars = @layout.track(axis).bars
-  facing.spacing_between(@layout.original.clearances, bars[low], bars[high])
-}
-
-// Returns none if the two don't have to be kept apart.
-fn Book.clearance(self, pair: Pair) -> Rule? {
-  if pair.distance == 0 { return none }
-  spacing = try @spacing(@axis, pair.low, pair.high)
-  if -pair.overlap > spacing.reach { return none }
-
-  is_facing = @is_facing(pair)
-  least = try @least_distance(pair, spacing.clearance, is_facing)
-  Rule { gap: Gap { from: pair.low, to: pair.high, least }, reason: :clearance, is_facing }
-}
-
-fn Book.is_facing(self, pair: Pair) -> Bool { pair.overlap >= 0 and not @is_let_off(pair) }
-
-// A gap that came in within its clearance, and was allowed to, may be that small again however it
-// has been widened since. Bars that don't face each other are never pushed apart, so they can't
-// make a drawing grow.
-fn Book.least_distance(self, pair: Pair, clearance: Int, is_facing: Bool) -> Int? {
-  was = @first_distance(pair.low, pair.high)
-  if 0 < was < clearance and @may_close_again(pair, is_facing) { return was }
-  if is_facing or pair.distance >= clearance { return clearance }
-
-  // These came in with no gap between them, and aren't yet clear of each other.
-  if was <= 0 { none } else { pair.distance }
-}
-
-fn Book.may_close_again(self, pair: Pair, is_facing: Bool) -> Bool {
-  (low, high) = (pair.low, pair.high)
-  first = Pair.of(low, @layout.first_shape(@axis, low), high, @layout.first_shape(@axis, high))
-  is_allowed = if @is_facing(first) { @keeps_tight_spots } else { not is_facing }
-
-  // Closing up brings the bars at their ends corner to corner, so those can't have come any closer.
-  (a, b) = (@layout.track(@axis).bars[low].ends, @layout.track(@axis).bars[high].ends)
-  is_allowed and [(a.0, b.0), (a.0, b.1), (a.1, b.0), (a.1, b.1)].all(((one, other)) => {
-    @keeps_corner(one, other) and @keeps_corner(other, one)
-  })
-}
-
-// Whether two bars of the other axis have the room that a corner needs, or as much as they came in
-// with.
-fn Book.keeps_corner(self, low: Int, high: Int) -> Bool {
-  across = @layout.track(@axis.other())
-  spacing = @spacing(@axis.other(), low, high) else return true
-  was = across.came_in[high] - across.came_in[low]
-  was <= 0
-    or spacing.reach == 0
-    or across.positions[high] - across.positions[low] >= min(was, spacing.clearance)
-}
-
-// Whether two bars that are side by side may be closer than their clearance in a valid drawing.
-fn Book.is_let_off(self, pair: Pair) -> Bool {
-  low = @layout.track(@axis).bars[pair.low]
-  high = @layout.track(@axis).bars[pair.high]
-
-  // The caller chose where these two leave their box, and nothing can move them apart.
-  if low.attached_to.any(box => @is_pinned(pair.low, box) and @is_pinned(pair.high, box)) {
-    return true
-  }
-
-  pair.overlap == 0 and (is_jog(low, high) or ends_on(low, high) or ends_on(high, low))
-}
-
-fn is_jog(a: Bar, b: Bar) -> Bool {
-  a.part is :segment(wire, first)
-    and b.part is :segment(other, second)
-    and wire == other
-    and (first - second).abs() == 2
-}
-
-fn ends_on(wire: Bar, side: Bar) -> Bool {
-  side.part is :side(box, _) and wire.attached_to.has(box)
 }

@@ -23,11 +23,13 @@ fn implied(rules: [Rule], positions: [Int], from: Int) -> List<Int?> {
 fn for_every_pair(layout: Layout, axis: Axis, keeps_tight_spots: Bool = false) -> List<Rule> {
   bars = layout.track(axis).bars
   shapes = layout.shapes(axis)
-  var book = Book(layout, axis, keeps_tight_spots)
+  closeness = Closeness { layout, axis, keeps_tight_spots }
+  var book = Book { layout, axis }
+  book.add_structure(closeness)
   for low, a in shapes {
     for high, b in shapes {
-      if a.left < b.left and book.clearance(Pair(shapes, low, high)) is some(rule) {
-        book.rules.push(rule)
+      if a.left < b.left and closeness.clearance(Pair(shapes, low, high)) is some(clearance) {
+        book.rules.push(Rule.of(clearance))
       } else if low < high and a.meets(b) and bars[low].is_wire() and bars[high].is_wire() {
         book.tie(low, high, :junction)
       }

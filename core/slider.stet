@@ -84,7 +84,7 @@ pub fn Slider.rules(self, axis: Axis) -> List<Rule> {
   track = @layout.track(axis)
   kept = if axis == :x { @kept_x } else { @kept_y }
   rules.of(@layout, axis, @keeps_tight_spots)
-    + (if @keeps_tight_spots { eased(kept, track.came_in) } else { kept })
+    + (if @keeps_tight_spots { eased(kept, track.original) } else { kept })
     + eased(rules.for_arrowheads(@layout, axis), track.positions)
 }
 
