@@ -3,6 +3,8 @@
 
 pub module
 
+part core/fitting, core/page_terms
+
 import ./core/audit
 import ./core/chains
 import ./core/checked { Checked }
@@ -54,10 +56,6 @@ pub data Options {
   keep_tight_spots: Bool = false,
 }
 
-fn Options.tight_spots(self) -> TightSpots {
-  if @keep_tight_spots { :kept } else { :widened }
-}
-
 // A chain runs from one edge of the drawing to the opposite one. Its parts are all as close as
 // they're allowed to be, so its links add up to the width or the height. An axis that wasn't
 // compacted has an empty chain.
@@ -69,9 +67,7 @@ pub data Compacted { diagram: Diagram, width_chain: List<Link>, height_chain: Li
 // drawing that had to be spread grows to make that room.
 pub fn compact(diagram: Diagram, options: Options = Options {}) -> Compacted
     fails Malformed | NoRoom {
-  claim if succeeds { keeps_boxes(diagram.boxes, result.diagram.boxes, 0) }
-  claim if succeeds { keeps_wires(diagram.wires, result.diagram.wires) }
-  claim if succeeds { keeps_settings(diagram, result.diagram) }
+  claim if succeeds { keeps_parts(diagram, result.diagram) }
   claim if succeeds {
     keeps_promises(Checked(diagram).diagram, result.diagram, options.tight_spots())
   }
@@ -93,10 +89,9 @@ pub fn compact(diagram: Diagram, options: Options = Options {}) -> Compacted
   }
 
   before = Checked(diagram)
-  may_grow = not options.keep_tight_spots and audit.has_tight_spots(before.diagram)
-  slider = if may_grow { Slider.spread(before) } else { Slider(before) }
+  may_grow = options.may_grow(before)
   axes = in_order(options.axes)
-  compaction = Compaction(slider, axes)
+  compaction = Compaction(started(before, may_grow), axes)
   after = compaction.slider.finish()
   audit.confirm(before.diagram, after, options.tight_spots())
   if not may_grow and not stays_within(diagram, after) { panic("compacting made it grow") }
@@ -104,21 +99,6 @@ pub fn compact(diagram: Diagram, options: Options = Options {}) -> Compacted
     diagram: after,
     width_chain: if axes.has(:x) { checked_chain(compaction, after, :x) } else { [] },
     height_chain: if axes.has(:y) { checked_chain(compaction, after, :y) } else { [] },
-  }
-}
-
-fn checked_chain(compaction: Compaction, compacted: Diagram, axis: Axis) -> List<Link> {
-  chain = chains.across(compaction, axis)
-  if not is_tight_chain(compacted, axis, chain) { panic("the chain doesn't fit the drawing") }
-  chain
-}
-
-fn in_order(axes: Axes) -> List<Axis> {
-  match axes {
-    :width_first => [:x, :y]
-    :height_first => [:y, :x]
-    :width_only => [:x]
-    :height_only => [:y]
   }
 }
 
@@ -183,7 +163,7 @@ pub fn fit(diagram: Diagram, page: Rect, options: Options = Options {}) -> Fitte
   prove sheet.axes.has(:x) == has_to_fit(:x, options.axes)
     and sheet.axes.has(:y) == has_to_fit(:y, options.axes)
   prove if is_on_page(diagram, page, options.axes) { sheet.holds(before.diagram) }
-  may_grow = not options.keep_tight_spots and audit.has_tight_spots(before.diagram)
+  may_grow = options.may_grow(before)
   small = squeezed(before, sheet, may_grow) else {
     compacted = best_compacted(diagram, sheet, options)
     if not sheet.has_room_for(compacted.diagram) { return too_large(compacted, sheet) }
@@ -197,119 +177,10 @@ pub fn fit(diagram: Diagram, page: Rect, options: Options = Options {}) -> Fitte
   Fitted { diagram: after, fits: true }
 }
 
-// Takes each axis once, in the sheet's order or else in the other, and squeezes it no more than it
-// takes. Returns none if neither order makes the drawing small enough.
-fn squeezed(before: Checked, sheet: Sheet, spreads: Bool) -> Diagram? fails NoRoom {
-  claim every start: Diagram {
-    if succeeds and result is some(after) and keeps_parts(start, before.diagram) {
-      keeps_parts(start, after)
-    }
-  }
-
-  claim if not spreads {
-    succeeds and if sheet.holds(before.diagram) { result == before.diagram }
-  }
-
-  if not spreads and sheet.has_room_for(before.diagram) { return before.diagram }
-
-  slider = if spreads { Slider.spread(before) } else { Slider(before) }
-  if squeezed_in_order(slider, sheet.page, sheet.axes) is some(after) { return after }
-  if sheet.axes.size == 1 {
-    none
-  } else {
-    squeezed_in_order(slider, sheet.page, sheet.axes.reversed())
-  }
-}
-
-fn squeezed_in_order(take slider: Slider, page: Rect, axes: [Axis]) -> Diagram? {
-  for axis in axes {
-    if not slider.shrink_to(axis, page.size(axis)) { return none }
-  }
-
-  slider.finish()
-}
-
-// Compacts in whichever order suits the page better. A tie goes to the options' order.
-fn best_compacted(diagram: Diagram, sheet: Sheet, options: Options) -> Compacted
-    fails Malformed | NoRoom {
-  proved require sheet.axes == in_order(options.axes)
-  claim if succeeds { keeps_parts(diagram, result.diagram) }
-  claim if succeeds and sheet.axes.has(:x) {
-    is_tight_chain(result.diagram, :x, result.width_chain)
-  }
-
-  claim if succeeds and sheet.axes.has(:y) {
-    is_tight_chain(result.diagram, :y, result.height_chain)
-  }
-
-  claim if Checked(diagram) returns tidy {
-    if options.keep_tight_spots or is_valid(tidy.diagram) {
-      succeeds and stays_within(diagram, result.diagram)
-    }
-  }
-
-  claim if succeeds and not sheet.has_room_for(result.diagram) {
-    not sheet.has_room_for(compact(diagram, options).diagram)
-      and if other_order(options.axes) is some(axes) {
-        not sheet.has_room_for(compact(diagram, Options { ..options, axes }).diagram)
-      }
-  }
-
-  first = compact(diagram, options)
-  axes = other_order(options.axes) else return first
-  second = compact(diagram, Options { ..options, axes })
-  if sheet.misfit(second.diagram) < sheet.misfit(first.diagram) { second } else { first }
-}
-
-fn other_order(axes: Axes) -> Axes? {
-  match axes {
-    :width_first => :height_first
-    :height_first => :width_first
-    :width_only | :height_only => none
-  }
-}
-
-fn too_large(compacted: Compacted, sheet: Sheet) -> Fitted {
-  width_over = sheet.overrun(compacted.diagram, :x)
-  height_over = sheet.overrun(compacted.diagram, :y)
-  Fitted {
-    diagram: compacted.diagram,
-    fits: false,
-    width_over,
-    height_over,
-    width_chain: if width_over > 0 { compacted.width_chain } else { [] },
-    height_chain: if height_over > 0 { compacted.height_chain } else { [] },
-  }
-}
-
-spec fn has_to_fit(axis: Axis, axes: Axes) -> Bool {
-  axes != if axis == :x { :height_only } else { :width_only }
-}
-
-spec fn is_on_page(diagram: Diagram, page: Rect, axes: Axes) -> Bool {
-  (if has_to_fit(:x, axes) { lies_between(diagram, :x, page.left, page.right) })
-    and if has_to_fit(:y, axes) { lies_between(diagram, :y, page.top, page.bottom) }
-}
-
-spec fn excess(diagram: Diagram, page: Rect, axes: Axes, axis: Axis) -> Int {
-  bounds = diagram.bounds() else return 0
-  if has_to_fit(axis, axes) { max(0, bounds.size(axis) - page.size(axis)) } else { 0 }
-}
-
-spec fn is_too_large(diagram: Diagram, page: Rect, axes: Axes) -> Bool {
-  excess(diagram, page, axes, :x) > 0 or excess(diagram, page, axes, :y) > 0
-}
-
-spec fn has_chain_if_over(diagram: Diagram, axis: Axis, over: Int, chain: [Link]) -> Bool {
-  if over > 0 { is_tight_chain(diagram, axis, chain) } else { chain.is_empty() }
-}
-
 // Widens each tight spot to what it should be, by moving parts to the right and down as little as
 // possible. A valid diagram stays as it is.
 pub fn spread(diagram: Diagram) -> Diagram fails Malformed | NoRoom {
-  claim if succeeds { keeps_boxes(diagram.boxes, result.boxes, 0) }
-  claim if succeeds { keeps_wires(diagram.wires, result.wires) }
-  claim if succeeds { keeps_settings(diagram, result) }
+  claim if succeeds { keeps_parts(diagram, result) }
   claim if succeeds { keeps_promises(Checked(diagram).diagram, result, :widened) }
   claim if Checked(diagram) returns tidy {
     if is_valid(tidy.diagram) { succeeds and result == tidy.diagram }
@@ -378,4 +249,35 @@ pub fn tight_spots(diagram: Diagram) -> List<TightSpot> fails Malformed {
   }
 
   spots
+}
+
+fn Options.tight_spots(self) -> TightSpots {
+  if @keep_tight_spots { :kept } else { :widened }
+}
+
+// Only a drawing that has to be spread first may grow.
+fn Options.may_grow(self, before: Checked) -> Bool {
+  not @keep_tight_spots and audit.has_tight_spots(before.diagram)
+}
+
+fn started(before: Checked, may_grow: Bool) -> Slider fails NoRoom {
+  claim if succeeds { result.layout.original == before.diagram }
+  claim if not may_grow { succeeds }
+
+  if may_grow { Slider.spread(before) } else { Slider(before) }
+}
+
+fn checked_chain(compaction: Compaction, compacted: Diagram, axis: Axis) -> List<Link> {
+  chain = chains.across(compaction, axis)
+  if not is_tight_chain(compacted, axis, chain) { panic("the chain doesn't fit the drawing") }
+  chain
+}
+
+fn in_order(axes: Axes) -> List<Axis> {
+  match axes {
+    :width_first => [:x, :y]
+    :height_first => [:y, :x]
+    :width_only => [:x]
+    :height_only => [:y]
+  }
 }

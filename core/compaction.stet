@@ -14,6 +14,8 @@ pub type Compaction {
 
 // Only lengthening a segment can make the drawing grow.
 pub fn Compaction.new(take slider: Slider, axes: [Axis]) -> Compaction {
+  claim result.slider.layout.original == old slider.layout.original
+
   start_x = copy slider.layout.track(:x).positions
   start_y = copy slider.layout.track(:y).positions
   var compaction = Compaction { slider, axes, start_x, start_y }
