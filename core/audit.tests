@@ -1,10 +1,10 @@
 // The solver gives no wrong answers to try the audit on, so these tests make their own.
 
 import random
-import ../tests/drawings { arrow, drawing, square, wire }
-import ../tests/plain
-import ../tests/promises as model
-import ../tests/sketches { Spacing, sketch }
+import ../tests/models/guarantees
+import ../tests/models/plain
+import ../tests/support/drawings { arrow, drawing, square, wire }
+import ../tests/support/sketches { Spacing, sketch }
 import ./diagram { Alignment, Box, Clearances, Container, Line, Padding, Wire }
 import ./geometry { Axis, Rect }
 import ./rules { Link }
@@ -210,8 +210,8 @@ test "an answer that the audit lets through is right by the slow model too" {
       caught += 1
     } else if sizes(after) == sizes(before) {
       passed += 1
-      model.expect_same_structure(before, after)
-      model.expect_no_tighter(before, after)
+      guarantees.expect_same_structure(before, after)
+      guarantees.expect_no_tighter(before, after)
     }
   }
 

@@ -1,4 +1,4 @@
-import ../tests/sketches { sketch }
+import ../tests/support/sketches { sketch }
 import ./diagram { Clearances }
 
 test "a diagram that's taken apart goes back together" (seed: u64) {

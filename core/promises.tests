@@ -1,6 +1,6 @@
 // Promises tried one at a time on wrong answers. audit.tests tries whole diagrams.
 
-import ../tests/drawings { drawing, square, wire }
+import ../tests/support/drawings { drawing, square, wire }
 import ./diagram { Box }
 import ./layout { Side }
 

@@ -1,4 +1,4 @@
-import ../tests/sketches { Spacing, sketch }
+import ../tests/support/sketches { Spacing, sketch }
 import ./checked { Checked }
 import ./diagram { Diagram }
 

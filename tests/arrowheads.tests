@@ -1,8 +1,8 @@
 import squeeze {
-  Alignment, Axes, Box, Diagram, Link, NoRoom, Options, Point, Rect, compact, fit, open_room,
-  spread, tight_spots,
+  Alignment, Box, Diagram, Link, NoRoom, Options, Point, Rect, compact, fit, open_room, spread,
+  tight_spots,
 }
-import ./drawings { arrow, drawing, square }
+import ./support/drawings { arrow, drawing, square }
 
 // Boxes at these positions, with a straight wire from one of them to the next.
 fn row(lefts: [Int], from: Int, start: Int? = none, end: Int? = none) -> Diagram {

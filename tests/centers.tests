@@ -4,7 +4,7 @@ import squeeze {
   Alignment, Axes, Axis, Box, Container, Diagram, Line, Link, NoRoom, Options, Padding, Point,
   Reason, Rect, compact, fit, open_room, spread,
 }
-import ./drawings { arrow, drawing, square }
+import ./support/drawings { arrow, drawing, square }
 
 fn group(x: Int, y: Int, width: Int, height: Int) -> Box {
   Box.padded(Rect(x, y, width, height), 10)

@@ -1,13 +1,10 @@
-import squeeze {
-  Axes, Axis, Box, Clearances, Compacted, Diagram, Link, NoRoom, Options, Rect, compact, fit,
-  spread,
-}
-import ./drawings { drawing, square, wire }
-import ./plain {
+import squeeze { Axes, Axis, Box, Clearances, Link, NoRoom, Options, Rect, compact, fit, spread }
+import ./models/guarantees { extent }
+import ./models/plain {
   center_links, expect_real_conflict, is_real, links_since, positions, pushed, widen,
 }
-import ./promises { extent }
-import ./sketches { Spacing, sketch }
+import ./support/drawings { drawing, square, wire }
+import ./support/sketches { Spacing, sketch }
 
 test "the chain names what fills the width, and skips what doesn't" {
   boxes = [Box.padded(Rect(0, 0, 100, 100), 8), square(30, 30), square(300, 30), square(0, 300)]

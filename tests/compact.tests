@@ -2,10 +2,12 @@ import squeeze {
   Alignment, Axes, Box, Container, Diagram, Line, NoRoom, Options, Padding, Rect, Wire, compact,
   spread, tight_spots,
 }
-import ./drawings { drawing, square, wire }
-import ./plain { expect_real_conflict, widen }
-import ./promises { expect_clearances, expect_no_larger, expect_no_tighter, expect_same_structure }
-import ./sketches { Spacing, sketch }
+import ./models/guarantees {
+  expect_clearances, expect_no_larger, expect_no_tighter, expect_same_structure,
+}
+import ./models/plain { expect_real_conflict, widen }
+import ./support/drawings { drawing, square, wire }
+import ./support/sketches { Spacing, sketch }
 
 fn compacted(diagram: Diagram, axes: Axes = :width_first) -> Diagram {
   compact(diagram, Options { axes }).diagram

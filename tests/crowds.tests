@@ -2,7 +2,7 @@
 // such pair takes cubic time, and would run these tests past their limit.
 
 import squeeze { Box, Clearances, Diagram, Options, Rect, compact }
-import ./drawings { drawing, square, wire }
+import ./support/drawings { drawing, square, wire }
 
 // One box, wired to a column of others along a single trunk.
 fn tree(leaves: Int) -> Diagram {

@@ -2,7 +2,7 @@ import squeeze {
   Alignment, Axes, Box, Compacted, Container, Diagram, Fitted, Malformed, Options, Padding, Rect,
   compact, fit,
 }
-import ./drawings { drawing, square, wire }
+import ./support/drawings { drawing, square, wire }
 
 fn squares(corners: [(Int, Int)]) -> Diagram { drawing(corners.map(((x, y)) => square(x, y))) }
 

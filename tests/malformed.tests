@@ -1,7 +1,7 @@
 import squeeze { Diagram, Malformed, Options, Point, compact, open_room, spread, tight_spots }
-import ./drawings { drawing, square, wire }
-import ./faults { faults }
-import ./sketches { damaged, sketch, with_idle_points }
+import ./models/faults { faults }
+import ./support/drawings { drawing, square, wire }
+import ./support/sketches { damaged, sketch, with_idle_points }
 
 fn complaint(diagram: Diagram) -> Malformed? {
   _ = tight_spots(diagram) catch problem { return problem }

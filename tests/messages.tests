@@ -1,5 +1,5 @@
 import squeeze { Diagram, Link, NoRoom, spread }
-import ./drawings { drawing, square }
+import ./support/drawings { drawing, square }
 
 fn refusal(diagram: Diagram) -> Text {
   _ = spread(diagram) catch problem { return "{problem}" }

@@ -1,9 +1,9 @@
 import random
 import squeeze { Box, Diagram, Link, NoRoom, Point, Rect, open_room, tight_spots }
-import ./drawings { drawing, square, wire }
-import ./plain { expect_room, names_box }
-import ./promises { expect_clearances, expect_no_tighter, expect_same_structure }
-import ./sketches { Spacing, sketch }
+import ./models/guarantees { expect_clearances, expect_no_tighter, expect_same_structure }
+import ./models/plain { expect_room, names_box }
+import ./support/drawings { drawing, square, wire }
+import ./support/sketches { Spacing, sketch }
 
 expect open_room(drawing([]), Point(3, 4), 40, 40) == drawing([square(3, 4)])
 

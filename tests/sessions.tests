@@ -3,9 +3,9 @@
 
 import random { Rng }
 import squeeze { Axes, Clearances, Diagram, NoRoom, Options, Point, compact, spread }
-import ./plain { expect_real_conflict, expect_room, widen }
-import ./promises { expect_no_tighter, expect_same_structure }
-import ./sketches { Spacing, sketch }
+import ./models/guarantees { expect_no_tighter, expect_same_structure }
+import ./models/plain { expect_real_conflict, expect_room, widen }
+import ./support/sketches { Spacing, sketch }
 
 test "a series of calls keeps the promises at each step" {
   seed = each(0..500)

@@ -1,9 +1,9 @@
 // The solver's own tests give it its goals. These check that `compact` gives it the right ones.
 
 import squeeze { Axes, Axis, Diagram, Link, Options, Part, compact }
-import ./plain { center_links, eased, links_since, placed, positions }
-import ./promises { extent }
-import ./sketches { Spacing, sketch }
+import ./models/guarantees { extent }
+import ./models/plain { center_links, eased, links_since, placed, positions }
+import ./support/sketches { Spacing, sketch }
 
 // What README.md says is made small, in the order that it matters.
 fn sizes(diagram: Diagram, axis: Axis) -> (Int, Int, Int) {

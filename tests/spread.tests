@@ -1,8 +1,8 @@
 import squeeze { Alignment, Box, Diagram, NoRoom, Point, Rect, spread, tight_spots }
-import ./drawings { drawing, square, wire }
-import ./plain { expect_real_conflict, widen }
-import ./promises { expect_clearances, expect_same_structure }
-import ./sketches { Spacing, sketch }
+import ./models/guarantees { expect_clearances, expect_same_structure }
+import ./models/plain { expect_real_conflict, widen }
+import ./support/drawings { drawing, square, wire }
+import ./support/sketches { Spacing, sketch }
 
 test "only what's in the way is moved" {
   before = drawing([square(0, 0), square(45, 0), square(110, 0), square(300, 0), square(45, 100)])

@@ -1,9 +1,9 @@
 import squeeze {
   Axis, Box, Clearances, Container, Diagram, Link, Padding, Reason, Rect, TightSpot, tight_spots,
 }
-import ./drawings { drawing, square, wire }
-import ./parts { clearance, least_size, may_be_close, padding, strokes }
-import ./sketches { Spacing, sketch }
+import ./models/parts { clearance, least_size, may_be_close, padding, strokes }
+import ./support/drawings { drawing, square, wire }
+import ./support/sketches { Spacing, sketch }
 
 test "boxes that face each other need their clearance" {
   expect tight_spots(drawing([square(0, 0), square(60, 10)])).is_empty()

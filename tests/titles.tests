@@ -3,7 +3,7 @@
 import squeeze {
   Box, Container, Diagram, Padding, Point, Rect, compact, open_room, spread, tight_spots,
 }
-import ./drawings { drawing, square, wire }
+import ./support/drawings { drawing, square, wire }
 
 fn titled(rect: Rect) -> Box {
   Box { rect, container: Container { padding: Padding { ..Padding.all(10), top: 40 } } }

@@ -1,13 +1,10 @@
 // Fits sketches to pages of many sizes, and holds each answer to the steps and the rules.
 
 import random
-import squeeze {
-  Axes, Axis, Compacted, Diagram, Fitted, NoRoom, Options, Part, Rect, compact, fit, spread,
-  tight_spots,
-}
-import ./plain { arrowhead_links, centered, eased, links_since, positions, pushed }
-import ./promises { expect_clearances, expect_no_tighter, expect_same_structure, extent }
-import ./sketches { Spacing, centered_sketch, magnified, sketch, with_arrowheads }
+import squeeze { Axes, Axis, Diagram, Fitted, NoRoom, Options, Part, Rect, compact, fit, spread }
+import ./models/guarantees { expect_clearances, expect_no_tighter, expect_same_structure, extent }
+import ./models/plain { arrowhead_links, centered, eased, links_since, positions, pushed }
+import ./support/sketches { Spacing, centered_sketch, magnified, sketch, with_arrowheads }
 
 fn only(axis: Axis, options: Options) -> Options {
   Options { ..options, axes: if axis == :x { :width_only } else { :height_only } }

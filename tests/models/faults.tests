@@ -2,8 +2,8 @@
 // package's logic, so that a diagram which the package wrongly refuses still gets tried.
 
 import squeeze { Alignment, Box, Diagram, Malformed, Point, Rect, Wire }
+import ./guarantees { skews }
 import ./parts { is_inside }
-import ./promises { skews }
 
 // Returns every complaint that could fairly be made. A well-formed diagram has none.
 pub fn faults(diagram: Diagram) -> List<Malformed> {

@@ -2,9 +2,9 @@
 // cross and share a path. Then the grid's lines are moved to uneven distances.
 
 import random { Rng }
-import ../core/diagram { Alignment, Box, Clearances, Container, Diagram, Line, Padding, Wire }
-import ../core/geometry { Axis, Point, Rect }
-import ./faults { collide, corners, is_in_line, wire_faults }
+import ../../core/diagram { Alignment, Box, Clearances, Container, Diagram, Line, Padding, Wire }
+import ../../core/geometry { Axis, Point, Rect }
+import ../models/faults { collide, corners, is_in_line, wire_faults }
 
 // A roomy sketch has no tight spots, and a cramped one usually has some. In a dense one, a
 // clearance often reaches past several parts, and right through a box.

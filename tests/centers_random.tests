@@ -4,14 +4,14 @@ import random
 import squeeze {
   Axes, Axis, Box, Diagram, Line, Link, NoRoom, Options, Part, Point, Rect, compact, spread,
 }
-import ./plain {
-  arrowhead_links, center_links, centered, grown, eased, expect_real_conflict, expect_room,
-  links_since, placed, positions, pushed, widen,
-}
-import ./promises {
+import ./models/guarantees {
   expect_clearances, expect_no_larger, expect_no_tighter, expect_same_structure, extent,
 }
-import ./sketches { Spacing, centered_sketch, magnified, tied_sketch, with_needs }
+import ./models/plain {
+  arrowhead_links, center_links, centered, eased, expect_real_conflict, expect_room, grown,
+  links_since, placed, positions, pushed, widen,
+}
+import ./support/sketches { Spacing, centered_sketch, magnified, tied_sketch, with_needs }
 
 test "spreading grows centered containers no more than it must, and only fails if that can't help" {
   before = centered_sketch(u64(each(0..1500)), each(Spacing.cramped, :dense))

@@ -2,16 +2,16 @@
 
 import random
 import squeeze {
-  Axes, Axis, Diagram, Link, NoRoom, Part, Options, Point, compact, spread, tight_spots,
+  Axes, Axis, Diagram, Link, NoRoom, Options, Part, Point, compact, spread, tight_spots,
 }
-import ./plain {
-  arrowhead_links, center_links, centered, eased, pushed, expect_real_conflict, expect_room,
-  is_real, links_since, positions, widen,
-}
-import ./promises {
+import ./models/guarantees {
   expect_clearances, expect_no_larger, expect_no_tighter, expect_same_structure, extent,
 }
-import ./sketches { Spacing, centered_sketch, magnified, sketch, with_arrowheads }
+import ./models/plain {
+  arrowhead_links, center_links, centered, eased, expect_real_conflict, expect_room, is_real,
+  links_since, positions, pushed, widen,
+}
+import ./support/sketches { Spacing, centered_sketch, magnified, sketch, with_arrowheads }
 
 fn bare(seed: Int) -> Diagram {
   spacing = Spacing.all[seed % 3]
