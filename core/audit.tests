@@ -3,7 +3,7 @@
 import random
 import ../tests/models/guarantees
 import ../tests/models/plain
-import ../tests/support/drawings { arrow, drawing, square, wire }
+import ../tests/support/drawings { arrow, beside, drawing, square, wire }
 import ../tests/support/sketches { Spacing, sketch }
 import ./diagram { Alignment, Box, Clearances, Container, Line, Padding, Wire }
 import ./geometry { Axis, Rect }
@@ -83,8 +83,6 @@ test "a wire may not start to cross a container" {
   expect fault(before, Diagram { ..before, wires: [wire(0, 1, zigzag(20, 135, 120))] })
     == :crossings
 }
-
-fn beside(x: Int, y: Int) -> Diagram { drawing([square(0, 0), square(x, y)]) }
 
 test "boxes that faced each other keep their order and clearance, even once they're out of view" {
   before = beside(100, each(0, 40))
@@ -204,7 +202,7 @@ test "an answer that the audit lets through is right by the slow model too" {
       }
     })
 
-    packed = plain.pushed(Map.of(start.keys(), part => (part, 0)), kept) else panic("they held")
+    packed = plain.packed(start, kept) else panic("they held")
     after = plain.placed(before, axis, packed)
     if fault(before, after) is not none {
       caught += 1

@@ -1,10 +1,8 @@
 // Promises tried one at a time on wrong answers. audit.tests tries whole diagrams.
 
-import ../tests/support/drawings { drawing, square, wire }
+import ../tests/support/drawings { beside, drawing, square, wire }
 import ./diagram { Box }
 import ./layout { Side }
-
-fn beside(x: Int, y: Int) -> Diagram { drawing([square(0, 0), square(x, y)]) }
 
 fn wired(x: Int) -> Diagram {
   Diagram { ..beside(200, 100), wires: [wire(0, 1, [(40, 20), (x, 20), (x, 120), (200, 120)])] }

@@ -1,17 +1,14 @@
 import squeeze {
-  Alignment, Box, Diagram, Link, NoRoom, Options, Point, Rect, compact, fit, open_room, spread,
+  Alignment, Box, Diagram, NoRoom, Options, Point, Rect, compact, fit, open_room, spread,
   tight_spots,
 }
+import ./support/checks { arrowheads }
 import ./support/drawings { arrow, drawing, square }
 
 // Boxes at these positions, with a straight wire from one of them to the next.
 fn row(lefts: [Int], from: Int, start: Int? = none, end: Int? = none) -> Diagram {
   points = [(lefts[from] + 40, 20), (lefts[from + 1], 20)]
   drawing(lefts.map(x => square(x, 0)), [arrow(from, from + 1, points, start, end)])
-}
-
-fn arrowheads(links: [Link]) -> List<Int> {
-  links.filter(link => link.reason == :arrowhead).map(link => link.least)
 }
 
 test "compacting leaves an arrowhead its room, and the chain says so" {

@@ -1,16 +1,15 @@
 // Holds each call to the plain version, on sketches with arrowheads.
 
 import random
-import squeeze {
-  Axes, Axis, Diagram, Link, NoRoom, Options, Part, Point, compact, spread, tight_spots,
-}
+import squeeze { Axes, Axis, Diagram, Link, NoRoom, Options, Point, compact, spread, tight_spots }
 import ./models/guarantees {
   expect_clearances, expect_no_larger, expect_no_tighter, expect_same_structure, extent,
 }
 import ./models/plain {
-  arrowhead_links, center_links, centered, eased, expect_real_conflict, expect_room, is_real,
-  links_since, positions, pushed, widen,
+  arrowhead_links, center_links, centered, eased, expect_real_conflict, expect_room,
+  has_short_segment, is_real, least_extent, links_since, positions, widen,
 }
+import ./support/checks { started }
 import ./support/sketches { Spacing, centered_sketch, magnified, sketch, with_arrowheads }
 
 fn bare(seed: Int) -> Diagram {
@@ -95,22 +94,12 @@ test "compacting keeps every promise, and its chains are real" {
   }
 }
 
-// Returns how small these links let the drawing be, or none if they can't all hold.
-fn least_extent(at: Map<Part, Int>, wanted: [Link]) -> Int? {
-  (try pushed(Map.of(at.keys(), part => (part, 0)), wanted)).values().max()
-}
-
 test "on one axis, a segment only stays short for lack of room, and the rest is as small as can be" {
   seed = each(0..1000)
   before = pointed(seed)
   (axis, axes) = each((Axis.x, Axes.width_only), (Axis.y, Axes.height_only))
   keep_tight_spots = seed % 2 == 0
-  start = if keep_tight_spots {
-    before
-  } else {
-    spread(before) catch NoRoom.conflict(_) { return }
-  }
-
+  start = started(before, keep_tight_spots) else return
   after = compact(before, Options { axes, keep_tight_spots }).diagram
 
   (was, now) = (positions(start, axis), positions(after, axis))
@@ -151,21 +140,16 @@ test "with just one centered container, no other size would give a short segment
   }
 }
 
-fn has_all_room(diagram: Diagram, axis: Axis) -> Bool {
-  at = positions(diagram, axis)
-  arrowhead_links(diagram, axis).all(link => eased(link, at) == link)
-}
-
 test "if one axis has room for its arrowheads, compacting the other first doesn't lose it" {
   seed = each(0..3000)
   before = with_arrowheads(sketch(u64(seed), Spacing.all[seed % 3]), u64(seed))
   (axis, only, last) =
     each((Axis.x, Axes.width_only, Axes.height_first), (Axis.y, Axes.height_only, Axes.width_first))
-  if has_all_room(before, axis) or not has_all_room(before, axis.other()) { return }
+  if not has_short_segment(before, axis) or has_short_segment(before, axis.other()) { return }
 
   alone = compact(before, Options { axes: only, keep_tight_spots: true }).diagram
   both = compact(before, Options { axes: last, keep_tight_spots: true }).diagram
-  expect has_all_room(both, axis) or not has_all_room(alone, axis)
+  expect not has_short_segment(both, axis) or has_short_segment(alone, axis)
 }
 
 // Whether `without` may only be smaller because a container is wider there, or could be.

@@ -1,9 +1,10 @@
 // Containers that are aligned by their centers. Each case is tried on its side too.
 
 import squeeze {
-  Alignment, Axes, Axis, Box, Container, Diagram, Line, Link, NoRoom, Options, Padding, Point,
-  Reason, Rect, compact, fit, open_room, spread,
+  Alignment, Axes, Axis, Box, Container, Diagram, Line, NoRoom, Options, Padding, Point, Reason,
+  Rect, compact, fit, open_room, spread,
 }
+import ./support/checks { arrowheads }
 import ./support/drawings { arrow, drawing, square }
 
 fn group(x: Int, y: Int, width: Int, height: Int) -> Box {
@@ -354,10 +355,6 @@ test "and as far as a room needs" {
     Rect(72, 170, 40, 40),
     Rect(132, 170, 40, 20),
   ]
-}
-
-fn arrowheads(chain: [Link]) -> List<Int> {
-  chain.filter(link => link.reason == :arrowhead).map(link => link.least)
 }
 
 // Expects compacting to give this width and a chain that names an arrowhead of 35, which a page

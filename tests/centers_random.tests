@@ -9,7 +9,7 @@ import ./models/guarantees {
 }
 import ./models/plain {
   arrowhead_links, center_links, centered, eased, expect_real_conflict, expect_room, grown,
-  links_since, placed, positions, pushed, widen,
+  least_extent, links_since, placed, positions, pushed, widen,
 }
 import ./support/sketches { Spacing, centered_sketch, magnified, tied_sketch, with_needs }
 
@@ -110,10 +110,10 @@ test "with just one container, no size up to the one that it had makes the drawi
   after = compact(before, Options { axes, keep_tight_spots: true }).diagram
 
   limits = links_since(before, before, axis, true)
-  origin = Map.of(positions(before, axis).keys(), part => (part, 0))
+  was = positions(before, axis)
   var step = 0
-  while pushed(origin, limits + center_links(before, axis, [box], step)) is some(packed) {
-    expect packed.values().any(at => at >= extent(after, axis))
+  while least_extent(was, limits + center_links(before, axis, [box], step)) is some(least) {
+    expect least >= extent(after, axis)
     step -= 1
   }
 }

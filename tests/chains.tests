@@ -1,8 +1,9 @@
-import squeeze { Axes, Axis, Box, Clearances, Link, NoRoom, Options, Rect, compact, fit, spread }
+import squeeze { Axes, Axis, Box, Clearances, Link, NoRoom, Options, Rect, compact, fit }
 import ./models/guarantees { extent }
 import ./models/plain {
-  center_links, expect_real_conflict, is_real, links_since, positions, pushed, widen,
+  center_links, expect_real_conflict, is_real, least_extent, links_since, positions, widen,
 }
+import ./support/checks { started }
 import ./support/drawings { drawing, square, wire }
 import ./support/sketches { Spacing, sketch }
 
@@ -103,12 +104,7 @@ test "compacting one axis keeps every link, goes as far as they allow, and leave
   before = sketch(u64(seed), Spacing.all[seed % 3])
   (axis, axes) = each((Axis.x, Axes.width_only), (Axis.y, Axes.height_only))
   keep_tight_spots = each(true, false)
-  start = if keep_tight_spots {
-    before
-  } else {
-    spread(before) catch NoRoom.conflict(_) { return }
-  }
-
+  start = started(before, keep_tight_spots) else return
   after = compact(before, Options { axes, keep_tight_spots }).diagram
 
   was = positions(start, axis)
@@ -116,8 +112,7 @@ test "compacting one axis keeps every link, goes as far as they allow, and leave
   wanted = links_since(before, start, axis, keep_tight_spots) + center_links(after, axis)
   for link in wanted { expect now[link.to] - now[link.from] >= link.least }
 
-  packed = pushed(Map.of(was.keys(), part => (part, 0)), wanted) else panic("they held at first")
-  expect packed.values().max() == extent(after, axis)
+  expect least_extent(was, wanted) == extent(after, axis)
   expect now.values().min() == was.values().min()
   expect positions(after, axis.other()) == positions(start, axis.other())
 }

@@ -1,9 +1,10 @@
 // Fits sketches to pages of many sizes, and holds each answer to the steps and the rules.
 
 import random
-import squeeze { Axes, Axis, Diagram, Fitted, NoRoom, Options, Part, Rect, compact, fit, spread }
+import squeeze { Axes, Axis, Diagram, Fitted, Options, Part, Rect, compact, fit }
 import ./models/guarantees { expect_clearances, expect_no_tighter, expect_same_structure, extent }
-import ./models/plain { arrowhead_links, centered, eased, links_since, positions, pushed }
+import ./models/plain { centered, has_short_segment, least_extent, links_since, positions }
+import ./support/checks { started }
 import ./support/sketches { Spacing, centered_sketch, magnified, sketch, with_arrowheads }
 
 fn only(axis: Axis, options: Options) -> Options {
@@ -17,15 +18,6 @@ fn orders(options: Options) -> List<Options> {
     :width_first => [options, Options { ..options, axes: :height_first }]
     :height_first => [options, Options { ..options, axes: :width_first }]
     else => [options]
-  }
-}
-
-// Returns the drawing after the first step, or none if it can't be spread.
-fn started(before: Diagram, options: Options) -> Diagram? {
-  if options.keep_tight_spots {
-    before
-  } else {
-    spread(before) catch NoRoom.conflict(_) { none }
   }
 }
 
@@ -98,16 +90,11 @@ fn any_sketch(seed: Int) -> Diagram {
   if seed < 1500 { drawn } else { with_arrowheads(drawn, u64(seed)) }
 }
 
-fn has_short_segment(diagram: Diagram, axis: Axis) -> Bool {
-  at = positions(diagram, axis)
-  arrowhead_links(diagram, axis).any(link => eased(link, at) != link)
-}
-
 test "fitting keeps the rules, is on the page if it says so, and fits whenever compacting would" {
   seed = each(0..2100)
   before = any_sketch(seed)
   options = Options { axes: Axes.all[seed / 24 % 4], keep_tight_spots: each(true, false) }
-  start = started(before, options) else {
+  start = started(before, options.keep_tight_spots) else {
     expect fit(before, Rect(0, 0, 100, 100), options) fails :conflict(_)
     return
   }
@@ -154,7 +141,7 @@ test "on one axis, each part goes its share of the way, or close to it with cent
   before = any_sketch(seed)
   axis = each(Axis.all)
   options = only(axis, Options { keep_tight_spots: seed / 24 % 2 == 0 })
-  start = started(before, options) else return
+  start = started(before, options.keep_tight_spots) else return
   page = any_page(seed, start)
   size = room(page, axis)
   small = compact(before, options).diagram
@@ -185,8 +172,8 @@ fn is_squeezed(before: Diagram, page: Rect, options: Options, first: Axis, answe
   (start, axis) = (halfway.diagram, first.other())
   (was, size) = (positions(start, axis), room(page, axis))
   wanted = links_since(before, start, axis, options.keep_tight_spots)
-  packed = pushed(Map.of(was.keys(), part => (part, 0)), wanted) else panic("they held at first")
-  if packed.any((_, at) => at > size) { return false }
+  least = least_extent(was, wanted) else panic("they held at first")
+  if least > size { return false }
 
   expect answer.fits and positions(answer.diagram, first) == positions(start, first)
   if extent(start, axis) <= size {
@@ -224,7 +211,7 @@ test "it squeezes in the options' order, or else in the other, or else compacts 
 
   (axes, first) = each((Axes.width_first, Axis.x), (Axes.height_first, Axis.y))
   options = Options { axes, keep_tight_spots: seed % 2 == 0 }
-  page = any_page(seed, started(before, options) else return)
+  page = any_page(seed, started(before, options.keep_tight_spots) else return)
 
   // A page with no area has a test of its own, since `scale` can't divide by it.
   if page.width() == 0 or page.height() == 0 { return }

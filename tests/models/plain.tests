@@ -207,6 +207,12 @@ pub fn arrowhead_links(diagram: Diagram, axis: Axis) -> List<Link> {
   found
 }
 
+// Whether any arrowhead on this axis lacks room.
+pub fn has_short_segment(diagram: Diagram, axis: Axis) -> Bool {
+  at = positions(diagram, axis)
+  arrowhead_links(diagram, axis).any(link => eased(link, at) != link)
+}
+
 // Returns the links for a diagram that started the call as `before`, apart from those for centers.
 // None asks for more than `before` calls for, whatever has been widened since.
 pub fn links_since(
@@ -264,6 +270,16 @@ fn push(start: Map<Part, Int>, wanted: [Link]) -> Push {
 // Returns none if it never settles.
 pub fn pushed(start: Map<Part, Int>, wanted: [Link]) -> Map<Part, Int>? {
   if push(start, wanted) is :settled(at) { at } else { none }
+}
+
+// Puts the same parts as near to 0 as these links allow, or returns none if they can't all hold.
+pub fn packed(at: Map<Part, Int>, wanted: [Link]) -> Map<Part, Int>? {
+  pushed(Map.of(at.keys(), part => (part, 0)), wanted)
+}
+
+// Returns how small these links let the drawing be, or none if they can't all hold.
+pub fn least_extent(at: Map<Part, Int>, wanted: [Link]) -> Int? {
+  (try packed(at, wanted)).values().max()
 }
 
 // No sketch needs this many steps of growth, unless its containers chase each other forever.

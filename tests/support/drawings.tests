@@ -21,3 +21,6 @@ pub fn arrow(
 }
 
 pub fn drawing(boxes: [Box], wires: [Wire] = []) -> Diagram { Diagram { boxes, wires, clearances } }
+
+// One square at the origin, and another at this corner.
+pub fn beside(x: Int, y: Int) -> Diagram { drawing([square(0, 0), square(x, y)]) }
