@@ -1,52 +1,21 @@
 // Holds each call to the plain version, on sketches with arrowheads.
 
-import random
-import squeeze { Axes, Axis, Diagram, Link, NoRoom, Options, Point, compact, spread, tight_spots }
+import squeeze { Axes, Axis, Diagram, Link, NoRoom, Options, compact, spread, tight_spots }
 import ./models/guarantees {
   expect_clearances, expect_no_larger, expect_no_tighter, expect_same_structure, extent,
 }
 import ./models/plain {
-  arrowhead_links, center_links, centered, eased, expect_real_conflict, expect_room,
-  has_short_segment, is_real, least_extent, links_since, positions, widen,
+  arrowhead_links, center_links, centered, eased, has_short_segment, is_real, least_extent,
+  links_since, positions, widen,
 }
-import ./support/checks { started }
-import ./support/sketches { Spacing, centered_sketch, magnified, sketch, with_arrowheads }
-
-fn bare(seed: Int) -> Diagram {
-  spacing = Spacing.all[seed % 3]
-  if seed % 5 < 3 { sketch(u64(seed), spacing) } else { centered_sketch(u64(seed), spacing) }
+import ./support/checks { expect_real_conflict, started }
+import ./support/sketches {
+  Spacing, bare_sketch, centered_sketch, magnified, pointed_sketch, sketch, with_arrowheads,
 }
-
-fn pointed(seed: Int) -> Diagram { with_arrowheads(bare(seed), u64(seed)) }
 
 test "arrowheads make no difference to the tight spots" {
   seed = each(0..500)
-  expect tight_spots(pointed(seed)) == tight_spots(bare(seed))
-}
-
-test "spreading leaves arrowheads their room, and otherwise moves parts as little as it can" {
-  before = pointed(each(0..1000))
-  expected = widen(before, _ => true)
-  after = spread(before) catch NoRoom.conflict(links) {
-    return expect_real_conflict(links, expected)
-  }
-
-  expect expected.has(:widened(after))
-  expect_same_structure(before, after)
-  expect_clearances(before, after)
-}
-
-test "so does opening room" {
-  seed = each(0..1000)
-  before = pointed(seed)
-  bounds = before.bounds() else panic("a sketch has a box")
-  var rng = random.new(u64(seed) + 1)
-  at = Point(bounds.left + rng.below(bounds.width()), bounds.top + rng.below(bounds.height()))
-  opened = expect_room(before, at, 1 + rng.below(60), 1 + rng.below(60)) else return
-
-  after = Diagram { ..opened, boxes: opened.boxes[..before.boxes.size] }
-  expect_same_structure(before, after)
-  expect_no_tighter(before, after)
+  expect tight_spots(pointed_sketch(seed)) == tight_spots(bare_sketch(seed))
 }
 
 // Whether this link holds the 1 that comes from resizing evenly, by itself or on top of a real one.
@@ -61,7 +30,7 @@ fn is_rounded_up(link: Link, real: [Link]) -> Bool {
 
 test "compacting keeps every promise, and its chains are real" {
   seed = each(0..1000)
-  before = pointed(seed)
+  before = pointed_sketch(seed)
   options = Options { axes: Axes.all[seed % 4], keep_tight_spots: each(true, false) }
   may_grow = not options.keep_tight_spots and not tight_spots(before).is_empty()
   compacted = compact(before, options) catch NoRoom.conflict(links) {
@@ -96,7 +65,7 @@ test "compacting keeps every promise, and its chains are real" {
 
 test "on one axis, a segment only stays short for lack of room, and the rest is as small as can be" {
   seed = each(0..1000)
-  before = pointed(seed)
+  before = pointed_sketch(seed)
   (axis, axes) = each((Axis.x, Axes.width_only), (Axis.y, Axes.height_only))
   keep_tight_spots = seed % 2 == 0
   start = started(before, keep_tight_spots) else return
@@ -165,7 +134,8 @@ test "if arrowheads are why a drawing isn't smaller, its chain has a link for on
   seed = each(0..4000)
   (axis, axes) = each((Axis.x, Axes.width_only), (Axis.y, Axes.height_only))
   options = Options { axes, keep_tight_spots: true }
-  (without, after) = (compact(bare(seed), options).diagram, compact(pointed(seed), options))
+  (without, after) =
+    (compact(bare_sketch(seed), options).diagram, compact(pointed_sketch(seed), options))
   if extent(after.diagram, axis) == extent(without, axis) { return }
 
   // Compacting doesn't widen one container so that a centered one can be narrower.
@@ -173,8 +143,8 @@ test "if arrowheads are why a drawing isn't smaller, its chain has a link for on
 
   // A clearance may be named instead, if it calls for as much.
   chain = after.width_chain + after.height_chain
-  was = positions(bare(seed), axis)
-  whole = links_since(bare(seed), bare(seed), axis)
+  was = positions(bare_sketch(seed), axis)
+  whole = links_since(bare_sketch(seed), bare_sketch(seed), axis)
   expect chain.any(
     link => link.reason == :arrowhead or (whole.has(link) and eased(link, was) != link)
   )

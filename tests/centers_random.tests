@@ -1,42 +1,17 @@
 // Holds each call to the plain version, on sketches with many centered containers.
 
-import random
 import squeeze {
-  Axes, Axis, Box, Diagram, Line, Link, NoRoom, Options, Part, Point, Rect, compact, spread,
+  Axes, Axis, Box, Diagram, Line, Link, NoRoom, Options, Part, Rect, compact, spread,
 }
 import ./models/guarantees {
   expect_clearances, expect_no_larger, expect_no_tighter, expect_same_structure, extent,
 }
 import ./models/plain {
-  arrowhead_links, center_links, centered, eased, expect_real_conflict, expect_room, grown,
-  least_extent, links_since, placed, positions, pushed, widen,
+  arrowhead_links, center_links, centered, eased, grown, least_extent, links_since, placed,
+  positions, pushed,
 }
+import ./support/checks { expect_real_conflict }
 import ./support/sketches { Spacing, centered_sketch, magnified, tied_sketch, with_needs }
-
-test "spreading grows centered containers no more than it must, and only fails if that can't help" {
-  before = centered_sketch(u64(each(0..1500)), each(Spacing.cramped, :dense))
-  expected = widen(before, _ => true)
-  after = spread(before) catch NoRoom.conflict(links) {
-    return expect_real_conflict(links, expected)
-  }
-
-  expect expected.has(:widened(after))
-  expect_same_structure(before, after)
-  expect_clearances(before, after)
-}
-
-test "so does opening room" {
-  seed = each(0..2000)
-  before = centered_sketch(u64(seed), Spacing.all[seed % 3])
-  var rng = random.new(u64(seed) + 1)
-  around = before.boxes[rng.below(before.boxes.size)].rect
-  at = Point(around.left + rng.below(around.width()), around.top + rng.below(around.height()))
-  opened = expect_room(before, at, 1 + rng.below(60), 1 + rng.below(60)) else return
-
-  after = Diagram { ..opened, boxes: opened.boxes[..before.boxes.size] }
-  expect_same_structure(before, after)
-  expect_no_tighter(before, after)
-}
 
 test "a choice of containers to grow doesn't go to the wrong one over and over" {
   before = centered_sketch(each(39560, 54365), :dense)

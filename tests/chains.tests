@@ -1,9 +1,7 @@
 import squeeze { Axes, Axis, Box, Clearances, Link, NoRoom, Options, Rect, compact, fit }
 import ./models/guarantees { extent }
-import ./models/plain {
-  center_links, expect_real_conflict, is_real, least_extent, links_since, positions, widen,
-}
-import ./support/checks { started }
+import ./models/plain { center_links, is_real, least_extent, links_since, positions, widen }
+import ./support/checks { expect_real_conflict, started }
 import ./support/drawings { drawing, square, wire }
 import ./support/sketches { Spacing, sketch }
 

@@ -5,7 +5,8 @@ import squeeze {
 import ./models/guarantees {
   expect_clearances, expect_no_larger, expect_no_tighter, expect_same_structure,
 }
-import ./models/plain { expect_real_conflict, widen }
+import ./models/plain { widen }
+import ./support/checks { expect_real_conflict }
 import ./support/drawings { drawing, square, wire }
 import ./support/sketches { Spacing, sketch }
 

@@ -1,9 +1,8 @@
-import random
+import random { Rng }
 import squeeze { Box, Diagram, Link, NoRoom, Point, Rect, open_room, tight_spots }
-import ./models/guarantees { expect_clearances, expect_no_tighter, expect_same_structure }
-import ./models/plain { expect_room, names_box }
+import ./support/checks { expect_room }
 import ./support/drawings { drawing, square, wire }
-import ./support/sketches { Spacing, sketch }
+import ./support/sketches { Spacing, centered_sketch, pointed_sketch, sketch }
 
 expect open_room(drawing([]), Point(3, 4), 40, 40) == drawing([square(3, 4)])
 
@@ -63,31 +62,35 @@ test "a conflict puts the gap from a wire to the room down to its clearance" {
   panic("it should have failed")
 }
 
+// Opens a room of any size at any point of an area.
+fn expect_any_room(before: Diagram, area: Rect, edit rng: Rng) {
+  at = Point(area.left + rng.below(area.width()), area.top + rng.below(area.height()))
+  _ = expect_room(before, at, 1 + rng.below(60), 1 + rng.below(60))
+}
+
 test "opening room keeps every promise" {
   // Seed 21979 once pushed a box into an outer container's padding.
   seed = each(List.filled_by(2000, seed => seed) + [21979])
-  is_valid = seed % 2 == 0
-  before = sketch(u64(seed), if is_valid { :roomy } else { each(Spacing.cramped, :dense) })
-  bounds = before.bounds() else panic("a sketch has a box")
+  is_roomy = seed % 2 == 0
+  before = sketch(u64(seed), if is_roomy { :roomy } else { each(Spacing.cramped, :dense) })
+  if is_roomy { expect tight_spots(before).is_empty() }
   var rng = random.new(u64(seed))
-  at = Point(bounds.left + rng.below(bounds.width()), bounds.top + rng.below(bounds.height()))
-  (width, height) = (1 + rng.below(60), 1 + rng.below(60))
+  expect_any_room(before, before.bounds() else panic("a sketch has a box"), edit rng)
+}
 
-  opened = expect_room(before, at, width, height) else return
-  room = opened.boxes[before.boxes.size]
-  expect room == Box.solid(Rect(room.rect.left, room.rect.top, width, height))
-  for index, box in before.boxes {
-    expect opened.boxes[index].rect.encloses(room.rect) == box.rect.encloses(Rect.between(at, at))
-  }
+test "opening room grows centered containers no more than it must" {
+  seed = each(0..2000)
+  before = centered_sketch(u64(seed), Spacing.all[seed % 3])
+  var rng = random.new(u64(seed) + 1)
+  around = before.boxes[rng.below(before.boxes.size)].rect
+  expect_any_room(before, around, edit rng)
+}
 
-  after = Diagram { ..opened, boxes: opened.boxes[..before.boxes.size] }
-  expect_same_structure(before, after)
-  expect_no_tighter(before, after)
-  for spot in tight_spots(opened) {
-    expect not is_valid and not names_box(spot.link, before.boxes.size)
-  }
-
-  if is_valid { expect_clearances(opened, opened) }
+test "opening room leaves arrowheads their room, and otherwise moves parts as little as it can" {
+  seed = each(0..1000)
+  before = pointed_sketch(seed)
+  var rng = random.new(u64(seed) + 1)
+  expect_any_room(before, before.bounds() else panic("a sketch has a box"), edit rng)
 }
 
 test "room between wires that are fixed to two boxes is opened, or refused for true reasons" {

@@ -4,7 +4,8 @@
 import random { Rng }
 import squeeze { Axes, Clearances, Diagram, NoRoom, Options, Point, compact, spread }
 import ./models/guarantees { expect_no_tighter, expect_same_structure }
-import ./models/plain { expect_real_conflict, expect_room, widen }
+import ./models/plain { widen }
+import ./support/checks { expect_real_conflict, expect_room }
 import ./support/sketches { Spacing, sketch }
 
 test "a series of calls keeps the promises at each step" {

@@ -1,8 +1,9 @@
 import squeeze { Alignment, Box, Diagram, NoRoom, Point, Rect, spread, tight_spots }
 import ./models/guarantees { expect_clearances, expect_same_structure }
-import ./models/plain { expect_real_conflict, widen }
+import ./models/plain { widen }
+import ./support/checks { expect_real_conflict }
 import ./support/drawings { drawing, square, wire }
-import ./support/sketches { Spacing, sketch }
+import ./support/sketches { Spacing, centered_sketch, pointed_sketch, sketch }
 
 test "only what's in the way is moved" {
   before = drawing([square(0, 0), square(45, 0), square(110, 0), square(300, 0), square(45, 100)])
@@ -51,8 +52,8 @@ test "a diagram isn't pushed past the largest coordinate" {
   expect spread(drawing([square(999_999_919, 0), square(999_999_960, 0)])) fails :out_of_range
 }
 
-test "spreading moves parts as little as it can, keeps the structure, and leaves no tight spot" {
-  before = sketch(u64(each(0..1000)), each(Spacing.cramped, :dense))
+// Holds `spread`'s answer or its refusal to the plain version's, and to the spec.
+fn expect_least_spread(before: Diagram) {
   expected = widen(before, _ => true)
   after = spread(before) catch NoRoom.conflict(links) {
     return expect_real_conflict(links, expected)
@@ -64,4 +65,16 @@ test "spreading moves parts as little as it can, keeps the structure, and leaves
   expect_clearances(after, after)
   expect tight_spots(after).is_empty()
   expect spread(after) == after
+}
+
+test "spreading moves parts as little as it can, keeps the structure, and leaves no tight spot" {
+  expect_least_spread(sketch(u64(each(0..1000)), each(Spacing.cramped, :dense)))
+}
+
+test "spreading grows centered containers no more than it must, and only fails if that can't help" {
+  expect_least_spread(centered_sketch(u64(each(0..1500)), each(Spacing.cramped, :dense)))
+}
+
+test "spreading leaves arrowheads their room, and otherwise moves parts as little as it can" {
+  expect_least_spread(pointed_sketch(each(0..1000)))
 }

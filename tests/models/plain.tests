@@ -2,8 +2,7 @@
 // along until they all hold. It says what's a real link, and when there really is no room.
 
 import squeeze {
-  Axis, Box, Container, Diagram, Line, Link, NoRoom, Padding, Part, Point, Reason, Rect, Side,
-  open_room,
+  Axis, Box, Container, Diagram, Line, Link, Padding, Part, Point, Reason, Rect, Side,
 }
 import ./faults { collide }
 import ./parts {
@@ -381,53 +380,22 @@ pub fn is_real(link: Link, wanted: [Link]) -> Bool {
     }))
 }
 
-// A conflict is only real if the diagram calls for its links, and they go round a loop that gains.
-pub fn expect_real_conflict(conflict: [Link], outcomes: [Outcome]) {
-  if outcomes.all(outcome => outcome is :widened(_)) {
-    panic("there was room, but it said: {conflict}")
-  }
-
-  expect outcomes.any(
-    outcome => outcome is :stuck(wanted) and conflict.all(link => is_real(link, wanted))
-  )
-  expect conflict.sum(link => link.least) > 0
-  for at, link in conflict { expect link.to == conflict[(at + 1) % conflict.size].from }
-}
-
-// Calls `open_room`, and holds its answer or its refusal to the plain version's.
-pub fn expect_room(before: Diagram, at: Point, width: Int, height: Int) -> Diagram? {
-  if is_occupied(before, at) {
-    expect open_room(before, at, width, height) fails :occupied
-    return none
-  }
-
-  // In the plain version, the room starts as a container that's only a point.
+// Does what `open_room` does. The room starts as a container that's only a point.
+pub fn widen_room(before: Diagram, at: Point, width: Int, height: Int) -> List<Outcome> {
   container = Container { padding: Padding.all(1), min_width: width, min_height: height }
   seeded = Diagram {
     ..before,
     boxes: before.boxes + [Box { rect: Rect.between(at, at), container }],
   }
 
-  expected = widen(seeded, link => names_box(link, before.boxes.size))
-  opened = open_room(before, at, width, height) catch NoRoom.conflict(links) {
-    expect_real_conflict(links, expected)
-    return none
-  }
-
-  expect expected.any(outcome => {
-    outcome is :widened(same)
-      and opened.boxes.map(box => box.rect) == same.boxes.map(box => box.rect)
-      and opened.wires == same.wires
-  })
-
-  opened
+  widen(seeded, link => names_box(link, before.boxes.size))
 }
 
 pub fn names_box(link: Link, index: Int) -> Bool {
   [link.from, link.to].any(part => part is :side(box, _) and box == index)
 }
 
-fn is_occupied(diagram: Diagram, at: Point) -> Bool {
+pub fn is_occupied(diagram: Diagram, at: Point) -> Bool {
   diagram.boxes.any(box => collide(box, Box.solid(Rect.between(at, at))))
     or strokes(diagram, :x).any(line => line.at == at.x and line.start <= at.y <= line.end)
     or strokes(diagram, :y).any(line => line.at == at.y and line.start <= at.x <= line.end)

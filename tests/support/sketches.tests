@@ -144,6 +144,15 @@ pub fn with_arrowheads(diagram: Diagram, seed: u64) -> Diagram {
   pointed
 }
 
+// Returns a sketch of any spacing, with or without many centered containers, and no arrowheads.
+pub fn bare_sketch(seed: Int) -> Diagram {
+  spacing = Spacing.all[seed % 3]
+  if seed % 5 < 3 { sketch(u64(seed), spacing) } else { centered_sketch(u64(seed), spacing) }
+}
+
+// Returns the same sketch with arrowheads.
+pub fn pointed_sketch(seed: Int) -> Diagram { with_arrowheads(bare_sketch(seed), u64(seed)) }
+
 // Multiplies a centered sketch's coordinates, and drops the alignments that were half a unit out.
 pub fn magnified(diagram: Diagram, factor: Int) -> Diagram {
   var large = copy diagram
