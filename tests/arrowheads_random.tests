@@ -1,14 +1,13 @@
-// Holds each call to the plain version, on sketches with arrowheads.
+// Holds the room that arrowheads get to the plain version, on random sketches. Such sketches are in
+// chains.tests, fit_random.tests, open_room.tests and spread.tests too.
 
-import squeeze { Axes, Axis, Diagram, Link, NoRoom, Options, compact, spread, tight_spots }
-import ./models/guarantees {
-  expect_clearances, expect_no_larger, expect_no_tighter, expect_same_structure, extent,
-}
+import squeeze { Axes, Axis, Diagram, Link, Options, compact, tight_spots }
+import ./models/guarantees { expect_clearances, expect_no_larger, expect_same_structure, extent }
 import ./models/plain {
-  arrowhead_links, center_links, centered, eased, has_short_segment, is_real, least_extent,
-  links_since, positions, widen,
+  arrowhead_links, center_links, centered, eased, has_short_segment, least_extent, links_since,
+  positions,
 }
-import ./support/checks { expect_real_conflict, started }
+import ./support/checks { started }
 import ./support/sketches {
   Spacing, bare_sketch, centered_sketch, magnified, pointed_sketch, sketch, with_arrowheads,
 }
@@ -16,51 +15,6 @@ import ./support/sketches {
 test "arrowheads make no difference to the tight spots" {
   seed = each(0..500)
   expect tight_spots(pointed_sketch(seed)) == tight_spots(bare_sketch(seed))
-}
-
-// Whether this link holds the 1 that comes from resizing evenly, by itself or on top of a real one.
-fn is_rounded_up(link: Link, real: [Link]) -> Bool {
-  link.reason == :alignment
-    and if link.from == link.to {
-      link.least == 1
-    } else {
-      real.any(other => (other.from, other.to, other.least + 1) == (link.from, link.to, link.least))
-    }
-}
-
-test "compacting keeps every promise, and its chains are real" {
-  seed = each(0..1000)
-  before = pointed_sketch(seed)
-  options = Options { axes: Axes.all[seed % 4], keep_tight_spots: each(true, false) }
-  may_grow = not options.keep_tight_spots and not tight_spots(before).is_empty()
-  compacted = compact(before, options) catch NoRoom.conflict(links) {
-    expect may_grow
-    return expect_real_conflict(links, widen(before, _ => true))
-  }
-
-  after = compacted.diagram
-  expect_same_structure(before, after)
-  if may_grow {
-    expect_clearances(before, after)
-  } else {
-    expect_no_tighter(before, after)
-    expect_no_larger(before, after)
-  }
-
-  for (axis, chain) in [(Axis.x, compacted.width_chain), (Axis.y, compacted.height_chain)] {
-    at = positions(after, axis)
-    if options.axes == if axis == :x { :height_only } else { :width_only } {
-      expect at == positions(if may_grow { spread(before) } else { before }, axis)
-      continue
-    }
-
-    real = links_since(before, after, axis, options.keep_tight_spots) + center_links(after, axis)
-    expect chain.sum(link => link.least) == extent(after, axis)
-    unreal = chain.filter(link => not is_real(link, real))
-    expect unreal.all(link => is_rounded_up(link, real))
-    expect unreal.size <= centered(after, axis).size
-    expect unreal.is_empty() or chain.any(link => link.reason == :arrowhead)
-  }
 }
 
 test "on one axis, a segment only stays short for lack of room, and the rest is as small as can be" {

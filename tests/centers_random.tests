@@ -1,4 +1,5 @@
-// Holds each call to the plain version, on sketches with many centered containers.
+// Holds the sizes of centered containers to the plain version, on random sketches. Such sketches
+// are in chains.tests, fit_random.tests, open_room.tests and spread.tests too.
 
 import squeeze {
   Axes, Axis, Box, Diagram, Line, Link, NoRoom, Options, Part, Rect, compact, spread,
@@ -176,38 +177,4 @@ test "near the largest coordinate, spreading works if any way of growing them st
   reach = grown(before, :x, needed).filter_map(at => at.values().max()).min()
     else panic("spreading found one")
   expect spread(moved_right(before, 1_000_000_000 - reach)) succeeds
-}
-
-// Whether a run of these links leads from one part to another.
-fn leads(links: [Link], from: Part, to: Part) -> Bool {
-  var reached = Set.of([from])
-  loop {
-    next = links.filter(link => reached.has(link.from) and not reached.has(link.to))
-    if next.is_empty() { return reached.has(to) }
-    reached.extend(next.map(link => link.to))
-  }
-}
-
-test "a chain is real, and only takes a container at its size where what it holds isn't tight" {
-  seed = each(0..1500)
-  before = centered_sketch(u64(seed), Spacing.all[seed % 3])
-  options = Options { axes: Axes.width_first, keep_tight_spots: each(true, false) }
-  after = compact(before, options) catch NoRoom.conflict(_) { return }
-
-  for (axis, chain) in [(Axis.x, after.width_chain), (Axis.y, after.height_chain)] {
-    at = positions(after.diagram, axis)
-    tight = links_since(before, after.diagram, axis, options.keep_tight_spots)
-      .filter(link => at[link.to] - at[link.from] == link.least)
-    centers = center_links(after.diagram, axis)
-    expect chain.sum(link => link.least) == extent(after.diagram, axis)
-    for link in chain {
-      if tight.has(link) { continue }
-      expect centers.has(link)
-      if [link.from, link.to].any(
-        part => part is :side(box, _) and before.boxes[box].is_container()
-      ) {
-        expect not leads(tight, link.from, link.to)
-      }
-    }
-  }
 }
