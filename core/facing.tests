@@ -21,7 +21,7 @@ test "a bar hides the ones behind it, unless it's close" {
   expect wire_pairs([Rect(0, 0, 0, 9), Rect(17, 0, 0, 9), Rect(20, 0, 0, 9)]).has((0, 2))
 }
 
-test "nor does it hide them if it may come close" {
+test "a bar doesn't hide the ones behind it if it may come close" {
   row = List.filled_by(4, bar => Rect(10 * bar, 0, 0, 9))
   expect wire_pairs(row, [(1, 2)]).has((0, 2))
   expect wire_pairs(row, [(2, 3), (1, 3)]).has((0, 3))

@@ -20,7 +20,7 @@ fn any_weights(edit rng: random.Rng, count: Int) -> List<Int> {
   List.filled_by(count, _ => rng.below(5) - 2)
 }
 
-test "it finds the least total of all the mixes that meet the demands, or that there's none" {
+test "a mix has the least total of all that meet the demands, or else there's none" {
   var rng = random.new(u64(each(0..3000)))
   limits = List.filled_by(3, _ => Int(rng.below(8)))
   demands = List.filled_by(1 + rng.below(4), _ => Demand {
@@ -43,7 +43,7 @@ test "it finds the least total of all the mixes that meet the demands, or that t
   expect solved(limits, demands) == least
 }
 
-test "with amounts in the millions, it never overshoots, and gives up if it would take too long" {
+test "a mix of amounts in the millions never overshoots, and gives up if it would take too long" {
   var gave_up = 0
   for seed in 0..1000 {
     var rng = random.new(u64(seed))

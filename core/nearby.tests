@@ -1,6 +1,6 @@
 type Small = Int where 0 <= it <= 20
 
-test "it finds the same pairs as trying them all" (
+test "the nearby pairs are the same as trying them all finds" (
   shapes: List<(Small, Small, Small, Small)>,
   distance: Small,
 ) {
@@ -23,7 +23,7 @@ test "it finds the same pairs as trying them all" (
   expect found.sorted() == expected
 }
 
-test "a tall column doesn't take quadratic time" {
+test "finding the nearby pairs in a tall column doesn't take quadratic time" {
   rects = List.filled_by(50_000, row => Rect(0, 10 * row, 100, 9))
   var count = 0
   each_pair(rects, 1, (_, _) => { count += 1 })

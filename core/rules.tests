@@ -70,7 +70,7 @@ test "the pairs that the sweep skips are kept apart by those that it finds" (
   }
 }
 
-test "so are they once gaps that came in close have been widened" {
+test "the pairs that the sweep skips are still kept apart once close gaps have been widened" {
   seed = each(0..300)
   var layout = Layout(Checked(sketch(u64(seed), each(Spacing.cramped, :dense))))
   axis = each(Axis.all)

@@ -4,7 +4,7 @@ fn still(what: Int, rect: Rect) -> Moved<Int> {
   Moved { what, move: Move { was: rect, now: rect } }
 }
 
-test "it finds the one pair that fails, wherever that is" {
+test "the suspects include the one pair that fails, wherever that is" {
   var things = List.filled_by(100, n => still(n, Rect(n % 10 * 5, n / 10 * 5, 5, 5)))
   cluster(edit things)
   first = each(0..100)
@@ -15,7 +15,7 @@ test "it finds the one pair that fails, wherever that is" {
   }
 }
 
-test "a large grid in no order doesn't take quadratic time" {
+test "finding the suspects in a large grid in no order doesn't take quadratic time" {
   var things = List.filled_by(90_000, n => still(n, Rect(n % 300 * 10, n / 300 * 10, 0, 5)))
   var rng = random.new(1)
   rng.shuffle(edit things)
@@ -29,7 +29,7 @@ test "a large grid in no order doesn't take quadratic time" {
   )
 }
 
-test "nor do long rows that have closed up by different amounts" {
+test "finding the suspects in long rows that closed up unevenly doesn't take quadratic time" {
   var things = List.filled_by(90_000, n => {
     (column, row) = (n / 3, n % 3)
     was = Rect(100 * column, 10 * row, 0, 5)

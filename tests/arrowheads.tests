@@ -121,7 +121,7 @@ test "compacting lengthens a segment that's too short" {
   expect after.diagram == row([0, 75, 135], 0, end: 35) and arrowheads(after.width_chain) == [35]
 }
 
-test "it only does so on an axis that it compacts" {
+test "compacting only lengthens a segment on an axis that it compacts" {
   before = row([0, 60, 400], 0, end: 35)
   expect compact(before, Options { axes: :height_only }).diagram == before
 }
@@ -136,7 +136,7 @@ test "a valid drawing doesn't grow for an arrowhead, which gets what room there 
   expect compact(row([0, 100, 160], 1, end: 35)).diagram == row([0, 60, 135], 1, end: 35)
 }
 
-test "a drawing that has to be spread may grow for one, unless its tight spots are kept" {
+test "a drawing that has to be spread may grow for an arrowhead, unless its tight spots are kept" {
   before = row([0, 45], 0, end: 35)
   expect compact(before).diagram == row([0, 75], 0, end: 35)
   expect compact(before, Options { keep_tight_spots: true }).diagram == before
@@ -211,7 +211,7 @@ test "a centered container grows evenly for an arrowhead, as far as there's room
     == centered_pair(24, 36, [square(144, 0)])
 }
 
-test "fitting grows it by its share" {
+test "fitting grows a centered container by its share of what an arrowhead needs" {
   after = fit(centered_pair(20, 40, [square(400, 0)]), Rect(0, 0, 320, 120))
   expect after.fits and after.diagram == centered_pair(30, 40, [square(280, 0)])
 }

@@ -67,7 +67,7 @@ test "a centered container shrinks to what it holds, and the chain runs through 
   expect chain == [(10, :padding), (40, :size), (10, :padding)]
 }
 
-test "its width changes by an even number, and then the chain blames the alignment" {
+test "a centered container's width changes by an even number, and the chain blames the alignment" {
   before =
     aligned([group(0, 0, 1000, 100), solid(480, 30, 41, 40), square(480, 200)], [centers([0, 2])])
   chain = expect_compacted(before, [group(0, 0, 62, 60), solid(10, 10, 41, 40), square(11, 80)])
@@ -93,7 +93,7 @@ test "containers that are centered on each other each get their own width" {
   ])
 }
 
-test "if a side is aligned as well, they shrink as one" {
+test "containers that are aligned by their centers and by a side shrink as one" {
   _ = expect_compacted(stacked([centers([0, 1]), lefts([0, 1])]), [
     group(0, 0, 120, 60),
     group(0, 80, 120, 60),
@@ -146,7 +146,7 @@ test "a centered container grows to give a box its padding" {
   expect_spread(before, [wide_padded(80), square(20, 10), square(20, 200)])
 }
 
-test "it can't grow if its side is aligned with the same box" {
+test "a container can't grow if its center and its side are aligned with the same box" {
   boxes = [wide_padded(60), square(10, 10), solid(0, 200, 60, 40)]
   before = turned(aligned(boxes, [centers([0, 2]), lefts([0, 2])]), each(Axis.all))
   expect spread(before) fails :conflict(_)
@@ -158,7 +158,7 @@ test "a centered container grows around a room" {
     == [group(0, 0, 120, 60), square(10, 10), square(40, 200), solid(70, 30, 40, 20)]
 }
 
-test "the centered containers around it grow too" {
+test "centered containers grow around one that has to grow" {
   boxes = [group(-10, -10, 80, 80), wide_padded(60), square(10, 10), square(10, 200)]
   expect_spread(aligned(boxes, [centers([0, 1, 3])]), [
     group(-10, -10, 100, 80),
@@ -233,7 +233,7 @@ test "fitting resizes a centered container evenly, and so may stop short of the 
   expect_fitted(before, each(530, 531), boxes)
 }
 
-test "it stops further short where one container has to change twice as much as another" {
+test "fitting stops further short where one container has to change twice as much as another" {
   // Container 0's center is tied to container 1's right, so its width goes in steps of 4.
   boxes = [
     group(0, 100, 400, 60),
@@ -306,7 +306,7 @@ test "containers that depend on each other grow as far as an arrowhead needs, wh
   expect size(after, axis) == width and tip.on(axis) - start.on(axis) == end
 }
 
-test "so the drawing still fits a page that has room" {
+test "a drawing whose tied containers grow for an arrowhead still fits a page that has room" {
   before = turned(tied_with_arrowhead(50, [square(2000, 400)]), each(Axis.all))
   expect fit(before, Rect(0, 0, 500, 500)).fits
 }
@@ -340,13 +340,13 @@ test "containers that depend on each other grow as far as their padding needs" {
   expect size(compact(before).diagram, :x) == 124
 }
 
-test "whatever that padding is" {
+test "containers that depend on each other grow by the least step that gives any padding its room" {
   // The last container's width can only go up in steps of 6.
   sides = each(10..=100)
   expect size(spread(tied_with_padding(sides)), :x) == 100 + max(0, 2 * sides - 60).round_up(6)
 }
 
-test "and as far as a room needs" {
+test "containers that depend on each other grow as far as a room needs" {
   expect rects(open_room(tied_with_padding(10), Point(80, 170), 40, 20)) == [
     Rect(0, 0, 136, 60),
     Rect(48, 10, 40, 40),
@@ -388,14 +388,14 @@ test "a chain names the arrowhead that sets a centered container's width, though
   ]
 }
 
-test "and one that sets half of its width from outside" {
+test "a chain names an arrowhead that sets half of a centered container's width from outside" {
   wires = [arrow(1, 0, [(220, 20), (300, 20), (300, 100)], start: 35)]
   before = Diagram { ..aligned([group(0, 100, 400, 60), square(180, 0)], [centers([0, 1])]), wires }
   expect expect_arrowhead_named(before, 130, 100)
     == [(45, :alignment), (40, :size), (0, :attachment), (35, :arrowhead), (10, :clearance)]
 }
 
-test "if it's the arrowhead's own segment that's rounded up, the 1 has a link of its own" {
+test "where centering lengthens an arrowhead's own segment, the extra has a link of its own" {
   wires = [arrow(0, 0, [(0, 30), (400, 30)], end: 35)]
   before = Diagram {
     ..aligned([group(0, 0, 400, 60), solid(195, 100, 10, 10)], [centers([0, 1])]),
@@ -416,7 +416,7 @@ test "a chain finds an arrowhead through centered containers that are one inside
   expect expect_arrowhead_named(before, 150, 140).count(((_, reason)) => reason == :alignment) == 1
 }
 
-test "an arrowhead that doesn't set the width is left out" {
+test "a chain leaves out an arrowhead that doesn't set a centered container's width" {
   boxes = [
     group(0, 0, 400, 160),
     square(10, 10),

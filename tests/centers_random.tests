@@ -130,7 +130,7 @@ test "containers that depend on each other grow no more than their arrowheads ne
 }
 
 // With these seeds, guessing only works for the smallest steps, which would take minutes.
-test "they grow for arrowheads that are millions long" {
+test "containers that depend on each other grow for arrowheads that are millions long" {
   seed = each(List.filled_by(300, seed => seed) + [12585, 24714])
   var wide = tied_sketch(u64(seed))
   for edit box in wide.boxes {
@@ -145,7 +145,7 @@ test "they grow for arrowheads that are millions long" {
   expect extent(after, :x) < 100_000_000
 }
 
-test "if that makes the drawing wider, its chain has a link for an arrowhead" {
+test "if tied containers make the drawing wider for an arrowhead, its chain has a link for one" {
   before = tied_with_arrowheads(each(0..5000))
   options = Options { axes: :width_only }
   (without, after) = (compact(Diagram { ..before, wires: [] }, options), compact(before, options))
@@ -154,7 +154,7 @@ test "if that makes the drawing wider, its chain has a link for an arrowhead" {
   }
 }
 
-test "they grow no more than making room needs either, and never fail for lack of coordinates" {
+test "tied containers grow no more than spreading needs, and never fail for lack of coordinates" {
   seed = each(0..5000)
   before = with_needs(tied_sketch(u64(seed)), u64(seed), 6, by_arrowheads: false)
   needed = links_since(before, before, :x)
@@ -169,7 +169,7 @@ fn moved_right(diagram: Diagram, distance: Int) -> Diagram {
   placed(diagram, :x, Map.of_pairs(positions(diagram, :x).map((part, at) => (part, at + distance))))
 }
 
-test "near the largest coordinate, spreading works if any way of growing them stays in range" {
+test "near the largest coordinate, spreading works if any growth of tied containers stays in range" {
   seed = each(0..2000)
   before = with_needs(tied_sketch(u64(seed)), u64(seed), 6, by_arrowheads: false)
   after = spread(before) catch NoRoom.conflict(_) { return }

@@ -51,7 +51,7 @@ test "boxes that came in corner to corner may end up that close, though they wer
   expect fit(before, Rect(0, 0, 150, 100)).fits
 }
 
-test "so may a tight spot that's kept" {
+test "a tight spot that's kept may end up as tight as it came in, though it was wider on the way" {
   before = drawing([square(50, 0), square(0, 20), square(195, 70), square(140, 100)])
   options = Options { keep_tight_spots: true }
   expect compact(before, options).diagram

@@ -159,7 +159,7 @@ test "a box stays out of an outer container's padding, even if its own container
   expect compact(before, Options { keep_tight_spots: true }).diagram.boxes[2] == square(30, 30)
 }
 
-test "a drawing as large as the coordinates allow" {
+test "a drawing that's as large as the coordinates allow can be compacted" {
   before = drawing([square(-1_000_000_000, -1_000_000_000), square(999_999_960, 999_999_960)])
   expect compacted(before).bounds() == Rect(-1_000_000_000, -1_000_000_000, 40, 100)
 }
@@ -171,7 +171,7 @@ test "compacting a valid drawing keeps every promise" {
   expect_promises(before, Axes.all[seed % 4])
 }
 
-test "so does compacting one that's only just valid" {
+test "compacting a drawing that's only just valid keeps every promise" {
   seed = each(0..1000)
   before = spread(sketch(u64(seed), each(Spacing.cramped, :dense))) catch NoRoom.conflict(_) {
     return

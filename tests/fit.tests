@@ -19,7 +19,7 @@ fn fitted(before: Diagram, page: Rect, options: Options = Options {}) -> Diagram
   answer.diagram
 }
 
-test "every part goes the same share of the way, and no further than it takes" {
+test "fitting moves every part the same share of the way, and no further than it takes" {
   before = row([0, 160, 520])
   expect fitted(before, Rect(0, 0, 360, 100)) == row([0, 110, 320])
   expect fitted(before, Rect(0, 0, 359, 100)) == row([0, 109, 319])
@@ -36,7 +36,7 @@ fn arch(rect: Rect, lefts: (Int, Int), top: Int, wire_y: Int) -> Diagram {
   )
 }
 
-test "so do containers' walls and wires" {
+test "fitting moves containers' walls and wires by the same share as boxes" {
   before = arch(Rect(0, 0, 300, 200), (20, 200), 100, 70)
   page = Rect(0, 0, 210, 150)
   expect fitted(before, page) == arch(page, (15, 135), 75, 55)
@@ -44,7 +44,7 @@ test "so do containers' walls and wires" {
     == arch(Rect(0, 0, 210, 200), (15, 135), 100, 70)
 }
 
-test "the second axis keeps the order of parts that faced each other at first" {
+test "fitting the second axis keeps the order of parts that faced each other at first" {
   before =
     drawing([square(0, 300), Box.solid(Rect(200, 0, 40, 140)), Box.solid(Rect(200, 200, 40, 140))])
   expect corners(fitted(before, Rect(0, 0, 100, 320))) == [(0, 230), (0, 0), (60, 180)]
@@ -52,7 +52,7 @@ test "the second axis keeps the order of parts that faced each other at first" {
 
 fn stairs() -> Diagram { squares([(0, 0), (200, 100), (300, 200)]) }
 
-test "if one order falls short, the other is tried afresh" {
+test "if fitting falls short in one order of the axes, the other is tried afresh" {
   expect fitted(stairs(), Rect(0, 0, 196, 40)) == row([0, 88, 156])
 }
 
@@ -63,7 +63,7 @@ test "a drawing that's small enough is only moved onto the page, by as little as
   expect fitted(before, Rect(100, -50, 600, 80)) == squares([(100, -10), (260, -10), (620, -10)])
 }
 
-test "wires move with it, even from one end of the coordinates to the other" {
+test "wires move onto the page with their boxes, even from one end of the coordinates to the other" {
   at = each(-1_000_000_000, 0)
   before =
     drawing([square(at, 0), square(at + 100, 0)], [wire(0, 1, [(at + 40, 20), (at + 100, 20)])])
@@ -73,7 +73,7 @@ test "wires move with it, even from one end of the coordinates to the other" {
   )
 }
 
-test "tight spots are spread first, unless they're kept" {
+test "fitting spreads tight spots first, unless they're kept" {
   before = row([0, 45, 400])
   expect fitted(before, Rect(0, 0, 300, 40)) == row([0, 60, 260])
   expect fitted(before, Rect(0, 0, 300, 40), Options { keep_tight_spots: true })
@@ -82,13 +82,13 @@ test "tight spots are spread first, unless they're kept" {
   expect fitted(before, Rect(0, 0, 500, 40), Options { keep_tight_spots: true }) == before
 }
 
-test "when nothing less will do, it takes what compacting gives" {
+test "when nothing less will do, fitting takes what compacting gives" {
   tall = Box.solid(Rect(100, 200, 40, 140))
   before = drawing([square(0, 200), tall, square(200, 100), Box.solid(Rect(0, 0, 140, 40))])
   expect corners(fitted(before, Rect(0, 0, 140, 200))) == [(0, 120), (60, 60), (0, 60), (0, 0)]
 }
 
-test "one that's too large stays where compacting left it, in the order that suits the page" {
+test "a drawing that's too large stays where compacting left it, in the order that suits the page" {
   answer = fit(stairs(), Rect(10, 10, 150, 50))
   expect answer.diagram == row([0, 60, 120]) and not answer.fits
   expect answer.width_over == 10 and answer.height_over == 0
@@ -96,7 +96,7 @@ test "one that's too large stays where compacting left it, in the order that sui
   expect answer.height_chain.is_empty()
 }
 
-test "a tie goes to the options' order, and each axis that's over has its chain" {
+test "if both orders suit a page alike, the options' one wins, and each axis has its chain" {
   options = Options { axes: each(Axes.width_first, :height_first) }
   Compacted { diagram, width_chain, height_chain } = compact(stairs(), options)
   (width_over, height_over) = if options.axes == :width_first { (10, 130) } else { (130, 10) }
@@ -130,7 +130,7 @@ test "a page with no width or height is just too small" {
   expect not answer.fits and (answer.width_over, answer.height_over) == over
 }
 
-test "a diagram that's malformed or can't be spread fails as in compacting" {
+test "fitting a diagram that's malformed or can't be spread fails as compacting does" {
   page = each(Rect(0, 0, 10, 10), Rect(0, 0, 1000, 1000))
   expect fit(row([0, 30]), page) fails Malformed.boxes_overlap(0, 1)
   expect fit(row([999_999_915, 999_999_960]), page) fails :out_of_range

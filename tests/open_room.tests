@@ -19,7 +19,7 @@ test "room inside a container makes it grow" {
   expect after.boxes == [Box.padded(Rect(0, 0, 68, 116), 8), square(8, 8), square(20, 68)]
 }
 
-test "tight spots elsewhere are left alone" {
+test "opening room leaves tight spots elsewhere alone" {
   after = open_room(drawing([square(0, 0), square(45, 0)]), Point(0, 100), 40, 40)
   expect after.boxes == [square(0, 0), square(45, 0), square(0, 100)]
 }

@@ -5,7 +5,7 @@ import ./support/checks { expect_real_conflict }
 import ./support/drawings { drawing, square, wire }
 import ./support/sketches { Spacing, centered_sketch, pointed_sketch, sketch }
 
-test "only what's in the way is moved" {
+test "spreading only moves what's in the way" {
   before = drawing([square(0, 0), square(45, 0), square(110, 0), square(300, 0), square(45, 100)])
   after = drawing([square(0, 0), square(60, 0), square(120, 0), square(300, 0), square(45, 100)])
   expect spread(before) == after

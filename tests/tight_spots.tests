@@ -59,7 +59,7 @@ test "two segments of a wire are only a jog if just one joins them" {
   expect spots.map(spot => (spot.link.from, spot.link.to)) == [(:segment(0, 1), :segment(0, 7))]
 }
 
-test "a malformed diagram is refused" {
+test "listing the tight spots of a malformed diagram fails" {
   expect tight_spots(drawing([square(0, 0), square(10, 10)])) fails :boxes_overlap(0, 1)
 }
 
