@@ -406,6 +406,26 @@ test "where centering lengthens an arrowhead's own segment, the extra has a link
     == [(35, :arrowhead), (1, :alignment)]
 }
 
+test "where containers are tied together, the extra in a chain may be more than 1" {
+  // Container 0's width can only change in steps of 4, so it goes from 240 to 244.
+  (end, extra) = each((243, 1), (242, 2), (241, 3))
+  boxes = [
+    group(0, 0, 240, 60),
+    square(100, 80),
+    group(100, 140, 140, 60),
+    square(150, 220),
+    square(900, 0),
+  ]
+  before = Diagram {
+    ..aligned(boxes, [centers([0, 1]), centers([2, 3]), lefts([1, 2]), rights([0, 2])]),
+    wires: [arrow(0, 0, [(0, 30), (240, 30)], end: end)],
+  }
+
+  chain = compact(before, Options { axes: :width_only }).width_chain
+  links = chain.filter(link => link.reason is :arrowhead | :alignment)
+  expect links.map(link => (link.least, link.reason)) == [(end, :arrowhead), (extra, :alignment)]
+}
+
 test "a chain finds an arrowhead through centered containers that are one inside another" {
   boxes = [group(0, 0, 400, 60), square(10, 10), square(350, 10), square(180, 100)]
   before = Diagram {

@@ -130,6 +130,7 @@ fn expect_real_links(chain: [Link], wanted: [Link], after: Diagram, axis: Axis) 
 }
 
 // Whether this link holds the 1 that comes from resizing evenly, by itself or on top of a real one.
+// It can be more in a tied sketch, which centers.tests has a case for.
 fn is_rounded_up(link: Link, real: [Link]) -> Bool {
   link.reason == :alignment
     and if link.from == link.to {
