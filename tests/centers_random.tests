@@ -169,7 +169,7 @@ fn moved_right(diagram: Diagram, distance: Int) -> Diagram {
   placed(diagram, :x, Map.of_pairs(positions(diagram, :x).map((part, at) => (part, at + distance))))
 }
 
-test "near the largest coordinate, spreading works if any growth of tied containers stays in range" {
+test "near the largest coordinate, spreading works if tied containers can grow within range" {
   seed = each(0..2000)
   before = with_needs(tied_sketch(u64(seed)), u64(seed), 6, by_arrowheads: false)
   after = spread(before) catch NoRoom.conflict(_) { return }

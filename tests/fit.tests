@@ -63,7 +63,7 @@ test "a drawing that's small enough is only moved onto the page, by as little as
   expect fitted(before, Rect(100, -50, 600, 80)) == squares([(100, -10), (260, -10), (620, -10)])
 }
 
-test "wires move onto the page with their boxes, even from one end of the coordinates to the other" {
+test "fitting moves wires with their boxes, even from one end of the coordinates to the other" {
   at = each(-1_000_000_000, 0)
   before =
     drawing([square(at, 0), square(at + 100, 0)], [wire(0, 1, [(at + 40, 20), (at + 100, 20)])])

@@ -201,7 +201,7 @@ fn scale(diagram: Diagram, page: Rect) -> F64 {
   max(F64(extent(diagram, :x)) / F64(page.width()), F64(extent(diagram, :y)) / F64(page.height()))
 }
 
-test "fit squeezes in the options' order, or else in the other, or else compacts in the better one" {
+test "fit squeezes in the options' order, then in the other, or else compacts in the better one" {
   seed = each(0..1500)
   drawn = sketch(u64(seed), Spacing.all[seed % 3])
   before = Diagram {
