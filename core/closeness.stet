@@ -41,8 +41,9 @@ pub fn Closeness.each_clearance(self, shapes: [Rect], visit: fn(Clearance)) {
   })
 }
 
-// Returns none if the two don't have to be kept apart.
-pub fn Closeness.clearance(self, pair: Pair) -> Clearance? {
+// Returns none if the two don't have to be kept apart. It's inline for the sweep's sake, which
+// calls it for every pair.
+pub inline fn Closeness.clearance(self, pair: Pair) -> Clearance? {
   if pair.distance == 0 { return none }
   spacing = try @spacing(@axis, pair.low, pair.high)
   if -pair.overlap > spacing.reach { return none }
